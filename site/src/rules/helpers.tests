@@ -1,0 +1,22 @@
+// Tests write a run of points as letters: "p" for the player's, and "o" for the opponent's.
+import ./format { Format }
+import ./score { Score }
+import ./side { Side, Tally }
+
+pub fn sides(letters: Str) -> List<Side> {
+  letters.bytes.filter(c => c != ' ').map(c => if c == 'p' { Side.player } else { Side.opponent })
+}
+
+// Turns each letter into a game that's won to love.
+pub fn games(letters: Str) -> Text { letters.replace("p", "pppp").replace("o", "oooo") }
+
+pub fn games_all(count: Size) -> Text { games("po").repeat(count) }
+
+pub fn tally(player: Size, opponent: Size) -> Tally { Tally { player, opponent } }
+
+// The player serves first.
+pub fn score_of(letters: Str, format: Format = Format {}) -> Score {
+  var score = Score(format, :player)
+  for side in sides(letters) { score = score.after(side) }
+  score
+}
