@@ -1,7 +1,9 @@
 // Tests write a run of points as letters: "p" for the player's, and "o" for the opponent's.
 import ./format { Format }
+import ./point { Point }
 import ./score { Score }
 import ./side { Side, Tally }
+import ./timeline { Setup, Timeline, replay }
 
 pub fn sides(letters: Str) -> List<Side> {
   letters.bytes.filter(c => c != ' ').map(c => if c == 'p' { Side.player } else { Side.opponent })
@@ -19,4 +21,10 @@ pub fn score_of(letters: Str, format: Format = Format {}) -> Score {
   var score = Score(format, :player)
   for side in sides(letters) { score = score.after(side) }
   score
+}
+
+pub fn points_of(letters: Str) -> List<Point> { sides(letters).map(winner => Point { winner }) }
+
+pub fn timeline_of(letters: Str, format: Format = Format {}) -> Timeline {
+  replay(Setup { format }, points_of(letters))
 }

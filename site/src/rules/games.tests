@@ -1,0 +1,15 @@
+import ./helpers { games_all, tally, timeline_of }
+
+test "the points are grouped into games, and the last may be unfinished" {
+  found = games_of(timeline_of("ppopp pppp op").plays)
+  expect found.map(game => game.plays.size) == [5, 4, 2]
+  expect found.map(game => game.winner()) == [some(:player), some(:player), none]
+  expect found.map(game => game.is_break()) == [false, true, false]
+  expect found.map(game => game.standing()) == [tally(1, 0), tally(2, 0), tally(2, 0)]
+  expect games_of(timeline_of("").plays).is_empty()
+}
+
+test "a finished set keeps the score of its tiebreak" {
+  sets = finished_sets(timeline_of(games_all(6) + "ppp ooooooo pppp").plays)
+  expect sets.map(set => (set.games, set.tiebreak)) == [(tally(6, 7), some(tally(3, 7)))]
+}
