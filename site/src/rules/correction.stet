@@ -1,0 +1,98 @@
+// What a correction does to the record, and whether it moves the end of any game.
+import ./point { Point }
+import ./score { Prize, Score }
+import ./side { Side }
+import ./timeline { Setup, score_after }
+
+pub type Correction = change(Size, Point) | insert(Size, Point) | remove(Size) | set_up(Setup)
+
+// The part that a recorded point plays in the match.
+pub type Role = within_game | wins(Prize, Side) | left_over
+
+pub fn Correction.fits(self, points: [Point]) -> Bool {
+  match self {
+    :change(at, _) | :remove(at) => at < points.size
+    :insert(at, _) => at <= points.size
+    :set_up(_) => true
+  }
+}
+
+// Where the point that was at `index` ends up. That's none for the one that's removed.
+pub fn Correction.new_index(self, index: Int) -> Int? {
+  match self {
+    :insert(at, _) if index >= at => index + 1
+    :remove(at) if index == at => none
+    :remove(at) if index > at => index - 1
+    else => index
+  }
+}
+
+pub spec fn corrected(points: [Point], correction: Correction) -> [Point] {
+  match correction {
+    :change(at, point) => points[..at] + [point] + points[at + 1..]
+    :insert(at, point) => points[..at] + [point] + points[at..]
+    :remove(at) => points[..at] + points[at + 1..]
+    :set_up(_) => points
+  }
+}
+
+pub fn Correction.apply(self, edit points: List<Point>) {
+  require @fits(points)
+  claim points == corrected(old points, self)
+
+  match self {
+    :change(at, point) => points[at] = point
+    :insert(at, point) => points.insert(at, point)
+    :remove(at) => _ = points.remove(at)
+    :set_up(_) => {}
+  }
+}
+
+fn role_of(score: Score, winner: Side) -> Role {
+  if score.is_over() { return :left_over }
+  prize = score.prize_for(winner)
+  if prize == :point { :within_game } else { :wins(prize, winner) }
+}
+
+// A point counts as the end of a game just when the scoreboard's games or sets change.
+pub proof fn a_game_ends_where_the_scoreboard_says(score: Score, winner: Side) {
+  spec next = score.after(winner)
+  claim (role_of(score, winner) is :wins(_, _))
+    == (next.games != score.games or next.sets != score.sets)
+}
+
+pub spec fn role_at(setup: Setup, points: [Point], index: Int) -> Role {
+  role_of(score_after(setup, points[..index]), points[index].winner)
+}
+
+pub fn roles(setup: Setup, points: [Point]) -> List<Role> {
+  claim result.size == points.size
+  claim every i, role in result { role == role_at(setup, points, i) }
+
+  var score = Score(setup.format, setup.first_server)
+  var found = List<Role>()
+  for done, point in points {
+    invariant score == score_after(setup, points[..done])
+    invariant every i, role in found { role == role_at(setup, points, i) }
+
+    found.push(role_of(score, point.winner))
+    score = score.after(point.winner)
+  }
+
+  found
+}
+
+// `before` and `after` are the roles of all the points, without and with this correction.
+pub fn Correction.moves_a_boundary(self, before: [Role], after: [Role]) -> Bool {
+  if self is :insert(at, _) and after[at] is :wins(_, _) { return true }
+  for index, role in before {
+    is_moved = match @new_index(index) {
+      some(new_index) => after[new_index] != role
+      none => role is :wins(_, _)
+    }
+
+    if is_moved { return true }
+  }
+
+  false
+}

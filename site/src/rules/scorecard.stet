@@ -1,0 +1,122 @@
+// The record of a match. Its fields are private, so these are the only ways to change it.
+import json { Json }
+import ./correction { Correction, Role, corrected, role_at, roles }
+import ./point { Point }
+import ./side { Side }
+import ./timeline { Setup, Timeline, replay, score_after }
+
+pub type Scorecard {
+  pub readonly setup: Setup,
+  // These include any points that a correction has left beyond the end of the match.
+  pub readonly points: List<Point> = [],
+  pub readonly is_second_serve: Bool = false,
+}
+
+pub Scorecard is Json
+
+// A correction that's waiting for a yes. Only `Scorecard.correct` can make one.
+pub type Preview {
+  pub readonly correction: Correction,
+  pub readonly before: Scorecard,
+  pub readonly after: Scorecard,
+}
+
+pub fn Scorecard.new(setup: Setup, take points: List<Point> = []) -> Scorecard {
+  Scorecard { setup, points }
+}
+
+pub fn Scorecard.timeline(self) -> Timeline { replay(@setup, @points) }
+
+pub fn Scorecard.is_over(self) -> Bool { @timeline().score.is_over() }
+
+pub fn Scorecard.leftovers(self) -> [Point] {
+  // Every recorded point is either played or left over.
+  claim @timeline().plays.map(play => play.point) + result == @points
+
+  @points[@timeline().plays.size..]
+}
+
+pub fn Scorecard.discard_leftovers(edit self) {
+  claim @points == (old self).timeline().plays.map(play => play.point)
+
+  @points.truncate(@timeline().plays.size)
+}
+
+pub fn Scorecard.award(edit self, winner: Side) {
+  spec point = Point { winner, had_fault: old @is_second_serve }
+  claim @points == if (old self).is_over() { old @points } else { old @points + [point] }
+
+  @add(Point { winner, had_fault: @is_second_serve })
+}
+
+// A second fault gives the point to the receiver.
+pub fn Scorecard.fault(edit self) {
+  score = @timeline().score
+  if @is_second_serve {
+    @add(Point { winner: score.server().other(), had_fault: true, ending: :double_fault })
+  } else {
+    @is_second_serve = not score.is_over()
+  }
+}
+
+pub fn Scorecard.take_back_fault(edit self) { @is_second_serve = false }
+
+fn Scorecard.add(edit self, point: Point) {
+  if not @is_over() { @points.push(point) }
+  @is_second_serve = false
+}
+
+// Every game, set and match ends on the same point as before, and is won by the same side.
+spec fn keeps_boundaries(before: Scorecard, after: Scorecard, correction: Correction) -> Bool {
+  adds_no_end = if correction is :insert(at, _) {
+    role_at(after.setup, after.points, at) is not :wins(_, _)
+  } else {
+    true
+  }
+
+  adds_no_end and every i in 0..before.points.size {
+    match correction.new_index(i) {
+      some(j) => role_at(after.setup, after.points, j) == role_at(before.setup, before.points, i)
+      none => role_at(before.setup, before.points, i) is not :wins(_, _)
+    }
+  }
+}
+
+// Applies a correction at once if it moves no game's boundary. Otherwise it changes nothing, and
+// returns a preview for `accept`.
+pub fn Scorecard.correct(edit self, correction: Correction) -> Preview? {
+  require correction.fits(@points)
+  claim match result {
+    none => keeps_boundaries(old self, self, correction)
+    some(preview) => self == old self
+      and preview.before == self
+      and not keeps_boundaries(self, preview.after, correction)
+  }
+
+  // No other point is lost or changed, wherever the match now ends.
+  claim (result?.after else self).points == corrected(old @points, correction)
+  claim (result?.after else self).setup
+    == if correction is :set_up(setup) { setup } else { old @setup }
+
+  var after = self
+  correction.apply(edit after.points)
+  if correction is :set_up(setup) { after.setup = setup }
+  if after.is_over() { after.is_second_serve = false }
+
+  if correction.moves_a_boundary(roles(@setup, @points), roles(after.setup, after.points)) {
+    return Preview { correction, before: copy self, after }
+  }
+
+  self = after
+  none
+}
+
+// Returns false if the card has changed since the preview was made, as it might in another tab.
+pub fn Scorecard.accept(edit self, preview: Preview) -> Bool {
+  claim result == (old self == preview.before)
+  claim self == if result { preview.after } else { old self }
+
+  if self != preview.before { return false }
+  self = preview.after
+  true
+}

@@ -1,0 +1,71 @@
+import ./format { Format }
+import ./helpers { games, points_of, tally }
+
+const one_set = Setup { format: Format { sets_to_win: 1 } }
+
+fn card_of(letters: Str) -> Scorecard { Scorecard(one_set, points: points_of(letters)) }
+
+test "a fault is noted on the point, and a second gives the point to the receiver" {
+  var card = card_of("")
+  card.fault()
+  card.award(:player)
+  card.fault()
+  card.fault()
+  expect not card.is_second_serve
+  expect card.points == [
+    Point { winner: :player, had_fault: true },
+    Point { winner: :opponent, had_fault: true, ending: :double_fault },
+  ]
+}
+
+test "a finished match takes no more points or faults" {
+  var card = card_of(games("pppppp"))
+  card.award(:opponent)
+  card.fault()
+  expect card == card_of(games("pppppp"))
+}
+
+test "a missed point that leaves its game's end in place is added at once" {
+  var card = card_of("pppp oo")
+  expect card.correct(:insert(1, Point { winner: :opponent })) is none
+  expect card == card_of("poppp oo")
+}
+
+test "a correction that moves the end of a game waits to be accepted" {
+  var card = card_of("pppp po")
+  preview = card.correct(:change(0, Point { winner: :opponent })) else panic("no preview")
+  expect card == card_of("pppp po")
+  expect card.accept(preview)
+  expect card == card_of("opppp o")
+}
+
+test "a game that ends on the same point, but goes to the other side, is previewed" {
+  var card = Scorecard(Setup { format: Format { is_no_ad: true } }, points: points_of("pppooo p"))
+  expect card.correct(:change(6, Point { winner: :opponent })) is not none
+}
+
+test "adding or removing the last point of the last game is previewed" {
+  var finished = card_of("pppp"), unfinished = card_of("ppp")
+  expect finished.correct(:remove(3)) is not none
+  expect unfinished.correct(:insert(3, Point { winner: :player })) is not none
+}
+
+test "a preview is refused once the card has moved on" {
+  var card = card_of("pppp")
+  preview = card.correct(:remove(0)) else panic("no preview")
+  card.award(:opponent)
+  expect not card.accept(preview)
+  expect card == card_of("pppp o")
+}
+
+test "leftover points are kept, and count again if the match is reopened" {
+  var card = card_of(games("pppp") + "oop")
+  short = Setup { format: Format { sets_to_win: 1, set_kind: :short } }
+  shorter = card.correct(:set_up(short)) else panic("no preview")
+  expect card.accept(shorter)
+  expect card.is_over() and card.leftovers() == points_of("oop")
+
+  longer = card.correct(:set_up(one_set)) else panic("no preview")
+  expect card.accept(longer)
+  expect card.leftovers().is_empty() and card.timeline().score.points == tally(1, 2)
+}
