@@ -2,17 +2,19 @@
 import ./format { Format }
 import ./point { Point }
 import ./score { Score }
-import ./side { Side, Tally }
+import ./side { Names, Pair, Side, Tally }
 import ./timeline { Setup, Timeline, replay }
+
+pub const names: Names = Pair { player: "Mia", opponent: "Zoe" }
 
 pub fn sides(letters: Str) -> List<Side> {
   letters.bytes.filter(c => c != ' ').map(c => if c == 'p' { Side.player } else { Side.opponent })
 }
 
 // Turns each letter into a game that's won to love.
-pub fn games(letters: Str) -> Text { letters.replace("p", "pppp").replace("o", "oooo") }
+pub fn love_games(letters: Str) -> Text { letters.replace("p", "pppp").replace("o", "oooo") }
 
-pub fn games_all(count: Size) -> Text { games("po").repeat(count) }
+pub fn games_all(count: Size) -> Text { love_games("po").repeat(count) }
 
 pub fn tally(player: Size, opponent: Size) -> Tally { Tally { player, opponent } }
 

@@ -1,5 +1,5 @@
 import ./format { Format }
-import ./helpers { games, points_of, tally }
+import ./helpers { love_games, points_of, tally }
 
 const one_set = Setup { format: Format { sets_to_win: 1 } }
 
@@ -19,10 +19,10 @@ test "a fault is noted on the point, and a second gives the point to the receive
 }
 
 test "a finished match takes no more points or faults" {
-  var card = card_of(games("pppppp"))
+  var card = card_of(love_games("pppppp"))
   card.award(:opponent)
   card.fault()
-  expect card == card_of(games("pppppp"))
+  expect card == card_of(love_games("pppppp"))
 }
 
 test "a missed point that leaves its game's end in place is added at once" {
@@ -59,7 +59,7 @@ test "a preview is refused once the card has moved on" {
 }
 
 test "leftover points are kept, and count again if the match is reopened" {
-  var card = card_of(games("pppp") + "oop")
+  var card = card_of(love_games("pppp") + "oop")
   short = Setup { format: Format { sets_to_win: 1, set_kind: :short } }
   shorter = card.correct(:set_up(short)) else panic("no preview")
   expect card.accept(shorter)

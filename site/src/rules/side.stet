@@ -9,13 +9,15 @@ pub table Side.other(self) -> Side {
   :opponent => :player
 }
 
-// One value for each side, such as their names.
+// One value for each side.
 pub data Pair<T> { player: T, opponent: T }
 pub Pair<T: Json> is Json
 
 pub fn Pair.get(self, side: Side) -> read T {
   if side == :player { @player } else { @opponent }
 }
+
+pub type Names = Pair<Text>
 
 pub type Count = Int where it >= 0
 
@@ -29,6 +31,8 @@ pub fn Tally.get(self, side: Side) -> Count {
 pub fn Tally.total(self) -> Count { @player + @opponent }
 
 pub fn Tally.lead(self, side: Side) -> Int { @get(side) - @get(side.other()) }
+
+pub fn Tally.leader(self) -> Side? { Side.all.first_where(side => @lead(side) > 0) }
 
 pub fn Tally.plus_one(self, side: Side) -> Tally {
   claim result.get(side) == @get(side) + 1

@@ -1,5 +1,5 @@
 import random
-import ./helpers { games, timeline_of }
+import ./helpers { love_games, timeline_of }
 
 // A second scorer, written as an umpire would think. It hands the ball over and sends the players
 // across as it goes, where the real one works everything out from the score.
@@ -97,7 +97,7 @@ test "agrees with an umpire through a whole match" (setup: Setup, seed: u32) {
 }
 
 test "points after the end of the match aren't played" {
-  timeline = timeline_of(games("p".repeat(12)) + "ooo")
+  timeline = timeline_of(love_games("p".repeat(12)) + "ooo")
   expect timeline.plays.size == 48
   expect timeline.score.winner() == :player
 }

@@ -1,0 +1,95 @@
+// The score in the words that an umpire would use.
+import ./games { SetResult }
+import ./score { Prize, Score }
+import ./side { Names, Side, Tally }
+import ./timeline { Play, Timeline }
+
+const point_figures: List<Text> = ["0", "15", "30", "40"]
+const point_words: List<Text> = ["love", "fifteen", "thirty", "forty"]
+
+// What the scoreboard shows for this side's points.
+pub fn point_figure(score: Score, side: Side) -> Text {
+  points = score.points.get(side)
+  if score.is_tiebreak() { return "{points}" }
+  point_figures.get(points) else (if score.points.lead(side) > 0 { "AD" } else { "40" })
+}
+
+pub fn tally_text(tally: Tally, first: Side) -> Text {
+  "{tally.get(first)}–{tally.get(first.other())}"
+}
+
+// The points in the current game, with the server's first.
+pub fn points_text(score: Score) -> Text {
+  "{point_figure(score, score.server())}–{point_figure(score, score.server().other())}"
+}
+
+// A result as it's printed, such as "6–4 6–7(5) [10–8]".
+pub fn sets_text(sets: [SetResult], first: Side) -> Text {
+  sets.map(set => set_text(set, first)).join(" ")
+}
+
+fn set_text(set: SetResult, first: Side) -> Text {
+  tiebreak = set.tiebreak else return tally_text(set.games, first)
+  if set.is_match_tiebreak { return "[{tally_text(tiebreak, first)}]" }
+  "{tally_text(set.games, first)}({tiebreak.get(set.winner.other())})"
+}
+
+// What's called after the latest point.
+pub fn call(timeline: Timeline, names: Names) -> Text {
+  play = timeline.plays.last() else return "Ready? Play."
+  winner = names.get(play.point.winner)
+  match play.prize() {
+    :point if play.before.is_tiebreak() => standing(timeline.score.points, names)
+    :point => call_points(timeline.score, names)
+    :game => "Game {winner}. {standing(timeline.score.games, names)}"
+    :set => "Game and set, {winner}"
+    :whole_match => "Game, set and match, {winner}"
+  }
+}
+
+fn standing(tally: Tally, names: Names) -> Text {
+  leader = tally.leader() else return "{tally.player} all"
+  "{tally_text(tally, leader)} {names.get(leader)}"
+}
+
+fn call_points(score: Score, names: Names) -> Text {
+  (served, received) = (score.points.get(score.server()), score.points.get(score.server().other()))
+  if min(served, received) >= 3 {
+    if score.points.leader() is some(leader) { return "Advantage {names.get(leader)}" }
+    return if score.format.is_no_ad { "Deciding point" } else { "Deuce" }
+  }
+
+  word = point_words[served]
+  first = "{word[..1].upper_ascii()}{word[1..]}"
+  if served == received { "{first} all" } else { "{first}–{point_words[received]}" }
+}
+
+// What the players have to do before the next point.
+pub fn instructions(timeline: Timeline, names: Names) -> List<Text> {
+  (score, last) = (timeline.score, timeline.plays.last())
+  var said = List<Text>()
+  if score.is_over() { return said }
+
+  is_new_game = score.points.total() == 0
+  if last is some(play) and play.changes_ends() { said.push("Change ends") }
+  if is_new_game and score.is_tiebreak() { said.push("Tiebreak to {score.game_kind().target}") }
+  if is_new_game or last?.server() != score.server() {
+    said.push("{names.get(score.server())} to serve")
+  }
+
+  said
+}
+
+// What the next point would win for this side, if it's anything special.
+pub fn stake(score: Score, side: Side) -> Str? {
+  if score.is_over() { return none }
+  name_stake(score.prize_for(side), score.server() == side)
+}
+
+table name_stake(prize: Prize, is_serving: Bool) -> Str? {
+  :point       | _     => none
+  :game        | true  => "Game point"
+  :game        | false => "Break point"
+  :set         | _     => "Set point"
+  :whole_match | _     => "Match point"
+}

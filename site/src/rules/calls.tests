@@ -1,0 +1,55 @@
+import ./format { Format }
+import ./games { finished_sets }
+import ./helpers { games_all, love_games, names, score_of, timeline_of }
+
+fn called(letters: Str) -> Text { call(timeline_of(letters), names) }
+
+fn instructed(letters: Str) -> List<Text> { instructions(timeline_of(letters), names) }
+
+test "the server's points are called first" {
+  expect called("p") == "Fifteen–love"
+  expect called("pppp p") == "Love–fifteen"
+  expect called("ppoo") == "Thirty all"
+  expect called("ppooo") == "Thirty–forty"
+  expect points_text(score_of("pppp ppooo")) == "40–30"
+}
+
+test "deuce and advantage" {
+  expect called("pppooo") == "Deuce" and called("pppooo po") == "Deuce"
+  expect called("pppooo po o") == "Advantage Zoe"
+  expect points_text(score_of("pppooo po o")) == "40–AD"
+  expect call(timeline_of("pppooo", format: Format { is_no_ad: true }), names) == "Deciding point"
+}
+
+test "games, tiebreaks, sets and the match" {
+  expect called(love_games("oop")) == "Game Mia. 2–1 Zoe"
+  expect called(games_all(6)) == "Game Zoe. 6 all"
+  expect called(games_all(6) + "poo") == "2–1 Zoe"
+  expect called(love_games("oooooo")) == "Game and set, Zoe"
+  expect called(love_games("p".repeat(12))) == "Game, set and match, Mia"
+}
+
+test "the players are told when to change ends, and who serves" {
+  expect instructed("") == ["Mia to serve"]
+  expect instructed("p").is_empty()
+  expect instructed("pppp") == ["Change ends", "Zoe to serve"]
+  expect instructed(games_all(6)) == ["Tiebreak to 7", "Mia to serve"]
+  expect instructed(games_all(6) + "p") == ["Zoe to serve"]
+  expect instructed(games_all(6) + "pppooo") == ["Change ends"]
+  expect instructed(love_games("p".repeat(12))).is_empty()
+}
+
+test "what's at stake" {
+  expect stake(score_of("ooo"), :opponent) == "Break point"
+  expect stake(score_of("ooo"), :player) is none
+  expect stake(score_of("ppp"), :player) == "Game point"
+  expect stake(score_of("p".repeat(23)), :player) == "Set point"
+  expect stake(score_of("p".repeat(47)), :player) == "Match point"
+}
+
+test "a result shows its tiebreaks" {
+  letters = love_games("opppppp") + games_all(6) + "ppppp ooooooo" + "ooo" + "p".repeat(10)
+  sets = finished_sets(timeline_of(letters, format: Format { final_set: :tiebreak_to_10 }).plays)
+  expect sets_text(sets, :player) == "6–1 6–7(5) [10–3]"
+  expect sets_text(sets, :opponent) == "1–6 7–6(5) [3–10]"
+}
