@@ -29,3 +29,38 @@ pub data Format {
 }
 
 pub Format is Json
+
+pub table Preset | label: Str                      | format: Format {
+  best_of_three  | "Best of three sets"            | Format {}
+  match_tiebreak | "Two sets and a match tiebreak" | Format { final_set: :tiebreak_to_10 }
+  short_sets     | "Short sets"                    | Format { set_kind: :short, final_set: :tiebreak_to_10 }
+  fast4          | "Fast4"                         | Format { set_kind: :fast4, is_no_ad: true }
+  one_set        | "One set"                       | Format { sets_to_win: 1 }
+  pro_set        | "Pro set"                       | Format { sets_to_win: 1, set_kind: :pro }
+  tiebreak_only  | "One tiebreak to 10"            | Format { sets_to_win: 1, final_set: :tiebreak_to_10 }
+  grand_slam     | "Best of five sets"             | Format { sets_to_win: 3, final_set: :with_long_tiebreak }
+}
+
+pub fn Format.preset(self) -> Preset? { Preset.all.first_where(preset => preset.format == self) }
+
+pub fn Format.label(self) -> Str { @preset()?.label else "Custom format" }
+
+pub fn Format.description(self) -> Text {
+  target = if @final_set == :tiebreak_to_7 { 7 } else { 10 }
+  if @sets_to_win == 1 and @final_set is :tiebreak_to_10 | :tiebreak_to_7 {
+    return "One tiebreak to {target} points, won by two."
+  }
+
+  sets = if @sets_to_win == 1 { "One set" } else { "Best of {@sets_to_win * 2 - 1} sets" }
+  is_only_long = @sets_to_win == 1 and @final_set == :with_long_tiebreak
+  points = if is_only_long { target } else { @set_kind.tiebreak.target }
+  tiebreak = "a tiebreak to {points} at {@set_kind.tiebreak_at}–{@set_kind.tiebreak_at}"
+  final_set = match @final_set {
+    :with_long_tiebreak if not is_only_long => " The final set’s tiebreak goes to {target}."
+    :tiebreak_to_10 | :tiebreak_to_7 => " A tiebreak to {target} replaces the final set."
+    else => ""
+  }
+
+  deuce = if @is_no_ad { " One point decides a game at deuce." } else { "" }
+  "{sets} to {@set_kind.games} games, with {tiebreak}.{final_set}{deuce}"
+}

@@ -1,0 +1,9 @@
+test "a format is described in full" {
+  expect Preset.fast4.format.description()
+    == "Best of 3 sets to 4 games, with a tiebreak to 5 at 3–3. One point decides a game at deuce."
+  expect Preset.grand_slam.format.description()
+    == "Best of 5 sets to 6 games, with a tiebreak to 7 at 6–6. The final set’s tiebreak goes to 10."
+  expect Preset.tiebreak_only.format.description() == "One tiebreak to 10 points, won by two."
+  expect Format { sets_to_win: 1, final_set: :with_long_tiebreak }.description()
+    == "One set to 6 games, with a tiebreak to 10 at 6–6."
+}

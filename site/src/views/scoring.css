@@ -1,0 +1,37 @@
+.scoring { display: grid; grid-template-columns: minmax(0, 1fr); gap: 0.5rem; }
+.stage { display: grid; grid-template-columns: minmax(0, 1fr); gap: 0.4rem; padding: clamp(0.6rem, 2vw, 1.1rem); }
+
+.umpire { display: flex; flex-direction: column; justify-content: center; gap: 0.2rem; height: 4.1rem; text-align: center; }
+.call { font: 600 clamp(1.35rem, 4vw, 1.9rem) / 1.1 var(--font-heading); }
+.instructions { display: flex; justify-content: center; gap: 0.4rem; }
+
+.instructions span {
+  padding: 0.05rem 0.7rem;
+  border-radius: 1rem;
+  background: var(--ball);
+  color: var(--night);
+  font-size: 0.875rem;
+  font-weight: 700;
+}
+
+.pair { display: grid; grid-auto-flow: column; grid-auto-columns: minmax(0, 1fr); gap: 0.5rem; }
+.minor > * { min-height: 3rem; border-radius: 0.8rem; font-size: 1rem; }
+.armed { background: var(--ball); border-color: var(--night); color: var(--night); }
+
+.point {
+  display: flex;
+  flex-direction: column;
+  gap: 0.2rem;
+  height: clamp(6.5rem, 19dvh, 10rem);
+  border: 0;
+  border-radius: 1.1rem;
+  background: var(--side-fill);
+  box-shadow: inset 0 -5px 0 rgb(0 0 0 / 22%);
+  color: white;
+  transition: scale 80ms;
+}
+
+.point:active { scale: 0.97; }
+.point strong { max-width: 100%; font-size: clamp(1.5rem, 6vw, 2.2rem); line-height: 1.2; }
+.point small { padding: 0.1rem 0.7rem; border-radius: 1rem; color: inherit; font-size: 0.9rem; }
+.point .stake { background: white; color: var(--side-fill); font-weight: 700; }

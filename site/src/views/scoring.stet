@@ -1,0 +1,66 @@
+// The screen that's used beside the court. Nothing here changes height during play, so the two big
+// buttons stay under the scorer's thumbs.
+import ../matches
+import ../rules/calls
+import ../rules/side { Names, Side }
+import ../rules/tennis_match { Match }
+import ../rules/timeline { Timeline }
+import ./scoreboard { Scoreboard }
+
+pub view Scoring(current: Match, timeline: Timeline) {
+  (card, names) = (current.card, current.names)
+
+  <section class="scoring" aria-label="Scoring">
+    <div class="stage night">
+      <Scoreboard timeline={timeline} names={names}/>
+      <Call timeline={timeline} names={names} is_second_serve={card.is_second_serve}/>
+    </div>
+    if not timeline.score.is_over() {
+      <div class="pair">
+        for side in Side.all {
+          <PointButton
+            side={side}
+            name={names.get(side)}
+            stake={calls.stake(timeline.score, side)}
+          />
+        }
+      </div>
+    }
+    <div class="pair minor">
+      if not timeline.score.is_over() {
+        <button
+          class.armed={card.is_second_serve}
+          on.click={matches.change_open(it => it.card.fault())}
+        >
+          if card.is_second_serve { "Double fault" } else { "Fault" }
+        </button>
+      }
+    </div>
+  </section>
+}
+
+view Call(timeline: Timeline, names: Names, is_second_serve: Bool) {
+  <div class="umpire" role="status">
+    <p class="call">{calls.call(timeline, names)}</p>
+    <p class="instructions">
+      if is_second_serve {
+        <span>"Second serve"</span>
+      } else {
+        for instruction in calls.instructions(timeline, names) {
+          <span class="one-line">{instruction}</span>
+        }
+      }
+    </p>
+  </div>
+}
+
+view PointButton(side: Side, name: Str, stake: Str?) {
+  <button
+    class="point side-{side.name}"
+    aria-label="Point to {name}"
+    on.click={matches.change_open(it => it.card.award(side))}
+  >
+    <small class.stake={stake is not none}>{stake else "Point to"}</small>
+    <strong class="one-line">{name}</strong>
+  </button>
+}
