@@ -13,7 +13,8 @@
   --ball: #dff24b;
 }
 
-body { background: var(--paper); }
+html, body { background: var(--paper); }
+h1, h2, h3, p { margin-block: 0; }
 main { max-width: 70rem; margin-inline: auto; padding-inline: clamp(0.6rem, 2.5vw, 1.5rem); }
 
 /* A quick second tap is another press, and not a request to zoom. */
@@ -34,6 +35,6 @@ button { touch-action: manipulation; }
   background: var(--panel);
 }
 
-.panel h2 { font-size: 1.4rem; }
+.panel h2 { font: 600 1.45rem / 1.2 var(--font-heading); }
 .night { color-scheme: dark; border-radius: 1.1rem; background: var(--night); color: white; }
 .one-line { min-width: 0; overflow: hidden; text-overflow: ellipsis; white-space: nowrap; }

@@ -1,5 +1,5 @@
 import test_tabs { css, open_tab }
-import ./driver { board, start_match, tap, texts }
+import ./page_tests/driver { board, start_match, tap, texts }
 import ./rules/helpers { games_all, love_games }
 
 with test_tabs

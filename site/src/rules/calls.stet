@@ -77,6 +77,10 @@ pub fn instructions(timeline: Timeline, names: Names) -> List<Text> {
     said.push("{names.get(score.server())} to serve")
   }
 
+  if score.is_deciding_point() {
+    said.push("{names.get(score.server().other())} picks the side")
+  }
+
   said
 }
 

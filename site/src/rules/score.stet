@@ -51,6 +51,9 @@ pub fn Score.game_kind(self) -> GameKind {
 
 pub fn Score.is_tiebreak(self) -> Bool { @game_kind().is_tiebreak }
 
+// Whether the next point ends the game whoever wins it, as at deuce in a no-ad game.
+pub fn Score.is_deciding_point(self) -> Bool { Side.all.all(side => @prize_for(side) != :point) }
+
 pub fn Score.server(self) -> Side {
   played = @points.total()
   is_openers_turn = match @game_kind() {

@@ -12,6 +12,8 @@ pub data Match {
   started: Moment,
   card: Scorecard,
   strengths: Pair<Strength> = Pair { player: usual_strength, opponent: usual_strength },
+  // The court is drawn with the player beginning on the left, unless this is true.
+  is_court_flipped: Bool = false,
 }
 
 pub Match is Json

@@ -5,6 +5,7 @@ import ../rules/calls
 import ../rules/side { Names, Side }
 import ../rules/tennis_match { Match }
 import ../rules/timeline { Timeline }
+import ./court { Court }
 import ./scoreboard { Scoreboard }
 
 pub view Scoring(current: Match, timeline: Timeline) {
@@ -14,6 +15,7 @@ pub view Scoring(current: Match, timeline: Timeline) {
     <div class="stage night">
       <Scoreboard timeline={timeline} names={names}/>
       <Call timeline={timeline} names={names} is_second_serve={card.is_second_serve}/>
+      if not timeline.score.is_over() { <Court current={current} timeline={timeline}/> }
     </div>
     if not timeline.score.is_over() {
       <div class="pair">

@@ -3,3 +3,4 @@
 .pick { min-height: 2.75rem; }
 .pick[aria-pressed="true"] { background: var(--side-fill); border-color: var(--side-fill); color: white; }
 .description { margin-top: -0.5rem; font-size: 0.875rem; }
+details { margin-block: -0.75rem; border: 0; }

@@ -1,6 +1,6 @@
 // Steps that the page tests share. Mia is the player and Zoe the opponent, and Mia serves first.
 import test_tabs { BrowserTab, css, open_tab }
-import ./rules/helpers { names, sides }
+import ../rules/helpers { names, sides }
 
 pub fn start_match(format: Str = "Best of three sets") -> BrowserTab {
   tab = open_tab("/")
