@@ -38,3 +38,5 @@ button { touch-action: manipulation; }
 .panel h2 { font: 600 1.45rem / 1.2 var(--font-heading); }
 .night { color-scheme: dark; border-radius: 1.1rem; background: var(--night); color: white; }
 .one-line { min-width: 0; overflow: hidden; text-overflow: ellipsis; white-space: nowrap; }
+.buttons { display: flex; flex-wrap: wrap; justify-content: end; gap: 0.5rem; }
+.buttons > button { min-height: 2.6rem; }

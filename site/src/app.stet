@@ -1,4 +1,6 @@
 import site
+import widgets/toasts
+import widgets/tooltips
 import ./matches
 import ./views/home { Home }
 import ./views/match_screen { MatchScreen }
@@ -11,4 +13,6 @@ view Page() at "/" {
   } else if not matches.saved.is_loading {
     <Home/>
   }
+  <toasts.ToastList/>
+  <tooltips.Tooltips/>
 }

@@ -61,6 +61,11 @@ pub fn Scorecard.fault(edit self) {
 
 pub fn Scorecard.take_back_fault(edit self) { @is_second_serve = false }
 
+// With leftovers there's no one last point to take back, so they have to be reviewed first.
+pub fn Scorecard.can_undo(self) -> Bool {
+  @is_second_serve or (not @points.is_empty() and @leftovers().is_empty())
+}
+
 fn Scorecard.add(edit self, point: Point) {
   if not @is_over() { @points.push(point) }
   @is_second_serve = false

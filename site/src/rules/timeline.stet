@@ -68,6 +68,10 @@ pub fn Play.server(self) -> Side { @before.server() }
 
 pub fn Play.server_won(self) -> Bool { @point.winner == @server() }
 
+pub fn Play.possible_endings(self) -> List<Ending> {
+  Ending.all.filter(ending => ending.is_possible(@server_won()))
+}
+
 // A correction can leave an ace with the receiver. That note stays in the record, but isn't
 // counted.
 pub fn Play.ending(self) -> Ending? {

@@ -15,8 +15,9 @@
 }
 
 .pair { display: grid; grid-auto-flow: column; grid-auto-columns: minmax(0, 1fr); gap: 0.5rem; }
-.minor > * { min-height: 3rem; border-radius: 0.8rem; font-size: 1rem; }
-.armed { background: var(--ball); border-color: var(--night); color: var(--night); }
+.minor > * { min-height: 3rem; border: 1px solid var(--border); border-radius: 0.8rem; font-size: 1rem; }
+.minor > :where(:not(.primary)) { background: var(--panel); }
+.minor > .armed { background: var(--ball); border-color: var(--night); color: var(--night); }
 
 .point {
   display: flex;
@@ -35,3 +36,6 @@
 .point strong { max-width: 100%; font-size: clamp(1.5rem, 6vw, 2.2rem); line-height: 1.2; }
 .point small { padding: 0.1rem 0.7rem; border-radius: 1rem; color: inherit; font-size: 0.9rem; }
 .point .stake { background: white; color: var(--side-fill); font-weight: 700; }
+
+.last-point { display: flex; align-items: center; justify-content: center; gap: 0.6rem; min-height: 2.5rem; }
+.last-point > span { color: var(--muted-foreground); font-size: 0.9rem; }

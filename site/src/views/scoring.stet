@@ -1,14 +1,18 @@
 // The screen that's used beside the court. Nothing here changes height during play, so the two big
 // buttons stay under the scorer's thumbs.
+import icons { Icon }
 import ../matches
 import ../rules/calls
+import ../rules/correction { Correction }
+import ../rules/point { Point }
 import ../rules/side { Names, Side }
 import ../rules/tennis_match { Match }
-import ../rules/timeline { Timeline }
+import ../rules/timeline { Play, Timeline }
 import ./court { Court }
+import ./ending_picker { EndingPicker }
 import ./scoreboard { Scoreboard }
 
-pub view Scoring(current: Match, timeline: Timeline) {
+pub view Scoring(current: Match, timeline: Timeline, on.correct: Correction, on.undo) {
   (card, names) = (current.card, current.names)
 
   <section class="scoring" aria-label="Scoring">
@@ -37,8 +41,27 @@ pub view Scoring(current: Match, timeline: Timeline) {
           if card.is_second_serve { "Double fault" } else { "Fault" }
         </button>
       }
+      <button disabled={not card.can_undo()} on.click={on.undo()}>
+        <Icon name={icons.undo_2}/>"Undo"
+      </button>
+    </div>
+    <div class="last-point">
+      if timeline.plays.last() is some(play) {
+        <LastPoint play={play} names={names} on.correct={on.correct(value)}/>
+      } else {
+        <span>"After a point, you can note a winner or an error."</span>
+      }
     </div>
   </section>
+}
+
+view LastPoint(play: Play, names: Names, on.correct: Correction) {
+  <span class="one-line">"{names.get(play.point.winner)}’s point"</span>
+  <EndingPicker
+    chosen={play.ending()}
+    choices={play.possible_endings()}
+    on.pick={on.correct(:change(play.index, Point { ..play.point, ending: value }))}
+  />
 }
 
 view Call(timeline: Timeline, names: Names, is_second_serve: Bool) {

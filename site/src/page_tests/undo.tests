@@ -1,0 +1,70 @@
+import test_tabs { css, open_tab }
+import ./driver { board, start_match, tap, texts }
+
+with test_tabs
+
+test "Undo takes back a fault, and then a point, at once" {
+  tab = start_match()
+  expect tab.is_disabled("Undo")
+  tap(tab, "po")
+  tab.click("Fault")
+  tab.click("Undo")
+  expect board(tab) == "0 15* / 0 15" and tab.is_visible("Fault")
+  tab.click("Undo")
+  expect board(tab) == "0 15* / 0 0"
+}
+
+test "undoing the point that won a game is previewed, and can be declined" {
+  tab = start_match()
+  tap(tab, "ppopp")
+  tab.click("Undo")
+  expect tab.is_visible("Take back the last point?")
+  expect board(tab, within: ".now") == "1 0 / 0 0*"
+  expect board(tab, within: ".after") == "0 40* / 0 15"
+  expect texts(tab, ".consequences li") == ["1 game no longer ends where it did."]
+  expect tab.count(css(".mark i")) == 9
+  expect tab.count(css(".ends-game:first-child")) == 1 and tab.count(css(".ends-game")) == 1
+  tab.press("escape")
+  expect board(tab) == "1 0 / 0 0*"
+
+  tab.click("Undo")
+  tab.click("Apply correction")
+  expect board(tab) == "0 40* / 0 15"
+}
+
+test "a preview that's left open by a reload or by Back is never applied" {
+  tab = start_match()
+  tap(tab, "pppp")
+  tab.click("Undo")
+  if each(true, false) {
+    tab.reload()
+  } else {
+    tab.back()
+    tab.forward()
+  }
+
+  expect board(tab) == "1 0 / 0 0*" and not tab.is_visible("Apply correction")
+}
+
+test "a preview can't overwrite a point that another tab scored meanwhile" {
+  tab = start_match()
+  tap(tab, "pppp")
+  tab.click("Undo")
+  other = open_tab(tab.address())
+  tap(other, "o")
+  tab.click("Apply correction")
+  expect tab.is_visible("The match changed in another tab, so nothing was corrected.")
+  expect board(tab) == "1 0 / 0 15*" and board(other) == board(tab)
+}
+
+test "the last point can be noted, but only with an ending that fits" {
+  tab = start_match()
+  tap(tab, "pppp")
+  expect texts(tab, ".endings button") == ["Ace", "Winner", "Error"]
+  tab.click("Ace")
+  expect texts(tab, ".endings [aria-pressed=true]") == ["Ace"]
+  tab.click("Ace")
+  expect texts(tab, ".endings [aria-pressed=true]").is_empty()
+  tap(tab, "p")
+  expect texts(tab, ".endings button") == ["Winner", "Error", "Double fault"]
+}

@@ -1,0 +1,90 @@
+// What a previewed correction would do, point by point and in words.
+import ./correction { Correction, Role, roles }
+import ./scorecard { Preview, Scorecard }
+import ./side { Names, Side }
+
+// One recorded point, as a scorecard reads it. A leftover point has no server.
+pub data Reading { winner: Side, role: Role, server: Side? }
+
+// The same point before and after. One that's added has no `before`, and one that's removed no
+// `after`.
+pub data Comparison { before: Reading?, after: Reading? }
+
+fn readings(card: Scorecard) -> List<Reading?> {
+  (plays, found) = (card.timeline().plays, roles(card.setup, card.points))
+  List.filled_by(card.points.size, i => {
+    some(Reading { winner: card.points[i].winner, role: found[i], server: plays.get(i)?.server() })
+  })
+}
+
+fn compare(preview: Preview) -> List<Comparison> {
+  var before = readings(preview.before), after = readings(preview.after)
+  if preview.correction is :insert(at, _) { before.insert(at, none) }
+  if preview.correction is :remove(at) { after.insert(at, none) }
+  List.filled_by(before.size, i => Comparison { before: before[i], after: after[i] })
+}
+
+pub fn game_winner(reading: Reading?) -> Side? {
+  if reading?.role is some(:wins(_, side)) { side } else { none }
+}
+
+fn Comparison.is_changed(self) -> Bool {
+  @before?.winner != @after?.winner or @before?.role != @after?.role
+}
+
+// The points from the start of the first game that's affected.
+pub fn affected_points(preview: Preview) -> List<Comparison> {
+  points = compare(preview)
+  first = points.find_where(point => point.is_changed()) else return []
+  earlier_end = points[..first].find_last_where(point => game_winner(point.before) is not none)
+  points[(earlier_end else -1) + 1..]
+}
+
+pub fn describe(preview: Preview, names: Names) -> Text {
+  match preview.correction {
+    :change(at, point) => "Give point {at + 1} to {names.get(point.winner)}?"
+    :insert(_, point) => "Add a missed point for {names.get(point.winner)}?"
+    :remove(at) if at == preview.after.points.size => "Take back the last point?"
+    :remove(at) => "Remove point {at + 1}?"
+    :set_up(_) => "Change the format?"
+  }
+}
+
+pub fn consequences(preview: Preview, names: Names) -> List<Text> {
+  points = compare(preview)
+  ends_lost =
+    points.count(it => game_winner(it.before) is not none and game_winner(it.after) is none)
+  ends_added =
+    points.count(it => game_winner(it.before) is none and game_winner(it.after) is not none)
+  reversed = points.count(it => are_opposite(game_winner(it.before), game_winner(it.after)))
+  new_servers = points.count(it => are_opposite(it.before?.server, it.after?.server))
+  revived = points.count(it => it.before?.role == :left_over and it.after?.server is not none)
+  leftovers = preview.after.leftovers().size
+
+  [
+    result_change(preview, names),
+    counted(ends_lost, "game no longer ends where it did.", "games no longer end where they did."),
+    counted(ends_added, "game ends on a new point.", "games end on new points."),
+    counted(reversed, "game goes to the other player.", "games go to the other player."),
+    counted(new_servers, "point gets a different server.", "points get a different server."),
+    counted(revived, "leftover point counts again.", "leftover points count again."),
+    counted(
+      leftovers,
+      "point is left over, and kept for review.",
+      "points are left over, and kept for review.",
+    ),
+  ].filter_map(sentence => sentence)
+}
+
+fn result_change(preview: Preview, names: Names) -> Text? {
+  (before, after) = (preview.before.timeline().score, preview.after.timeline().score)
+  if before.winner() == after.winner() { return none }
+  winner = after.winner() else return "The match is no longer finished."
+  "{names.get(winner)} wins the match."
+}
+
+fn are_opposite(a: Side?, b: Side?) -> Bool { a is some(side) and b == side.other() }
+
+fn counted(count: Int, one: Str, several: Str) -> Text? {
+  if count == 0 { none } else { count.with_noun(one, several) }
+}

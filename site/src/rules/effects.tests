@@ -1,0 +1,43 @@
+import ./format { Format }
+import ./helpers { love_games, names, points_of }
+import ./point { Point }
+import ./timeline { Setup }
+
+fn preview_of(letters: Str, correction: Correction) -> Preview {
+  setup = Setup { format: Format { sets_to_win: 1, set_kind: :short, is_no_ad: true } }
+  var card = Scorecard(setup, points: points_of(letters))
+  card.correct(correction) else panic("no preview")
+}
+
+test "a point that changes hands can move every later game" {
+  preview = preview_of("oooo pppp pppp p", :change(5, Point { winner: :opponent }))
+  expect describe(preview, names) == "Give point 6 to Zoe?"
+  expect affected_points(preview).size == 9
+  expect consequences(preview, names) == [
+    "2 games no longer end where they did.",
+    "2 games end on new points.",
+    "2 points get a different server.",
+  ]
+}
+
+test "a deciding point gives its game to the other player" {
+  preview = preview_of("pppooo p", :change(6, Point { winner: :opponent }))
+  expect consequences(preview, names) == ["1 game goes to the other player."]
+}
+
+test "a missed point can end the match early" {
+  preview = preview_of(love_games("ppp") + "ppp oo", :insert(12, Point { winner: :player }))
+  expect consequences(preview, names) == [
+    "Mia wins the match.",
+    "1 game ends on a new point.",
+    "2 points are left over, and kept for review.",
+  ]
+}
+
+test "removing a point can reopen the match" {
+  expect consequences(preview_of(love_games("pppp") + "oo", :remove(12)), names) == [
+    "The match is no longer finished.",
+    "1 game no longer ends where it did.",
+    "2 leftover points count again.",
+  ]
+}

@@ -1,0 +1,17 @@
+.preview { width: 42rem; }
+.boards { display: grid; grid-template-columns: repeat(auto-fit, minmax(min(16rem, 100%), 1fr)); gap: 0.5rem; }
+.boards > div { padding: 0.5rem 0.6rem 0.6rem; }
+h3 { margin: 0 0.2rem 0.3rem; color: var(--night-muted); font-size: 0.85rem; }
+.after h3 { color: var(--ball); }
+
+figure { min-width: 0; margin: 0; }
+figcaption { color: var(--muted-foreground); font-size: 0.8rem; }
+.strip { display: flex; padding-bottom: 0.4rem; overflow-x: auto; }
+.strip > div { display: grid; flex: none; grid-template-rows: 1.4rem 1.4rem; gap: 0.25rem; }
+.labels { align-items: center; padding-right: 0.5rem; font-size: 0.8rem; }
+.mark { display: grid; place-items: center; width: 1.2rem; border-right: 3px solid transparent; }
+.ends-game { border-color: var(--foreground); }
+i { width: 0.7rem; height: 0.7rem; border: 2px solid var(--side); border-radius: 50%; background: var(--side); }
+.left-over { background: none; }
+
+.consequences { margin: 0; padding-left: 1.2rem; list-style: disc; }

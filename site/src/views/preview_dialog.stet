@@ -1,0 +1,49 @@
+import widgets/dialog
+import ../rules/effects { Reading }
+import ../rules/scorecard { Preview }
+import ../rules/side { Names }
+import ./scoreboard { Scoreboard }
+
+pub view PreviewDialog(preview: Preview, names: Names, on.accept, on.close) {
+  live points = effects.affected_points(preview)
+
+  <dialog.AlertDialog class="preview" aria-label="Preview of the correction" on.close={on.close()}>
+    <div class="stack">
+      <h2>{effects.describe(preview, names)}</h2>
+      <div class="boards">
+        <div class="night now">
+          <h3>"Now"</h3>
+          <Scoreboard timeline={preview.before.timeline()} names={names}/>
+        </div>
+        <div class="night after">
+          <h3>"After"</h3>
+          <Scoreboard timeline={preview.after.timeline()} names={names}/>
+        </div>
+      </div>
+      <figure aria-hidden="true">
+        <div class="strip" tabindex="-1">
+          <div class="labels"><span>"Now"</span><span>"After"</span></div>
+          for i, point in @points key i {
+            <div><Mark reading={point.before}/><Mark reading={point.after}/></div>
+          }
+        </div>
+        <figcaption>"Each dot is a point, and each bar is the end of a game."</figcaption>
+      </figure>
+      <ul class="consequences">
+        for sentence in effects.consequences(preview, names) { <li>{sentence}</li> }
+      </ul>
+      <div class="buttons">
+        <button autofocus on.click={on.close()}>"Keep as it is"</button>
+        <button class="primary" on.click={on.accept()}>"Apply correction"</button>
+      </div>
+    </div>
+  </dialog.AlertDialog>
+}
+
+view Mark(reading: Reading?) {
+  <span class="mark" class.ends-game={effects.game_winner(reading) is not none}>
+    if reading is some(point) {
+      <i class="side-{point.winner.name}" class.left-over={point.role == :left_over}></i>
+    }
+  </span>
+}
