@@ -1,4 +1,5 @@
 import site
+import widgets/dialog
 import widgets/toasts
 import widgets/tooltips
 import ./matches
@@ -13,6 +14,7 @@ view Page() at "/" {
   } else if not matches.saved.is_loading {
     <Home/>
   }
+  <dialog.ConfirmDialog/>
   <toasts.ToastList/>
   <tooltips.Tooltips/>
 }

@@ -97,3 +97,18 @@ table name_stake(prize: Prize, is_serving: Bool) -> Str? {
   :set         | _     => "Set point"
   :whole_match | _     => "Match point"
 }
+
+pub fn game_name(score: Score) -> Text {
+  if score.is_match_tiebreak() { return "Match tiebreak" }
+  if score.is_tiebreak() { "Tiebreak" } else { "Game {score.games.total() + 1}" }
+}
+
+// Where a point came in the match, with the server's games and points first.
+pub fn situation(score: Score, names: Names) -> Text {
+  serving = "{names.get(score.server())} serving at"
+  if score.is_match_tiebreak() { return "Match tiebreak, {serving} {points_text(score)}" }
+
+  set = "Set {score.sets.total() + 1}"
+  if score.is_tiebreak() { return "{set} tiebreak, {serving} {points_text(score)}" }
+  "{set}, {serving} {tally_text(score.games, score.server())}, {points_text(score)}"
+}

@@ -53,3 +53,8 @@ test "a result shows its tiebreaks" {
   expect sets_text(sets, :player) == "6–1 6–7(5) [10–3]"
   expect sets_text(sets, :opponent) == "1–6 7–6(5) [3–10]"
 }
+
+test "a situation is given from the server's side" {
+  expect situation(score_of("pppp poo"), names) == "Set 1, Zoe serving at 0–1, 30–15"
+  expect situation(score_of(games_all(6) + "pp"), names) == "Set 1 tiebreak, Zoe serving at 0–2"
+}

@@ -1,57 +1,112 @@
+// One match, with its tabs. Every correction comes through here, whichever tab it starts from.
 import icons { Icon }
-import widgets/toasts
-import ../matches
+import widgets/tabs
+import ../matches { Tab }
 import ../rules/correction { Correction }
 import ../rules/scorecard { Preview, Scorecard }
 import ../rules/tennis_match { Match }
+import ./point_editor { PointEditor }
+import ./point_log { PointLog }
 import ./preview_dialog { PreviewDialog }
 import ./scoring { Scoring }
 
-fn warn_of_change() {
-  toasts.show("The match changed in another tab, so nothing was corrected.", kind: :warning)
-}
+// A dialog keeps the card that it was opened on, since another tab may change the saved one.
+type OpenDialog = point(Scorecard, Size) | preview(Preview)
 
 pub view MatchScreen(current: Match) {
-  var preview: Preview? = none
+  var open_dialog: OpenDialog? = none
   live timeline = current.card.timeline()
-  live title = "{current.names.player} v {current.names.opponent}"
 
-  fn correct(correction: Correction) {
-    matches.change_open(it => @preview = it.card.correct(correction))
+  fn correct(seen: Scorecard, correction: Correction) {
+    var preview: Preview? = none
+    matches.change_seen_card(seen, card => preview = card.correct(correction))
+    @open_dialog = preview.map(it => OpenDialog.preview(it))
   }
 
-  fn accept(shown: Preview) {
-    matches.change_open(it => if not it.card.accept(shown) { warn_of_change() })
-    @preview = none
+  fn accept(preview: Preview) {
+    matches.change_open(it => if not it.card.accept(preview) { matches.warn_of_change() })
+    close()
   }
+
+  fn close() { @open_dialog = none }
 
   fn undo() {
     if current.card.is_second_serve {
       matches.change_open(it => it.card.take_back_fault())
     } else {
-      correct(:remove(current.card.points.size - 1))
+      correct(current.card, :remove(current.card.points.size - 1))
     }
   }
 
-  <title>"{@title} · Tennis Point by Point"</title>
+  (card, names) = (current.card, current.names)
+
   <main>
-    <header>
-      <a class="button ghost icon" href="?" aria-label="All matches">
-        <Icon name={icons.arrow_left}/>
-      </a>
-      <hgroup>
-        <h1 class="one-line">{@title}</h1>
-        <p class="one-line">{current.card.setup.format.label()}</p>
-      </hgroup>
-    </header>
-    <Scoring current={current} timeline={@timeline} on.correct={correct(value)} on.undo={undo()}/>
-    if @preview is some(preview) {
-      <PreviewDialog
-        preview={preview}
-        names={current.names}
-        on.accept={accept(preview)}
-        on.close={@preview = none}
+    <Header current={current}/>
+    <tabs.Tabs
+      id="parts"
+      aria-label="Parts of the match"
+      items={Tab.all}
+      selected={matches.open_tab}
+      on.select={matches.show(value)}
+    >
+      view label(tab) { {tab.label} }
+    </tabs.Tabs>
+    <tabs.Panel id="parts" class="part">
+      if matches.open_tab != :points { <LeftoverNotice count={card.leftovers().size}/> }
+      match matches.open_tab {
+        :score => <Scoring
+          current={current}
+          timeline={@timeline}
+          on.correct={correct(card, value)}
+          on.undo={undo()}
+        />
+        :points => <PointLog
+          card={card}
+          timeline={@timeline}
+          names={names}
+          on.open={@open_dialog = :point(card, value)}
+        />
+      }
+    </tabs.Panel>
+    match @open_dialog {
+      some(:point(seen, index)) => <PointEditor
+        card={seen}
+        index={index}
+        names={names}
+        on.correct={correct(seen, value)}
+        on.close={close()}
       />
+      some(:preview(preview)) => <PreviewDialog
+        preview={preview}
+        names={names}
+        on.accept={accept(preview)}
+        on.close={close()}
+      />
+      none => {}
     }
   </main>
+}
+
+view Header(current: Match) {
+  title = "{current.names.player} v {current.names.opponent}"
+
+  <title>"{title} · Tennis Point by Point"</title>
+  <header>
+    <a class="button ghost icon" href="?" aria-label="All matches">
+      <Icon name={icons.arrow_left}/>
+    </a>
+    <hgroup>
+      <h1 class="one-line">{title}</h1>
+      <p class="one-line">{current.card.setup.format.label()}</p>
+    </hgroup>
+  </header>
+}
+
+view LeftoverNotice(count: Int) {
+  if count > 0 {
+    <p class="alert warning">
+      <span>"{count.with_noun("point is", "points are")} left over after the match."</span>
+      <button class="small" on.click={matches.show(:points)}>"Review"</button>
+    </p>
+  }
 }

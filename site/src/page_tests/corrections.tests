@@ -1,0 +1,114 @@
+import test_tabs { BrowserTab, css, open_tab }
+import ../rules/helpers { love_games }
+import ./driver { board, start_match, tap, texts }
+
+with test_tabs
+
+fn open_point(tab: BrowserTab, number: Int) {
+  tab.click("Points")
+  tab.click(css("#point-{number}"))
+}
+
+// Mia leads a tiebreak 9-2, and then a missed point of hers turns out to have won it 10-0.
+fn match_with_leftovers() -> BrowserTab {
+  tab = start_match(format: "One tiebreak to 10")
+  tap(tab, "ppppppppp oo")
+  open_point(tab, 1)
+  tab.click("Add a point before it for Mia")
+  expect tab.is_visible("2 points are left over, and kept for review.")
+  tab.click("Apply correction")
+  tab
+}
+
+test "the log lists each game and point, with the latest game first" {
+  tab = start_match()
+  tab.click("Points")
+  expect tab.is_visible("No points yet. They’ll be listed here as you score them.")
+  tab.click("Score")
+  tap(tab, "ppopp pppp o")
+  tab.click("Points")
+  expect texts(tab, ".game h3")
+    == ["Game 3 In play", "Game 2 Mia broke for 2–0", "Game 1 Mia held for 1–0"]
+  expect texts(tab, ".game b").join(" ") == "0–15 0–15 0–30 0–40 Game 15–0 30–0 30–15 40–15 Game"
+}
+
+test "a correction within a game applies at once" {
+  tab = start_match()
+  tap(tab, "ppopp o")
+  open_point(tab, 3)
+  expect texts(tab, ".situation") == ["Set 1, Mia serving at 0–0, 30–0"]
+  tab.click("Remove this point")
+  expect texts(tab, ".game b") == ["15–0", "15–0", "30–0", "40–0", "Game"]
+}
+
+test "a correction that moves a game's end changes nothing until it's applied" {
+  tab = start_match()
+  tap(tab, love_games("pp"))
+  open_point(tab, 2)
+  tab.click(css(".pick.side-opponent"))
+  tab.click("Save")
+  expect board(tab, within: ".after") == "1 40 / 0 0*"
+  applies = each(true, false)
+  tab.click(if applies { "Apply correction" } else { "Keep as it is" })
+  tab.click("Score")
+  expect board(tab) == if applies { "1 40 / 0 0*" } else { "2 0* / 0 0" }
+}
+
+test "an edit that's canceled is forgotten" {
+  tab = start_match()
+  tap(tab, "p")
+  open_point(tab, 1)
+  tab.click(css(".pick.side-opponent"))
+  tab.click("Cancel")
+  open_point(tab, 1)
+  tab.click("The first serve was a fault")
+  tab.click("Save")
+  expect texts(tab, "#point-1") == ["Point 1: Mia 15–0 2nd serve"]
+}
+
+test "an ace that a correction hands to the receiver is struck out" {
+  tab = start_match()
+  tap(tab, "pppp")
+  tab.click("Ace")
+  open_point(tab, 1)
+  tab.click("Add a point before it for Mia")
+  tab.click("Apply correction")
+  expect texts(tab, "#point-5 del") == ["Ace"]
+  open_point(tab, 5)
+  expect tab.is_visible("“Ace” doesn’t fit who was serving, so saving drops it.")
+}
+
+test "leftovers outlast a reload, and count again when the match is reopened" {
+  tab = match_with_leftovers()
+  tab.reload()
+  tab.click("Score")
+  expect board(tab) == "10 / 0" and tab.is_disabled("Undo")
+  tab.click("Review")
+  expect texts(tab, ".leftovers .winner") == ["Zoe", "Zoe"]
+  open_point(tab, 1)
+  tab.click("Remove this point")
+  tab.click("Apply correction")
+  tab.click("Score")
+  expect board(tab) == "9* / 2" and not tab.is_visible("Review")
+}
+
+test "leftovers are discarded only after a yes" {
+  tab = match_with_leftovers()
+  tab.click("Discard leftovers")
+  tab.click("Cancel")
+  expect tab.is_visible("2 points left over")
+  tab.click("Discard leftovers")
+  tab.click("Discard")
+  expect tab.count(css(".point-chip")) == 10 and not tab.is_visible("2 points left over")
+}
+
+test "a point that another tab has taken back can't be corrected" {
+  tab = start_match()
+  tap(tab, "po")
+  other = open_tab(tab.address())
+  open_point(tab, 2)
+  other.click("Undo")
+  tab.click("Remove this point")
+  expect tab.is_visible("The match changed in another tab, so nothing was corrected.")
+  expect texts(tab, ".game b") == ["15–0"]
+}

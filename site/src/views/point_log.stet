@@ -1,0 +1,128 @@
+// Every recorded point, game by game. Each is a button that opens it for correction.
+import widgets/dialog
+import ../matches
+import ../rules/calls
+import ../rules/games { Game, games_of }
+import ../rules/point { Point }
+import ../rules/scorecard { Scorecard }
+import ../rules/side { Names }
+import ../rules/timeline { Play, Timeline }
+
+pub view PointLog(card: Scorecard, timeline: Timeline, names: Names, on.open: Size) {
+  live newest_first = games_of(timeline.plays).reversed()
+  live sets_begun = @newest_first.first()?.set_number() else 0
+
+  <div class="log">
+    if not card.leftovers().is_empty() {
+      <Leftovers card={card} names={names} on.open={on.open(value)}/>
+    }
+    if @newest_first.is_empty() {
+      <p class="panel muted">"No points yet. They’ll be listed here as you score them."</p>
+    } else {
+      <p class="muted">
+        "Tap a point to correct it. Each shows who won it and the score that followed, with the "
+        "server’s first. The latest game is at the top."
+      </p>
+    }
+    for set_number in reverse 1..=@sets_begun {
+      <section class="panel">
+        <h2>"Set {set_number}"</h2>
+        for game in @newest_first.filter(it => it.set_number() == set_number) key game.number() {
+          <GameRow game={game} names={names} on.open={on.open(value)}/>
+        }
+      </section>
+    }
+  </div>
+}
+
+fn outcome(game: Game, names: Names) -> Text {
+  winner = game.winner() else return "In play"
+  verb = if game.start().is_tiebreak() { "won" } else if game.is_break() { "broke" } else { "held" }
+  if game.start().is_match_tiebreak() { return "{names.get(winner)} {verb}" }
+  "{names.get(winner)} {verb} for {calls.tally_text(game.standing(), winner)}"
+}
+
+fn score_reached(play: Play) -> Text {
+  match play.prize() {
+    :point => calls.points_text(play.after())
+    :game => "Game"
+    :set => "Set"
+    :whole_match => "Match"
+  }
+}
+
+view GameRow(game: Game, names: Names, on.open: Size) {
+  <div class="game">
+    <h3><small>"{calls.game_name(game.start())} "</small>{outcome(game, names)}</h3>
+    <div class="chips">
+      for play in game.plays {
+        <PointChip
+          index={play.index}
+          point={play.point}
+          caption={score_reached(play)}
+          names={names}
+          is_note_void={play.ending() != play.point.ending}
+          on.open={on.open(play.index)}
+        />
+      }
+    </div>
+  </div>
+}
+
+view PointChip(
+  index: Int,
+  point: Point,
+  caption: Str,
+  names: Names,
+  is_note_void: Bool = false,
+  on.open,
+) {
+  <button
+    id="point-{index + 1}"
+    class="plain point-chip side-{point.winner.name}"
+    on.click={on.open()}
+  >
+    <span class="sr-only">"Point {index + 1}: "</span>
+    <span class="winner one-line">"{names.get(point.winner)} "</span>
+    <b>"{caption} "</b>
+    if point.had_fault and point.ending != :double_fault { <small>"2nd serve "</small> }
+    if point.ending is some(ending) {
+      <small>
+        if is_note_void { <del>{ending.label}</del> } else { {ending.label} }
+      </small>
+    }
+  </button>
+}
+
+view Leftovers(card: Scorecard, names: Names, on.open: Size) {
+  live count = card.leftovers().size
+
+  action ask_to_discard(seen: Scorecard) {
+    skip if running
+
+    question = "Discard {@count.with_noun("leftover point", "leftover points")}?"
+    if await dialog.confirm(question, accept: "Discard", is_destructive: true) {
+      matches.change_seen_card(seen, it => it.discard_leftovers())
+    }
+  }
+
+  <section class="panel leftovers">
+    <h2>"{@count.with_noun("point", "points")} left over"</h2>
+    <p>
+      "The corrected match ends before these were played, which may mean that another point is "
+      "still wrong. They’re in none of the figures, and will count again if a correction reopens the match."
+    </p>
+    <div class="chips">
+      for index in card.points.size - @count..card.points.size {
+        <PointChip
+          index={index}
+          point={card.points[index]}
+          caption="#{index + 1}"
+          names={names}
+          on.open={on.open(index)}
+        />
+      }
+    </div>
+    <div><button on.click={ask_to_discard(card)}>"Discard leftovers"</button></div>
+  </section>
+}
