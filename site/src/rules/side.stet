@@ -17,6 +17,10 @@ pub fn Pair.get(self, side: Side) -> read T {
   if side == :player { @player } else { @opponent }
 }
 
+pub fn Pair.set(edit self, side: Side, take value: T) {
+  if side == :player { @player = value } else { @opponent = value }
+}
+
 pub type Names = Pair<Text>
 
 pub type Count = Int where it >= 0

@@ -3,8 +3,10 @@ import icons { Icon }
 import widgets/tabs
 import ../matches { Tab }
 import ../rules/correction { Correction }
+import ../rules/odds { Odds }
 import ../rules/scorecard { Preview, Scorecard }
 import ../rules/tennis_match { Match }
+import ./chances { Chances, Strengths }
 import ./point_editor { PointEditor }
 import ./point_log { PointLog }
 import ./preview_dialog { PreviewDialog }
@@ -16,6 +18,11 @@ type OpenDialog = point(Scorecard, Size) | preview(Preview)
 pub view MatchScreen(current: Match) {
   var open_dialog: OpenDialog? = none
   live timeline = current.card.timeline()
+
+  // The odds are slow to work out, so they follow just these two values and not every point.
+  live format = current.card.setup.format
+  live strengths = current.strengths
+  live odds = Odds(@format, @strengths)
 
   fn correct(seen: Scorecard, correction: Correction) {
     var preview: Preview? = none
@@ -54,12 +61,21 @@ pub view MatchScreen(current: Match) {
     <tabs.Panel id="parts" class="part">
       if matches.open_tab != :points { <LeftoverNotice count={card.leftovers().size}/> }
       match matches.open_tab {
-        :score => <Scoring
-          current={current}
-          timeline={@timeline}
-          on.correct={correct(card, value)}
-          on.undo={undo()}
-        />
+        :score => <div class="two-columns">
+          <Scoring
+            current={current}
+            timeline={@timeline}
+            on.correct={correct(card, value)}
+            on.undo={undo()}
+          />
+          <div class="column">
+            <section class="panel">
+              <h2>"Chance of winning"</h2>
+              <Chances score={@timeline.score} odds={@odds} names={names}/>
+            </section>
+            <Strengths strengths={@strengths} names={names}/>
+          </div>
+        </div>
         :points => <PointLog
           card={card}
           timeline={@timeline}

@@ -1,0 +1,86 @@
+// How much each point mattered, and which ones the match turned on.
+import ./odds { Odds }
+import ./score { Score }
+import ./side { Side }
+import ./timeline { Play }
+
+const most_big_points = 10
+const most_turning_points = 5
+
+// A chance is counted in billionths, so that points can be ranked and compared exactly.
+pub const certain = 1_000_000_000
+
+// The chances are the player's. `importance` is what was at stake, whoever won the point.
+pub data Weighed { play: Play, before: Int, after: Int, importance: Int, point_chance: Int }
+
+fn billionths(fraction: F64) -> Int { (fraction * F64(certain)).round().to_int_clamped(0, certain) }
+
+// Nothing is certain until the match is over.
+pub fn chance_at(odds: Odds, score: Score) -> Int {
+  chance = billionths(odds.chance(score))
+  if score.is_over() { chance } else { chance.clamp(1, certain - 1) }
+}
+
+pub fn chance_for(side: Side, players_chance: Int) -> Int {
+  if side == :player { players_chance } else { certain - players_chance }
+}
+
+pub fn as_percent(chance: Int) -> F64 { F64(chance) * 100.0 / F64(certain) }
+
+// A half is rounded away from 50%, so that the two sides' chances always add up to 100%.
+pub fn percent_text(chance: Int) -> Text {
+  from_even = (as_percent(chance) - 50.0).round().to_int_clamped(-50, 50)
+  match 50 + from_even {
+    0 if chance > 0 => "<1%"
+    100 if chance < certain => ">99%"
+    percent => "{percent}%"
+  }
+}
+
+pub fn weigh(plays: [Play], odds: Odds) -> List<Weighed> {
+  plays.map(play => Weighed {
+    play,
+    before: chance_at(odds, play.before),
+    after: chance_at(odds, play.after()),
+    importance: billionths(odds.importance(play.before)),
+    point_chance: billionths(odds.point_chance(play.before)),
+  })
+}
+
+// How far the point moved the match toward the side that won it.
+pub fn Weighed.swing(self) -> Int {
+  chance_for(@play.point.winner, @after) - chance_for(@play.point.winner, @before)
+}
+
+// The points with most at stake, biggest first. That's ten of them, or a fifth of a short match.
+pub fn biggest(points: [Weighed]) -> List<Weighed> {
+  claim result.size == min(10, (points.size + 4) / 5)
+  claim every chosen in result { points.has(chosen) }
+  claim every point in points {
+    result.has(point) or every chosen in result { chosen.importance >= point.importance }
+  }
+
+  ranked = points.sorted_by(point => -point.importance)
+  ranked[..min(most_big_points, points.size.ceil_div(5))]
+}
+
+// The largest swings, in the order that they were played. So that one long deuce game can't fill
+// the list, each game offers just one point, as does each spell at one end in a tiebreak.
+pub fn turning_points(points: [Weighed]) -> List<Weighed> {
+  var candidates = List<Weighed>(), start = 0
+  for i, point in points {
+    if point.play.prize() == :point and not point.play.changes_ends() and i < points.size - 1 {
+      continue
+    }
+
+    if points[start..i + 1].max_by(it => it.swing()) is some(best) and best.swing() > 0 {
+      candidates.push(best)
+    }
+
+    start = i + 1
+  }
+
+  candidates.sort_by(point => -point.swing())
+  candidates.truncate(most_turning_points)
+  candidates.sorted_by(point => point.play.index)
+}

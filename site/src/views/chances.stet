@@ -1,0 +1,54 @@
+import ../matches
+import ../rules/odds { Odds, Strength }
+import ../rules/score { Score }
+import ../rules/side { Names, Pair, Side }
+import ../rules/weights { as_percent, chance_at, chance_for, percent_text }
+
+pub view Chances(score: Score, odds: Odds, names: Names) {
+  chance = chance_at(odds, score)
+
+  <div class="chances">
+    for side in Side.all {
+      <p class="side-{side.name}">
+        <span class="one-line">"{names.get(side)} "</span>
+        <b>{percent_text(chance_for(side, chance))}</b>
+      </p>
+    }
+    <div class="bar side-opponent">
+      <div class="side-player" style.width="{as_percent(chance)}%"></div>
+    </div>
+  </div>
+  if not score.is_over() {
+    <p class="next-point">
+      "The next point takes {names.player} to "
+      <b>{percent_text(chance_at(odds, score.after(:player)))}</b>
+      " if it’s won, and "
+      <b>{percent_text(chance_at(odds, score.after(:opponent)))}</b>
+      " if it’s lost."
+    </p>
+  }
+}
+
+pub view Strengths(strengths: Pair<Strength>, names: Names) {
+  <section class="panel">
+    <h2>"Serve strengths"</h2>
+    <p class="hint">
+      "How often would you expect each to win a point on their own serve? Every chance here is an "
+      "estimate from these two numbers. Many juniors are near 50%, and professionals near 60–65%."
+    </p>
+    for side in Side.all {
+      <div class="strength side-{side.name}">
+        <span class="one-line">{names.get(side)}</span>
+        <input
+          type="range"
+          aria-label="{names.get(side)}’s serve strength"
+          min="20"
+          max="90"
+          value={strengths.get(side)}
+          on.input={matches.change_open(it => it.strengths.set(side, value))}
+        />
+        <b>"{strengths.get(side)}%"</b>
+      </div>
+    }
+  </section>
+}
