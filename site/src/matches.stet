@@ -9,6 +9,7 @@ import ./rules/tennis_match { Match }
 pub table Tab | label: Str {
   score       | "Score"
   points      | "Points"
+  report      | "Report"
 }
 
 pub live saved = storage.records<Match>("matches")

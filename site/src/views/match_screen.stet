@@ -10,6 +10,7 @@ import ./chances { Chances, Strengths }
 import ./point_editor { PointEditor }
 import ./point_log { PointLog }
 import ./preview_dialog { PreviewDialog }
+import ./report { Report }
 import ./scoring { Scoring }
 
 // A dialog keeps the card that it was opened on, since another tab may change the saved one.
@@ -82,6 +83,7 @@ pub view MatchScreen(current: Match) {
           names={names}
           on.open={@open_dialog = :point(card, value)}
         />
+        :report => <Report current={current} timeline={@timeline}/>
       }
     </tabs.Panel>
     match @open_dialog {

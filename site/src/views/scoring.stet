@@ -40,6 +40,8 @@ pub view Scoring(current: Match, timeline: Timeline, on.correct: Correction, on.
         >
           if card.is_second_serve { "Double fault" } else { "Fault" }
         </button>
+      } else {
+        <button class="primary" on.click={matches.show(:report)}>"See where it turned"</button>
       }
       <button disabled={not card.can_undo()} on.click={on.undo()}>
         <Icon name={icons.undo_2}/>"Undo"
