@@ -47,3 +47,17 @@ button { touch-action: manipulation; }
 @media (min-width: 56rem) {
   .two-columns { grid-template-columns: repeat(2, minmax(0, 1fr)); }
 }
+
+/* A turning point has the same numbered marker on the chart and in the list below it. */
+.marker {
+  display: grid;
+  place-items: center;
+  width: 1.3rem;
+  height: 1.3rem;
+  border-radius: 50%;
+  background: var(--side-fill);
+  color: white;
+  font-size: 0.75rem;
+  font-weight: 700;
+  line-height: 1;
+}

@@ -50,3 +50,38 @@ test "a scorer who notes no faults isn't told that every first serve went in" {
   tab.click("Report")
   expect rows(tab, ".figures-panel", 3).last() == "Points won on serve | 67% 2/3 | None played"
 }
+
+// Every point is a coin toss, so the last few chances can be worked out by hand. Mia goes from 8-8
+// (50%) to 8-9 (25%), 9-9 (50%), 10-9 (75%) and 11-9.
+fn report_of_close_tiebreak() -> BrowserTab {
+  tab = start_match(format: "One tiebreak to 10")
+  for name in ["Mia", "Zoe"] { tab.type("{name}’s serve strength", "50") }
+  tap(tab, "po".repeat(8) + "oppp")
+  click_each(tab, ["Winner", "See where it turned"])
+  tab
+}
+
+test "the report picks out where the match turned" {
+  tab = report_of_close_tiebreak()
+  expect texts(tab, ".story header > *")
+    == ["Mia beat Zoe [11–9]", "Mia came back from a chance of 25% and saved 1 match point."]
+
+  // From 2-2 a point moves the chance by C(14, 7) / 2^15, and from 5-5 by C(8, 4) / 2^9.
+  expect texts(tab, ".turns b") == ["50% → 60%", "50% → 64%", "50% → 75%", "50% → 75%"]
+  expect texts(tab, ".turns p")[2..] == ["Zoe earned a match point", "Mia earned a match point"]
+  expect texts(tab, ".turns small")[2] == "Match tiebreak, Mia serving at 8–8"
+}
+
+test "the chart draws each chance and each stake, and reads out the point that's chosen" {
+  tab = report_of_close_tiebreak()
+  line = tab.attribute(css(".side-player polyline"), "points") else ""
+  expect line.starts_with("0,50 1,40.7 2,50 ") and line.ends_with(" 16,50 17,75 18,50 19,25 20,0")
+  expect tab.count(css(".stakes .side-player")) == 11
+  expect tab.attribute(css(".stakes rect:nth-child(15)"), "height") == "75"
+  expect tab.attribute(css(".stakes rect:nth-child(18)"), "height") == "100"
+  marker = tab.attribute(css(".chart .marker", text: "3"), "style") else ""
+  expect marker.contains("left: 85%") and marker.contains("top: 75%")
+  tab.type("Point to inspect", "18")
+  expect texts(tab, "figcaption")
+    == ["Match tiebreak, Zoe serving at 9–8. Mia won it: 25% → 50%, with 50% at stake."]
+}

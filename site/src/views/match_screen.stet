@@ -6,7 +6,9 @@ import ../rules/correction { Correction }
 import ../rules/odds { Odds }
 import ../rules/scorecard { Preview, Scorecard }
 import ../rules/tennis_match { Match }
+import ../rules/weights { weigh }
 import ./chances { Chances, Strengths }
+import ./chart { Chart }
 import ./point_editor { PointEditor }
 import ./point_log { PointLog }
 import ./preview_dialog { PreviewDialog }
@@ -24,6 +26,7 @@ pub view MatchScreen(current: Match) {
   live format = current.card.setup.format
   live strengths = current.strengths
   live odds = Odds(@format, @strengths)
+  live points = weigh(@timeline.plays, @odds)
 
   fn correct(seen: Scorecard, correction: Correction) {
     var preview: Preview? = none
@@ -73,6 +76,7 @@ pub view MatchScreen(current: Match) {
             <section class="panel">
               <h2>"Chance of winning"</h2>
               <Chances score={@timeline.score} odds={@odds} names={names}/>
+              <Chart points={@points} numbered={[]} names={names}/>
             </section>
             <Strengths strengths={@strengths} names={names}/>
           </div>
@@ -83,7 +87,7 @@ pub view MatchScreen(current: Match) {
           names={names}
           on.open={@open_dialog = :point(card, value)}
         />
-        :report => <Report current={current} timeline={@timeline}/>
+        :report => <Report current={current} timeline={@timeline} points={@points}/>
       }
     </tabs.Panel>
     match @open_dialog {

@@ -1,17 +1,26 @@
 import ../rules/tennis_match { Match }
 import ../rules/timeline { Timeline }
+import ../rules/weights { Weighed }
 import ./break_chances { BreakChances }
+import ./chances { Strengths }
 import ./figures_table { FiguresTable }
+import ./turning_points { TurningPoints }
 
-pub view Report(current: Match, timeline: Timeline) {
+pub view Report(current: Match, timeline: Timeline, points: [Weighed]) {
   names = current.names
 
   if timeline.plays.is_empty() {
     <p class="panel muted">"The report begins with the first point."</p>
   } else {
-    <div class="two-columns">
-      <FiguresTable plays={timeline.plays} names={names}/>
-      <BreakChances plays={timeline.plays} names={names}/>
+    <div class="column">
+      <TurningPoints timeline={timeline} points={points} names={names}/>
+      <div class="two-columns">
+        <FiguresTable plays={timeline.plays} names={names}/>
+        <div class="column">
+          <BreakChances plays={timeline.plays} names={names}/>
+          <Strengths strengths={current.strengths} names={names}/>
+        </div>
+      </div>
     </div>
   }
 }

@@ -1,0 +1,79 @@
+// The sentences in which a report tells the match.
+import ./calls { sets_text, tally_text }
+import ./games { finished_sets }
+import ./point { Ending }
+import ./side { Names }
+import ./timeline { Play, Timeline }
+import ./weights { Weighed, certain, chance_for, percent_text }
+
+// A winner whose chance was ever below this has made a comeback.
+const comeback_below = certain / 3
+
+pub fn headline(timeline: Timeline, names: Names) -> Text {
+  (score, sets) = (timeline.score, finished_sets(timeline.plays))
+  if score.winner() is some(winner) {
+    return "{names.get(winner)} beat {names.get(winner.other())} {sets_text(sets, winner)}"
+  }
+
+  this_set = if score.is_match_tiebreak() {
+    "[{tally_text(score.points, :player)}]"
+  } else {
+    tally_text(score.games, :player)
+  }
+
+  so_far = "{sets_text(sets, :player)} {this_set}"
+  "{names.player} v {names.opponent}, {so_far.trim()} so far"
+}
+
+pub fn comeback(points: [Weighed], names: Names) -> Text? {
+  winner = try (try points.last()).play.after().winner()
+  lowest = try points.map(point => chance_for(winner, point.before)).min()
+  saved = points.count(point => point.play.before.prize_for(winner.other()) == :whole_match)
+
+  var feats = List<Text>()
+  if lowest < comeback_below {
+    feats.push("came back from a chance of {percent_text(lowest)}")
+  }
+
+  if saved > 0 {
+    feats.push("saved {saved.with_noun("match point", "match points")}")
+  }
+
+  if feats.is_empty() { none } else { "{names.get(winner)} {feats.join(" and ")}." }
+}
+
+pub fn what_happened(play: Play, names: Names) -> Text {
+  how = if play.ending() is some(ending) { ending_phrase(ending) } else { "" }
+  "{names.get(play.point.winner)} {deed(play)}{how}"
+}
+
+table ending_phrase(ending: Ending) -> Str {
+  :ace          => " with an ace"
+  :winner       => " with a winner"
+  :error        => " on an error"
+  :double_fault => " on a double fault"
+}
+
+fn deed(play: Play) -> Str {
+  denied = play.before.prize_for(play.point.winner.other())
+  match (play.prize(), denied) {
+    (:whole_match, _) => "won the match"
+    (_, :whole_match) => "saved a match point"
+    (:set, _) => "took the set"
+    (_, :set) => "saved a set point"
+    (:game, _) => if play.server_won() { "held serve" } else { "broke serve" }
+    (_, :game) => if play.server_won() { "saved a break point" } else { "saved a game point" }
+    else => lesser_deed(play)
+  }
+}
+
+// This is for a point on which no game could have ended.
+fn lesser_deed(play: Play) -> Str {
+  match (play.after().prize_for(play.point.winner), play.server_won()) {
+    (:whole_match, _) => "earned a match point"
+    (:set, _) => "earned a set point"
+    (:game, false) => "earned a break point"
+    (_, true) => "won a point on serve"
+    else => if play.before.is_tiebreak() { "took a mini-break" } else { "won a point on return" }
+  }
+}

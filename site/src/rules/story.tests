@@ -1,0 +1,19 @@
+import ./helpers { games_all, love_games, names, timeline_of }
+
+fn last_deed(letters: Str) -> Text {
+  deed(timeline_of(letters).plays.last() else panic("no points"))
+}
+
+test "a headline gives the winner's games first, or the player's until there is one" {
+  expect headline(timeline_of(love_games("poooooo oooooo")), names) == "Zoe beat Mia 6–1 6–0"
+  expect headline(timeline_of(love_games("poooooo p")), names) == "Mia v Zoe, 1–6 1–0 so far"
+}
+
+test "a point is told by what it won or saved" {
+  expect last_deed("pppp") == "held serve" and last_deed("oooo") == "broke serve"
+  expect last_deed("ooop") == "saved a break point" and last_deed("pppo") == "saved a game point"
+  expect last_deed("ooo") == "earned a break point" and last_deed("ppp") == "won a point on serve"
+  expect last_deed(games_all(6) + "o") == "took a mini-break"
+  expect last_deed(games_all(6) + "oooooo p") == "saved a set point"
+  expect last_deed("p".repeat(24)) == "took the set"
+}

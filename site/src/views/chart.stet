@@ -1,0 +1,127 @@
+// The player's chance after every point, above a bar for how much each point mattered. In both
+// drawings a point is one unit wide, and the height runs from 0 at the top to 100.
+import ../rules/calls
+import ../rules/side { Names, Side }
+import ../rules/weights { Weighed, as_percent, chance_for, percent_text }
+
+fn depth(chance: Int) -> F64 { ((100.0 - as_percent(chance)) * 10.0).round() / 10.0 }
+
+fn percent_across(position: Int, points: [Weighed]) -> F64 {
+  F64(position) * 100.0 / F64(points.size)
+}
+
+fn line_through(points: [Weighed]) -> Text {
+  first = points.first() else return ""
+  "0,{depth(first.before)} " + points.map(it => "{it.play.index + 1},{depth(it.after)}").join(" ")
+}
+
+pub fn swing_text(point: Weighed) -> Text {
+  winner = point.play.point.winner
+  "{percent_text(chance_for(winner, point.before))} → {percent_text(chance_for(winner, point.after))}"
+}
+
+// The points in `numbered` get a marker each.
+pub view Chart(points: [Weighed], numbered: [Weighed], names: Names) {
+  var pointed_at: Int? = none
+
+  fn point_at(event: PointerEvent) {
+    @pointed_at = (event.x / event.width * F64(points.size)).to_int_clamped(0, points.size - 1)
+  }
+
+  if points.is_empty() { return }
+
+  chosen = points.get(@pointed_at else -1)
+
+  <figure class="chart">
+    <div class="plot" on.pointerdown={point_at(event)} on.pointermove={point_at(event)}>
+      <div class="halves">
+        for side in Side.all {
+          <Half side={side} points={points} name={names.get(side)}/>
+        }
+        for i, point in numbered key i {
+          <span
+            class="marker side-{point.play.point.winner.name}"
+            aria-hidden="true"
+            style.left="{percent_across(point.play.index + 1, points)}%"
+            style.top="{depth(point.after)}%"
+          >
+            "{i + 1}"
+          </span>
+        }
+      </div>
+      <Stakes points={points}/>
+      <SetLabels points={points}/>
+      if chosen is some(point) {
+        <span
+          class="cursor"
+          style.left="{percent_across(point.play.index, points)}%"
+          style.width="{percent_across(1, points)}%"
+        ></span>
+      }
+    </div>
+    <input
+      class="sr-only"
+      type="range"
+      aria-label="Point to inspect"
+      min="1"
+      max={points.size}
+      value={(@pointed_at else 0) + 1}
+      on.input={@pointed_at = value - 1}
+    />
+    <figcaption aria-live="polite">
+      if chosen is some(point) {
+        <b>"{calls.situation(point.play.before, names)}. "</b>
+        "{names.get(point.play.point.winner)} won it: {swing_text(point)}, "
+        "with {percent_text(point.importance)} at stake."
+      } else {
+        "The line is the chance of winning, and the bars show how much each point mattered. "
+        "Touch one to read it."
+      }
+    </figcaption>
+  </figure>
+}
+
+// Each side draws the whole line in its own color, and shows just the half where it's the favorite.
+view Half(side: Side, points: [Weighed], name: Str) {
+  live line = line_through(points)
+
+  <div class="half side-{side.name}">
+    <svg
+      viewBox="0 {if side == :player { 0 } else { 50 }} {points.size} 50"
+      preserveAspectRatio="none"
+      aria-hidden="true"
+    >
+      <polygon points="0,50 {@line} {points.size},50"/>
+      <polyline points={@line}/>
+    </svg>
+    <span>"{name} favored"</span>
+  </div>
+}
+
+view Stakes(points: [Weighed]) {
+  live tallest = max(1, points.map(point => point.importance).max() else 0)
+
+  <svg class="stakes" viewBox="0 0 {points.size} 100" preserveAspectRatio="none" aria-hidden="true">
+    for i, point in points key i {
+      height = (point.importance * 100).ceil_div(@tallest)
+      <rect
+        class="side-{point.play.point.winner.name}"
+        x={F64(i) + 0.15}
+        y={100 - height}
+        width="0.7"
+        height={height}
+      />
+    }
+  </svg>
+}
+
+view SetLabels(points: [Weighed]) {
+  for i, point in points key i {
+    score = point.play.before
+    if score.games.total() + score.points.total() == 0 {
+      <span class="set" style.left="{percent_across(i, points)}%">
+        "Set {score.sets.total() + 1}"
+      </span>
+    }
+  }
+}

@@ -1,0 +1,31 @@
+import ../rules/calls
+import ../rules/side { Names }
+import ../rules/story
+import ../rules/timeline { Timeline }
+import ../rules/weights { Weighed, turning_points }
+import ./chart { Chart, swing_text }
+
+pub view TurningPoints(timeline: Timeline, points: [Weighed], names: Names) {
+  live turns = turning_points(points)
+
+  <section class="story night">
+    <header>
+      <h2>{story.headline(timeline, names)}</h2>
+      if story.comeback(points, names) is some(sentence) { <p>{sentence}</p> }
+    </header>
+    <Chart points={points} numbered={@turns} names={names}/>
+    <h3>
+      if timeline.score.is_over() { "Where it turned" } else { "Where it has turned so far" }
+    </h3>
+    <ol class="turns">
+      for i, point in @turns key i {
+        <li class="side-{point.play.point.winner.name}">
+          <span class="marker" aria-hidden="true">"{i + 1}"</span>
+          <b>{swing_text(point)}</b>
+          <p>{story.what_happened(point.play, names)}</p>
+          <small>{calls.situation(point.play.before, names)}</small>
+        </li>
+      }
+    </ol>
+  </section>
+}
