@@ -85,3 +85,22 @@ test "the chart draws each chance and each stake, and reads out the point that's
   expect texts(tab, "figcaption")
     == ["Match tiebreak, Zoe serving at 9–8. Mia won it: 25% → 50%, with 50% at stake."]
 }
+
+test "the report says how the player fared on the biggest points" {
+  tab = report_of_close_tiebreak()
+  expect texts(tab, ".big-points dd") == ["75% 3/4", "50% 8/16"]
+  expect rows(tab, ".big-points", 3) == [
+    "17 | Zoe earned a match point Match tiebreak, Mia serving at 8–8 | 50%",
+    "18 | Mia saved a match point Match tiebreak, Zoe serving at 9–8 | 50%",
+    "19 | Mia earned a match point Match tiebreak, Zoe serving at 9–9 | 50%",
+    "20 | Mia won the match with a winner Match tiebreak, Mia serving at 10–9 | 50%",
+  ]
+  expect tab.has_text(
+    css(".verdict"),
+    "Mia won 3 of the 4 points with most at stake, more than the 2.0 ",
+  )
+
+  // She served two of the four, so she's now expected to win 0.9 + 0.5 + 0.5 + 0.9 of them.
+  tab.type("Mia’s serve strength", "90")
+  expect tab.has_text(css(".verdict"), "close to the 2.8 ")
+}

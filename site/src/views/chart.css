@@ -25,7 +25,7 @@ rect { fill: var(--side); }
   align-items: end;
   overflow: hidden;
   border-left: 1px solid rgb(128 128 128 / 45%);
-  color: light-dark(#625c54, #b0cabf);
+  opacity: 0.8;
   font-size: 0.72rem;
   text-indent: 0.3rem;
   white-space: nowrap;

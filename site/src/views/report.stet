@@ -1,6 +1,7 @@
 import ../rules/tennis_match { Match }
 import ../rules/timeline { Timeline }
 import ../rules/weights { Weighed }
+import ./big_points { BigPoints }
 import ./break_chances { BreakChances }
 import ./chances { Strengths }
 import ./figures_table { FiguresTable }
@@ -15,10 +16,13 @@ pub view Report(current: Match, timeline: Timeline, points: [Weighed]) {
     <div class="column">
       <TurningPoints timeline={timeline} points={points} names={names}/>
       <div class="two-columns">
-        <FiguresTable plays={timeline.plays} names={names}/>
+        <div class="column">
+          <BigPoints points={points} names={names}/>
+          <Strengths strengths={current.strengths} names={names}/>
+        </div>
         <div class="column">
           <BreakChances plays={timeline.plays} names={names}/>
-          <Strengths strengths={current.strengths} names={names}/>
+          <FiguresTable plays={timeline.plays} names={names}/>
         </div>
       </div>
     </div>
