@@ -3,8 +3,11 @@ import page
 import router
 import storage
 import widgets/toasts
+import ./rules/sample { sample_match }
 import ./rules/scorecard { Scorecard }
 import ./rules/tennis_match { Match }
+
+pub const sample_id = "sample"
 
 pub table Tab | label: Str {
   score       | "Score"
@@ -16,13 +19,23 @@ pub live saved = storage.records<Match>("matches")
 pub live open_id = router.query("match") else ""
 pub live open_tab = Tab.from_name(router.query("tab") else "") else :score
 
-pub fn show(tab: Tab) { router.replace("?match={@open_id}&tab={tab.name}") }
+pub fn address(id: Str, tab: Tab) -> Href { "?match={id}&tab={tab.name}" }
+
+pub fn show(tab: Tab) { router.replace(address(@open_id, tab)) }
 
 pub fn add_and_open(take added: Match) {
   id = page.uuid()
   @saved.set(id, added)
-  router.push("?match={id}")
+  router.push(address(id, :score))
 }
+
+// The sample is put back as it was each time, so it's safe to try corrections on.
+pub fn open_sample() {
+  @saved.set(sample_id, sample_match(Clock.now()))
+  router.push(address(sample_id, :report))
+}
+
+pub fn delete(id: Str) { @saved.remove(id) }
 
 pub fn change_open(make_change: fn(edit Match)) { @saved.change(@open_id, make_change) }
 

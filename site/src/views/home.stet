@@ -1,6 +1,12 @@
 import ../matches
+import ../rules/odds { Odds }
+import ../rules/sample { sample_match }
 import ../rules/scorecard { Scorecard }
+import ../rules/story
 import ../rules/tennis_match { Match }
+import ../rules/weights { turning_points, weigh }
+import ./chart { Chart }
+import ./match_list { MatchList }
 import ./setup_form { Choices, SetupForm }
 
 fn start(choices: Choices) {
@@ -20,6 +26,7 @@ pub view Home() {
         "Tap who won each point. This page calls the score, the server and the changes of ends, "
         "and afterward shows you where the match turned."
       </p>
+      <Sample/>
     </header>
     <section class="panel">
       <h2>"New match"</h2>
@@ -29,6 +36,28 @@ pub view Home() {
       <SetupForm initial={Choices {}} on.choose={start(value)}>
         <button class="primary start">"Start scoring"</button>
       </SetupForm>
+      <p class="hint">"Matches are saved in this browser, and aren’t sent anywhere."</p>
+      if matches.saved.is_unavailable or not matches.saved.unreadable.is_empty() {
+        <p class="alert warning">
+          "Some of the matches that are saved in this browser couldn’t be read."
+        </p>
+      }
     </section>
+    if not matches.saved.all.is_empty() { <MatchList/> }
   </main>
+}
+
+view Sample() {
+  var sample = sample_match(Clock.now())
+  live timeline = @sample.card.timeline()
+  live points = weigh(@timeline.plays, Odds(@sample.card.setup.format, @sample.strengths))
+
+  <div class="sample">
+    <p>
+      <b>"{story.headline(@timeline, @sample.names)}. "</b>
+      {story.comeback(@points, @sample.names) else ""}
+    </p>
+    <Chart points={@points} numbered={turning_points(@points)} names={@sample.names}/>
+    <button on.click={matches.open_sample()}>"Explore this sample match"</button>
+  </div>
 }

@@ -1,0 +1,48 @@
+import test_tabs { css, open_tab, wait }
+import ./driver { board, start_match, tap, texts }
+
+with test_tabs
+
+test "matches are listed newest first, and each keeps its own points" {
+  tab = start_match()
+  tap(tab, "pppp o")
+  tab.click("All matches")
+  wait(1m)
+  tab.click("Start scoring")
+  tab.back()
+  expect texts(tab, ".saved b") == ["Player v Opponent, 0–0 so far", "Mia v Zoe, 1–0 so far"]
+  tab.click(css(".saved li:last-child a"))
+  expect board(tab) == "1 0 / 0 15*"
+}
+
+test "a match is deleted only after a yes" {
+  tab = start_match()
+  tab.click("All matches")
+  tab.click("Delete Mia v Zoe, 0–0 so far")
+  tab.click("Cancel")
+  expect tab.is_visible("Your matches")
+  tab.click("Delete Mia v Zoe, 0–0 so far")
+  tab.click("Delete")
+  tab.reload()
+  expect not tab.is_visible("Your matches")
+}
+
+test "the sample opens at its report, and is listed just once" {
+  tab = open_tab("/")
+  for _ in 0..2 {
+    tab.click("Explore this sample match")
+    expect texts(tab, ".story h2") == ["Mia beat Zoe 4–6 7–6(7) 6–4"]
+    tab.click("All matches")
+  }
+
+  expect texts(tab, ".saved small") == ["Sample match · Best of three sets"]
+}
+
+test "a saved match that can't be read is mentioned, and left alone" {
+  tab = open_tab("/")
+  tab.store_file("matches/damaged", "not a match".bytes)
+  tab.reload()
+  expect tab.is_visible("Some of the matches that are saved in this browser couldn’t be read.")
+  tab.click("Start scoring")
+  expect tab.stored_file("matches/damaged") is not none
+}
