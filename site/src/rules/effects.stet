@@ -28,6 +28,8 @@ pub fn game_winner(reading: Reading?) -> Side? {
   if reading?.role is some(:wins(_, side)) { side } else { none }
 }
 
+fn ends_set(reading: Reading?) -> Bool { reading?.role is some(:wins(:set | :whole_match, _)) }
+
 fn Comparison.is_changed(self) -> Bool {
   @before?.winner != @after?.winner or @before?.role != @after?.role
 }
@@ -59,10 +61,16 @@ pub fn consequences(preview: Preview, names: Names) -> List<Text> {
   reversed = points.count(it => are_opposite(game_winner(it.before), game_winner(it.after)))
   new_servers = points.count(it => are_opposite(it.before?.server, it.after?.server))
   revived = points.count(it => it.before?.role == :left_over and it.after?.server is not none)
+  moved_sets = points.any(it => ends_set(it.before) != ends_set(it.after))
   leftovers = preview.after.leftovers().size
 
   [
     result_change(preview, names),
+    if moved_sets and preview.correction is :set_up(_) {
+      "The sets end in different places."
+    } else {
+      none
+    },
     counted(ends_lost, "game no longer ends where it did.", "games no longer end where they did."),
     counted(ends_added, "game ends on a new point.", "games end on new points."),
     counted(reversed, "game goes to the other player.", "games go to the other player."),

@@ -41,3 +41,9 @@ test "removing a point can reopen the match" {
     "2 leftover points count again.",
   ]
 }
+
+test "a new format can move the end of a set and of no game" {
+  preview = preview_of(love_games("pppp"), :set_up(Setup {}))
+  expect consequences(preview, names)
+    == ["The match is no longer finished.", "The sets end in different places."]
+}

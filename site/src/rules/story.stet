@@ -1,10 +1,10 @@
 // The sentences in which a report tells the match.
-import ./calls { sets_text, tally_text }
+import ./calls { sets_text, situation, tally_text }
 import ./games { finished_sets }
 import ./point { Ending }
 import ./side { Names }
 import ./timeline { Play, Timeline }
-import ./weights { Weighed, certain, chance_for, percent_text }
+import ./weights { Weighed, certain, chance_for, percent_text, turning_points }
 
 // A winner whose chance was ever below this has made a comeback.
 const comeback_below = certain / 3
@@ -40,6 +40,24 @@ pub fn comeback(points: [Weighed], names: Names) -> Text? {
   }
 
   if feats.is_empty() { none } else { "{names.get(winner)} {feats.join(" and ")}." }
+}
+
+// The match in a few lines, to paste into a message.
+pub fn summary(timeline: Timeline, points: [Weighed], names: Names) -> Text {
+  var lines: List<Text> = [headline(timeline, names)]
+  if comeback(points, names) is some(sentence) { lines.push(sentence) }
+  for point in turning_points(points) {
+    told = "{situation(point.play.before, names)}: {what_happened(point.play, names)}"
+    lines.push("• {told} (chance of winning {swing_text(point)})")
+  }
+
+  lines.join("\n")
+}
+
+// What a point did for the chance of the side that won it.
+pub fn swing_text(point: Weighed) -> Text {
+  winner = point.play.point.winner
+  [point.before, point.after].map(chance => percent_text(chance_for(winner, chance))).join(" → ")
 }
 
 pub fn what_happened(play: Play, names: Names) -> Text {

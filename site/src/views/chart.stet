@@ -2,7 +2,8 @@
 // drawings a point is one unit wide, and the height runs from 0 at the top to 100.
 import ../rules/calls
 import ../rules/side { Names, Side }
-import ../rules/weights { Weighed, as_percent, chance_for, percent_text }
+import ../rules/story { swing_text }
+import ../rules/weights { Weighed, as_percent, percent_text }
 
 fn depth(chance: Int) -> F64 { ((100.0 - as_percent(chance)) * 10.0).round() / 10.0 }
 
@@ -13,11 +14,6 @@ fn percent_across(position: Int, points: [Weighed]) -> F64 {
 fn line_through(points: [Weighed]) -> Text {
   first = points.first() else return ""
   "0,{depth(first.before)} " + points.map(it => "{it.play.index + 1},{depth(it.after)}").join(" ")
-}
-
-pub fn swing_text(point: Weighed) -> Text {
-  winner = point.play.point.winner
-  "{percent_text(chance_for(winner, point.before))} → {percent_text(chance_for(winner, point.after))}"
 }
 
 // The points in `numbered` get a marker each.

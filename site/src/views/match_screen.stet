@@ -1,22 +1,25 @@
 // One match, with its tabs. Every correction comes through here, whichever tab it starts from.
-import icons { Icon }
+import widgets/dialog
 import widgets/tabs
 import ../matches { Tab }
 import ../rules/correction { Correction }
 import ../rules/odds { Odds }
 import ../rules/scorecard { Preview, Scorecard }
+import ../rules/story
 import ../rules/tennis_match { Match }
 import ../rules/weights { weigh }
 import ./chances { Chances, Strengths }
 import ./chart { Chart }
+import ./match_header { MatchHeader }
 import ./point_editor { PointEditor }
 import ./point_log { PointLog }
 import ./preview_dialog { PreviewDialog }
 import ./report { Report }
 import ./scoring { Scoring }
+import ./setup_form { Choices, SetupForm }
 
 // A dialog keeps the card that it was opened on, since another tab may change the saved one.
-type OpenDialog = point(Scorecard, Size) | preview(Preview)
+type OpenDialog = point(Scorecard, Size) | preview(Preview) | settings(Scorecard)
 
 pub view MatchScreen(current: Match) {
   var open_dialog: OpenDialog? = none
@@ -39,6 +42,11 @@ pub view MatchScreen(current: Match) {
     close()
   }
 
+  fn save_settings(seen: Scorecard, choices: Choices) {
+    matches.change_open(it => it.names = choices.names)
+    correct(seen, :set_up(choices.setup))
+  }
+
   fn close() { @open_dialog = none }
 
   fn undo() {
@@ -52,7 +60,11 @@ pub view MatchScreen(current: Match) {
   (card, names) = (current.card, current.names)
 
   <main>
-    <Header current={current}/>
+    <MatchHeader
+      current={current}
+      summary={story.summary(@timeline, @points, names)}
+      on.settings={@open_dialog = :settings(card)}
+    />
     <tabs.Tabs
       id="parts"
       aria-label="Parts of the match"
@@ -104,24 +116,26 @@ pub view MatchScreen(current: Match) {
         on.accept={accept(preview)}
         on.close={close()}
       />
+      some(:settings(seen)) => <Settings
+        initial={Choices { names, setup: seen.setup }}
+        on.choose={save_settings(seen, value)}
+        on.close={close()}
+      />
       none => {}
     }
   </main>
 }
 
-view Header(current: Match) {
-  title = "{current.names.player} v {current.names.opponent}"
-
-  <title>"{title} · Tennis Point by Point"</title>
-  <header>
-    <a class="button ghost icon" href="?" aria-label="All matches">
-      <Icon name={icons.arrow_left}/>
-    </a>
-    <hgroup>
-      <h1 class="one-line">{title}</h1>
-      <p class="one-line">{current.card.setup.format.label()}</p>
-    </hgroup>
-  </header>
+view Settings(initial: Choices, on.choose: Choices, on.close) {
+  <dialog.Dialog aria-label="Names and format" on.close={on.close()}>
+    <div class="stack">
+      <h2>"Names and format"</h2>
+      <SetupForm initial={initial} on.choose={on.choose(value)}>
+        <button type="button" on.click={on.close()}>"Cancel"</button>
+        <button class="primary">"Save"</button>
+      </SetupForm>
+    </div>
+  </dialog.Dialog>
 }
 
 view LeftoverNotice(count: Int) {

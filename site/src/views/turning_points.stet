@@ -3,7 +3,7 @@ import ../rules/side { Names }
 import ../rules/story
 import ../rules/timeline { Timeline }
 import ../rules/weights { Weighed, turning_points }
-import ./chart { Chart, swing_text }
+import ./chart { Chart }
 
 pub view TurningPoints(timeline: Timeline, points: [Weighed], names: Names) {
   live turns = turning_points(points)
@@ -21,7 +21,7 @@ pub view TurningPoints(timeline: Timeline, points: [Weighed], names: Names) {
       for i, point in @turns key i {
         <li class="side-{point.play.point.winner.name}">
           <span class="marker" aria-hidden="true">"{i + 1}"</span>
-          <b>{swing_text(point)}</b>
+          <b>{story.swing_text(point)}</b>
           <p>{story.what_happened(point.play, names)}</p>
           <small>{calls.situation(point.play.before, names)}</small>
         </li>
