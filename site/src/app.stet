@@ -3,10 +3,15 @@ import widgets/dialog
 import widgets/toasts
 import widgets/tooltips
 import ./matches
+import ./screen_lock
 import ./views/home { Home }
 import ./views/match_screen { MatchScreen }
+import ./voice { BrowserVoice, Voice }
 
-const config = site.Config { base: "./" }
+// Many courts have no signal, so the page is kept for use offline.
+const config = site.Config { base: "./", offline: site.Offline {} }
+
+with Voice = BrowserVoice {}
 
 view Page() at "/" {
   if matches.saved.all.get(matches.open_id) is some(current) {

@@ -36,7 +36,7 @@ fn set_text(set: SetResult, first: Side) -> Text {
 
 // What's called after the latest point.
 pub fn call(timeline: Timeline, names: Names) -> Text {
-  play = timeline.plays.last() else return "Ready? Play."
+  play = timeline.plays.last() else return "Ready? Play"
   winner = names.get(play.point.winner)
   match play.prize() {
     :point if play.before.is_tiebreak() => standing(timeline.score.points, names)
@@ -82,6 +82,11 @@ pub fn instructions(timeline: Timeline, names: Names) -> List<Text> {
   }
 
   said
+}
+
+// A voice would read the dash in a score as "to" or "minus".
+pub fn spoken(timeline: Timeline, names: Names) -> Text {
+  ([call(timeline, names)] + instructions(timeline, names)).join(". ").replace("–", " ")
 }
 
 // What the next point would win for this side, if it's anything special.

@@ -2,6 +2,7 @@ import icons { Icon }
 import widgets/menus
 import widgets/toasts
 import ../rules/tennis_match { Match }
+import ../voice
 
 action copy_summary(summary: Text) {
   skip if running
@@ -25,6 +26,15 @@ pub view MatchHeader(current: Match, summary: Str, on.settings) {
       <h1 class="one-line">{title}</h1>
       <p class="one-line">{current.card.setup.format.label()}</p>
     </hgroup>
+    <button
+      class="ghost icon"
+      aria-label="Call the score aloud"
+      data-tip="Call the score aloud"
+      aria-pressed={voice.is_on}
+      on.click={voice.toggle()}
+    >
+      <Icon name={if voice.is_on { icons.volume_2 } else { icons.volume_x }}/>
+    </button>
     <menus.Menu class="ghost icon" aria-label="More">
       view label() { <Icon name={icons.ellipsis}/> }
       <menus.MenuItem on.click={on.settings()}>"Change names or format"</menus.MenuItem>

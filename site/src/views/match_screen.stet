@@ -1,6 +1,8 @@
 // One match, with its tabs. Every correction comes through here, whichever tab it starts from.
 import widgets/dialog
+import widgets/shortcuts
 import widgets/tabs
+import ../keys
 import ../matches { Tab }
 import ../rules/correction { Correction }
 import ../rules/odds { Odds }
@@ -23,6 +25,7 @@ type OpenDialog = point(Scorecard, Size) | preview(Preview) | settings(Scorecard
 
 pub view MatchScreen(current: Match) {
   var open_dialog: OpenDialog? = none
+  var listener = shortcuts.Listener()
   live timeline = current.card.timeline()
 
   // The odds are slow to work out, so they follow just these two values and not every point.
@@ -52,14 +55,24 @@ pub view MatchScreen(current: Match) {
   fn undo() {
     if current.card.is_second_serve {
       matches.change_open(it => it.card.take_back_fault())
-    } else {
+    } else if current.card.can_undo() {
       correct(current.card, :remove(current.card.points.size - 1))
+    }
+  }
+
+  fn press(key: KeyEvent) {
+    if key.repeat or matches.open_tab != :score { return }
+    pressed = @listener.press(key, keys.commands(current.names)) else return
+    match pressed {
+      :award(side) => matches.change_open(it => it.card.award(side))
+      :fault => matches.change_open(it => it.card.fault())
+      :undo => undo()
     }
   }
 
   (card, names) = (current.card, current.names)
 
-  <main>
+  <main on.keydown={press(event)}>
     <MatchHeader
       current={current}
       summary={story.summary(@timeline, @points, names)}
@@ -92,6 +105,7 @@ pub view MatchScreen(current: Match) {
             </section>
             <Strengths strengths={@strengths} names={names}/>
           </div>
+          <shortcuts.Sheet class="keys" commands={keys.commands(names)}/>
         </div>
         :points => <PointLog
           card={card}

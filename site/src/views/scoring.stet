@@ -8,6 +8,7 @@ import ../rules/point { Point }
 import ../rules/side { Names, Side }
 import ../rules/tennis_match { Match }
 import ../rules/timeline { Play, Timeline }
+import ../voice { Voice }
 import ./court { Court }
 import ./ending_picker { EndingPicker }
 import ./scoreboard { Scoreboard }
@@ -67,6 +68,15 @@ view LastPoint(play: Play, names: Names, on.correct: Correction) {
 }
 
 view Call(timeline: Timeline, names: Names, is_second_serve: Bool) {
+  live words = if is_second_serve { "Second serve" } else { calls.spoken(timeline, names) }
+
+  task speak {
+    run while voice.is_on
+    restart on @words
+
+    Voice.say(@words)
+  }
+
   <div class="umpire" role="status">
     <p class="call">{calls.call(timeline, names)}</p>
     <p class="instructions">

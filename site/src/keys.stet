@@ -1,0 +1,14 @@
+// The keyboard's way to score, for someone with a laptop or a video of the match.
+import widgets/shortcuts { Command }
+import ./rules/side { Names, Side }
+
+pub type KeyAction = award(Side) | fault | undo
+
+pub fn commands(names: Names) -> List<Command<KeyAction>> {
+  [
+    Command { id: KeyAction.award(:player), label: "Point for {names.player}", keys: "1" },
+    Command { id: KeyAction.award(:opponent), label: "Point for {names.opponent}", keys: "2" },
+    Command { id: KeyAction.fault, label: "Note a fault", keys: "f" },
+    Command { id: KeyAction.undo, label: "Take it back", keys: "u" },
+  ]
+}

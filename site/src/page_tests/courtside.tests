@@ -1,0 +1,42 @@
+import test_tabs
+import ../voice { Voice }
+import ./driver { board, start_match, tap }
+
+data SilentVoice {}
+
+SilentVoice is Voice {
+  fn say(self, _words: Str) {}
+}
+
+test "the score is called aloud only while that's switched on"
+    with test_tabs, Voice = SilentVoice {} {
+  tab = start_match()
+  tap(tab, "ppp")
+  tab.click("Call the score aloud")
+  tab.click("Fault")
+  tap(tab, "p")
+  tab.click("Winner")
+  tab.click("Call the score aloud")
+  tap(tab, "p")
+  expect Voice.say.calls.map(call => call.args.words)
+    == ["Forty love", "Second serve", "Game Mia. 1 0 Mia. Change ends. Zoe to serve"]
+}
+
+test "keys score once for each press, and only on the scoring tab" with test_tabs {
+  tab = start_match()
+  for key in ["u", "1", "f", "f", "2", "2", "u"] { tab.press(key) }
+  expect board(tab) == "0 15* / 0 30"
+  tab.key_down("1")
+  tab.key_repeat("1")
+  tab.key_up("1")
+  tab.click("Points")
+  tab.press("1")
+  tab.click("Score")
+  expect board(tab) == "0 30* / 0 30"
+}
+
+test "keys do nothing behind a preview" with test_tabs {
+  tab = start_match()
+  for key in ["1", "1", "1", "1", "u", "2", "u", "escape"] { tab.press(key) }
+  expect board(tab) == "1 0 / 0 0*"
+}
