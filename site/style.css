@@ -36,6 +36,9 @@ button { touch-action: manipulation; }
 }
 
 .panel h2 { font: 600 1.45rem / 1.2 var(--font-heading); }
+.panel table { font-size: 0.92rem; }
+.panel tr { --row-background: var(--panel); }
+.panel th { background: var(--panel); }
 .night { color-scheme: dark; border-radius: 1.1rem; background: var(--night); color: white; }
 .one-line { min-width: 0; overflow: hidden; text-overflow: ellipsis; white-space: nowrap; }
 .buttons { display: flex; flex-wrap: wrap; justify-content: end; gap: 0.5rem; }

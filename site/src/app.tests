@@ -69,3 +69,20 @@ test "a format can be adjusted" {
 test "an address for a match that isn't here says so" {
   expect open_tab("/?match=gone").is_visible("That match isn’t saved in this browser.")
 }
+
+test "on a small phone everything fits, and the big buttons stay put" {
+  set_time_limit(120s)
+  tab = open_tab("/")
+  tab.resize(360, 640)
+  name = "Alexandra Wojciechowska"
+  tab.type("Your player", name)
+  tab.click("Start scoring")
+  button = tab.bounding_box("Point to {name}")
+  expect button.y + button.height < 640.0
+  for _ in 0..4 { tab.press("1") }
+  expect tab.bounding_box("Point to {name}") == button
+  for screen in ["Score", "Points", "Report", "All matches"] {
+    tab.click(screen)
+    expect not tab.overflows_horizontally(css("html"))
+  }
+}

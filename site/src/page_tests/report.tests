@@ -79,8 +79,8 @@ test "the chart draws each chance and each stake, and reads out the point that's
   expect tab.count(css(".stakes .side-player")) == 11
   expect tab.attribute(css(".stakes rect:nth-child(15)"), "height") == "75"
   expect tab.attribute(css(".stakes rect:nth-child(18)"), "height") == "100"
-  marker = tab.attribute(css(".chart .marker", text: "3"), "style") else ""
-  expect marker.contains("left: 85%") and marker.contains("top: 75%")
+  third_dot = css(".leaders circle.side-opponent")
+  expect tab.attribute(third_dot, "cx") == "85%" and tab.attribute(third_dot, "cy") == "75%"
   tab.type("Point to inspect", "18")
   expect texts(tab, "figcaption")
     == ["Match tiebreak, Zoe serving at 9–8. Mia won it: 25% → 50%, with 50% at stake."]

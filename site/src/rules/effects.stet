@@ -34,12 +34,15 @@ fn Comparison.is_changed(self) -> Bool {
   @before?.winner != @after?.winner or @before?.role != @after?.role
 }
 
-// The points from the start of the first game that's affected.
+// The points from the start of the first game that's affected, to the end of the last.
 pub fn affected_points(preview: Preview) -> List<Comparison> {
   points = compare(preview)
   first = points.find_where(point => point.is_changed()) else return []
   earlier_end = points[..first].find_last_where(point => game_winner(point.before) is not none)
-  points[(earlier_end else -1) + 1..]
+  last = points.find_last_where(point => point.is_changed()) else first
+  later_end = points[last + 1..].find_where(point => game_winner(point.before) is not none)
+  end = later_end.map(offset => last + 1 + offset + 1) else points.size
+  points[(earlier_end else -1) + 1..end]
 }
 
 pub fn describe(preview: Preview, names: Names) -> Text {

@@ -47,3 +47,8 @@ test "a new format can move the end of a set and of no game" {
   expect consequences(preview, names)
     == ["The match is no longer finished.", "The sets end in different places."]
 }
+
+test "the picture stops once the games are back in step" {
+  preview = preview_of("oooo pppp poooo pppp oo", :remove(4))
+  expect affected_points(preview).size == 9
+}

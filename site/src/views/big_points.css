@@ -6,3 +6,8 @@ small { color: var(--muted-foreground); font-size: 0.8rem; font-weight: 400; }
 
 .deed { color: var(--side); font-weight: 600; line-height: 1.3; white-space: normal; overflow-wrap: anywhere; }
 .deed small { display: block; }
+
+@media (max-width: 30rem) {
+  .big-points :global(tr > :first-child) { display: none; }
+  .big-points :global(tr > :nth-child(2)) { padding-left: 0.6rem; }
+}

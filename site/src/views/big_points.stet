@@ -52,7 +52,7 @@ pub view BigPoints(points: [Weighed], names: Names) {
     </data_table.Table>
     <p class="hint">
       "A point’s stake is the gap between the chance of taking the match after winning it and after "
-      "losing it. So few points tell the story of one match, and not of a player’s nerve."
+      "losing it. These few points describe one match, and are too few to judge anyone’s nerve."
     </p>
   </section>
 }

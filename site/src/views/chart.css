@@ -9,13 +9,18 @@ svg { display: block; width: 100%; height: 100%; }
 .half.side-player { box-shadow: 0 1px rgb(128 128 128 / 50%); }
 .half.side-player span { top: 0.15rem; }
 .half.side-opponent span { bottom: 0.15rem; }
-polygon { fill: var(--side); opacity: 0.28; }
+polygon { fill: var(--side-fill); opacity: 0.45; }
 polyline { fill: none; stroke: var(--side); stroke-width: 2; stroke-linejoin: round; vector-effect: non-scaling-stroke; }
 
 .stakes { height: calc(var(--chart-height, 7rem) / 5); margin-top: 0.5rem; }
 rect { fill: var(--side); }
 
-.marker { position: absolute; z-index: 1; translate: -50% -50%; box-shadow: 0 0 0 1.5px white; }
+.chart:has(.marker) { margin-top: 1.7rem; }
+.marker { position: absolute; bottom: calc(100% + 6px); translate: -50%; }
+.leaders { position: absolute; inset: 0; overflow: visible; stroke: white; }
+.leaders line { opacity: 0.55; stroke-dasharray: 2 3; }
+.leaders circle { fill: var(--side-fill); stroke-width: 1.5; }
+
 .cursor { position: absolute; inset-block: 0 1.3rem; min-width: 2px; background: currentColor; opacity: 0.2; }
 
 .set {

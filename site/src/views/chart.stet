@@ -5,6 +5,9 @@ import ../rules/side { Names, Side }
 import ../rules/story { swing_text }
 import ../rules/weights { Weighed, as_percent, percent_text }
 
+// Markers are kept this far apart, in percent of the width, which is enough on a small phone.
+const marker_gap = 8.0
+
 fn depth(chance: Int) -> F64 { ((100.0 - as_percent(chance)) * 10.0).round() / 10.0 }
 
 fn percent_across(position: Int, points: [Weighed]) -> F64 {
@@ -34,16 +37,7 @@ pub view Chart(points: [Weighed], numbered: [Weighed], names: Names) {
         for side in Side.all {
           <Half side={side} points={points} name={names.get(side)}/>
         }
-        for i, point in numbered key i {
-          <span
-            class="marker side-{point.play.point.winner.name}"
-            aria-hidden="true"
-            style.left="{percent_across(point.play.index + 1, points)}%"
-            style.top="{depth(point.after)}%"
-          >
-            "{i + 1}"
-          </span>
-        }
+        <Markers points={points} numbered={numbered}/>
       </div>
       <Stakes points={points}/>
       <SetLabels points={points}/>
@@ -70,8 +64,7 @@ pub view Chart(points: [Weighed], numbered: [Weighed], names: Names) {
         "{names.get(point.play.point.winner)} won it: {swing_text(point)}, "
         "with {percent_text(point.importance)} at stake."
       } else {
-        "The line is the chance of winning, and the bars show how much each point mattered. "
-        "Touch one to read it."
+        "The line is the chance of winning. Tap a bar to see how much its point mattered."
       }
     </figcaption>
   </figure>
@@ -92,6 +85,47 @@ view Half(side: Side, points: [Weighed], name: Str) {
     </svg>
     <span>"{name} favored"</span>
   </div>
+}
+
+// Pushes crowded markers to the right, but never so far that the last ones run off the chart.
+fn spread(wanted: [F64]) -> List<F64> {
+  var placed = List<F64>()
+  for i, across in wanted {
+    leftmost = placed.last().map(previous => previous + marker_gap) else 0.0
+    rightmost = 100.0 - F64(wanted.size - 1 - i) * marker_gap
+    placed.push(min(max(across, leftmost), rightmost))
+  }
+
+  placed
+}
+
+expect spread([10.0, 11.0, 50.0, 99.0, 100.0]) == [10.0, 18.0, 50.0, 92.0, 100.0]
+
+// Turning points come in bunches, so their numbers go above the chart, each with a line to its dot.
+view Markers(points: [Weighed], numbered: [Weighed]) {
+  dots = numbered.map(point => percent_across(point.play.index + 1, points))
+  labels = spread(dots)
+
+  <svg class="leaders" aria-hidden="true">
+    for i, point in numbered key i {
+      <line x1="{labels[i]}%" y1="-6" x2="{dots[i]}%" y2="{depth(point.after)}%"/>
+      <circle
+        class="side-{point.play.point.winner.name}"
+        cx="{dots[i]}%"
+        cy="{depth(point.after)}%"
+        r="4"
+      />
+    }
+  </svg>
+  for i, point in numbered key i {
+    <span
+      class="marker side-{point.play.point.winner.name}"
+      aria-hidden="true"
+      style.left="{labels[i]}%"
+    >
+      "{i + 1}"
+    </span>
+  }
 }
 
 view Stakes(points: [Weighed]) {

@@ -23,7 +23,7 @@ pub view FiguresTable(plays: [Play], names: Names) {
         if Side.from_name(field) is some(side) {
           <FigureCell side={side} figure={row.measure.figure(side, plays)}/>
         } else {
-          {row.measure.label}
+          <span class="measure">{row.measure.label}</span>
         }
       }
     </data_table.Table>

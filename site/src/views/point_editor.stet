@@ -49,7 +49,7 @@ pub view PointEditor(card: Scorecard, index: Size, names: Names, on.correct: Cor
         <legend>"Miscounted here?"</legend>
         for side in Side.all {
           <button type="button" on.click={on.correct(:insert(index, Point { winner: side }))}>
-            <span class="one-line">"Add a point before it for {names.get(side)}"</span>
+            "Add a point before it for {names.get(side)}"
           </button>
         }
         <button type="button" on.click={on.correct(:remove(index))}>"Remove this point"</button>

@@ -3,7 +3,7 @@ import widgets/dialog
 import ../matches
 import ../rules/calls
 import ../rules/games { Game, games_of }
-import ../rules/point { Point }
+import ../rules/point { Ending, Point }
 import ../rules/scorecard { Scorecard }
 import ../rules/side { Names }
 import ../rules/timeline { Play, Timeline }
@@ -51,6 +51,11 @@ fn score_reached(play: Play) -> Text {
   }
 }
 
+// A bare "Error" under the winner's name would read as if it were theirs.
+fn note(ending: Ending) -> Str {
+  if ending == :error { "Opp. error" } else { ending.label }
+}
+
 view GameRow(game: Game, names: Names, on.open: Size) {
   <div class="game">
     <h3><small>"{calls.game_name(game.start())} "</small>{outcome(game, names)}</h3>
@@ -88,7 +93,7 @@ view PointChip(
     if point.had_fault and point.ending != :double_fault { <small>"2nd serve "</small> }
     if point.ending is some(ending) {
       <small>
-        if is_note_void { <del>{ending.label}</del> } else { {ending.label} }
+        if is_note_void { <del>{ending.label}</del> } else { {note(ending)} }
       </small>
     }
   </button>

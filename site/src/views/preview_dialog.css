@@ -1,4 +1,5 @@
-.preview { width: 42rem; }
+.preview { width: 42rem; padding: clamp(0.9rem, 3vw, 1.5rem); }
+.stack { --gap: 0.75rem; }
 .boards { display: grid; grid-template-columns: repeat(auto-fit, minmax(min(16rem, 100%), 1fr)); gap: 0.5rem; }
 .boards > div { padding: 0.5rem 0.6rem 0.6rem; }
 h3 { margin: 0 0.2rem 0.3rem; color: var(--night-muted); font-size: 0.85rem; }
@@ -14,4 +15,4 @@ figcaption { color: var(--muted-foreground); font-size: 0.8rem; }
 i { width: 0.7rem; height: 0.7rem; border: 2px solid var(--side); border-radius: 50%; background: var(--side); }
 .left-over { background: none; }
 
-.consequences { margin: 0; padding-left: 1.2rem; list-style: disc; }
+.consequences { margin: 0; padding-left: 1.2rem; list-style: disc; font-size: 0.92rem; }

@@ -27,7 +27,7 @@ pub view PreviewDialog(preview: Preview, names: Names, on.accept, on.close) {
             <div><Mark reading={point.before}/><Mark reading={point.after}/></div>
           }
         </div>
-        <figcaption>"Each dot is a point, and each bar is the end of a game."</figcaption>
+        <figcaption>"Dots are points, and a bar ends a game."</figcaption>
       </figure>
       <ul class="consequences">
         for sentence in effects.consequences(preview, names) { <li>{sentence}</li> }

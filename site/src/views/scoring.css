@@ -1,7 +1,7 @@
 .scoring { display: grid; grid-template-columns: minmax(0, 1fr); gap: 0.5rem; }
 .stage { display: grid; grid-template-columns: minmax(0, 1fr); gap: 0.4rem; padding: clamp(0.6rem, 2vw, 1.1rem); }
 
-.umpire { display: flex; flex-direction: column; justify-content: center; gap: 0.2rem; height: 4.1rem; text-align: center; }
+.umpire { display: flex; flex-direction: column; justify-content: center; gap: 0.2rem; height: 4.4rem; text-align: center; }
 .call { font: 600 clamp(1.35rem, 4vw, 1.9rem) / 1.1 var(--font-heading); }
 .instructions { display: flex; justify-content: center; gap: 0.4rem; }
 
@@ -34,6 +34,7 @@
 
 .point:active { scale: 0.97; }
 .point strong { max-width: 100%; font-size: clamp(1.5rem, 6vw, 2.2rem); line-height: 1.2; }
+.point .long { font-size: clamp(1.1rem, 4vw, 1.6rem); white-space: normal; overflow-wrap: anywhere; }
 .point small { padding: 0.1rem 0.7rem; border-radius: 1rem; color: inherit; font-size: 0.9rem; }
 .point .stake { background: white; color: var(--side-fill); font-weight: 700; }
 

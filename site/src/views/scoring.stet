@@ -59,7 +59,7 @@ pub view Scoring(current: Match, timeline: Timeline, on.correct: Correction, on.
 }
 
 view LastPoint(play: Play, names: Names, on.correct: Correction) {
-  <span class="one-line">"{names.get(play.point.winner)}’s point"</span>
+  <span class="one-line">"{names.get(play.point.winner)} won it by"</span>
   <EndingPicker
     chosen={play.ending()}
     choices={play.possible_endings()}
@@ -98,6 +98,6 @@ view PointButton(side: Side, name: Str, stake: Str?) {
     on.click={matches.change_open(it => it.card.award(side))}
   >
     <small class.stake={stake is not none}>{stake else "Point to"}</small>
-    <strong class="one-line">{name}</strong>
+    <strong class.long={name.char_count() > 8}>{name}</strong>
   </button>
 }

@@ -11,6 +11,7 @@ header { margin-bottom: 0.75rem; }
 h2 { font: 600 clamp(1.5rem, 4vw, 2.4rem) / 1.15 var(--font-heading); }
 h3 { font: 600 1.35rem / 1.2 var(--font-heading); }
 header p { margin-top: 0.3rem; color: var(--ball); }
+.key { margin-top: -0.4rem; color: var(--night-muted); font-size: 0.85rem; }
 
 .turns { display: grid; grid-template-columns: repeat(auto-fill, minmax(11.5rem, 1fr)); gap: 0.5rem; margin: 0; padding: 0; }
 

@@ -17,6 +17,7 @@ pub view TurningPoints(timeline: Timeline, points: [Weighed], names: Names) {
     <h3>
       if timeline.score.is_over() { "Where it turned" } else { "Where it has turned so far" }
     </h3>
+    <p class="key">"These points did most for the chances of whoever won them."</p>
     <ol class="turns">
       for i, point in @turns key i {
         <li class="side-{point.play.point.winner.name}">
