@@ -14,6 +14,14 @@ test "Undo takes back a fault, and then a point, at once" {
   expect board(tab) == "0 15* / 0 0"
 }
 
+test "undoing a point that was played on a second serve goes back to that serve" {
+  tab = start_match()
+  tab.click("Fault")
+  tab.click(each("Double fault", "Point to Mia"))
+  tab.click("Undo")
+  expect board(tab) == "0 0* / 0 0" and tab.is_visible("Second serve")
+}
+
 test "undoing the point that won a game is previewed, and can be declined" {
   tab = start_match()
   tap(tab, "ppopp")

@@ -4,7 +4,13 @@ import ./score { Prize, Score }
 import ./side { Side }
 import ./timeline { Setup, score_after }
 
-pub type Correction = change(Size, Point) | insert(Size, Point) | remove(Size) | set_up(Setup)
+// `take_back` is Undo. It removes the last point, and leaves any fault before it still standing.
+pub type Correction =
+  | change(Size, Point)
+  | insert(Size, Point)
+  | remove(Size)
+  | take_back(Size)
+  | set_up(Setup)
 
 // The part that a recorded point plays in the match.
 pub type Role = within_game | wins(Prize, Side) | left_over
@@ -13,6 +19,7 @@ pub fn Correction.fits(self, points: [Point]) -> Bool {
   match self {
     :change(at, _) | :remove(at) => at < points.size
     :insert(at, _) => at <= points.size
+    :take_back(at) => at == points.size - 1
     :set_up(_) => true
   }
 }
@@ -21,8 +28,8 @@ pub fn Correction.fits(self, points: [Point]) -> Bool {
 pub fn Correction.new_index(self, index: Int) -> Int? {
   match self {
     :insert(at, _) if index >= at => index + 1
-    :remove(at) if index == at => none
-    :remove(at) if index > at => index - 1
+    :remove(at) | :take_back(at) if index == at => none
+    :remove(at) | :take_back(at) if index > at => index - 1
     else => index
   }
 }
@@ -31,7 +38,7 @@ pub spec fn corrected(points: [Point], correction: Correction) -> [Point] {
   match correction {
     :change(at, point) => points[..at] + [point] + points[at + 1..]
     :insert(at, point) => points[..at] + [point] + points[at..]
-    :remove(at) => points[..at] + points[at + 1..]
+    :remove(at) | :take_back(at) => points[..at] + points[at + 1..]
     :set_up(_) => points
   }
 }
@@ -43,7 +50,7 @@ pub fn Correction.apply(self, edit points: List<Point>) {
   match self {
     :change(at, point) => points[at] = point
     :insert(at, point) => points.insert(at, point)
-    :remove(at) => _ = points.remove(at)
+    :remove(at) | :take_back(at) => _ = points.remove(at)
     :set_up(_) => {}
   }
 }

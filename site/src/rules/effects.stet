@@ -20,7 +20,7 @@ fn readings(card: Scorecard) -> List<Reading?> {
 fn compare(preview: Preview) -> List<Comparison> {
   var before = readings(preview.before), after = readings(preview.after)
   if preview.correction is :insert(at, _) { before.insert(at, none) }
-  if preview.correction is :remove(at) { after.insert(at, none) }
+  if preview.correction is :remove(at) | :take_back(at) { after.insert(at, none) }
   List.filled_by(before.size, i => Comparison { before: before[i], after: after[i] })
 }
 
@@ -49,7 +49,7 @@ pub fn describe(preview: Preview, names: Names) -> Text {
   match preview.correction {
     :change(at, point) => "Give point {at + 1} to {names.get(point.winner)}?"
     :insert(_, point) => "Add a missed point for {names.get(point.winner)}?"
-    :remove(at) if at == preview.after.points.size => "Take back the last point?"
+    :take_back(_) => "Take back the last point?"
     :remove(at) => "Remove point {at + 1}?"
     :set_up(_) => "Change the format?"
   }

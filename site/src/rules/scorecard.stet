@@ -106,6 +106,7 @@ pub fn Scorecard.correct(edit self, correction: Correction) -> Preview? {
   var after = self
   correction.apply(edit after.points)
   if correction is :set_up(setup) { after.setup = setup }
+  if correction is :take_back(at) { after.is_second_serve = @points[at].had_fault }
   if after.is_over() { after.is_second_serve = false }
 
   if correction.moves_a_boundary(roles(@setup, @points), roles(after.setup, after.points)) {

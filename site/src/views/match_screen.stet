@@ -56,7 +56,7 @@ pub view MatchScreen(current: Match) {
     if current.card.is_second_serve {
       matches.change_open(it => it.card.take_back_fault())
     } else if current.card.can_undo() {
-      correct(current.card, :remove(current.card.points.size - 1))
+      correct(current.card, :take_back(current.card.points.size - 1))
     }
   }
 
