@@ -3,6 +3,7 @@ import widgets/dialog
 import widgets/toasts
 import widgets/tooltips
 import ./matches
+import ./rules/scorecard { Scorecard }
 import ./screen_lock
 import ./views/home { Home }
 import ./views/match_screen { MatchScreen }
@@ -12,6 +13,9 @@ import ./voice { BrowserVoice, Voice }
 const config = site.Config { base: "./", offline: site.Offline {} }
 
 with Voice = BrowserVoice {}
+
+claim before Scorecard.discard_leftovers() { dialog.confirm returned true }
+claim before matches.delete(_) { dialog.confirm returned true }
 
 view Page() at "/" {
   if matches.saved.all.get(matches.open_id) is some(current) {

@@ -86,3 +86,11 @@ test "on a small phone everything fits, and the big buttons stay put" {
     expect not tab.overflows_horizontally(css("html"))
   }
 }
+
+test "nothing that's pressed at random breaks the page" {
+  set_time_limit(120s)
+  tab = start_match(format: "Fast4")
+  tap(tab, "pppp pppp op")
+  tab.click(each("Score", "Points", "Report"))
+  expect tab.run_random_steps(40) succeeds
+}

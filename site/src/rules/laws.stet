@@ -23,6 +23,16 @@ pub proof fn a_game_takes_four_points_and_a_lead_of_two(score: Score, side: Side
   claim ends_game == (won >= 4 and won - lost >= (if score.format.is_no_ad { 1 } else { 2 }))
 }
 
+pub proof fn a_set_takes_a_lead_of_two_or_a_tiebreak(score: Score, side: Side) {
+  require not score.is_over()
+
+  spec next = score.after(side)
+  spec won = score.games.get(side) + 1
+  spec has_enough = won >= score.format.set_kind.games and won >= score.games.get(side.other()) + 2
+  claim (next.sets != score.sets)
+    == (next.points.total() == 0 and (score.is_tiebreak() or has_enough))
+}
+
 pub proof fn the_serve_changes_with_the_game(score: Score, side: Side) {
   require not score.is_over() and not score.is_tiebreak()
 
