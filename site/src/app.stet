@@ -17,7 +17,7 @@ with Voice = BrowserVoice {}
 claim before Scorecard.discard_leftovers() { dialog.confirm returned true }
 claim before matches.delete(_) { dialog.confirm returned true }
 
-view Page() at "/" {
+view Page() {
   if matches.saved.all.get(matches.open_id) is some(current) {
     <MatchScreen key={matches.open_id} current={current}/>
   } else if not matches.saved.is_loading {
