@@ -1,4 +1,5 @@
-// The record of a match. Its fields are private, so these are the only ways to change it.
+// The record of a match. Other files can't write its fields, so these are the only ways to change
+// it.
 import json { Json }
 import ./correction { Correction, Role, corrected, role_at, roles }
 import ./point { Point }

@@ -6,10 +6,11 @@ import ../keys
 import ../matches { Tab }
 import ../rules/correction { Correction }
 import ../rules/odds { Odds }
+import ../rules/score { Score }
 import ../rules/scorecard { Preview, Scorecard }
 import ../rules/story
 import ../rules/tennis_match { Match }
-import ../rules/weights { weigh }
+import ../rules/weights { Weighed, weigh }
 import ./chances { Chances, Strengths }
 import ./chart { Chart }
 import ./match_header { MatchHeader }
@@ -90,23 +91,19 @@ pub view MatchScreen(current: Match) {
     <tabs.Panel id="parts" class="part">
       if matches.open_tab != :points { <LeftoverNotice count={card.leftovers().size}/> }
       match matches.open_tab {
-        :score => <div class="two-columns">
+        :score => <Courtside
+          current={current}
+          score={@timeline.score}
+          odds={@odds}
+          points={@points}
+        >
           <Scoring
             current={current}
             timeline={@timeline}
             on.correct={correct(card, value)}
             on.undo={undo()}
           />
-          <div class="column">
-            <section class="panel">
-              <h2>"Chance of winning"</h2>
-              <Chances score={@timeline.score} odds={@odds} names={names}/>
-              <Chart points={@points} numbered={[]} names={names}/>
-            </section>
-            <Strengths strengths={@strengths} names={names}/>
-          </div>
-          <shortcuts.Sheet class="keys" commands={keys.commands(names)}/>
-        </div>
+        </Courtside>
         :points => <PointLog
           card={card}
           timeline={@timeline}
@@ -138,6 +135,22 @@ pub view MatchScreen(current: Match) {
       none => {}
     }
   </main>
+}
+
+// The children are the scoring controls, and the estimates go beside them or below.
+view Courtside(current: Match, score: Score, odds: Odds, points: [Weighed], children: view()) {
+  <div class="two-columns">
+    children()
+    <div class="column">
+      <section class="panel">
+        <h2>"Chance of winning"</h2>
+        <Chances score={score} odds={odds} names={current.names}/>
+        <Chart points={points} numbered={[]} names={current.names}/>
+      </section>
+      <Strengths strengths={current.strengths} names={current.names}/>
+    </div>
+    <shortcuts.Sheet class="keys" commands={keys.commands(current.names)}/>
+  </div>
 }
 
 view Settings(initial: Choices, on.choose: Choices, on.close) {
