@@ -1,5 +1,5 @@
 import test_tabs
-import ./driver { start_match, tap, texts }
+import ./driver { start_match, style, tap, texts }
 
 with test_tabs
 
@@ -14,6 +14,7 @@ test "the chances follow the score and the serve strengths" {
   tab.reload()
   expect texts(tab, ".strength b") == ["80%", "50%"]
   expect texts(tab, ".chances p") == ["Mia 80%", "Zoe 20%"]
+  expect style(tab, ".bar .side-player").contains("width: 80%")
 
   // Zoe serves the point after next, so half the time the score comes level again.
   expect texts(tab, ".next-point b") == ["90%", "40%"]

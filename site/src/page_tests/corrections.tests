@@ -41,6 +41,14 @@ test "a correction within a game applies at once" {
   expect texts(tab, ".game b") == ["15–0", "15–0", "30–0", "40–0", "Game"]
 }
 
+test "a missed point goes in before the one that was opened" {
+  tab = start_match()
+  tap(tab, "pp")
+  open_point(tab, 2)
+  tab.click("Add a point before it for Zoe")
+  expect texts(tab, ".game .winner") == ["Mia", "Zoe", "Mia"]
+}
+
 test "a correction that moves a game's end changes nothing until it's applied" {
   tab = start_match()
   tap(tab, love_games("pp"))

@@ -1,5 +1,5 @@
 import test_tabs { BrowserTab, css }
-import ./driver { start_match, tap }
+import ./driver { start_match, style, tap }
 
 with test_tabs
 
@@ -14,6 +14,7 @@ test "the court follows the ends, and the box that's served to" {
   tab = start_match()
   expect ends(tab) == "Mia is on the left, and Zoe is on the right"
   expect target(tab) == "0 -13.5" and tab.count(css(".figure.side-player .ball")) == 1
+  expect style(tab, ".figure.side-player").contains("-42px 7px")
   tap(tab, "p")
   expect target(tab) == "0 0"
   tap(tab, "ppp")
@@ -22,6 +23,7 @@ test "the court follows the ends, and the box that's served to" {
   tap(tab, "pppp")
   expect ends(tab) == "Zoe is on the left, and Mia is on the right"
   expect target(tab) == "-21 0"
+  expect style(tab, ".figure.side-player").contains(" 42px -7px")
   tab.click("Flip the court to match your view")
   expect ends(tab) == "Mia is on the left, and Zoe is on the right"
 }

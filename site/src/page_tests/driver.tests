@@ -26,3 +26,7 @@ pub fn board(tab: BrowserTab, within: Str = ".scoring") -> Text {
 }
 
 pub fn texts(tab: BrowserTab, selector: Str) -> List<Text> { tab.texts(css(selector)) }
+
+pub fn style(tab: BrowserTab, selector: Str) -> Text {
+  tab.attribute(css(selector), "style") else ""
+}

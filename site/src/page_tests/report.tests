@@ -1,5 +1,5 @@
 import test_tabs { BrowserTab, css }
-import ./driver { start_match, tap, texts }
+import ./driver { start_match, style, tap, texts }
 
 with test_tabs
 
@@ -35,6 +35,7 @@ test "the figures count what was tapped" {
     "Winners | 1 | 2",
     "Errors | 2 | 0",
   ]
+  expect style(tab, ".figures-panel tr:first-child .side-player .track span").contains("width: 27%")
   expect texts(tab, ".breaks p") == ["Mia had none", "Zoe took 1 of 2"]
   expect texts(tab, ".breaks .side-opponent small") == ["Set 1, game 1"]
   expect tab.attribute(css(".chance:not(.taken)"), "aria-label") == "Missed at 15–40"
@@ -76,6 +77,7 @@ test "the chart draws each chance and each stake, and reads out the point that's
   tab = report_of_close_tiebreak()
   line = tab.attribute(css(".side-player polyline"), "points") else ""
   expect line.starts_with("0,50 1,40.7 2,50 ") and line.ends_with(" 16,50 17,75 18,50 19,25 20,0")
+  expect tab.attribute(css(".half.side-player svg"), "viewBox") == "0 0 20 50"
   expect tab.count(css(".stakes .side-player")) == 11
   expect tab.attribute(css(".stakes rect:nth-child(15)"), "height") == "75"
   expect tab.attribute(css(".stakes rect:nth-child(18)"), "height") == "100"
@@ -103,4 +105,13 @@ test "the report says how the player fared on the biggest points" {
   // She served two of the four, so she's now expected to win 0.9 + 0.5 + 0.5 + 0.9 of them.
   tab.type("Mia’s serve strength", "90")
   expect tab.has_text(css(".verdict"), "close to the 2.8 ")
+}
+
+test "the chart marks the sets, and follows the pointer" {
+  tab = start_match(format: "Fast4")
+  tap(tab, "p".repeat(16) + "oooo")
+  expect texts(tab, ".set") == ["Set 1", "Set 2"]
+    and style(tab, ".set + .set").contains("left: 80%")
+  tab.point_at(css(".plot"), tab.bounding_box(css(".plot")).width * 0.87, 20.0)
+  expect texts(tab, "figcaption b") == ["Set 2, Mia serving at 0–0, 0–15."]
 }
