@@ -43,6 +43,17 @@ pub spec fn corrected(points: [Point], correction: Correction) -> [Point] {
   }
 }
 
+pub proof fn new_index_follows_its_point(points: [Point], correction: Correction, index: Size) {
+  require correction.fits(points) and index < points.size
+
+  spec after = corrected(points, correction)
+  claim match correction.new_index(index) {
+    some(found) => after[found] == points[index]
+      or (correction is :change(at, _) and at == index and found == at)
+    none => after == points[..index] + points[index + 1..]
+  }
+}
+
 pub fn Correction.apply(self, edit points: List<Point>) {
   require @fits(points)
   claim points == corrected(old points, self)
@@ -61,11 +72,18 @@ fn role_of(score: Score, winner: Side) -> Role {
   if prize == :point { :within_game } else { :wins(prize, winner) }
 }
 
-// A point counts as the end of a game just when the scoreboard's games or sets change.
+// A point counts as the end of a game, a set or the match just when the scoreboard shows one.
 pub proof fn a_game_ends_where_the_scoreboard_says(score: Score, winner: Side) {
   spec next = score.after(winner)
-  claim (role_of(score, winner) is :wins(_, _))
-    == (next.games != score.games or next.sets != score.sets)
+  spec role = role_of(score, winner)
+  claim (role == :left_over) == score.is_over()
+  claim if role is :wins(prize, side) {
+    side == winner
+      and (prize == :game) == (next.sets == score.sets)
+      and (prize == :whole_match) == next.is_over()
+  }
+
+  claim (role is :wins(_, _)) == (next.games != score.games or next.sets != score.sets)
 }
 
 pub spec fn role_at(setup: Setup, points: [Point], index: Int) -> Role {
