@@ -1,52 +1,86 @@
 // What a player would expect of any scorer. Each law is proved for every format and every score.
+import ./format { Format, Preset }
+import ./rulebook {
+  ends_game, ends_match, ends_set, has_won_match, is_in_fast4_tiebreak, is_in_play, is_in_tiebreak,
+  tiebreak_target,
+}
 import ./score { Score }
-import ./side { Side }
+import ./side { Side, Tally }
+
+// These are the only helpers that the rulebook shares with the code.
+pub proof fn a_tally_is_read_as_it_is_written(tally: Tally, side: Side) {
+  claim side.other() != side
+  claim tally.get(:player) == tally.player and tally.get(:opponent) == tally.opponent
+  claim tally.total() == tally.player + tally.opponent
+}
+
+pub proof fn a_match_begins_at_love_all(format: Format, first_server: Side) {
+  spec score = Score(format, first_server)
+  claim score.sets.total() == 0 and score.games.total() == 0 and score.points.total() == 0
+  claim score.format == format and score.server() == first_server
+}
 
 pub proof fn losing_a_point_wins_nothing(score: Score, loser: Side) {
   spec next = score.after(loser.other())
   claim next.points.get(loser) <= score.points.get(loser)
   claim next.games.get(loser) <= score.games.get(loser)
   claim next.sets.get(loser) == score.sets.get(loser)
-  claim if not score.is_over() { next.winner() != loser }
+  claim if is_in_play(score) { next.winner() != loser }
 }
 
 pub proof fn every_point_counts_until_the_match_is_over(score: Score, side: Side) {
-  claim (score.after(side) == score) == score.is_over()
+  claim score.is_over() == not is_in_play(score)
+  claim (score.after(side) != score) == is_in_play(score)
+  claim score.after(side).format == score.format
 }
 
-pub proof fn a_game_takes_four_points_and_a_lead_of_two(score: Score, side: Side) {
-  require not score.is_over() and not score.is_tiebreak()
-
-  spec won = score.points.get(side) + 1
-  spec lost = score.points.get(side.other())
-  spec ends_game = score.after(side).points.total() == 0
-  claim ends_game == (won >= 4 and won - lost >= (if score.format.is_no_ad { 1 } else { 2 }))
+pub proof fn a_tiebreak_begins_where_the_format_says(score: Score) {
+  require is_in_play(score)
+  claim score.is_tiebreak() == is_in_tiebreak(score)
+  claim if is_in_tiebreak(score) { tiebreak_target(score) == score.game_kind().target }
 }
 
-pub proof fn a_set_takes_a_lead_of_two_or_a_tiebreak(score: Score, side: Side) {
-  require not score.is_over()
+// This gives every figure on the scoreboard, so it says when games, tiebreaks and sets end.
+pub proof fn a_point_adds_one_point_game_or_set(score: Score, side: Side) {
+  require is_in_play(score)
 
   spec next = score.after(side)
-  spec won = score.games.get(side) + 1
-  spec has_enough = won >= score.format.set_kind.games and won >= score.games.get(side.other()) + 2
-  claim (next.sets != score.sets)
-    == (next.points.total() == 0 and (score.is_tiebreak() or has_enough))
+  claim (next.sets, next.games, next.points)
+    == if ends_set(score, side) {
+      (score.sets.plus_one(side), Tally {}, Tally {})
+    } else if ends_game(score, side) {
+      (score.sets, score.games.plus_one(side), Tally {})
+    } else {
+      (score.sets, score.games, score.points.plus_one(side))
+    }
+}
+
+pub proof fn the_match_goes_to_whoever_first_has_enough_sets(score: Score, side: Side) {
+  require is_in_play(score)
+  claim score.winner() is none
+  claim score.after(side).winner() == if ends_match(score, side) { some(side) } else { none }
+}
+
+pub proof fn a_preset_takes_the_sets_that_its_name_says(preset: Preset) {
+  claim preset.format.sets_to_win == match preset {
+    :one_set | :pro_set | :tiebreak_only => 1
+    :best_of_three | :match_tiebreak | :short_sets | :fast4 => 2
+    :grand_slam => 3
+  }
 }
 
 pub proof fn the_serve_changes_with_the_game(score: Score, side: Side) {
-  require not score.is_over() and not score.is_tiebreak()
-
-  spec next = score.after(side)
-  claim (next.server() != score.server()) == (next.points.total() == 0)
+  require is_in_play(score) and not is_in_tiebreak(score)
+  claim (score.after(side).server() != score.server()) == ends_game(score, side)
 }
 
 pub proof fn the_serve_rotates_in_a_tiebreak(score: Score, side: Side) {
-  require not score.is_over() and score.is_tiebreak() and score.prize_for(side) == :point
+  require is_in_play(score) and is_in_tiebreak(score) and not ends_game(score, side)
 
   spec next = score.after(side)
   spec played = next.points.total()
   spec changes = next.server() != score.server()
-  claim if score.game_kind() == :short_tiebreak {
+  claim if is_in_fast4_tiebreak(score) {
     changes == (played == 2 or played == 4 or played == 6)
   } else {
     changes == (played % 2 == 1)
@@ -55,11 +89,11 @@ pub proof fn the_serve_rotates_in_a_tiebreak(score: Score, side: Side) {
 
 // Whoever serves first in a game or a tiebreak receives first in the next, even across sets.
 pub proof fn the_first_serve_alternates(score: Score, side: Side) {
-  require not score.is_over()
+  require is_in_play(score)
 
   spec next = score.after(side)
   claim if score.points.total() == 0 { score.server() == score.opener }
-  claim if next.points.total() == 0 {
+  claim if ends_game(score, side) {
     next.server() != score.opener
   } else {
     next.opener == score.opener
@@ -67,6 +101,6 @@ pub proof fn the_first_serve_alternates(score: Score, side: Side) {
 }
 
 pub proof fn ends_never_change_during_an_ordinary_game(score: Score, side: Side) {
-  require not score.is_over() and not score.is_tiebreak()
+  require is_in_play(score) and not is_in_tiebreak(score)
   claim if score.changes_ends_after(side) { score.after(side).points.total() == 0 }
 }
