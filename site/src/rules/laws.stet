@@ -1,8 +1,8 @@
 // What a player would expect of any scorer. Each law is proved for every format and every score.
 import ./format { Format, Preset }
 import ./rulebook {
-  ends_game, ends_match, ends_set, has_won_match, is_in_fast4_tiebreak, is_in_play, is_in_tiebreak,
-  tiebreak_target,
+  ends_game, ends_match, ends_set, games_each_at_tiebreak, has_won_match, is_in_fast4_tiebreak,
+  is_in_play, is_in_tiebreak, takes_game, takes_set, tiebreak_target,
 }
 import ./score { Score }
 import ./side { Side, Tally }
@@ -18,6 +18,7 @@ pub proof fn a_match_begins_at_love_all(format: Format, first_server: Side) {
   spec score = Score(format, first_server)
   claim score.sets.total() == 0 and score.games.total() == 0 and score.points.total() == 0
   claim score.format == format and score.server() == first_server
+  claim is_possible(score)
 }
 
 pub proof fn losing_a_point_wins_nothing(score: Score, loser: Side) {
@@ -103,4 +104,42 @@ pub proof fn the_first_serve_alternates(score: Score, side: Side) {
 pub proof fn ends_never_change_during_an_ordinary_game(score: Score, side: Side) {
   require is_in_play(score) and not is_in_tiebreak(score)
   claim if score.changes_ends_after(side) { score.after(side).points.total() == 0 }
+}
+
+// A tiebreak counts as one game of its set.
+pub proof fn ends_change_after_odd_games_and_every_six_tiebreak_points(score: Score, side: Side) {
+  require is_in_play(score)
+
+  spec games_played = score.games.total() + 1
+  spec points_played = score.points.total() + 1
+  claim score.changes_ends_after(side)
+    == if ends_game(score, side) {
+      games_played % 2 == 1 and not ends_match(score, side)
+    } else if is_in_fast4_tiebreak(score) {
+      points_played == 4
+    } else {
+      is_in_tiebreak(score) and points_played % 6 == 0
+    }
+}
+
+pub proof fn a_tiebreak_is_followed_by_a_change_of_ends(score: Score, side: Side) {
+  require is_in_play(score) and is_in_tiebreak(score) and ends_game(score, side)
+  claim score.changes_ends_after(side) == is_in_play(score.after(side))
+}
+
+// Nobody has to play on in a game or a set that they've won, no set runs past its tiebreak, and a
+// match never has two winners.
+spec fn is_possible(score: Score) -> Bool {
+  every side: Side {
+    not takes_game(score, score.points.get(side), score.points.get(side.other()))
+      and not takes_set(score, score.games.get(side), score.games.get(side.other()))
+      and score.games.get(side) <= games_each_at_tiebreak(score.format.set_kind)
+      and score.sets.get(side) <= score.format.sets_to_win
+      and not (has_won_match(score, side) and has_won_match(score, side.other()))
+  }
+}
+
+pub proof fn no_point_leads_to_an_impossible_score(score: Score, side: Side) {
+  require is_possible(score)
+  claim is_possible(score.after(side))
 }

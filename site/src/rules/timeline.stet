@@ -55,6 +55,9 @@ pub proof fn the_same_winners_give_the_same_score(setup: Setup, first: [Point], 
 
 // Whether the players are now at the opposite ends from those where they began.
 pub fn Timeline.are_ends_swapped(self) -> Bool {
+  spec changes = @plays.count(play => play.before.changes_ends_after(play.point.winner))
+  claim result == (changes % 2 == 1)
+
   @plays.count(play => play.changes_ends()) % 2 == 1
 }
 
