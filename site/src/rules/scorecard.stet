@@ -3,6 +3,7 @@
 import json { Json }
 import ./correction { Correction, Role, corrected, role_at, roles }
 import ./point { Point }
+import ./score { Score }
 import ./side { Side }
 import ./timeline { Setup, Timeline, replay, score_after }
 
@@ -12,6 +13,11 @@ pub type Scorecard {
   pub readonly points: List<Point> = [],
   pub readonly is_second_serve: Bool = false,
 }
+  // Nothing goes around the preview, including a method that's added later.
+  claim every pub method except [correct, accept] { @setup == old @setup }
+  claim every pub method except [correct, accept, discard_leftovers] {
+    @points.size >= (old @points).size and @points[..(old @points).size] == old @points
+  }
 
 pub Scorecard is Json
 
@@ -28,17 +34,23 @@ pub fn Scorecard.new(setup: Setup, take points: List<Point> = []) -> Scorecard {
 
 pub fn Scorecard.timeline(self) -> Timeline { replay(@setup, @points) }
 
+pub spec fn Scorecard.score(self) -> Score { score_after(@setup, @points) }
+
 pub fn Scorecard.is_over(self) -> Bool { @timeline().score.is_over() }
 
 pub fn Scorecard.leftovers(self) -> [Point] {
   // Every recorded point is either played or left over.
   claim @timeline().plays.map(play => play.point) + result == @points
 
+  // A point is left over only if the match was already won without it.
+  claim result.is_empty() or score_after(@setup, @points[..@points.size - result.size]).is_over()
+
   @points[@timeline().plays.size..]
 }
 
 pub fn Scorecard.discard_leftovers(edit self) {
   claim @points == (old self).timeline().plays.map(play => play.point)
+  claim @score() == (old self).score()
 
   @points.truncate(@timeline().plays.size)
 }

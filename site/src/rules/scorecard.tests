@@ -69,3 +69,9 @@ test "leftover points are kept, and count again if the match is reopened" {
   expect card.accept(longer)
   expect card.leftovers().is_empty() and card.timeline().score.points == tally(1, 2)
 }
+
+test "discarding the leftovers keeps the point that won the match" {
+  var card = card_of(love_games("pppppp") + each("", "p", "oop"))
+  card.discard_leftovers()
+  expect card == card_of(love_games("pppppp"))
+}

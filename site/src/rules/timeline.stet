@@ -25,6 +25,7 @@ pub fn replay(setup: Setup, points: [Point]) -> Timeline {
   claim result.score == score_after(setup, points)
   claim result.plays.size <= points.size
   claim result.plays.size == points.size or result.score.is_over()
+  claim result.score == score_after(setup, points[..result.plays.size])
   claim every i, play in result.plays {
     play.index == i
       and play.point == points[i]
