@@ -120,3 +120,24 @@ test "a point that another tab has taken back can't be corrected" {
   expect tab.is_visible("The match changed in another tab, so nothing was corrected.")
   expect texts(tab, ".game b") == ["15–0"]
 }
+
+test "a standing fault passes to whoever a correction shows to be serving" {
+  tab = start_match()
+  tap(tab, "ppp")
+  tab.click("Fault")
+  open_point(tab, 1)
+  tab.click("Add a point before it for Mia")
+  tab.click("Apply correction")
+  tab.click("Score")
+  expect board(tab) == "1 0 / 0 0*" and tab.is_visible("Second serve")
+  tab.click("Double fault")
+  expect board(tab) == "1 15 / 0 0*"
+}
+
+test "noting how the last point ended leaves the next point's fault standing" {
+  tab = start_match()
+  tap(tab, "p")
+  tab.click("Fault")
+  tab.click("Winner")
+  expect board(tab) == "0 15* / 0 0" and tab.is_visible("Second serve")
+}

@@ -57,13 +57,24 @@ pub fn Scorecard.discard_leftovers(edit self) {
 
 pub fn Scorecard.award(edit self, winner: Side) {
   spec point = Point { winner, had_fault: old @is_second_serve }
-  claim @points == if (old self).is_over() { old @points } else { old @points + [point] }
+  claim @points == if (old self).score().is_over() { old @points } else { old @points + [point] }
+  claim not @is_second_serve
 
   @add(Point { winner, had_fault: @is_second_serve })
 }
 
-// A second fault gives the point to the receiver.
+// A first fault changes no score, and a second gives just one point, to the receiver.
 pub fn Scorecard.fault(edit self) {
+  spec before = (old self).score()
+  spec lost = Point { winner: before.server().other(), had_fault: true, ending: :double_fault }
+  claim if before.is_over() {
+    @points == old @points and not @is_second_serve
+  } else if old @is_second_serve {
+    @points == old @points + [lost] and not @is_second_serve
+  } else {
+    @points == old @points and @is_second_serve
+  }
+
   score = @timeline().score
   if @is_second_serve {
     @add(Point { winner: score.server().other(), had_fault: true, ending: :double_fault })
@@ -72,7 +83,11 @@ pub fn Scorecard.fault(edit self) {
   }
 }
 
-pub fn Scorecard.take_back_fault(edit self) { @is_second_serve = false }
+pub fn Scorecard.take_back_fault(edit self) {
+  claim @points == old @points and not @is_second_serve
+
+  @is_second_serve = false
+}
 
 // With leftovers there's no one last point to take back, so they have to be reviewed first.
 pub fn Scorecard.can_undo(self) -> Bool {
@@ -115,6 +130,17 @@ pub fn Scorecard.correct(edit self, correction: Correction) -> Preview? {
   claim (result?.after else self).points == corrected(old @points, correction)
   claim (result?.after else self).setup
     == if correction is :set_up(setup) { setup } else { old @setup }
+
+  // A standing fault belongs to the point that's being played, whoever turns out to be serving it.
+  // Undo goes back to an earlier point, and so to that point's fault.
+  spec has_fault = if correction is :take_back(at) {
+    (old @points)[at].had_fault
+  } else {
+    old @is_second_serve
+  }
+
+  claim (result?.after else self).is_second_serve
+    == (has_fault and not (result?.after else self).score().is_over())
 
   var after = self
   correction.apply(edit after.points)

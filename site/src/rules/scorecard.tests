@@ -1,5 +1,5 @@
 import ./format { Format }
-import ./helpers { love_games, points_of, tally }
+import ./helpers { games_all, love_games, points_of, tally }
 
 const one_set = Setup { format: Format { sets_to_win: 1 } }
 
@@ -74,4 +74,32 @@ test "discarding the leftovers keeps the point that won the match" {
   var card = card_of(love_games("pppppp") + each("", "p", "oop"))
   card.discard_leftovers()
   expect card == card_of(love_games("pppppp"))
+}
+
+fn apply(edit card: Scorecard, correction: Correction) {
+  if card.correct(correction) is some(preview) { _ = card.accept(preview) }
+}
+
+test "a double fault in a tiebreak goes to whoever is receiving that point" {
+  var card = card_of(games_all(6) + "p")
+  card.fault()
+  card.fault()
+  expect card.timeline().score.points == tally(2, 0)
+}
+
+test "a standing fault outlasts a correction, even one that changes the server" {
+  var card = card_of("ppp")
+  card.fault()
+  other_server = Setup { ..one_set, first_server: :opponent }
+  apply(edit card, each(:remove(0), :insert(0, Point { winner: :player }), :set_up(other_server)))
+  expect card.is_second_serve
+}
+
+test "a standing fault goes for good when a correction ends the match" {
+  var card = card_of(love_games("ppppp") + "ppp")
+  card.fault()
+  apply(edit card, :insert(0, Point { winner: :player }))
+  expect card == card_of(love_games("pppppp"))
+  apply(edit card, :remove(0))
+  expect not card.is_over() and not card.is_second_serve
 }

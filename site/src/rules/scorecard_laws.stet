@@ -1,0 +1,33 @@
+// What a scorer would expect of several steps taken together. A claim can't make a call that edits,
+// so each law takes the steps itself, and is proved to return true.
+import ./rulebook { is_in_play }
+import ./scorecard { Scorecard }
+import ./side { Side }
+
+// No fault carries over from one point to the next, however that point ended.
+pub fn one_fault_never_costs_a_point(take card: Scorecard, winner: Side?) -> Bool {
+  claim result
+
+  finish_point(edit card, winner)
+  score = card.timeline().score
+  card.fault()
+  card.timeline().score == score
+}
+
+pub fn undo_puts_back_the_point_and_its_fault(take card: Scorecard, winner: Side?) -> Bool {
+  proved require is_in_play(card.score())
+  claim result
+
+  if winner is none and not card.is_second_serve { card.fault() }
+  before = copy card
+  finish_point(edit card, winner)
+  if card.correct(:take_back(card.points.size - 1)) is some(preview) { _ = card.accept(preview) }
+  card == before
+}
+
+// With no winner, the point ends in a double fault.
+fn finish_point(edit card: Scorecard, winner: Side?) {
+  if winner is some(side) { return card.award(side) }
+  if not card.is_second_serve { card.fault() }
+  card.fault()
+}
