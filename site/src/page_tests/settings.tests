@@ -1,4 +1,4 @@
-import test_tabs { css }
+import test_tabs { BrowserTab, css }
 import ../rules/helpers { love_games }
 import ./driver { board, start_match, tap, texts }
 
@@ -13,6 +13,44 @@ test "a name and the first server can be put right during the match" {
   tab.click(css(".pick.side-opponent"))
   tab.click("Save")
   expect board(tab) == "1 0* / 0 15" and tab.is_visible("Point to Zoë")
+}
+
+fn pick_first_server(tab: BrowserTab, side: Str) {
+  tab.click("More")
+  tab.click("Change names or format")
+  tab.click(css(".pick.side-{side}"))
+}
+
+test "the form warns of a change of first server, once there are points" {
+  tab = start_match()
+  pick_first_server(tab, "opponent")
+  expect texts(tab, "form .warning").is_empty()
+  tab.click("Cancel")
+  tap(tab, "p")
+  pick_first_server(tab, "opponent")
+  expect texts(tab, "form .warning")
+    == ["This swaps who served every point so far, so holds become breaks and breaks become holds."]
+  tab.click(css(".pick.side-player"))
+  expect texts(tab, "form .warning").is_empty()
+}
+
+test "a change of first server swaps holds and breaks at once, and changing back loses nothing" {
+  tab = start_match()
+  tap(tab, "pppp")
+  tab.click("Ace")
+  tap(tab, "pppp")
+  tab.click("Points")
+  log = texts(tab, ".game")
+  expect texts(tab, ".game h3") == ["Game 2 Mia broke for 2–0", "Game 1 Mia held for 1–0"]
+
+  pick_first_server(tab, "opponent")
+  tab.click("Save")
+  expect texts(tab, ".game h3") == ["Game 2 Mia held for 2–0", "Game 1 Mia broke for 1–0"]
+  expect texts(tab, ".game del") == ["Ace"]
+
+  pick_first_server(tab, "player")
+  tab.click("Save")
+  expect texts(tab, ".game") == log and texts(tab, ".game del").is_empty()
 }
 
 test "a shorter format is previewed, and keeps the points that it leaves over" {

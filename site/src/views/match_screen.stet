@@ -129,6 +129,7 @@ pub view MatchScreen(current: Match) {
       />
       some(:settings(seen)) => <Settings
         initial={Choices { names, setup: seen.setup }}
+        has_points={not seen.points.is_empty()}
         on.choose={save_settings(seen, value)}
         on.close={close()}
       />
@@ -153,11 +154,11 @@ view Courtside(current: Match, score: Score, odds: Odds, points: [Weighed], chil
   </div>
 }
 
-view Settings(initial: Choices, on.choose: Choices, on.close) {
+view Settings(initial: Choices, has_points: Bool, on.choose: Choices, on.close) {
   <dialog.Dialog aria-label="Names and format" on.close={on.close()}>
     <div class="stack">
       <h2>"Names and format"</h2>
-      <SetupForm initial={initial} on.choose={on.choose(value)}>
+      <SetupForm initial={initial} has_points={has_points} on.choose={on.choose(value)}>
         <button type="button" on.click={on.close()}>"Cancel"</button>
         <button class="primary">"Save"</button>
       </SetupForm>

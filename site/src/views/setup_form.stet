@@ -25,7 +25,12 @@ fn name_or(typed: Str, fallback: Str) -> Text {
 }
 
 // The children are the form's buttons.
-pub view SetupForm(initial: Choices, on.choose: Choices, children: view()) {
+pub view SetupForm(
+  initial: Choices,
+  has_points: Bool = false,
+  on.choose: Choices,
+  children: view(),
+) {
   var typed = initial.names
   var setup = initial.setup
   live names: Names = Pair {
@@ -48,6 +53,12 @@ pub view SetupForm(initial: Choices, on.choose: Choices, children: view()) {
       <p class="alert warning" role="alert">"Add an initial, so that you can tell them apart."</p>
     }
     <SidePicker label="Who serves first?" names={@names} side={edit @setup.first_server}/>
+    // This moves no game's end, so no preview will say what it does.
+    if has_points and @setup.first_server != initial.setup.first_server {
+      <p class="alert warning" role="alert">
+        "This swaps who served every point so far, so holds become breaks and breaks become holds."
+      </p>
+    }
     <FormatFields format={edit @setup.format}/>
     <footer>children()</footer>
   </form>

@@ -1,0 +1,65 @@
+// What a change of first server does to a match whose points are already recorded.
+import ./correction { role_at }
+import ./point { Point }
+import ./score { Score }
+import ./scorecard { Scorecard }
+import ./side { Side }
+import ./timeline { Setup, score_after }
+
+fn with_other_server(setup: Setup) -> Setup {
+  Setup { ..setup, first_server: setup.first_server.other() }
+}
+
+spec fn differ_only_in_serve(a: Score, b: Score) -> Bool {
+  (a.format, a.sets, a.games, a.points) == (b.format, b.sets, b.games, b.points)
+    and a.opener != b.opener
+}
+
+// Each game keeps its winner and changes its server, so holds and breaks trade places.
+pub proof fn it_changes_every_server_and_no_score(setup: Setup, points: [Point], played: Size) {
+  require played <= points.size
+
+  spec before = score_after(setup, points[..played])
+  spec after = score_after(with_other_server(setup), points[..played])
+  claim differ_only_in_serve(before, after) and after.server() != before.server()
+
+  // The induction needs to know that no tally overflows.
+  claim is_at_most(before, played)
+
+  if played > 0 {
+    spec earlier = points[..played - 1]
+    it_changes_every_server_and_no_score(setup, points, played - 1)
+    a_point_keeps_them_apart(
+      score_after(setup, earlier),
+      score_after(with_other_server(setup), earlier),
+      points[played - 1].winner,
+      played - 1,
+    )
+  }
+}
+
+pub fn it_applies_with_no_preview(take card: Scorecard) -> Bool {
+  claim result
+
+  (setup, other) = (card.setup, with_other_server(card.setup))
+  prove every i in 0..card.points.size {
+    role_at(other, card.points, i) == role_at(setup, card.points, i)
+  } by {
+    it_changes_every_server_and_no_score(setup, card.points, i)
+  }
+
+  card.correct(:set_up(other)) is none
+}
+
+spec fn is_at_most(score: Score, limit: Int) -> Bool {
+  every side: Side {
+    score.points.get(side) <= limit and score.games.get(side) <= limit
+  }
+}
+
+proof fn a_point_keeps_them_apart(a: Score, b: Score, winner: Side, played: Size) {
+  require differ_only_in_serve(a, b) and is_at_most(a, played)
+  claim a.after(winner) returns _ and b.after(winner) returns _
+  claim differ_only_in_serve(a.after(winner), b.after(winner))
+    and is_at_most(a.after(winner), played + 1)
+}
