@@ -1,8 +1,9 @@
 // How much each point mattered, and which ones the match turned on.
 import ./odds { Odds }
+import ./point { Point }
 import ./score { Score }
 import ./side { Side }
-import ./timeline { Play }
+import ./timeline { Play, Setup, replay }
 
 const most_big_points = 10
 const most_turning_points = 5
@@ -38,6 +39,9 @@ pub fn percent_text(chance: Int) -> Text {
 }
 
 pub fn weigh(plays: [Play], odds: Odds) -> List<Weighed> {
+  claim result.size == plays.size
+  claim every i, point in result { point.play == plays[i] }
+
   plays.map(play => Weighed {
     play,
     before: chance_at(odds, play.before),
@@ -52,6 +56,15 @@ pub fn Weighed.swing(self) -> Int {
   chance_for(@play.point.winner, @after) - chance_for(@play.point.winner, @before)
 }
 
+// Each point is numbered by its position, so no two are the same.
+spec fn are_numbered(points: [Weighed]) -> Bool {
+  every i, point in points { point.play.index == i }
+}
+
+pub proof fn a_match_has_numbered_points(setup: Setup, points: [Point], odds: Odds) {
+  claim if replay(setup, points) returns timeline { are_numbered(weigh(timeline.plays, odds)) }
+}
+
 // The points with most at stake, biggest first. That's ten of them, or a fifth of a short match.
 pub fn biggest(points: [Weighed]) -> List<Weighed> {
   claim result.size == min(10, (points.size + 4) / 5)
@@ -60,6 +73,9 @@ pub fn biggest(points: [Weighed]) -> List<Weighed> {
     result.has(point) or every chosen in result { chosen.importance >= point.importance }
   }
 
+  claim every i in 1..result.size { result[i - 1].importance >= result[i].importance }
+  claim if are_numbered(points) { result.all_distinct(point => point.play.index) }
+
   ranked = points.sorted_by(point => -point.importance)
   ranked[..min(most_big_points, points.size.ceil_div(5))]
 }
@@ -67,8 +83,29 @@ pub fn biggest(points: [Weighed]) -> List<Weighed> {
 // The largest swings, in the order that they were played. So that one long deuce game can't fill
 // the list, each game offers just one point, as does each spell at one end in a tiebreak.
 pub fn turning_points(points: [Weighed]) -> List<Weighed> {
+  claim result.size <= 5
+  claim every chosen in result { points.has(chosen) and chosen.swing() > 0 }
+  claim if are_numbered(points) {
+    every i in 1..result.size { result[i - 1].play.index < result[i].play.index }
+  }
+
+  // The point that moved the chance furthest is never missed.
+  claim every point in points {
+    point.swing() <= 0 or any chosen in result { chosen.swing() >= point.swing() }
+  }
+
   var candidates = List<Weighed>(), start = 0
   for i, point in points {
+    invariant 0 <= start <= i and (start == i or i < points.size)
+    invariant if are_numbered(points) {
+      candidates.all_distinct(it => it.play.index)
+        and every chosen in candidates { chosen.play.index < start }
+    }
+
+    invariant every j in 0..start {
+      points[j].swing() <= 0 or any chosen in candidates { chosen.swing() >= points[j].swing() }
+    }
+
     if point.play.prize() == :point and not point.play.changes_ends() and i < points.size - 1 {
       continue
     }
@@ -81,6 +118,10 @@ pub fn turning_points(points: [Weighed]) -> List<Weighed> {
   }
 
   candidates.sort_by(point => -point.swing())
+  prove every point in points {
+    point.swing() <= 0 or (candidates.size > 0 and candidates[0].swing() >= point.swing())
+  }
+
   candidates.truncate(most_turning_points)
   candidates.sorted_by(point => point.play.index)
 }
