@@ -10,7 +10,7 @@ import ./views/match_screen { MatchScreen }
 import ./voice { BrowserVoice, Voice }
 
 // Many courts have no signal, so the page is kept for use offline.
-const config = site.Config { base: "./", offline: site.Offline {} }
+const config = site.Config { base: "./", offline: site.Offline { files: ["ball.svg"] } }
 
 with Voice = BrowserVoice {}
 

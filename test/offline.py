@@ -1,0 +1,86 @@
+#!/usr/bin/env python3
+"""After one visit, the built site opens and scores with its server gone.
+
+Stet's page tests have no service worker, so this runs the real one in Chromium.
+"""
+import contextlib
+import functools
+import http.server
+import os
+import shutil
+import signal
+import sys
+import tempfile
+import threading
+
+sys.dont_write_bytecode = True
+from support.chromium import Chromium
+
+
+class Uncached(http.server.SimpleHTTPRequestHandler):
+    def end_headers(self):
+        # Otherwise the browser's own cache could stand in for the service worker.
+        self.send_header("Cache-Control", "no-store")
+        super().end_headers()
+
+    def log_message(self, *_):
+        pass
+
+
+@contextlib.contextmanager
+def serving(folder):
+    handler = functools.partial(Uncached, directory=folder)
+    with http.server.ThreadingHTTPServer(("127.0.0.1", 0), handler) as server:
+        threading.Thread(target=server.serve_forever, daemon=True).start()
+        try:
+            yield f"http://127.0.0.1:{server.server_port}"
+        finally:
+            server.shutdown()
+
+
+def score_point(tab, side, call):
+    tab.click(f".point.side-{side}")
+    tab.expect_text(".call", call)
+
+
+def reopen(tab, address):
+    # The page objects to being left until its points are on disk.
+    tab.wait_for("dispatchEvent(new Event('beforeunload', { cancelable: true }))")
+    tab.visit("about:blank")
+    tab.wait_for("location.href", "about:blank")
+    tab.visit(address)
+
+
+def visit_at_home(tab, home):
+    tab.visit(home)
+    tab.expect_text(".start", "Start scoring")
+    worker_state = "navigator.serviceWorker.getRegistration().then(it => it.active.state)"
+    tab.wait_for(worker_state, "activated")
+
+
+def score_at_the_court(tab, home):
+    tab.visit(home)
+    tab.wait_for("fetch('never-cached').then(() => 'online', () => 'offline')", "offline")
+    tab.wait_for("fetch(document.querySelector('link[rel=icon]').href).then(it => it.ok)")
+    tab.click(".start")
+    score_point(tab, "player", "Fifteen–love")
+
+    reopen(tab, tab.evaluate("location.href"))
+    tab.expect_text(".call", "Fifteen–love")
+    score_point(tab, "opponent", "Fifteen all")
+    tab.click("[role=tab]:last-of-type")
+    tab.expect_text(".big-points h2", "The biggest points")
+
+    reopen(tab, home + "index.html")
+    tab.expect_text(".saved b", "Player v Opponent, 0–0 so far")
+
+
+signal.signal(signal.SIGALRM, lambda *_: sys.exit("The test ran out of time."))
+signal.alarm(180)
+with tempfile.TemporaryDirectory(ignore_cleanup_errors=True) as scratch:
+    shutil.copytree(os.environ["SITE"], f"{scratch}/www/tennis")
+    with serving(f"{scratch}/www") as origin, Chromium(f"{scratch}/profile") as tab:
+        home = f"{origin}/tennis/"
+        visit_at_home(tab, home)
+    with Chromium(f"{scratch}/profile") as tab:
+        score_at_the_court(tab, home)
