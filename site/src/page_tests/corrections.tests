@@ -84,6 +84,8 @@ test "an ace that a correction hands to the receiver is struck out" {
   expect texts(tab, "#point-5 del") == ["Ace"]
   open_point(tab, 5)
   expect tab.is_visible("“Ace” doesn’t fit who was serving, so saving drops it.")
+  tab.click("Save")
+  expect texts(tab, "#point-5") == ["Point 5: Mia 0–15"]
 }
 
 test "leftovers outlast a reload, and count again when the match is reopened" {
@@ -108,6 +110,36 @@ test "leftovers are discarded only after a yes" {
   tab.click("Discard leftovers")
   tab.click("Discard")
   expect tab.count(css(".point-chip")) == 10 and not tab.is_visible("2 points left over")
+}
+
+test "the key for Undo is off too while there are leftovers" {
+  tab = match_with_leftovers()
+  tab.click("Score")
+  tab.press("u")
+  expect tab.is_visible("2 points are left over after the match.")
+}
+
+test "one leftover can be changed or removed by itself" {
+  tab = match_with_leftovers()
+  open_point(tab, 11)
+  expect texts(tab, ".situation") == ["Left over after the match"]
+  tab.click("Ace")
+  tab.click("Save")
+  expect texts(tab, ".leftovers .point-chip") == ["Point 11: Zoe #11 Ace", "Point 12: Zoe #12"]
+  open_point(tab, 12)
+  tab.click("Remove this point")
+  expect texts(tab, ".leftovers .point-chip") == ["Point 11: Zoe #11 Ace"]
+}
+
+test "a yes doesn't discard leftovers that another tab has added since the question" {
+  tab = match_with_leftovers()
+  tab.click("Discard leftovers")
+  other = open_tab(tab.address())
+  open_point(other, 11)
+  other.click("Add a point before it for Mia")
+  tab.click("Discard")
+  expect tab.is_visible("The match changed in another tab, so nothing was corrected.")
+  expect texts(tab, ".leftovers .winner") == ["Mia", "Zoe", "Zoe"]
 }
 
 test "a point that another tab has taken back can't be corrected" {

@@ -27,6 +27,29 @@ test "a match is deleted only after a yes" {
   expect not tab.is_visible("Your matches")
 }
 
+test "deleting a match leaves the others" {
+  tab = start_match()
+  tap(tab, "pppp")
+  tab.click("All matches")
+  tab.click("Start scoring")
+  tab.click("All matches")
+  tab.click("Delete Player v Opponent, 0–0 so far")
+  tab.click("Delete")
+  tab.reload()
+  expect texts(tab, ".saved b") == ["Mia v Zoe, 1–0 so far"]
+}
+
+test "the sample is reset each time that it's explored" {
+  tab = open_tab("/")
+  for label in ["Explore this sample match", "Score", "Undo", "Apply correction", "All matches"] {
+    tab.click(label)
+  }
+
+  expect texts(tab, ".saved b") == ["Mia v Zoe, 4–6 7–6(7) 5–4 so far"]
+  tab.click("Explore this sample match")
+  expect texts(tab, ".story h2") == ["Mia beat Zoe 4–6 7–6(7) 6–4"]
+}
+
 test "the sample opens at its report, and is listed just once" {
   tab = open_tab("/")
   for _ in 0..2 {

@@ -1,4 +1,4 @@
-import test_tabs { BrowserTab, css }
+import test_tabs { BrowserTab, css, open_tab }
 import ../rules/helpers { love_games }
 import ./driver { board, start_match, tap, texts }
 
@@ -68,6 +68,28 @@ test "a shorter format is previewed, and keeps the points that it leaves over" {
   tab.click("Report")
   expect tab.is_visible("3 points are left over after the match.")
   expect texts(tab, ".figures-panel td")[..3] == ["Points won", "100% 24/24", "0% 0/24"]
+}
+
+test "declining a new format keeps the new names" {
+  tab = start_match()
+  tap(tab, "pppp")
+  pick_first_server(tab, "opponent")
+  tab.type("Their opponent", "Zoë")
+  tab.type("Format", "One tiebreak to 10")
+  tab.click("Save")
+  tab.click("Keep as it is")
+  expect board(tab) == "1 0 / 0 0*" and tab.is_visible("Point to Zoë")
+}
+
+test "a form that was left open can't undo another tab's change of first server" {
+  tab = start_match()
+  other = open_tab(tab.address())
+  pick_first_server(tab, "player")
+  pick_first_server(other, "opponent")
+  other.click("Save")
+  tab.click("Save")
+  expect tab.is_visible("The match changed in another tab, so nothing was corrected.")
+  expect board(tab) == "0 0 / 0 0*"
 }
 
 test "a summary can be copied to send to someone" {

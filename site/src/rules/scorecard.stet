@@ -91,6 +91,10 @@ pub fn Scorecard.take_back_fault(edit self) {
 
 // With leftovers there's no one last point to take back, so they have to be reviewed first.
 pub fn Scorecard.can_undo(self) -> Bool {
+  spec was_last_played =
+    @points.size > 0 and not score_after(@setup, @points[..@points.size - 1]).is_over()
+  claim result == (@is_second_serve or was_last_played)
+
   @is_second_serve or (not @points.is_empty() and @leftovers().is_empty())
 }
 
