@@ -66,6 +66,31 @@ test "a format can be adjusted" {
   expect tab.is_visible("Custom format") and tab.is_visible("Tiebreak to 7")
 }
 
+test "each adjustment gives the rule that its label names" {
+  (field, label, rule) = each(
+    ("Sets", "Best of three", "Best of 3 sets"),
+    ("Sets", "Best of five", "Best of 5 sets"),
+    ("Each set", "6 games, tiebreak at 6–6", "to 6 games, with a tiebreak to 7 at 6–6."),
+    ("Each set", "4 games, tiebreak at 4–4", "to 4 games, with a tiebreak to 7 at 4–4."),
+    ("Each set", "4 games, short tiebreak at 3–3", "to 4 games, with a tiebreak to 5 at 3–3."),
+    ("Each set", "8 games, tiebreak at 8–8", "to 8 games, with a tiebreak to 7 at 8–8."),
+    ("Final set", "A set whose tiebreak goes to 10", "with a tiebreak to 10 at 6–6."),
+    ("Final set", "Just a tiebreak to 10", "One tiebreak to 10 points"),
+  )
+  tab = open_tab("/")
+  tab.type("Format", "One set")
+  tab.click("Adjust the rules")
+  tab.type(field, label)
+  expect tab.has_text(css(".description"), rule)
+}
+
+test "the no-ad switch lets one point decide a game" {
+  tab = open_tab("/")
+  for label in ["Adjust the rules", "No-ad games", "Start scoring"] { tab.click(label) }
+  for key in ["1", "1", "1", "2", "2", "2", "2"] { tab.press(key) }
+  expect board(tab) == "0 0 / 1 0*"
+}
+
 test "an address for a match that isn't here says so" {
   expect open_tab("/?match=gone").is_visible("That match isn’t saved in this browser.")
 }
