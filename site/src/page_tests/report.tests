@@ -52,6 +52,13 @@ test "a scorer who notes no faults isn't told that every first serve went in" {
   expect rows(tab, ".figures-panel", 3).last() == "Points won on serve | 67% 2/3 | None played"
 }
 
+test "noting a winner brings no first-serve figures" {
+  tab = start_match()
+  click_each(tab, ["Point to Mia", "Winner", "Report"])
+  expect texts(tab, ".measure")[4..]
+    == ["Points won on serve", "Double faults", "Aces", "Winners", "Errors"]
+}
+
 // Every point is a coin toss, so the last few chances can be worked out by hand. Mia goes from 8-8
 // (50%) to 8-9 (25%), 9-9 (50%), 10-9 (75%) and 11-9.
 fn report_of_close_tiebreak() -> BrowserTab {

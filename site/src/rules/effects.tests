@@ -1,3 +1,4 @@
+import random
 import ./format { Format }
 import ./helpers { love_games, names, points_of }
 import ./point { Point }
@@ -51,4 +52,22 @@ test "a new format can move the end of a set and of no game" {
 test "the picture stops once the games are back in step" {
   preview = preview_of("oooo pppp poooo pppp oo", :remove(4))
   expect affected_points(preview).size == 9
+}
+
+test "every preview has something to show and to say" (setup: Setup, other: Setup, seed: u32) {
+  var rng = random.new(seed)
+  points = List.filled_by(1 + rng.below(150), _ => Point { winner: Side.all[rng.below(2)] })
+  (at, point) = (rng.below(points.size), Point { winner: Side.all[rng.below(2)] })
+  last = points.size - 1
+  for correction in [
+    Correction.set_up(other),
+    :change(at, point),
+    :insert(at, point),
+    :remove(at),
+    :take_back(last),
+  ] {
+    var card = Scorecard(setup, points: points)
+    preview = card.correct(correction) else continue
+    expect not affected_points(preview).is_empty() and not consequences(preview, names).is_empty()
+  }
 }

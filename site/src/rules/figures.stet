@@ -1,5 +1,7 @@
 // The counts that a report compares: break chances, serving figures and how points ended.
 import ./point { Ending }
+import ./rulebook { ends_game, is_in_play, is_in_tiebreak }
+import ./score { Score }
 import ./side { Side }
 import ./timeline { Play }
 
@@ -40,10 +42,21 @@ pub fn served_by(side: Side, plays: [Play]) -> List<Play> {
   plays.filter(play => play.server() == side)
 }
 
+spec fn is_break_point(score: Score, side: Side) -> Bool {
+  score.server() != side and not is_in_tiebreak(score) and ends_game(score, side)
+}
+
 // The points on which `side` could have broken serve. A tiebreak has none.
 pub fn break_chances(side: Side, plays: [Play]) -> List<Play> {
-  returns = served_by(side.other(), plays)
-  returns.filter(play => not play.before.is_tiebreak() and play.before.prize_for(side) != :point)
+  claim if every play in plays { is_in_play(play.before) } {
+    result == plays.filter(play => is_break_point(play.before, side))
+  }
+
+  plays.filter(
+    play => play.server() != side
+      and not play.before.is_tiebreak()
+      and play.before.prize_for(side) != :point
+  )
 }
 
 fn ended(plays: [Play], ending: Ending, winner: Side) -> Figure {

@@ -13,3 +13,8 @@ test "a finished set keeps the score of its tiebreak" {
   sets = finished_sets(timeline_of(games_all(6) + "ppp ooooooo pppp").plays)
   expect sets.map(set => (set.games, set.tiebreak)) == [(tally(6, 7), some(tally(3, 7)))]
 }
+
+test "a tiebreak isn't a break, whoever wins it" {
+  found = games_of(timeline_of(games_all(6) + each("p", "o").repeat(7)).plays)
+  expect found.size == 13 and not found[12].is_break()
+}
