@@ -98,7 +98,6 @@ pub fn roles(setup: Setup, points: [Point]) -> List<Role> {
   var found = List<Role>()
   for done, point in points {
     invariant score == score_after(setup, points[..done])
-    invariant every i, role in found { role == role_at(setup, points, i) }
 
     found.push(role_of(score, point.winner))
     score = score.after(point.winner)

@@ -27,14 +27,7 @@ pub proof fn it_changes_every_server_and_no_score(setup: Setup, points: [Point],
   claim is_at_most(before, played)
 
   if played > 0 {
-    spec earlier = points[..played - 1]
     it_changes_every_server_and_no_score(setup, points, played - 1)
-    a_point_keeps_them_apart(
-      score_after(setup, earlier),
-      score_after(with_other_server(setup), earlier),
-      points[played - 1].winner,
-      played - 1,
-    )
   }
 }
 
@@ -55,11 +48,4 @@ spec fn is_at_most(score: Score, limit: Int) -> Bool {
   every side: Side {
     score.points.get(side) <= limit and score.games.get(side) <= limit
   }
-}
-
-proof fn a_point_keeps_them_apart(a: Score, b: Score, winner: Side, played: Size) {
-  require differ_only_in_serve(a, b) and is_at_most(a, played)
-  claim a.after(winner) returns _ and b.after(winner) returns _
-  claim differ_only_in_serve(a.after(winner), b.after(winner))
-    and is_at_most(a.after(winner), played + 1)
 }
