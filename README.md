@@ -5,7 +5,7 @@ on which the match turned. It's a web page with no server, and matches are saved
 It's written in Stet, whose pages are experimental, and has been tried only in Chromium.
 
     stet run --watch    # serves it, and prints its address
-    stet test           # checks the code and runs its tests
+    stet test           # checks the code and runs its tests, and with --scripts the offline one
     stet prove          # proves its claims
     stet release        # writes the site to site/dist
 
@@ -28,42 +28,86 @@ that moved the chance furthest, with at most one from each game, or each spell a
 
 ## The rules that it keeps
 
-The proofs are about the functions in site/src/rules. That the page calls them, and draws and saves
-their answers, is only tested.
+The proofs are about the functions in site/src/rules, for calls that don't panic, as a count of 2^63
+points would. That the page calls them, and draws and saves their answers, is only tested. That a
+correction names a point which exists is checked at run time.
 
-**The same points and format always give the same score and server.** No score is stored. It's proved
-that the score and the server depend only on the format, the first server and who won each point.
-These are proved for every format too, in laws.stet:
+**The same points and format always give the same score and server, including through tiebreaks.** No
+score is stored. It's proved that the score and the server depend only on the format, the first server
+and who won each point. These are proved for every format too, in laws.stet:
 
-- Losing a point wins you nothing, and no point changes the score of a finished match.
+- A match begins at love all, with the chosen server. Each point adds one point, game or set for its
+  winner, and none changes the score of a finished match.
 - An ordinary game takes four points and a lead of two, or of one under no-ad. A set takes the
-  format's games and a lead of two, or a tiebreak.
-- The serve changes when an ordinary game ends, and neither it nor the ends change during one.
+  format's four, six or eight games and a lead of two, or a tiebreak.
+- A tiebreak begins just at 4–4, 6–6 or 8–8 in those sets, at 3–3 in Fast4, or in place of the final
+  set if the format says so. It goes to 7, or in Fast4 to 5, unless the format gives the final set's
+  a target of its own. All but the one to 5 need a lead of two.
+- The match goes to whoever first has the format's one, two or three sets.
+- The serve changes when an ordinary game ends, and never during one.
 - In a tiebreak the serve changes after each odd point, or in Fast4's after the second, fourth and
   sixth. Whoever served first in it receives first in the next set.
+- The ends change just after each odd game of a set, after a tiebreak, and every six points within
+  one, or in Fast4's after the fourth alone. They don't change once the match is won.
+- Nobody plays on in a game or a set that they've won, no set runs past its tiebreak, and no match
+  has two winners.
 
-When a tiebreak begins and ends, how many sets win the match, and just when the ends change are only
-tested, by examples and against a second scorer on generated matches.
+The laws take their terms, such as "is a tiebreak", from rulebook.stet. It has its own numbers and
+calls none of the scorer's logic, so a new format has to be written in both. The scorer is also tested
+against a second one on generated matches. It's proved how many sets each named format takes, but the
+rest of what the form's labels mean is only tested.
+
+**A first fault changes no score, and a second gives just one point, to the receiver.** That's proved,
+and so are these:
+
+- No fault carries over to the next point, and a finished match takes none.
+- Undoing a point puts back the record as it was just before, with any first fault still standing.
+  Taking back a fault changes no point. That Undo takes back a standing fault first is only tested.
+- Any other correction leaves a standing fault in place, even if it changes who's serving. But one
+  that ends the match drops the fault, and reopening the match doesn't bring it back.
 
 **A correction that moves a game boundary is previewed before it applies.** It's proved that a
 correction applies at once just when every game, set and match still ends on the same point, with the
 same winner. Otherwise nothing changes until its preview is accepted. Accepting gives exactly the
-record that was previewed, and is refused if the record has changed since. The preview's picture and
-sentences are only tested.
+record that was previewed, and is refused if the record has changed since. Apart from discarding
+leftovers, no other method of a scorecard alters a recorded point, the format or the first server. No
+proof stops the page from replacing a whole scorecard, as it does the sample's. The preview's picture
+and sentences are only tested.
+
+**A change of first server alone applies with no preview, and swaps holds and breaks.** It's proved
+that it applies at once, keeps every point and score, and gives every point the other server. So every
+hold becomes a break and every break a hold, and the serving figures and chances are worked out
+afresh. The form warns of this before you save, and changing back restores them all. The warning, and
+the words "held" and "broke", are only tested.
 
 **Points left over after a corrected match ends are kept for review.** It's proved that a correction
-loses or alters no point but its own, and that each recorded point is either played or left over.
-Under Stet's experimental model of pages, it's also proved that "Discard leftovers" and deleting a
-match happen only after a yes.
+loses or alters no point but its own, that each recorded point is either played or left over, and that
+it's left over just if the match was won before it. So discarding leftovers removes no point that was
+played. Under Stet's experimental model of pages, it's also proved that "Discard leftovers" and
+deleting a match happen only after a yes. That they remove just what was asked about is only tested.
 
-It's also proved that no point outside the biggest has a larger stake than one inside. The chances and
-stakes themselves, the turning points, the calls and the figures are only tested. Opening the page
-offline was tried by hand. The browser's real voice, and keeping the screen awake, haven't been tried
-on a phone.
+**The report lists no point twice** among the biggest, or among the turning points. That's proved, and
+so are these:
+
+- The biggest points are ten of the match's own, or a fifth of them rounded up if that's fewer. They
+  come biggest first, and no point outside them has a larger stake than one inside.
+- There are at most five turning points, in the order played. Each moved the chance toward its winner,
+  and no point did so by more than the largest of them. The choice of the others is only tested.
+- The break chances are just the points on which the receiver could have won an ordinary game.
+
+The chances, stakes and swings themselves, the calls and the other figures are only tested.
+
+**After one visit, the page opens with no network.** That's only tested. test/offline.py serves the
+built site from a folder, stops the server and restarts Chromium. It then starts a match, scores,
+reopens it and reads the report. It doesn't try a slow network, or an update to a new release. Nothing
+has been tried on a phone, including the real voice and keeping the screen awake.
 
 ## Choices that the brief left open
 
 - Undo and a change of format are corrections too, so undoing the point that won a game is previewed.
+- A standing fault belongs to the point that's being played, and not to a player. The scorer saw that
+  serve miss, and a correction only puts right who hit it. If that's wrong, Undo takes it back.
+- New names are saved at once, even if the format that came with them is declined or refused.
 - Leftovers are in no figure, and count again if a correction reopens the match. Undo is off while
   there are any. One can be removed by itself, like any other point.
 - If a correction hands an ace to the receiver, or a double fault's point to the server, the note is
@@ -76,7 +120,9 @@ on a phone.
 ## The code
 
 site/src/rules has the rules, with no vars or views. matches.stet has what's saved, views/ has the
-screens, and page_tests/ drives them. saved/ records the layout of a saved match.
+screens, and page_tests/ drives them. The files whose names end in laws.stet are only there to be
+proved. saved/ records the layout of a saved match, and proofs/ keeps the proofs that were slow to
+find. Some tests need Chromium, and the script in test/ needs Python 3 as well.
 
 The page uses Stet's look, icons, dialogs, tabs, menus, toasts, tooltips, shortcuts and data table.
 It leaves these parts:
