@@ -69,3 +69,18 @@ test "a saved match that can't be read is mentioned, and left alone" {
   tab.click("Start scoring")
   expect tab.stored_file("matches/damaged") is not none
 }
+
+test "exploring the sample again doesn't erase a match that was scored in it" {
+  tab = open_tab("/")
+  for label in ["Explore this sample match", "Score", "More", "Change names or format"] {
+    tab.click(label)
+  }
+
+  tab.type("Format", "Best of five sets")
+  for label in ["Save", "Apply correction"] { tab.click(label) }
+  tap(tab, "oooo")
+  for label in ["All matches", "Explore this sample match"] { tab.click(label) }
+  tab.press("escape")
+  tab.visit("/")
+  expect texts(tab, ".saved b") == ["Mia v Zoe, 4–6 7–6(7) 6–4 0–1 so far"]
+}
