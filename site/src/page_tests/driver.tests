@@ -30,3 +30,8 @@ pub fn texts(tab: BrowserTab, selector: Str) -> List<Text> { tab.texts(css(selec
 pub fn style(tab: BrowserTab, selector: Str) -> Text {
   tab.attribute(css(selector), "style") else ""
 }
+
+// Where the open match is stored.
+pub fn saved_file(tab: BrowserTab) -> Text {
+  "matches/{tab.address().cut('&').0.cut('=').1 else panic("no match is open")}"
+}

@@ -1,5 +1,5 @@
 import test_tabs { css, open_tab, wait }
-import ./driver { board, start_match, tap, texts }
+import ./driver { board, saved_file, start_match, tap, texts }
 
 with test_tabs
 
@@ -83,4 +83,21 @@ test "exploring the sample again doesn't erase a match that was scored in it" {
   tab.press("escape")
   tab.visit("/")
   expect texts(tab, ".saved b") == ["Mia v Zoe, 4–6 7–6(7) 6–4 0–1 so far"]
+}
+
+test "without a yes, no control on the home page alters what someone has saved" {
+  set_time_limit(120s)
+  tab = open_tab("/")
+  (opener, change) = each(("Start scoring", "Fault"), ("Explore this sample match", "Winner"))
+  for label in [opener, "Score", change] { tab.click(label) }
+  file = saved_file(tab)
+  saved = tab.stored_file(file) else panic("the match wasn't saved")
+
+  tab.visit("/")
+  for position in 1..=tab.count(css("a, button, input, select, summary")) {
+    tab.visit("/")
+    for _ in 0..position { tab.press("tab") }
+    for key in ["enter", "escape"] { tab.press(key) }
+    expect tab.stored_file(file) == saved
+  }
 }
