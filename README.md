@@ -114,7 +114,7 @@ has been tried on a phone, including the real voice and keeping the screen awake
   struck out and isn't counted.
 - First-serve figures appear only once a fault has been noted. Tiebreaks have no break points.
 - It scores singles, and every set has a tiebreak. There are no retirements or penalties.
-- The sample is reset each time "Explore this sample match" is pressed.
+- "Explore this sample match" opens the original sample. If it has been changed, the page asks first.
 - If two tabs change one match at the same instant, the later save wins.
 
 ## The code

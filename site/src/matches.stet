@@ -2,6 +2,7 @@
 import page
 import router
 import storage
+import widgets/dialog
 import widgets/toasts
 import ./rules/sample { sample_match }
 import ./rules/scorecard { Scorecard }
@@ -29,9 +30,24 @@ pub fn add_and_open(take added: Match) {
   router.push(address(id, :score))
 }
 
-// The sample is put back as it was each time, so it's safe to try corrections on.
-pub fn open_sample() {
-  @saved.set(sample_id, sample_match(Clock.now()))
+// The sample can be changed like any other match, so putting it back is a deletion.
+pub action open_sample() {
+  skip if running
+
+  if @saved.all.get(sample_id) is some(sample) and sample != sample_match(sample.started) {
+    if not await dialog.confirm(
+      "Reset the sample match?",
+      detail: "Your changes to it will be lost. To keep them, open it under “Your matches”.",
+      accept: "Reset",
+      is_destructive: true,
+    ) {
+      return
+    }
+
+    delete(sample_id)
+  }
+
+  if not @saved.all.has(sample_id) { @saved.set(sample_id, sample_match(Clock.now())) }
   router.push(address(sample_id, :report))
 }
 

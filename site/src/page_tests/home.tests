@@ -39,7 +39,7 @@ test "deleting a match leaves the others" {
   expect texts(tab, ".saved b") == ["Mia v Zoe, 1–0 so far"]
 }
 
-test "the sample is reset each time that it's explored" {
+test "a sample that has been changed is reset after a yes" {
   tab = open_tab("/")
   for label in ["Explore this sample match", "Score", "Undo", "Apply correction", "All matches"] {
     tab.click(label)
@@ -47,6 +47,8 @@ test "the sample is reset each time that it's explored" {
 
   expect texts(tab, ".saved b") == ["Mia v Zoe, 4–6 7–6(7) 5–4 so far"]
   tab.click("Explore this sample match")
+  tab.click("Reset")
+  tab.reload()
   expect texts(tab, ".story h2") == ["Mia beat Zoe 4–6 7–6(7) 6–4"]
 }
 
