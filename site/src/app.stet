@@ -18,9 +18,9 @@ claim before Scorecard.discard_leftovers() { dialog.confirm returned true }
 claim before matches.delete(_) { dialog.confirm returned true }
 
 view Page() {
-  if matches.saved.all.get(matches.open_id) is some(current) {
+  if matches.all.get(matches.open_id) is some(current) {
     <MatchScreen key={matches.open_id} current={current}/>
-  } else if not matches.saved.is_loading {
+  } else if not matches.is_loading {
     <Home/>
   }
   <dialog.ConfirmDialog/>

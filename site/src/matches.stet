@@ -16,7 +16,11 @@ pub table Tab | label: Str {
   report      | "Report"
 }
 
-pub live saved = storage.records<Match>("matches")
+// This is private so that no view can remove or replace a match without going through `delete`.
+live saved = storage.records<Match>("matches")
+pub live all = @saved.all
+pub live is_loading = @saved.is_loading
+pub live has_unreadable = @saved.is_unavailable or not @saved.unreadable.is_empty()
 pub live open_id = router.query("match") else ""
 pub live open_tab = Tab.from_name(router.query("tab") else "") else :score
 

@@ -37,13 +37,13 @@ pub view Home() {
         <button class="primary start">"Start scoring"</button>
       </SetupForm>
       <p class="hint">"Matches are saved in this browser, and aren’t sent anywhere."</p>
-      if matches.saved.is_unavailable or not matches.saved.unreadable.is_empty() {
+      if matches.has_unreadable {
         <p class="alert warning">
           "Some of the matches that are saved in this browser couldn’t be read."
         </p>
       }
     </section>
-    if not matches.saved.all.is_empty() { <MatchList/> }
+    if not matches.all.is_empty() { <MatchList/> }
   </main>
 }
 

@@ -7,7 +7,7 @@ import ../rules/tennis_match { Match }
 
 pub view MatchList() {
   live newest_first =
-    matches.saved.all.map((id, it) => (id, it)).sorted_by(((id, it)) => (-it.started.ms(), id))
+    matches.all.map((id, it) => (id, it)).sorted_by(((id, it)) => (-it.started.ms(), id))
 
   <section class="panel saved" tabindex="-1">
     <h2>"Your matches"</h2>
