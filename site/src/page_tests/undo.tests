@@ -1,4 +1,4 @@
-import test_tabs { css, open_tab }
+import test_tabs { css, open_tab, wait }
 import ./driver { board, start_match, tap, texts }
 
 with test_tabs
@@ -75,4 +75,20 @@ test "the last point can be noted, but only with an ending that fits" {
   expect texts(tab, ".endings [aria-pressed=true]").is_empty()
   tap(tab, "p")
   expect texts(tab, ".endings button") == ["Winner", "Error", "Double fault"]
+}
+
+test "on a phone, a run of taps on Undo can't apply the preview that it opens" {
+  tab = start_match()
+  tab.resize(390, 664)
+  tap(tab, "pppp")
+  undo = tab.bounding_box("Undo")
+  tab.tap("Undo")
+
+  // The thumb comes down again in the same place, just after a double tap would have been dropped.
+  wait(600ms)
+  preview = tab.bounding_box(css(".preview"))
+  (x, y) = (undo.x + undo.width / 2.0, undo.y + undo.height / 2.0)
+  tab.finger_down(css(".preview"), x - preview.x, y - preview.y)
+  tab.finger_up()
+  expect board(tab) == "1 0 / 0 0*"
 }
