@@ -92,3 +92,18 @@ test "on a phone, a run of taps on Undo can't apply the preview that it opens" {
   tab.finger_up()
   expect board(tab) == "1 0 / 0 0*"
 }
+
+// Undo is the one button that's pressed several times running and can open a preview.
+test "at any width, Apply is off to one side of Undo, so no scrolling can line them up" {
+  set_time_limit(120s)
+  tab = start_match()
+  tap(tab, "pppp")
+  tab.click("Undo")
+  for width in 320..2000 by 48 {
+    tab.resize(width, 800)
+    undo = tab.bounding_box(css(".minor button", text: "Undo"))
+    apply = tab.bounding_box("Apply correction")
+    expect apply.x + apply.width <= undo.x or undo.x + undo.width <= apply.x
+    expect not tab.overflows_horizontally(css(".preview button"))
+  }
+}
