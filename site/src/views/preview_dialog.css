@@ -16,3 +16,9 @@ i { width: 0.7rem; height: 0.7rem; border: 2px solid var(--side); border-radius:
 .left-over { background: none; }
 
 .consequences { margin: 0; padding-left: 1.2rem; list-style: disc; font-size: 0.92rem; }
+
+/* One tap too many on Undo mustn't land on Apply. With one column, Undo is in the right half. */
+@media (width < 56rem) {
+  .buttons { flex-flow: row-reverse nowrap; }
+  .buttons > button { flex: 1; min-width: 0; padding-inline: 0.5rem; white-space: normal; }
+}
