@@ -33,3 +33,11 @@ test "a match that has barely begun has few turning points, or none" {
   expect turning_points(weighed("")).is_empty() and biggest(weighed("")).is_empty()
   expect turning_points(weighed(love_games("p") + "o")).size == 2
 }
+
+test "the break points are the biggest even when the player was all but sure to win" {
+  // Mia is 0-40 down in her first game, and wins every other point.
+  plays = timeline_of("ooo" + "p".repeat(49)).plays
+  points = weigh(plays, Odds(Format {}, Pair { player: 90, opponent: 20 }))
+  expect biggest(points)[0].play.before.prize_for(:opponent) == :game
+  expect turning_points(points)[0].play.index < 8
+}
