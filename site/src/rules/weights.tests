@@ -1,3 +1,4 @@
+import random
 import ./format { Format }
 import ./helpers { games_all, love_games, timeline_of }
 import ./side { Pair }
@@ -40,4 +41,44 @@ test "the break points are the biggest even when the player was all but sure to 
   points = weigh(plays, Odds(Format {}, Pair { player: 90, opponent: 20 }))
   expect biggest(points)[0].play.before.prize_for(:opponent) == :game
   expect turning_points(points)[0].play.index < 8
+}
+
+test "points are ranked by their true stakes and swings, however small" (
+  setup: Setup,
+  strengths: Pair<odds.Strength>,
+  seed: u32,
+) {
+  var rng = random.new(seed)
+  share = 10 + rng.below(81)
+  record = List.filled_by(300, _ => {
+    Point { winner: if rng.below(100) < share { :player } else { :opponent } }
+  })
+
+  plays = replay(setup, record).plays
+  points = weigh(plays, Odds(setup.format, strengths))
+
+  // A float is precise near 0 and not near 1, so the model seats the weaker server as the player.
+  weaker = Side.all.min_by(side => strengths.get(side)) else panic("no sides")
+  odds = Odds(setup.format, Pair {
+    player: strengths.get(weaker),
+    opponent: strengths.get(weaker.other()),
+  })
+
+  var score = Score(setup.format, if setup.first_server == weaker { :player } else { :opponent })
+  var stakes = List<F64>(), swings = List<F64>()
+  for play in plays {
+    (now, won, lost) = (odds.chance(score), score.after(:player), score.after(:opponent))
+    is_won = play.point.winner == weaker
+    stakes.push((odds.chance(won) - odds.chance(lost)).abs())
+    swings.push(if is_won { odds.chance(won) - now } else { now - odds.chance(lost) })
+    score = if is_won { won } else { lost }
+  }
+
+  big = biggest(points).map(point => point.play.index)
+  for i, stake in stakes {
+    expect big.has(i) or big.all(chosen => stakes[chosen] >= stake * 0.999)
+  }
+
+  turns = turning_points(points).map(point => swings[point.play.index])
+  expect swings.all(swing => turns.any(turn => turn >= swing * 0.999))
 }
