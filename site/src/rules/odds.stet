@@ -7,6 +7,7 @@ import ./side { Pair, Side }
 // How many points in a hundred a side expects to win on its own serve.
 pub type Strength = Int where 20 <= it <= 90
 
+// The chances are kept as the underdog's, since a float is precise near 0 and not near 1.
 pub type Odds { strengths: Pair<Strength>, chances: Map<Int, F64> = Map() }
 
 // Works out the chance from every score that the format allows.
@@ -16,13 +17,27 @@ pub fn Odds.new(format: Format, strengths: Pair<Strength>) -> Odds {
   odds
 }
 
-pub fn Odds.chance(self, score: Score) -> F64 {
+fn Odds.underdog(self) -> Side {
+  if @strengths.player <= @strengths.opponent { :player } else { :opponent }
+}
+
+fn Odds.upset_chance(self, score: Score) -> F64 {
   @chances.get(position(score)) else panic("this score is from another format")
+}
+
+pub fn Odds.chance(self, score: Score) -> F64 {
+  if @underdog() == :player { @upset_chance(score) } else { 1.0 - @upset_chance(score) }
 }
 
 // How far apart the two outcomes of the next point leave the player's chance of the match.
 pub fn Odds.importance(self, score: Score) -> F64 {
-  (@chance(score.after(:player)) - @chance(score.after(:opponent))).abs()
+  (@upset_chance(score.after(:player)) - @upset_chance(score.after(:opponent))).abs()
+}
+
+// How much `winner` adds to their chance of the match by taking the next point.
+pub fn Odds.swing(self, score: Score, winner: Side) -> F64 {
+  rise = @upset_chance(score.after(winner)) - @upset_chance(score)
+  if winner == @underdog() { rise } else { -rise }
 }
 
 // The player's chance of winning just the next point.
@@ -36,7 +51,7 @@ fn Odds.explore(edit self, score: Score) -> F64 {
   if @chances.get(position(score)) is some(known) { return known }
 
   chance = if score.winner() is some(winner) {
-    if winner == :player { 1.0 } else { 0.0 }
+    if winner == @underdog() { 1.0 } else { 0.0 }
   } else if is_deuce(score) {
     @explore_deuce(score)
   } else {

@@ -11,10 +11,24 @@ const most_turning_points = 5
 // A chance is counted in billionths, so that points can be ranked and compared exactly.
 pub const certain = 1_000_000_000
 
-// The chances are the player's. `importance` is what was at stake, whoever won the point.
-pub data Weighed { play: Play, before: Int, after: Int, importance: Int, point_chance: Int }
+pub data Weighed {
+  play: Play,
+  // The player's chances of the match, and of just this point.
+  before: Int,
+  after: Int,
+  point_chance: Int,
+  // How much of the match was at stake, whoever won the point. It's never shown as nothing.
+  stake: Int,
+  // These two are for ranking: the stake, and how far the point moved the match toward its winner.
+  // They're in billionths of the match's largest stake, since in a lopsided one every stake is
+  // tiny.
+  importance: Int,
+  swing: Int,
+}
 
-fn billionths(fraction: F64) -> Int { (fraction * F64(certain)).round().to_int_clamped(0, certain) }
+fn billionths(fraction: F64) -> Int {
+  (fraction * F64(certain)).round().to_int_clamped(-certain, certain)
+}
 
 // Nothing is certain until the match is over.
 pub fn chance_at(odds: Odds, score: Score) -> Int {
@@ -42,18 +56,16 @@ pub fn weigh(plays: [Play], odds: Odds) -> List<Weighed> {
   claim result.size == plays.size
   claim every i, point in result { point.play == plays[i] }
 
+  largest = plays.map(play => odds.importance(play.before)).max() else return []
   plays.map(play => Weighed {
     play,
     before: chance_at(odds, play.before),
     after: chance_at(odds, play.after()),
-    importance: billionths(odds.importance(play.before)),
     point_chance: billionths(odds.point_chance(play.before)),
+    stake: max(1, billionths(odds.importance(play.before))),
+    importance: billionths(odds.importance(play.before) / largest),
+    swing: billionths(odds.swing(play.before, play.point.winner) / largest),
   })
-}
-
-// How far the point moved the match toward the side that won it.
-pub fn Weighed.swing(self) -> Int {
-  chance_for(@play.point.winner, @after) - chance_for(@play.point.winner, @before)
 }
 
 // Each point is numbered by its position, so no two are the same.
@@ -84,14 +96,14 @@ pub fn biggest(points: [Weighed]) -> List<Weighed> {
 // the list, each game offers just one point, as does each spell at one end in a tiebreak.
 pub fn turning_points(points: [Weighed]) -> List<Weighed> {
   claim result.size <= 5
-  claim every chosen in result { points.has(chosen) and chosen.swing() > 0 }
+  claim every chosen in result { points.has(chosen) and chosen.swing > 0 }
   claim if are_numbered(points) {
     every i in 1..result.size { result[i - 1].play.index < result[i].play.index }
   }
 
   // The point that moved the chance furthest is never missed.
   claim every point in points {
-    point.swing() <= 0 or any chosen in result { chosen.swing() >= point.swing() }
+    point.swing <= 0 or any chosen in result { chosen.swing >= point.swing }
   }
 
   var candidates = List<Weighed>(), start = 0
@@ -103,23 +115,23 @@ pub fn turning_points(points: [Weighed]) -> List<Weighed> {
     }
 
     invariant every j in 0..start {
-      points[j].swing() <= 0 or any chosen in candidates { chosen.swing() >= points[j].swing() }
+      points[j].swing <= 0 or any chosen in candidates { chosen.swing >= points[j].swing }
     }
 
     if point.play.prize() == :point and not point.play.changes_ends() and i < points.size - 1 {
       continue
     }
 
-    if points[start..i + 1].max_by(it => it.swing()) is some(best) and best.swing() > 0 {
+    if points[start..i + 1].max_by(it => it.swing) is some(best) and best.swing > 0 {
       candidates.push(best)
     }
 
     start = i + 1
   }
 
-  candidates.sort_by(point => -point.swing())
+  candidates.sort_by(point => -point.swing)
   prove every point in points {
-    point.swing() <= 0 or (candidates.size > 0 and candidates[0].swing() >= point.swing())
+    point.swing <= 0 or (candidates.size > 0 and candidates[0].swing >= point.swing)
   }
 
   candidates.truncate(most_turning_points)

@@ -20,7 +20,7 @@ test "a point that decides the match either way is worth all of it" {
   expect found.size == 7
   expect found[..3].map(it => it.importance) == [certain, certain / 2, certain / 2]
   expect found[..3].map(it => it.play.index) == [32, 30, 31]
-  expect found[0].swing() == certain / 2
+  expect found[0].swing == certain / 2
 }
 
 test "the turning points come from different games, in the order played" {
@@ -41,6 +41,7 @@ test "the break points are the biggest even when the player was all but sure to 
   points = weigh(plays, Odds(Format {}, Pair { player: 90, opponent: 20 }))
   expect biggest(points)[0].play.before.prize_for(:opponent) == :game
   expect turning_points(points)[0].play.index < 8
+  expect points.all(point => percent_text(point.stake) == "<1%")
 }
 
 test "points are ranked by their true stakes and swings, however small" (

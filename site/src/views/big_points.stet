@@ -7,7 +7,7 @@ import ../rules/side { Names, Side }
 import ../rules/story
 import ../rules/weights { Weighed, biggest, percent_text }
 
-data BigPoint { number: Int, winner: Side, deed: Text, situation: Text, importance: Int }
+data BigPoint { number: Int, winner: Side, deed: Text, situation: Text, stake: Int, importance: Int }
 pub BigPoint is fields.Fields
 
 fn row_for(point: Weighed, names: Names) -> BigPoint {
@@ -16,6 +16,7 @@ fn row_for(point: Weighed, names: Names) -> BigPoint {
     winner: point.play.point.winner,
     deed: story.what_happened(point.play, names),
     situation: calls.situation(point.play.before, names),
+    stake: point.stake,
     importance: point.importance,
   }
 }
@@ -43,7 +44,7 @@ pub view BigPoints(points: [Weighed], names: Names) {
       view cell(row, field) {
         match field {
           "number" => "{row.number}"
-          "importance" => <b>{percent_text(row.importance)}</b>
+          "importance" => <b>{percent_text(row.stake)}</b>
           else => <p class="deed side-{row.winner.name}">
             "{row.deed} "<small>{row.situation}</small>
           </p>

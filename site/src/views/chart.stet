@@ -62,7 +62,7 @@ pub view Chart(points: [Weighed], numbered: [Weighed], names: Names) {
       if chosen is some(point) {
         <b>"{calls.situation(point.play.before, names)}. "</b>
         "{names.get(point.play.point.winner)} won it: {swing_text(point)}, "
-        "with {percent_text(point.importance)} at stake."
+        "with {percent_text(point.stake)} at stake."
       } else {
         "The line is the chance of winning. Tap a bar to see how much its point mattered."
       }
