@@ -1,4 +1,7 @@
 import ./helpers { games_all, love_games, names, timeline_of }
+import ./odds { Odds, Strength }
+import ./side { Pair }
+import ./weights { weigh }
 
 fn last_deed(letters: Str) -> Text {
   deed(timeline_of(letters).plays.last() else panic("no points"))
@@ -16,4 +19,15 @@ test "a point is told by what it won or saved" {
   expect last_deed(games_all(6) + "o") == "took a mini-break"
   expect last_deed(games_all(6) + "oooooo p") == "saved a set point"
   expect last_deed("p".repeat(24)) == "took the set"
+}
+
+fn comeback_in(timeline: Timeline, strengths: Pair<Strength>) -> Text? {
+  comeback(weigh(timeline.plays, Odds(timeline.score.format, strengths)), names)
+}
+
+test "an underdog has come back only if they fell behind" {
+  strengths: Pair<Strength> = Pair { player: 50, opponent: 55 }
+  expect comeback_in(timeline_of("p".repeat(48)), strengths) is none
+  expect comeback_in(timeline_of("o".repeat(24) + "p".repeat(48)), strengths)
+    == "Mia came back from a chance of 11%."
 }
