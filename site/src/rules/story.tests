@@ -1,6 +1,10 @@
+import random
 import ./helpers { games_all, love_games, names, timeline_of }
 import ./odds { Odds, Strength }
-import ./side { Pair }
+import ./point { Point }
+import ./score { Score }
+import ./side { Pair, Side }
+import ./timeline { Setup, replay }
 import ./weights { weigh }
 
 fn last_deed(letters: Str) -> Text {
@@ -30,4 +34,22 @@ test "an underdog has come back only if they fell behind" {
   expect comeback_in(timeline_of("p".repeat(48)), strengths) is none
   expect comeback_in(timeline_of("o".repeat(24) + "p".repeat(48)), strengths)
     == "Mia came back from a chance of 11%."
+}
+
+test "whoever leads from start to finish makes no comeback" (
+  setup: Setup,
+  strengths: Pair<Strength>,
+  leader: Side,
+  seed: u32,
+) {
+  var rng = random.new(seed), score = Score(setup.format, setup.first_server)
+  var points = List<Point>()
+  while not score.is_over() {
+    can_spare_one = score.points.lead(leader) >= 2
+    winner = if can_spare_one and rng.below(2) == 0 { leader.other() } else { leader }
+    points.push(Point { winner })
+    score = score.after(winner)
+  }
+
+  expect comeback_in(replay(setup, points), strengths) is none
 }
