@@ -6,9 +6,6 @@ import ./side { Names }
 import ./timeline { Play, Timeline }
 import ./weights { Weighed, certain, chance_for, percent_text, turning_points }
 
-// A winner whose chance was ever below this has made a comeback.
-const comeback_below = certain / 3
-
 pub fn headline(timeline: Timeline, names: Names) -> Text {
   (score, sets) = (timeline.score, finished_sets(timeline.plays))
   if score.winner() is some(winner) {
@@ -25,13 +22,18 @@ pub fn headline(timeline: Timeline, names: Names) -> Text {
   "{names.player} v {names.opponent}, {so_far.trim()} so far"
 }
 
+// A winner whose chance was ever below this has made a comeback. That's one in three, or less for
+// an underdog, who would otherwise be below it before the first point.
+fn comeback_below(opening_chance: Int) -> Int { min(opening_chance, certain / 2) * 2 / 3 }
+
 pub fn comeback(points: [Weighed], names: Names) -> Text? {
   winner = try (try points.last()).play.after().winner()
-  lowest = try points.map(point => chance_for(winner, point.before)).min()
+  chances = points.map(point => chance_for(winner, point.before))
+  lowest = try chances.min()
   saved = points.count(point => point.play.before.prize_for(winner.other()) == :whole_match)
 
   var feats = List<Text>()
-  if lowest < comeback_below {
+  if lowest < comeback_below(chances[0]) {
     feats.push("came back from a chance of {percent_text(lowest)}")
   }
 
