@@ -103,3 +103,13 @@ test "a summary can be copied to send to someone" {
     • Match tiebreak, Mia serving at 0–0: Zoe took a mini-break (chance of winning 50% → 59%)
     """
 }
+
+test "a form that was left open can't undo another tab's change of name" {
+  tab = start_match()
+  other = open_tab(tab.address())
+  for it in [tab, other] { pick_first_server(it, "player") }
+  other.type("Their opponent", "Zoë Smith")
+  other.click("Save")
+  tab.click("Save")
+  expect texts(tab, "h1") == ["Mia v Zoë Smith"]
+}
