@@ -1,0 +1,58 @@
+import test_tabs { BrowserTab, css, open_tab }
+import ./driver { saved_file, start_match, tap, texts }
+
+with test_tabs
+
+type Dialog = settings | editor | preview
+type Meanwhile = rename | fault | strength
+
+fn type_name(tab: BrowserTab, field: Str, name: Str) {
+  tab.click("More")
+  tab.click("Change names or format")
+  tab.type(field, name)
+}
+
+// Returns the label of the button that would finish the change.
+fn begin(tab: BrowserTab, dialog: Dialog) -> Text {
+  match dialog {
+    :settings => {
+      type_name(tab, "Your player", "Mia Lee")
+      "Save"
+    }
+    :editor => {
+      for target in ["Points", css("#point-2")] { tab.click(target) }
+      "Remove this point"
+    }
+    :preview => {
+      tab.click("Undo")
+      "Apply correction"
+    }
+  }
+}
+
+test "a dialog that was left open keeps another tab's work, and is refused whole or not at all" {
+  set_time_limit(120s)
+  tab = start_match()
+  tap(tab, "poppp")
+  other = open_tab(tab.address())
+  finish = begin(tab, each(:settings, :editor, :preview))
+  meanwhile: Meanwhile = each(:fault, :rename, :strength)
+  match meanwhile {
+    :fault => other.click("Fault")
+    :rename => {
+      type_name(other, "Their opponent", "Zoë")
+      other.click("Save")
+    }
+    :strength => other.type("Zoe’s serve strength", "70")
+  }
+
+  before = tab.stored_file(saved_file(tab))
+  tab.click(finish)
+  is_refused = tab.is_visible("The match changed in another tab, so nothing was corrected.")
+  expect is_refused == (tab.stored_file(saved_file(tab)) == before)
+  expect match meanwhile {
+    :fault => other.is_visible("Second serve")
+    :rename => other.is_visible("Point to Zoë")
+    :strength => texts(other, ".strength b") == ["55%", "70%"]
+  }
+}
