@@ -21,8 +21,8 @@ import ./report { Report }
 import ./scoring { Scoring }
 import ./setup_form { Choices, SetupForm }
 
-// A dialog keeps the card that it was opened on, since another tab may change the saved one.
-type OpenDialog = point(Scorecard, Size) | preview(Preview) | settings(Scorecard)
+// A dialog keeps what it was opened on, since another tab may change the saved match.
+type OpenDialog = point(Scorecard, Size) | preview(Preview) | settings(Match)
 
 pub view MatchScreen(current: Match) {
   var open_dialog: OpenDialog? = none
@@ -46,9 +46,14 @@ pub view MatchScreen(current: Match) {
     close()
   }
 
-  fn save_settings(seen: Scorecard, choices: Choices) {
+  fn save_settings(seen: Match, choices: Choices) {
+    if current.names != seen.names or current.card != seen.card {
+      matches.warn_of_change()
+      return close()
+    }
+
     matches.change_open(it => it.names = choices.names)
-    correct(seen, :set_up(choices.setup))
+    correct(seen.card, :set_up(choices.setup))
   }
 
   fn close() { @open_dialog = none }
@@ -77,7 +82,7 @@ pub view MatchScreen(current: Match) {
     <MatchHeader
       current={current}
       summary={story.summary(@timeline, @points, names)}
-      on.settings={@open_dialog = :settings(card)}
+      on.settings={@open_dialog = :settings(current)}
     />
     <tabs.Tabs
       id="parts"
@@ -128,8 +133,8 @@ pub view MatchScreen(current: Match) {
         on.close={close()}
       />
       some(:settings(seen)) => <Settings
-        initial={Choices { names, setup: seen.setup }}
-        has_points={not seen.points.is_empty()}
+        initial={Choices { names: seen.names, setup: seen.card.setup }}
+        has_points={not seen.card.points.is_empty()}
         on.choose={save_settings(seen, value)}
         on.close={close()}
       />
