@@ -113,3 +113,12 @@ test "a form that was left open can't undo another tab's change of name" {
   tab.click("Save")
   expect texts(tab, "h1") == ["Mia v Zoë Smith"]
 }
+
+test "a preview that holds a new first server says so" {
+  tab = start_match()
+  tap(tab, "pppp")
+  pick_first_server(tab, "opponent")
+  tab.type("Format", "One tiebreak to 10")
+  tab.click("Save")
+  expect texts(tab, ".preview h2") == ["Change the format and the first server?"]
+}
