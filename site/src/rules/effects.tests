@@ -69,5 +69,10 @@ test "every preview has something to show and to say" (setup: Setup, other: Setu
     var card = Scorecard(setup, points: points)
     preview = card.correct(correction) else continue
     expect not affected_points(preview).is_empty() and not consequences(preview, names).is_empty()
+
+    // The question names each part of the setup that the answer decides.
+    (question, after) = (describe(preview, names), preview.after.setup)
+    expect question.contains("format") == (after.format != setup.format)
+    expect question.contains("first server") == (after.first_server != setup.first_server)
   }
 }
