@@ -51,7 +51,9 @@ pub fn describe(preview: Preview, names: Names) -> Text {
     :insert(_, point) => "Add a missed point for {names.get(point.winner)}?"
     :take_back(_) => "Take back the last point?"
     :remove(at) => "Remove point {at + 1}?"
-    :set_up(_) => "Change the format?"
+    :set_up(setup) if setup.first_server == preview.before.setup.first_server =>
+      "Change the format?"
+    :set_up(_) => "Change the format and the first server?"
   }
 }
 
