@@ -173,3 +173,13 @@ test "noting how the last point ended leaves the next point's fault standing" {
   tab.click("Winner")
   expect board(tab) == "0 15* / 0 0" and tab.is_visible("Second serve")
 }
+
+test "a preview's picture can be scrolled from the keyboard" {
+  tab = open_tab("/")
+  for label in ["Explore this sample match", "More", "Change names or format"] { tab.click(label) }
+  tab.type("Format", "Fast4")
+  tab.click("Save")
+  expect tab.overflows_horizontally(css(".strip"))
+  tab.press("shift+tab")
+  expect tab.is_focused(css(".strip"))
+}
