@@ -112,6 +112,25 @@ test "on a small phone everything fits, and the big buttons stay put" {
   }
 }
 
+test "nothing that Tab skips has more in it than shows" {
+  set_time_limit(120s)
+  tab = open_tab("/")
+  tab.resize(360, 640)
+  skipped = css("[tabindex='-1']")
+  for target in [
+    "Explore this sample match",
+    "Score",
+    "Points",
+    css("#point-5"),
+    "Add a point before it for Zoe",
+    "Keep as it is",
+    "All matches",
+  ] {
+    tab.click(target)
+    expect tab.count(skipped) == 0 or not tab.overflows_horizontally(skipped)
+  }
+}
+
 test "nothing that's pressed at random breaks the page" {
   set_time_limit(120s)
   tab = start_match(format: "Fast4")
