@@ -20,8 +20,8 @@ pub view PreviewDialog(preview: Preview, names: Names, on.accept, on.close) {
           <Scoreboard timeline={preview.after.timeline()} names={names}/>
         </div>
       </div>
-      <figure aria-hidden="true">
-        <div class="strip" tabindex="-1">
+      <figure>
+        <div class="strip" role="img" aria-label="Where the games end, now and after" tabindex="0">
           <div class="labels"><span>"Now"</span><span>"After"</span></div>
           for i, point in @points key i {
             <div><Mark reading={point.before}/><Mark reading={point.after}/></div>
