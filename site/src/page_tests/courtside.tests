@@ -1,4 +1,4 @@
-import test_tabs
+import test_tabs { css }
 import ../voice { Voice }
 import ./driver { board, start_match, tap }
 
@@ -39,4 +39,12 @@ test "keys do nothing behind a preview" with test_tabs {
   tab = start_match()
   for key in ["1", "1", "1", "1", "u", "2", "u", "escape"] { tab.press(key) }
   expect board(tab) == "1 0 / 0 0*"
+}
+
+test "on a phone, a change of ends before a match tiebreak can be read" with test_tabs {
+  tab = start_match(format: "Short sets")
+  tab.resize(360, 640)
+  for key in ("1".repeat(20) + "2".repeat(16)).chars { tab.press("{key}") }
+  expect tab.texts(css(".instructions > *")) == ["Change ends", "Tiebreak to 10", "Zoe to serve"]
+  expect not tab.overflows_horizontally(css(".instructions *"))
 }
