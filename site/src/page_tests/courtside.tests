@@ -48,3 +48,19 @@ test "on a phone, a change of ends before a match tiebreak can be read" with tes
   expect tab.texts(css(".instructions > *")) == ["Change ends", "Tiebreak to 10", "Zoe to serve"]
   expect not tab.overflows_horizontally(css(".instructions *"))
 }
+
+test "with the longest names, only a name is ever cut from an instruction" with test_tabs {
+  set_time_limit(120s)
+  tab = test_tabs.open_tab("/")
+  tab.resize(360, 640)
+  tab.type("Your player", "Alexandra Wojciechowska")
+  tab.type("Their opponent", "Anastasia Pavlyuchenkova")
+  tab.type("Format", "Short sets")
+  for label in ["Adjust the rules", "No-ad games", "Start scoring"] { tab.click(label) }
+
+  // This has a deciding point, changes of ends, and a match tiebreak that begins with one.
+  for key in ("222" + "1".repeat(20) + "2".repeat(17)).chars {
+    tab.press("{key}")
+    expect not tab.overflows_horizontally(css(".umpire, .instructions :not(.name)"))
+  }
+}
