@@ -53,7 +53,8 @@ test "names may be left blank, but may not be the same" {
   tab.type("Your player", "  ")
   tab.click(css(".pick.side-opponent"))
   tab.click("Start scoring")
-  expect tab.is_visible("Player v Opponent") and tab.is_visible("Opponent to serve")
+  expect tab.is_visible("Player v Opponent")
+  expect texts(tab, ".instructions span") == ["Opponent to serve"]
 }
 
 test "a format can be adjusted" {

@@ -31,5 +31,6 @@ test "the court follows the ends, and the box that's served to" {
 test "no box is marked for a deciding point, since the receiver chooses" {
   tab = start_match(format: "Fast4")
   tap(tab, "pppooo")
-  expect tab.is_visible("Zoe picks the side") and tab.count(css(".target")) == 0
+  expect tab.texts(css(".instructions span")) == ["Zoe picks the side"]
+  expect tab.count(css(".target")) == 0
 }

@@ -64,21 +64,31 @@ fn call_points(score: Score, names: Names) -> Text {
   if served == received { "{first} all" } else { "{first}–{point_words[received]}" }
 }
 
+// The name is kept apart, so that a narrow screen can shorten it and leave the words whole.
+pub data Instruction { name: Text? = none, key words: Text }
+
+fn Instruction.text(self) -> Text {
+  if @name is some(name) { "{name} {@words}" } else { @words }
+}
+
 // What the players have to do before the next point.
-pub fn instructions(timeline: Timeline, names: Names) -> List<Text> {
+pub fn instructions(timeline: Timeline, names: Names) -> List<Instruction> {
   (score, last) = (timeline.score, timeline.plays.last())
-  var said = List<Text>()
+  var said = List<Instruction>()
   if score.is_over() { return said }
 
   is_new_game = score.points.total() == 0
-  if last is some(play) and play.changes_ends() { said.push("Change ends") }
-  if is_new_game and score.is_tiebreak() { said.push("Tiebreak to {score.game_kind().target}") }
+  if last is some(play) and play.changes_ends() { said.push(Instruction { words: "Change ends" }) }
+  if is_new_game and score.is_tiebreak() {
+    said.push(Instruction { words: "Tiebreak to {score.game_kind().target}" })
+  }
+
   if is_new_game or last?.server() != score.server() {
-    said.push("{names.get(score.server())} to serve")
+    said.push(Instruction { name: names.get(score.server()), words: "to serve" })
   }
 
   if score.is_deciding_point() {
-    said.push("{names.get(score.server().other())} picks the side")
+    said.push(Instruction { name: names.get(score.server().other()), words: "picks the side" })
   }
 
   said
@@ -86,7 +96,8 @@ pub fn instructions(timeline: Timeline, names: Names) -> List<Text> {
 
 // A voice would read the dash in a score as "to" or "minus".
 pub fn spoken(timeline: Timeline, names: Names) -> Text {
-  ([call(timeline, names)] + instructions(timeline, names)).join(". ").replace("–", " ")
+  instructed = instructions(timeline, names).map(it => it.text())
+  ([call(timeline, names)] + instructed).join(". ").replace("–", " ")
 }
 
 // What the next point would win for this side, if it's anything special.

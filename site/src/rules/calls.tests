@@ -4,7 +4,9 @@ import ./helpers { games_all, love_games, names, score_of, timeline_of }
 
 fn called(letters: Str) -> Text { call(timeline_of(letters), names) }
 
-fn instructed(letters: Str) -> List<Text> { instructions(timeline_of(letters), names) }
+fn instructed(letters: Str) -> List<Text> {
+  instructions(timeline_of(letters), names).map(it => it.text())
+}
 
 test "the server's points are called first" {
   expect called("p") == "Fifteen–love"

@@ -6,12 +6,22 @@
 .instructions { display: flex; justify-content: center; gap: 0.4rem; }
 
 .instructions span {
+  display: flex;
   padding: 0.05rem 0.7rem;
   border-radius: 1rem;
   background: var(--ball);
   color: var(--night);
   font-size: 0.875rem;
   font-weight: 700;
+  white-space: pre;
+}
+
+/* Only a name may be shortened to make them fit. */
+.instructions span:has(.name) { min-width: 0; }
+.instructions .name { font-weight: inherit; }
+
+@media (width < 30rem) {
+  .instructions:has(span:nth-child(3)) span { padding-inline: 0.4rem; font-size: 0.75rem; }
 }
 
 .pair { display: grid; grid-auto-flow: column; grid-auto-columns: minmax(0, 1fr); gap: 0.5rem; }

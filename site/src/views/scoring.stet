@@ -84,7 +84,10 @@ view Call(timeline: Timeline, names: Names, is_second_serve: Bool) {
         <span>"Second serve"</span>
       } else {
         for instruction in calls.instructions(timeline, names) {
-          <span class="one-line">{instruction}</span>
+          <span>
+            if instruction.name is some(name) { <b class="name one-line">{name}</b> " " }
+            {instruction.words}
+          </span>
         }
       }
     </p>
