@@ -122,3 +122,9 @@ test "the chart marks the sets, and follows the pointer" {
   tab.point_at(css(".plot"), tab.bounding_box(css(".plot")).width * 0.87, 20.0)
   expect texts(tab, "figcaption b") == ["Set 2, Mia serving at 0–0, 0–15."]
 }
+
+test "a first-serve figure from one noted fault says what it counts" {
+  tab = start_match()
+  click_each(tab, ["Fault", "Point to Mia", "Point to Mia", "Report"])
+  expect tab.has_text(css(".figures-panel .hint"), "count only where you noted them")
+}
