@@ -128,3 +128,16 @@ test "a first-serve figure from one noted fault says what it counts" {
   click_each(tab, ["Fault", "Point to Mia", "Point to Mia", "Report"])
   expect tab.has_text(css(".figures-panel .hint"), "count only where you noted them")
 }
+
+test "whenever a note adds a figure, the report says that it counts only what was noted" {
+  tab = start_match()
+  click_each(tab, ["Point to Mia", "Report"])
+  plain = texts(tab, ".measure")
+  tab.click("Score")
+  if each(false, true) { tab.click("Fault") }
+  tab.click("Point to Mia")
+  if each(false, true) { tab.click("Winner") }
+  tab.click("Report")
+  expect tab.has_text(css(".figures-panel .hint"), "count only where you noted them")
+    == (texts(tab, ".measure") != plain)
+}
