@@ -28,10 +28,11 @@ pub view FiguresTable(plays: [Play], names: Names) {
       }
     </data_table.Table>
     <p class="hint">
+      if @known.any(row => row.measure.needs != :nothing) {
+        "Faults, aces, winners and errors count only where you noted them. "
+      }
       if @known.size < Measure.all.size {
         "Note faults, winners and errors as you score, and you’ll get more figures here."
-      } else {
-        "Faults, aces, winners and errors count only where you noted them."
       }
     </p>
   </section>
