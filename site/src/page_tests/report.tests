@@ -141,3 +141,11 @@ test "whenever a note adds a figure, the report says that it counts only what wa
   expect tab.has_text(css(".figures-panel .hint"), "count only where you noted them")
     == (texts(tab, ".measure") != plain)
 }
+
+test "the log still shows the first fault of a double fault that's struck out" {
+  tab = start_match()
+  click_each(tab, ["Fault", "Double fault", "More", "Change names or format"])
+  click_each(tab, [css(".pick.side-opponent"), "Save", "Points"])
+  expect texts(tab, "#point-1 del") == ["Double fault"]
+  expect texts(tab, "#point-1 small") == ["2nd serve", "Double fault"]
+}
