@@ -149,3 +149,20 @@ test "the log still shows the first fault of a double fault that's struck out" {
   expect texts(tab, "#point-1 del") == ["Double fault"]
   expect texts(tab, "#point-1 small") == ["2nd serve", "Double fault"]
 }
+
+test "the log shows a missed first serve just where the report counts one" {
+  set_time_limit(120s)
+  tab = start_match()
+  if each(false, true) { tab.click("Fault") }
+  click_each(tab, ["Point to Zoe", each("Winner", "Double fault")])
+  click_each(tab, ["More", "Change names or format"])
+  click_each(tab, [css(".pick.side-{each("player", "opponent")}"), "Save", "Fault"])
+
+  // A second point has a fault in any case, so that the figures appear.
+  click_each(tab, ["Point to Zoe", "Points"])
+  notes = texts(tab, "#point-1 small:not(:has(del))")
+  is_shown = notes.has("2nd serve") or notes.has("Double fault")
+  tab.click("Report")
+  serves_in = rows(tab, ".figures-panel", 3).filter(row => row.starts_with("First serves in"))
+  expect serves_in[0].contains(if is_shown { "0/2" } else { "1/2" })
+}
