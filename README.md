@@ -9,6 +9,20 @@ It's written in Stet, whose pages are experimental, and has been tried only in C
     stet prove          # proves its claims
     stet release        # writes the site to site/dist
 
+## Questions for the owner
+
+The spec leaves these open, and each can cost a scorer something.
+
+- **Should removing one point ask first?** If it moves no game's end, it goes at once and can't be
+  undone. That includes a leftover, though discarding them all needs a yes.
+- **Should a change of server be previewed?** A new first server gets only a warning in the form. A
+  format that turns the game in play into a tiebreak gets neither, though its score and servers change.
+- **Should a standing fault outlast a correction that ends the match?** It's dropped, the preview
+  doesn't say so, and reopening the match doesn't bring it back. It could be kept, as leftovers are.
+- **Should two tabs be able to score one match?** If both change it at the same instant, the later
+  save wins, and the other's point is lost with no warning. A second tab could be read-only.
+- **Should matches be exportable?** They're only in this browser, and go if it clears its data.
+
 ## Using it
 
 Name the players, and choose the first server and a format. Or open the sample match.
@@ -71,8 +85,8 @@ correction applies at once just when every game, set and match still ends on the
 same winner. Otherwise nothing changes until its preview is accepted. Accepting gives exactly the
 record that was previewed, and is refused if the record has changed since. Apart from discarding
 leftovers, no other method of a scorecard alters a recorded point, the format or the first server. No
-proof stops the page from replacing a whole scorecard, as it does the sample's. The preview's picture
-and sentences are only tested.
+proof stops the page from replacing a whole scorecard, or from accepting a preview that nobody saw.
+That it does neither is only tested, as are the preview's picture and sentences.
 
 **A change of first server alone applies with no preview, and swaps holds and breaks.** It's proved
 that it applies at once, keeps every point and score, and gives every point the other server. So every
@@ -84,7 +98,8 @@ the words "held" and "broke", are only tested.
 loses or alters no point but its own, that each recorded point is either played or left over, and that
 it's left over just if the match was won before it. So discarding leftovers removes no point that was
 played. Under Stet's experimental model of pages, it's also proved that "Discard leftovers" and
-deleting a match happen only after a yes. That they remove just what was asked about is only tested.
+deleting a match, which includes resetting a changed sample, happen only after a yes. That they remove
+just what was asked about, and that nothing else writes over a saved match, is only tested.
 
 **The report lists no point twice** among the biggest, or among the turning points. That's proved, and
 so are these:
@@ -95,7 +110,8 @@ so are these:
   and no point did so by more than the largest of them. The choice of the others is only tested.
 - The break chances are just the points on which the receiver could have won an ordinary game.
 
-The chances, stakes and swings themselves, the calls and the other figures are only tested.
+These proofs rank whatever stakes and swings they're given, which are rounded to a billionth of the
+match's largest stake. Those, the chances, the calls and the other figures are only tested.
 
 **After one visit, the page opens with no network.** That's only tested. test/offline.py serves the
 built site from a folder, stops the server and restarts Chromium. It then starts a match, scores,
@@ -107,15 +123,18 @@ has been tried on a phone, including the real voice and keeping the screen awake
 - Undo and a change of format are corrections too, so undoing the point that won a game is previewed.
 - A standing fault belongs to the point that's being played, and not to a player. The scorer saw that
   serve miss, and a correction only puts right who hit it. If that's wrong, Undo takes it back.
-- New names are saved at once, even if the format that came with them is declined or refused.
+- New names are saved at once, even if the format and first server that came with them are declined.
+  The whole form is refused if another tab has changed the names or the scorecard since it was opened.
+- On a narrow screen a preview has Apply on the left, so that one tap too many on Undo can't press it.
 - Leftovers are in no figure, and count again if a correction reopens the match. Undo is off while
   there are any. One can be removed by itself, like any other point.
 - If a correction hands an ace to the receiver, or a double fault's point to the server, the note is
-  struck out and isn't counted.
+  struck out and isn't counted. A first fault before it still counts.
 - First-serve figures appear only once a fault has been noted. Tiebreaks have no break points.
 - It scores singles, and every set has a tiebreak. There are no retirements or penalties.
 - "Explore this sample match" opens the original sample. If it has been changed, the page asks first.
-- If two tabs change one match at the same instant, the later save wins.
+- A winner "came back" if their chance fell below one in three. An underdog's has to fall below two
+  thirds of what they began with.
 
 ## The code
 
