@@ -122,3 +122,12 @@ test "a preview that holds a new first server says so" {
   tab.click("Save")
   expect texts(tab, ".preview h2") == ["Change the format and the first server?"]
 }
+
+test "a format that makes the game in play a tiebreak moves no boundary, and applies at once" {
+  tab = start_match()
+  tap(tab, "pp")
+  pick_first_server(tab, "player")
+  tab.type("Format", "One tiebreak to 10")
+  tab.click("Save")
+  expect board(tab) == "2 / 0*"
+}
