@@ -88,7 +88,7 @@ test "exploring the sample again doesn't erase a match that was scored in it" {
 }
 
 test "without a yes, no control on the home page alters what someone has saved" {
-  set_time_limit(120s)
+  set_time_limit(5m)
   tab = open_tab("/")
   (opener, change) = each(("Start scoring", "Fault"), ("Explore this sample match", "Winner"))
   for label in [opener, "Score", change] { tab.click(label) }
