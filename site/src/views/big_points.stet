@@ -7,7 +7,15 @@ import ../rules/side { Names, Side }
 import ../rules/story
 import ../rules/weights { Weighed, biggest, percent_text }
 
-data BigPoint { number: Int, winner: Side, deed: Text, situation: Text, stake: Int, importance: Int }
+data BigPoint {
+  number: Int,
+  winner: Side,
+  deed: Text,
+  situation: Text,
+  stake: Int,
+  importance: Int,
+}
+
 pub BigPoint is fields.Fields
 
 fn row_for(point: Weighed, names: Names) -> BigPoint {

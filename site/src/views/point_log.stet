@@ -90,7 +90,9 @@ view PointChip(
     <span class="sr-only">"Point {index + 1}: "</span>
     <span class="winner one-line">"{names.get(point.winner)} "</span>
     <b>"{caption} "</b>
-    if point.had_fault and (is_note_void or point.ending != :double_fault) { <small>"2nd serve "</small> }
+    if point.had_fault and (is_note_void or point.ending != :double_fault) {
+      <small>"2nd serve "</small>
+    }
     if point.ending is some(ending) {
       <small>
         if is_note_void { <del>{ending.label}</del> } else { {note(ending)} }
