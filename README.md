@@ -11,17 +11,10 @@ It's written in Stet, whose pages are experimental, and has been tried only in C
 
 ## Questions for the owner
 
-The spec leaves these open, and each can cost a scorer something.
-
-- **Should removing one point ask first?** If it moves no game's end, it goes at once and can't be
-  undone. That includes a leftover, though discarding them all needs a yes.
-- **Should a change of server be previewed?** A new first server gets only a warning in the form. A
-  format that turns the game in play into a tiebreak gets neither, though its score and servers change.
-- **Should a standing fault outlast a correction that ends the match?** It's dropped, the preview
-  doesn't say so, and reopening the match doesn't bring it back. It could be kept, as leftovers are.
-- **Should two tabs be able to score one match?** If both change it at the same instant, the later
-  save wins, and the other's point is lost with no warning. A second tab could be read-only.
-- **Should matches be exportable?** They're only in this browser, and go if it clears its data.
+- **Should the log put your player first in ordinary games too?** "Throughout" is taken to mean
+  throughout a tiebreak. An ordinary game still has the server's points first, as they're called.
+- **Should a new format turn a gap's 30–15 into a tiebreak's 2–1?** It doesn't, since that isn't what
+  the players called. The gap is struck out, and can be changed.
 
 ## Using it
 
@@ -39,6 +32,25 @@ The chances assume that each server wins a fixed share of points, which two slid
 *stake* is the gap between the chance of the match after winning it and after losing it. The *biggest
 points* are the ten with most at stake, or a fifth of a short match. The *turning points* are the five
 that moved the chance furthest, with at most one from each game, or each spell at one end in a tiebreak.
+
+## Gaps
+
+While a match is unfinished, "Set the score" takes each set's games and the points of the game in
+play, or a final score. Saving records a *gap*, which is unseen play that ends at that score.
+
+- A score *fits* if the format allows it and it takes back no finished game or set. The points of the
+  game in play may go down. Any other is refused with a reason, and an unchanged one records nothing.
+- The form shows who serves. Until a point or a gap is recorded, choosing the other player there sets
+  the first server.
+- Saving needs no preview, and clears a standing fault. Changing, removing, adding or undoing a gap is
+  always previewed, and undoing one brings back its fault.
+- A gap that a correction leaves unfit is struck out, and counts again once it fits. Both are
+  previewed. One that comes after the end of the match is left over, like a point.
+- After a gap that counts, the score, the server and the calls to change ends go on just as if play
+  had been tapped in up to its score, whatever is recorded before it.
+- No point is invented. Only recorded points are numbered, counted or ranked, each at its true score,
+  and a game is a hold or a break only if its last point was recorded.
+- No correction loses any point or gap but its own.
 
 ## The rules that it keeps
 
@@ -118,11 +130,17 @@ built site from a folder, stops the server and restarts Chromium. It then starts
 reopens it and reads the report. It doesn't try a slow network, or an update to a new release. Nothing
 has been tried on a phone, including the real voice and keeping the screen awake.
 
-## Choices that the brief left open
+## Choices and limits
 
 - Undo and a change of format are corrections too, so undoing the point that won a game is previewed.
+- Removing one point doesn't ask first, even a leftover. If it moves no game's end, it goes at once.
+- A new first server or format that moves no game's end has no preview, unless it strikes out or
+  restores a gap.
 - A standing fault belongs to the point that's being played, and not to a player. The scorer saw that
-  serve miss, and a correction only puts right who hit it. If that's wrong, Undo takes it back.
+  serve miss, and a correction only puts right who hit it. If that's wrong, Undo takes it back. It goes
+  if a correction ends the match.
+- Two tabs may score one match. If both change it at the same instant, the later save wins.
+- There's no export. Matches are only in this browser, and go if it clears its data.
 - New names are saved at once, even if the format and first server that came with them are declined.
   The whole form is refused if another tab has changed the names or the scorecard since it was opened.
 - On a narrow screen a preview has Apply on the left, so that one tap too many on Undo can't press it.
