@@ -1,5 +1,5 @@
 import test_tabs { BrowserTab, css, open_tab }
-import ../rules/helpers { love_games }
+import ../rules/helpers { games_all, love_games }
 import ./driver { board, start_match, tap, texts }
 
 with test_tabs
@@ -30,6 +30,14 @@ test "the log lists each game and point, with the latest game first" {
   expect texts(tab, ".game h3")
     == ["Game 3 In play", "Game 2 Mia broke for 2–0", "Game 1 Mia held for 1–0"]
   expect texts(tab, ".game b").join(" ") == "0–15 0–15 0–30 0–40 Game 15–0 30–0 30–15 40–15 Game"
+}
+
+test "the log keeps the player first through a tiebreak, and says so" {
+  tab = start_match(format: "Fast4")
+  tap(tab, games_all(3) + "pppop")
+  tab.click("Points")
+  expect texts(tab, ".game b")[..5] == ["1–0", "2–0", "3–0", "3–1", "4–1"]
+  expect tab.has_text(css(".log > p"), "Mia’s is always first.")
 }
 
 test "a correction within a game applies at once" {

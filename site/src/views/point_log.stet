@@ -21,7 +21,7 @@ pub view PointLog(card: Scorecard, timeline: Timeline, names: Names, on.open: Si
     } else {
       <p class="muted">
         "Tap a point to correct it. Each shows who won it and the score that followed, with the "
-        "server’s first. The latest game is at the top."
+        "server’s first. In a tiebreak, {names.player}’s is always first. The latest game is at the top."
       </p>
     }
     for set_number in reverse 1..=@sets_begun {
@@ -44,6 +44,7 @@ fn outcome(game: Game, names: Names) -> Text {
 
 fn score_reached(play: Play) -> Text {
   match play.prize() {
+    :point if play.before.is_tiebreak() => calls.tally_text(play.after().points, :player)
     :point => calls.points_text(play.after())
     :game => "Game"
     :set => "Set"
