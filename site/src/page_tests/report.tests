@@ -16,8 +16,8 @@ test "the figures count what was tapped" {
   (mia, zoe) = ("Point to Mia", "Point to Zoe")
 
   // Mia serves, falls 15-40 behind, saves one break point and loses the next.
-  click_each(tab, [mia, "Ace", "Fault", "Double fault", zoe, "Winner", zoe, "Error"])
-  click_each(tab, ["Fault", mia, zoe, "Error"])
+  click_each(tab, [mia, "Ace", "Fault", "Double fault", zoe, "Winner", zoe, "Mia’s error"])
+  click_each(tab, ["Fault", mia, zoe, "Mia’s error"])
 
   // Zoe holds to 15.
   click_each(tab, [zoe, zoe, "Winner", "Fault", mia, "Winner", zoe, zoe, "Report"])

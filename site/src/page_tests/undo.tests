@@ -68,13 +68,22 @@ test "a preview can't overwrite a point that another tab scored meanwhile" {
 test "the last point can be noted, but only with an ending that fits" {
   tab = start_match()
   tap(tab, "pppp")
-  expect texts(tab, ".endings button") == ["Ace", "Winner", "Error"]
+  expect texts(tab, ".endings button") == ["Ace", "Winner", "Zoe’s error"]
   tab.click("Ace")
   expect texts(tab, ".endings [aria-pressed=true]") == ["Ace"]
   tab.click("Ace")
   expect texts(tab, ".endings [aria-pressed=true]").is_empty()
   tap(tab, "p")
-  expect texts(tab, ".endings button") == ["Winner", "Error", "Double fault"]
+  expect texts(tab, ".endings button") == ["Winner", "Zoe’s error", "Double fault"]
+}
+
+test "an error is named for whoever lost the point, beside the court and in the editor" {
+  tab = start_match()
+  tap(tab, "o")
+  for target in ["Mia’s error", "Points", css("#point-1")] { tab.click(target) }
+  expect texts(tab, ".endings [aria-pressed=true]") == ["Mia’s error"]
+  tab.click(css(".pick.side-player"))
+  expect texts(tab, ".endings [aria-pressed=true]") == ["Zoe’s error"]
 }
 
 test "on a phone, a run of taps on Undo can't apply the preview that it opens" {

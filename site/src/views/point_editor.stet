@@ -31,7 +31,7 @@ pub view PointEditor(card: Scorecard, index: Size, names: Names, on.correct: Cor
       <SidePicker label="Who won it?" names={names} side={edit @draft.winner}/>
       <fieldset>
         <legend>"How did it end?"</legend>
-        <EndingPicker chosen={@ending} choices={@endings} on.pick={@draft.ending = value}/>
+        <EndingPicker chosen={@ending} choices={@endings} loser={names.get(@draft.winner.other())} on.pick={@draft.ending = value}/>
       </fieldset>
       if @draft.ending is some(noted) and @ending is none {
         <p class="alert warning">

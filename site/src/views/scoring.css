@@ -50,3 +50,8 @@
 
 .last-point { display: flex; align-items: center; justify-content: center; gap: 0.6rem; min-height: 2.5rem; }
 .last-point > span { color: var(--muted-foreground); font-size: 0.9rem; }
+
+@media (width < 30rem) {
+  .last-point { flex-direction: column; gap: 0.1rem; min-height: 4rem; }
+  .last-point > span { max-width: 100%; }
+}
