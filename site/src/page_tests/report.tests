@@ -114,6 +114,16 @@ test "the report says how the player fared on the biggest points" {
   expect tab.has_text(css(".verdict"), "close to the 2.8 ")
 }
 
+test "a single biggest point is told as won or lost" {
+  (letter, verb) = each(("p", "won"), ("o", "lost"))
+  tab = start_match()
+  tap(tab, letter)
+  tab.click("Report")
+  expect texts(tab, ".verdict") == [
+    "Mia {verb} the point with most at stake. The serve strengths put Mia’s chance of winning it at 55%.",
+  ]
+}
+
 test "the chart marks the sets, and follows the pointer" {
   tab = start_match(format: "Fast4")
   tap(tab, "p".repeat(16) + "oooo")

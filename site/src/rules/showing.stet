@@ -12,6 +12,11 @@ pub fn showing_on(points: [Weighed]) -> Showing {
 }
 
 pub fn Showing.verdict(self, name: Str) -> Text {
+  if @won.out_of == 1 {
+    return "{name} {if @won.count == 1 { "won" } else { "lost" }} the point with most at stake. "
+      + "The serve strengths put {name}’s chance of winning it at {(@expected * 100.0).to_fixed(0)}%."
+  }
+
   surplus = F64(@won.count) - @expected
   comparison = if surplus >= 1.0 {
     "more than"
@@ -21,7 +26,6 @@ pub fn Showing.verdict(self, name: Str) -> Text {
     "close to"
   }
 
-  points = @won.out_of.with_noun("point", "points")
-  "{name} won {@won.count} of the {points} with most at stake, "
+  "{name} won {@won.count} of the {@won.out_of} points with most at stake, "
     + "{comparison} the {@expected.to_fixed(1)} that the serve strengths predict."
 }

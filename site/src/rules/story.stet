@@ -94,6 +94,8 @@ fn lesser_deed(play: Play) -> Str {
     (:set, _) => "earned a set point"
     (:game, false) => "earned a break point"
     (_, true) => "won a point on serve"
-    else => if play.before.is_tiebreak() { "took a mini-break" } else { "won a point on return" }
+    _ if play.before.is_tiebreak() => "took a mini-break"
+    // Nobody returns a double fault.
+    else => if play.ending() == :double_fault { "won a point" } else { "won a point on return" }
   }
 }

@@ -25,6 +25,13 @@ test "a point is told by what it won or saved" {
   expect last_deed("p".repeat(24)) == "took the set"
 }
 
+test "a double fault isn't told as a point won on return" {
+  play = timeline_of("o").plays[0]
+  expect what_happened(play, names) == "Zoe won a point on return"
+  point = Point { winner: :opponent, ending: :double_fault }
+  expect what_happened(Play { ..play, point }, names) == "Zoe won a point on a double fault"
+}
+
 fn comeback_in(timeline: Timeline, strengths: Pair<Strength>) -> Text? {
   comeback(weigh(timeline.plays, Odds(timeline.score.format, strengths)), names)
 }
