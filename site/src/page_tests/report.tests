@@ -59,6 +59,14 @@ test "noting a winner brings no first-serve figures" {
     == ["Points won on serve", "Double faults", "Aces", "Winners", "Errors"]
 }
 
+test "a double fault brings no rows for aces, winners or errors, and any of those brings all three" {
+  tab = start_match()
+  click_each(tab, ["Fault", "Double fault", "Report"])
+  expect texts(tab, ".measure")[8..] == ["Double faults"]
+  click_each(tab, ["Score", "Point to Mia", each("Ace", "Winner", "Zoe’s error"), "Report"])
+  expect texts(tab, ".measure")[8..] == ["Double faults", "Aces", "Winners", "Errors"]
+}
+
 // Every point is a coin toss, so the last few chances can be worked out by hand. Mia goes from 8-8
 // (50%) to 8-9 (25%), 9-9 (50%), 10-9 (75%) and 11-9.
 fn report_of_close_tiebreak() -> BrowserTab {

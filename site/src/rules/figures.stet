@@ -11,7 +11,7 @@ pub type Rate { pub readonly count: Int, pub readonly out_of: Int }
 pub type Figure = rate(Rate) | total(Int)
 
 // Some figures mean nothing unless the scorer was adding notes.
-pub type Needs = nothing | faults | endings
+pub type Needs = nothing | faults | endings | shots
 
 pub table Measure     | label: Str            | needs: Needs {
   points_won          | "Points won"          | :nothing
@@ -23,9 +23,9 @@ pub table Measure     | label: Str            | needs: Needs {
   first_serve_points  | "Won on first serve"  | :faults
   second_serve_points | "Won on second serve" | :faults
   double_faults       | "Double faults"       | :endings
-  aces                | "Aces"                | :endings
-  winners             | "Winners"             | :endings
-  errors              | "Errors"              | :endings
+  aces                | "Aces"                | :shots
+  winners             | "Winners"             | :shots
+  errors              | "Errors"              | :shots
 }
 
 pub fn Rate.percent(self) -> Int? {
@@ -90,5 +90,6 @@ pub fn Measure.is_known(self, plays: [Play]) -> Bool {
     :nothing => true
     :faults => plays.any(play => play.point.had_fault)
     :endings => plays.any(play => play.ending() is not none)
+    :shots => plays.any(play => play.ending() is some(:ace | :winner | :error))
   }
 }
