@@ -141,6 +141,18 @@ test "the chart marks the sets, and follows the pointer" {
   expect texts(tab, "figcaption b") == ["Set 2, Mia serving at 0–0, 0–15."]
 }
 
+test "the chart marks 0%, 50% and 100%, and says whose chance that is" {
+  tab = start_match()
+  tap(tab, "p")
+  expect texts(tab, ".tick") == ["100%", "50%", "0%"]
+  expect tab.has_text(css("figcaption"), "The line is Mia’s chance of winning.")
+  plot = tab.bounding_box(css(".halves"))
+  for i, down in [0.0, 0.5, 1.0] {
+    tick = tab.bounding_box(css(".tick:nth-of-type({i + 1})"))
+    expect (tick.y + tick.height / 2.0 - (plot.y + plot.height * down)).abs() < 1.0
+  }
+}
+
 test "a first-serve figure from one noted fault says what it counts" {
   tab = start_match()
   click_each(tab, ["Fault", "Point to Mia", "Point to Mia", "Report"])

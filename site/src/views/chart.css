@@ -1,6 +1,6 @@
 .chart { position: relative; margin: 0; }
 .chart:has(:focus-visible) .plot { outline: 2px solid var(--ring); outline-offset: 4px; }
-.plot { position: relative; padding-bottom: 1.3rem; cursor: crosshair; touch-action: pan-y; user-select: none; }
+.plot { position: relative; margin-left: 2rem; padding-bottom: 1.3rem; cursor: crosshair; touch-action: pan-y; user-select: none; }
 .halves { position: relative; height: var(--chart-height, 7rem); }
 svg { display: block; width: 100%; height: 100%; }
 
@@ -11,6 +11,8 @@ svg { display: block; width: 100%; height: 100%; }
 .half.side-opponent span { bottom: 0.15rem; }
 polygon { fill: var(--side-fill); opacity: 0.45; }
 polyline { fill: none; stroke: var(--side); stroke-width: 2; stroke-linejoin: round; vector-effect: non-scaling-stroke; }
+
+.tick { position: absolute; right: calc(100% + 0.25rem); translate: 0 50%; opacity: 0.8; font-size: 0.68rem; }
 
 .stakes { height: calc(var(--chart-height, 7rem) / 5); margin-top: 0.5rem; }
 rect { fill: var(--side); }

@@ -37,6 +37,9 @@ pub view Chart(points: [Weighed], numbered: [Weighed], names: Names) {
         for side in Side.all {
           <Half side={side} points={points} name={names.get(side)}/>
         }
+        for percent in [100, 50, 0] {
+          <span class="tick" aria-hidden="true" style.bottom="{percent}%">"{percent}%"</span>
+        }
         <Markers points={points} numbered={numbered}/>
       </div>
       <Stakes points={points}/>
@@ -64,7 +67,7 @@ pub view Chart(points: [Weighed], numbered: [Weighed], names: Names) {
         "{names.get(point.play.point.winner)} won it: {swing_text(point)}, "
         "with {percent_text(point.stake)} at stake."
       } else {
-        "The line is the chance of winning. Tap a bar to see how much its point mattered."
+        "The line is {names.player}’s chance of winning. Tap a bar to see how much its point mattered."
       }
     </figcaption>
   </figure>
