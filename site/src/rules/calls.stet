@@ -1,7 +1,7 @@
 // The score in the words that an umpire would use.
-import ./games { SetResult }
 import ./score { Prize, Score }
 import ./side { Names, Side, Tally }
+import ./standing { SetResult }
 import ./timeline { Play, Timeline }
 
 const point_figures: List<Text> = ["0", "15", "30", "40"]
@@ -30,8 +30,8 @@ pub fn sets_text(sets: [SetResult], first: Side) -> Text {
 
 fn set_text(set: SetResult, first: Side) -> Text {
   tiebreak = set.tiebreak else return tally_text(set.games, first)
-  if set.is_match_tiebreak { return "[{tally_text(tiebreak, first)}]" }
-  "{tally_text(set.games, first)}({tiebreak.get(set.winner.other())})"
+  if set.is_match_tiebreak() { return "[{tally_text(tiebreak, first)}]" }
+  "{tally_text(set.games, first)}({tiebreak.get(set.winner().other())})"
 }
 
 // What's called after the latest point.

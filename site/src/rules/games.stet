@@ -1,13 +1,10 @@
-// Groups the points that were played into games and sets.
+// Groups the points that were played into games.
 import ./score { Score }
 import ./side { Side, Tally }
 import ./timeline { Play }
 
 // A game or a tiebreak, which may still be going on.
 pub data Game { plays: List<Play> } where plays.size > 0
-
-// A finished set. A match tiebreak counts as a set that was won by one game to none.
-pub data SetResult { winner: Side, games: Tally, tiebreak: Tally?, is_match_tiebreak: Bool }
 
 pub fn games_of(plays: [Play]) -> List<Game> {
   var games = List<Game>(), start = 0
@@ -40,18 +37,4 @@ pub fn Game.is_break(self) -> Bool {
 // The games in this set, counting this one if it's finished.
 pub fn Game.standing(self) -> Tally {
   if @winner() is some(winner) { @start().games.plus_one(winner) } else { @start().games }
-}
-
-pub fn finished_sets(plays: [Play]) -> List<SetResult> {
-  plays.filter(play => play.prize() is :set | :whole_match).map(set_ended_by)
-}
-
-fn set_ended_by(play: Play) -> SetResult {
-  (score, winner) = (play.before, play.point.winner)
-  SetResult {
-    winner,
-    games: score.games.plus_one(winner),
-    tiebreak: if score.is_tiebreak() { score.points.plus_one(winner) } else { none },
-    is_match_tiebreak: score.is_match_tiebreak(),
-  }
 }

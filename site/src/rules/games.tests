@@ -10,7 +10,7 @@ test "the points are grouped into games, and the last may be unfinished" {
 }
 
 test "a finished set keeps the score of its tiebreak" {
-  sets = finished_sets(timeline_of(games_all(6) + "ppp ooooooo pppp").plays)
+  sets = timeline_of(games_all(6) + "ppp ooooooo pppp").sets
   expect sets.map(set => (set.games, set.tiebreak)) == [(tally(6, 7), some(tally(3, 7)))]
 }
 

@@ -1,13 +1,12 @@
 // The sentences in which a report tells the match.
 import ./calls { sets_text, situation, tally_text }
-import ./games { finished_sets }
 import ./point { Ending }
 import ./side { Names }
 import ./timeline { Play, Timeline }
 import ./weights { Weighed, certain, chance_for, percent_text, turning_points }
 
 pub fn headline(timeline: Timeline, names: Names) -> Text {
-  (score, sets) = (timeline.score, finished_sets(timeline.plays))
+  (score, sets) = (timeline.score, timeline.sets)
   if score.winner() is some(winner) {
     return "{names.get(winner)} beat {names.get(winner.other())} {sets_text(sets, winner)}"
   }

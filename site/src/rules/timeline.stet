@@ -4,6 +4,7 @@ import ./format { Format }
 import ./point { Ending, Point }
 import ./score { Prize, Score }
 import ./side { Side }
+import ./standing { SetResult, Standing }
 
 // This is all that the score depends on, apart from who won each point.
 pub data Setup { format: Format = Format {}, first_server: Side = :player }
@@ -12,7 +13,7 @@ pub Setup is Json
 // A point, with its position in the record and the score at which it was played.
 pub data Play { key index: Size, point: Point, before: Score }
 
-pub data Timeline { plays: List<Play>, score: Score }
+pub data Timeline { plays: List<Play>, score: Score, sets: List<SetResult> }
 
 // This is the definition of the score, which `replay` is proved to follow.
 pub spec fn score_after(setup: Setup, points: [Point]) -> Score {
@@ -33,14 +34,14 @@ pub fn replay(setup: Setup, points: [Point]) -> Timeline {
       and play.before == score_after(setup, points[..i])
   }
 
-  var score = Score(setup.format, setup.first_server)
+  var standing = Standing { score: Score(setup.format, setup.first_server) }
   var plays = List<Play>()
   for index, point in points {
-    if not score.is_over() { plays.push(Play { index, point, before: score }) }
-    score = score.after(point.winner)
+    if not standing.score.is_over() { plays.push(Play { index, point, before: standing.score }) }
+    standing = standing.after(point.winner)
   }
 
-  Timeline { plays, score }
+  Timeline { plays, score: standing.score, sets: standing.sets }
 }
 
 // The server and the changes of ends are read from the Score, so they agree as well.

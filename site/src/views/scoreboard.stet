@@ -1,14 +1,12 @@
 import ../rules/calls
-import ../rules/games { SetResult, finished_sets }
 import ../rules/side { Names, Side }
+import ../rules/standing { SetResult }
 import ../rules/timeline { Timeline }
 
 pub view Scoreboard(timeline: Timeline, names: Names) {
-  live sets = finished_sets(timeline.plays)
+  (score, sets) = (timeline.score, timeline.sets)
 
-  score = timeline.score
-
-  <ul class="scoreboard" class.crowded={@sets.size > 2} aria-label="Scoreboard">
+  <ul class="scoreboard" class.crowded={sets.size > 2} aria-label="Scoreboard">
     for side in Side.all {
       <li class="side-{side.name}">
         <span class="name one-line">{names.get(side)}</span>
@@ -16,7 +14,7 @@ pub view Scoreboard(timeline: Timeline, names: Names) {
           <span class="ball" role="img" aria-label="serving"></span>
         }
         <span class="figures">
-          for i, set in @sets key i { <SetFigure set={set} side={side}/> }
+          for i, set in sets key i { <SetFigure set={set} side={side}/> }
           if not score.is_over() {
             if not score.is_match_tiebreak() { <b>"{score.games.get(side)}"</b> }
             <b class="points">{calls.point_figure(score, side)}</b>
@@ -28,9 +26,9 @@ pub view Scoreboard(timeline: Timeline, names: Names) {
 }
 
 view SetFigure(set: SetResult, side: Side) {
-  <b class.lost={set.winner != side}>
+  <b class.lost={set.winner() != side}>
     match set.tiebreak {
-      some(points) if set.is_match_tiebreak => "{points.get(side)}"
+      some(points) if set.is_match_tiebreak() => "{points.get(side)}"
       some(points) => { "{set.games.get(side)}" <sup>"{points.get(side)}"</sup> }
       none => "{set.games.get(side)}"
     }
