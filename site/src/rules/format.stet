@@ -45,6 +45,13 @@ pub fn Format.preset(self) -> Preset? { Preset.all.first_where(preset => preset.
 
 pub fn Format.label(self) -> Str { @preset()?.label else "Custom format" }
 
+// Whether a tiebreak takes the place of this set, counting from 0.
+pub fn Format.is_match_tiebreak(self, set_index: Int) -> Bool {
+  set_index == @most_sets() - 1 and @final_set is :tiebreak_to_10 | :tiebreak_to_7
+}
+
+pub fn Format.most_sets(self) -> Size { @sets_to_win * 2 - 1 }
+
 pub fn Format.description(self) -> Text {
   target = if @final_set == :tiebreak_to_7 { 7 } else { 10 }
   if @sets_to_win == 1 and @final_set is :tiebreak_to_10 | :tiebreak_to_7 {

@@ -2,6 +2,7 @@
 import ./format { Format }
 import ./point { Point }
 import ./score { Score }
+import ./scoreline { Scoreline }
 import ./side { Names, Pair, Side, Tally }
 import ./timeline { Setup, Timeline, replay }
 
@@ -29,4 +30,21 @@ pub fn points_of(letters: Str) -> List<Point> { sides(letters).map(winner => Poi
 
 pub fn timeline_of(letters: Str, format: Format = Format {}) -> Timeline {
   replay(Setup { format }, points_of(letters))
+}
+
+fn read_tally(text: Str, figures: [Str] = []) -> Tally {
+  counts = text.split('-').list().map(it => figures.find(it) else it.to_int() else panic("no count"))
+  tally(counts[0], counts[1])
+}
+
+// Reads a score such as "6-4 2-1", "6-4 2-1, 30-15" or "6-6, tiebreak 3-2".
+pub fn line_of(text: Str) -> Scoreline {
+  (games, rest) = text.cut_text(", ")
+  sets = games.split(' ').list().map(it => read_tally(it))
+  points = rest else return Scoreline(sets)
+  if points.strip_prefix("tiebreak ") is some(counts) {
+    return Scoreline(sets, points: read_tally(counts), is_tiebreak: true)
+  }
+
+  Scoreline(sets, points: read_tally(points, figures: ["0", "15", "30", "40", "AD"]))
 }

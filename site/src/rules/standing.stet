@@ -1,8 +1,10 @@
 // All that the scoreboard shows: the score, and how each finished set ended.
 import ./score { Score }
+import ./scoreline { Misfit, Scoreline }
 import ./side { Side, Tally }
 
-// A finished set. A match tiebreak counts as a set that was won by one game to none.
+// A finished set. A match tiebreak counts as a set that was won by one game to none. A tiebreak
+// that ended unseen has no points.
 pub data SetResult { games: Tally, tiebreak: Tally? = none }
 
 pub fn SetResult.winner(self) -> Side {
@@ -14,7 +16,7 @@ pub fn SetResult.is_match_tiebreak(self) -> Bool { @games.total() == 1 }
 pub data Standing { score: Score, sets: List<SetResult> = [] }
 
 // The standing once `side` has won the next point.
-pub fn Standing.after(self, side: Side) -> Standing {
+pub fn Standing.after(take self, side: Side) -> Standing {
   score = @score.after(side)
   if score.sets == @score.sets { return Standing { score, sets: @sets } }
 
@@ -24,4 +26,49 @@ pub fn Standing.after(self, side: Side) -> Standing {
   }
 
   Standing { score, sets: @sets + [finished] }
+}
+
+// The score as the players would state it. To them, every deuce is the same.
+pub fn Standing.scoreline(self) -> Scoreline {
+  (points, is_tiebreak) = (@score.points, @score.is_tiebreak())
+  repeats = if is_tiebreak { 0 } else { max(0, min(points.player, points.opponent) - 3) }
+  Scoreline(
+    @sets.map(set => set.games) + [@score.games],
+    points: Tally { player: points.player - repeats, opponent: points.opponent - repeats },
+    is_tiebreak: is_tiebreak,
+  )
+}
+
+// Why unseen play can't lead from here to `line`, or none if it fits.
+pub fn Standing.misfit(self, line: Scoreline) -> Misfit? {
+  if @score.is_over() { return :past_the_end }
+  if line.misfit(@score.format) is some(misfit) { return misfit }
+  for i, set in @sets {
+    if line.sets.get(i) != set.games { return :changes_set(i, set.games) }
+  }
+
+  games = line.sets.get(@sets.size) else Tally {}
+  if games.player < @score.games.player or games.opponent < @score.games.opponent {
+    return :takes_back_game(@sets.size, @score.games)
+  }
+
+  none
+}
+
+// A tiebreak counts as one game.
+pub fn Standing.games_played(self) -> Int {
+  @sets.sum(set => set.games.total()) + @score.games.total()
+}
+
+// The standing after unseen play that ends at `line`, or none if that doesn't fit.
+pub fn Standing.skipped_to(self, line: Scoreline) -> Standing? {
+  if @misfit(line) is not none { return none }
+
+  unseen_games = line.sets.sum(games => games.total()) - @games_played()
+  opener = if unseen_games % 2 == 0 { @score.opener } else { @score.opener.other() }
+  unseen_sets = line.finished_sets(@score.format)[@sets.size..]
+  Standing {
+    score: line.score(@score.format, opener),
+    sets: @sets + unseen_sets.map(games => SetResult { games }),
+  }
 }

@@ -55,6 +55,8 @@ pub proof fn the_same_winners_give_the_same_score(setup: Setup, first: [Point], 
   }
 }
 
+pub fn Timeline.standing(self) -> Standing { Standing { score: @score, sets: @sets } }
+
 // Whether the players are now at the opposite ends from those where they began.
 pub fn Timeline.are_ends_swapped(self) -> Bool {
   spec changes = @plays.count(play => play.before.changes_ends_after(play.point.winner))
