@@ -103,3 +103,27 @@ test "without a yes, no control on the home page alters what someone has saved" 
     expect tab.stored_file(file) == saved
   }
 }
+
+test "a match that was saved before there were gaps opens as it was, and can go on" {
+  saved = `{"names":{"player":"Mia","opponent":"Zoe"},"started":"2027-01-01T09:00:00.000252Z",`
+    + `"card":{"setup":{"format":{"sets_to_win":1,"set_kind":"pro","final_set":"ordinary",`
+    + `"is_no_ad":false},"first_server":"opponent"},"points":[`
+    + `{"winner":"opponent","had_fault":false,"ending":"ace"},`
+    + `{"winner":"player","had_fault":true,"ending":"double_fault"},`
+    + `{"winner":"player","had_fault":true}],"is_second_serve":true},`
+    + `"strengths":{"player":60,"opponent":45},"is_court_flipped":false}`
+  tab = open_tab("/")
+  tab.store_file("matches/old", saved.bytes)
+  tab.visit("/?match=old")
+  expect board(tab) == "0 30 / 0 15*" and tab.is_visible("Second serve")
+  expect tab.is_visible("Pro set") and texts(tab, ".strength b") == ["60%", "45%"]
+  tap(tab, "o")
+  tab.reload()
+  tab.click("Points")
+  expect texts(tab, ".point-chip") == [
+    "Point 1: Zoe 15–0 Ace",
+    "Point 2: Mia 15–15 Double fault",
+    "Point 3: Mia 15–30 2nd serve",
+    "Point 4: Zoe 30–30 2nd serve",
+  ]
+}

@@ -1,30 +1,32 @@
 // What a correction does to the record, and whether it moves the end of any game.
-import ./point { Point }
+import ./entry { Entry }
 import ./score { Prize, Score }
-import ./side { Side }
-import ./timeline { Setup, score_after }
+import ./side { Side, Tally }
+import ./standing { Standing }
+import ./timeline { Setup, advance, standing_after }
 
-// `take_back` is Undo. It removes the last point, and leaves any fault before it still standing.
+// `take_back` is Undo. It removes the last entry, and leaves any fault before it still standing.
 pub type Correction =
-  | change(Size, Point)
-  | insert(Size, Point)
+  | change(Size, Entry)
+  | insert(Size, Entry)
   | remove(Size)
   | take_back(Size)
   | set_up(Setup)
 
-// The part that a recorded point plays in the match.
-pub type Role = within_game | wins(Prize, Side) | left_over
+// The part that an entry plays in the match. A gap that counts is `unseen`, with the sets that each
+// side has by its end, and any winner of the match.
+pub type Role = within_game | wins(Prize, Side) | unseen(Tally, Side?) | struck_out | left_over
 
-pub fn Correction.fits(self, points: [Point]) -> Bool {
+pub fn Correction.fits(self, entries: [Entry]) -> Bool {
   match self {
-    :change(at, _) | :remove(at) => at < points.size
-    :insert(at, _) => at <= points.size
-    :take_back(at) => at == points.size - 1
+    :change(at, _) | :remove(at) => at < entries.size
+    :insert(at, _) => at <= entries.size
+    :take_back(at) => at == entries.size - 1
     :set_up(_) => true
   }
 }
 
-// Where the point that was at `index` ends up. That's none for the one that's removed.
+// Where the entry that was at `index` ends up. That's none for the one that's removed.
 pub fn Correction.new_index(self, index: Int) -> Int? {
   match self {
     :insert(at, _) if index >= at => index + 1
@@ -34,34 +36,34 @@ pub fn Correction.new_index(self, index: Int) -> Int? {
   }
 }
 
-pub spec fn corrected(points: [Point], correction: Correction) -> [Point] {
+pub spec fn corrected(entries: [Entry], correction: Correction) -> [Entry] {
   match correction {
-    :change(at, point) => points[..at] + [point] + points[at + 1..]
-    :insert(at, point) => points[..at] + [point] + points[at..]
-    :remove(at) | :take_back(at) => points[..at] + points[at + 1..]
-    :set_up(_) => points
+    :change(at, entry) => entries[..at] + [entry] + entries[at + 1..]
+    :insert(at, entry) => entries[..at] + [entry] + entries[at..]
+    :remove(at) | :take_back(at) => entries[..at] + entries[at + 1..]
+    :set_up(_) => entries
   }
 }
 
-pub proof fn new_index_follows_its_point(points: [Point], correction: Correction, index: Size) {
-  require correction.fits(points) and index < points.size
+pub proof fn new_index_follows_its_point(entries: [Entry], correction: Correction, index: Size) {
+  require correction.fits(entries) and index < entries.size
 
-  spec after = corrected(points, correction)
+  spec after = corrected(entries, correction)
   claim match correction.new_index(index) {
-    some(found) => after[found] == points[index]
+    some(found) => after[found] == entries[index]
       or (correction is :change(at, _) and at == index and found == at)
-    none => after == points[..index] + points[index + 1..]
+    none => after == entries[..index] + entries[index + 1..]
   }
 }
 
-pub fn Correction.apply(self, edit points: List<Point>) {
-  require @fits(points)
-  claim points == corrected(old points, self)
+pub fn Correction.apply(self, edit entries: List<Entry>) {
+  require @fits(entries)
+  claim entries == corrected(old entries, self)
 
   match self {
-    :change(at, point) => points[at] = point
-    :insert(at, point) => points.insert(at, point)
-    :remove(at) | :take_back(at) => _ = points.remove(at)
+    :change(at, entry) => entries[at] = entry
+    :insert(at, entry) => entries.insert(at, entry)
+    :remove(at) | :take_back(at) => _ = entries.remove(at)
     :set_up(_) => {}
   }
 }
@@ -86,27 +88,46 @@ pub proof fn a_game_ends_where_the_scoreboard_says(score: Score, winner: Side) {
   claim (role is :wins(_, _)) == (next.games != score.games or next.sets != score.sets)
 }
 
-pub spec fn role_at(setup: Setup, points: [Point], index: Int) -> Role {
-  role_of(score_after(setup, points[..index]), points[index].winner)
+fn entry_role(standing: Standing, entry: Entry) -> Role {
+  match entry {
+    :point(point) => role_of(standing.score, point.winner)
+    :gap(_) if standing.score.is_over() => :left_over
+    :gap(gap) => {
+      after = standing.skipped_to(gap.reached) else return :struck_out
+      :unseen(after.score.sets, after.score.winner())
+    }
+  }
 }
 
-pub fn roles(setup: Setup, points: [Point]) -> List<Role> {
-  claim result.size == points.size
-  claim every i, role in result { role == role_at(setup, points, i) }
+pub spec fn role_at(setup: Setup, entries: [Entry], index: Int) -> Role {
+  entry_role(standing_after(setup, entries[..index]), entries[index])
+}
 
-  var score = Score(setup.format, setup.first_server)
+pub fn roles(setup: Setup, entries: [Entry]) -> List<Role> {
+  claim result.size == entries.size
+  claim every i, role in result { role == role_at(setup, entries, i) }
+
+  var standing = setup.start()
   var found = List<Role>()
-  for done, point in points {
-    invariant score == score_after(setup, points[..done])
+  for done, entry in entries {
+    invariant standing == standing_after(setup, entries[..done])
 
-    found.push(role_of(score, point.winner))
-    score = score.after(point.winner)
+    found.push(entry_role(standing, entry))
+    standing = advance(standing, entry)
   }
 
   found
 }
 
-// `before` and `after` are the roles of all the points, without and with this correction.
+pub fn Correction.is_about_a_gap(self, entries: [Entry]) -> Bool {
+  match self {
+    :insert(_, :gap(_)) | :change(_, :gap(_)) => true
+    :change(at, _) | :remove(at) | :take_back(at) => entries[at] is :gap(_)
+    else => false
+  }
+}
+
+// `before` and `after` are the roles of all the entries, without and with this correction.
 pub fn Correction.moves_a_boundary(self, before: [Role], after: [Role]) -> Bool {
   if self is :insert(at, _) and after[at] is :wins(_, _) { return true }
   for index, role in before {

@@ -1,19 +1,24 @@
 // What a previewed correction would do, point by point and in words.
 import ./correction { Correction, Role, roles }
+import ./entry { Entry, point_number }
 import ./scorecard { Preview, Scorecard }
 import ./side { Names, Side }
 
-// One recorded point, as a scorecard reads it. A leftover point has no server.
-pub data Reading { winner: Side, role: Role, server: Side? }
+// One entry, as a scorecard reads it. A gap or a leftover point has no server.
+pub data Reading { entry: Entry, role: Role, server: Side? }
 
-// The same point before and after. One that's added has no `before`, and one that's removed no
+// The same entry before and after. One that's added has no `before`, and one that's removed no
 // `after`.
 pub data Comparison { before: Reading?, after: Reading? }
 
 fn readings(card: Scorecard) -> List<Reading?> {
-  (plays, found) = (card.timeline().plays, roles(card.setup, card.points))
-  List.filled_by(card.points.size, i => {
-    some(Reading { winner: card.points[i].winner, role: found[i], server: plays.get(i)?.server() })
+  (steps, found) = (card.timeline().steps, roles(card.setup, card.entries))
+  List.filled_by(card.entries.size, i => {
+    some(Reading {
+      entry: card.entries[i],
+      role: found[i],
+      server: steps.get(i)?.as_play()?.server(),
+    })
   })
 }
 
@@ -31,7 +36,7 @@ pub fn game_winner(reading: Reading?) -> Side? {
 fn ends_set(reading: Reading?) -> Bool { reading?.role is some(:wins(:set | :whole_match, _)) }
 
 fn Comparison.is_changed(self) -> Bool {
-  @before?.winner != @after?.winner or @before?.role != @after?.role
+  @before?.entry != @after?.entry or @before?.role != @after?.role
 }
 
 // The points from the start of the first game that's affected, to the end of the last.
@@ -46,11 +51,17 @@ pub fn affected_points(preview: Preview) -> List<Comparison> {
 }
 
 pub fn describe(preview: Preview, names: Names) -> Text {
+  entries = preview.before.entries
   match preview.correction {
-    :change(at, point) => "Give point {at + 1} to {names.get(point.winner)}?"
-    :insert(_, point) => "Add a missed point for {names.get(point.winner)}?"
+    :change(at, :point(point)) =>
+      "Give point {point_number(entries, at)} to {names.get(point.winner)}?"
+    :change(_, :gap(_)) => "Change the gap?"
+    :insert(_, :point(point)) => "Add a missed point for {names.get(point.winner)}?"
+    :insert(at, :gap(_)) => "Add a gap before point {point_number(entries, at)}?"
+    :take_back(at) if entries[at] is :gap(_) => "Take back the gap?"
     :take_back(_) => "Take back the last point?"
-    :remove(at) => "Remove point {at + 1}?"
+    :remove(at) if entries[at] is :gap(_) => "Remove the gap?"
+    :remove(at) => "Remove point {point_number(entries, at)}?"
     :set_up(setup) if setup.first_server == preview.before.setup.first_server =>
       "Change the format?"
     :set_up(_) => "Change the format and the first server?"

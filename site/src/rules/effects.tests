@@ -1,17 +1,17 @@
 import random
 import ./format { Format }
-import ./helpers { love_games, names, points_of }
+import ./helpers { love_games, names, points_of, recorded }
 import ./point { Point }
 import ./timeline { Setup }
 
 fn preview_of(letters: Str, correction: Correction) -> Preview {
   setup = Setup { format: Format { sets_to_win: 1, set_kind: :short, is_no_ad: true } }
-  var card = Scorecard(setup, points: points_of(letters))
+  var card = Scorecard(setup, entries: points_of(letters))
   card.correct(correction) else panic("no preview")
 }
 
 test "a point that changes hands can move every later game" {
-  preview = preview_of("oooo pppp pppp p", :change(5, Point { winner: :opponent }))
+  preview = preview_of("oooo pppp pppp p", :change(5, :point(Point { winner: :opponent })))
   expect describe(preview, names) == "Give point 6 to Zoe?"
   expect affected_points(preview).size == 9
   expect consequences(preview, names) == [
@@ -22,12 +22,12 @@ test "a point that changes hands can move every later game" {
 }
 
 test "a deciding point gives its game to the other player" {
-  preview = preview_of("pppooo p", :change(6, Point { winner: :opponent }))
+  preview = preview_of("pppooo p", :change(6, :point(Point { winner: :opponent })))
   expect consequences(preview, names) == ["1 game goes to the other player."]
 }
 
 test "a missed point can end the match early" {
-  preview = preview_of(love_games("ppp") + "ppp oo", :insert(12, Point { winner: :player }))
+  preview = preview_of(love_games("ppp") + "ppp oo", :insert(12, :point(Point { winner: :player })))
   expect consequences(preview, names) == [
     "Mia wins the match.",
     "1 game ends on a new point.",
@@ -61,12 +61,12 @@ test "every preview has something to show and to say" (setup: Setup, other: Setu
   last = points.size - 1
   for correction in [
     Correction.set_up(other),
-    :change(at, point),
-    :insert(at, point),
+    :change(at, :point(point)),
+    :insert(at, :point(point)),
     :remove(at),
     :take_back(last),
   ] {
-    var card = Scorecard(setup, points: points)
+    var card = Scorecard(setup, entries: recorded(points))
     preview = card.correct(correction) else continue
     expect not affected_points(preview).is_empty() and not consequences(preview, names).is_empty()
 

@@ -1,6 +1,6 @@
 // What a change of first server does to a match whose points are already recorded.
 import ./correction { role_at }
-import ./point { Point }
+import ./entry { Entry }
 import ./score { Score }
 import ./scorecard { Scorecard }
 import ./side { Side }
@@ -16,18 +16,18 @@ spec fn differ_only_in_serve(a: Score, b: Score) -> Bool {
 }
 
 // Each game keeps its winner and changes its server, so holds and breaks trade places.
-pub proof fn it_changes_every_server_and_no_score(setup: Setup, points: [Point], played: Size) {
-  require played <= points.size
+pub proof fn it_changes_every_server_and_no_score(setup: Setup, entries: [Entry], played: Size) {
+  require played <= entries.size
 
-  spec before = score_after(setup, points[..played])
-  spec after = score_after(with_other_server(setup), points[..played])
+  spec before = score_after(setup, entries[..played])
+  spec after = score_after(with_other_server(setup), entries[..played])
   claim differ_only_in_serve(before, after) and after.server() != before.server()
 
   // The induction needs to know that no tally overflows.
   claim is_at_most(before, played)
 
   if played > 0 {
-    it_changes_every_server_and_no_score(setup, points, played - 1)
+    it_changes_every_server_and_no_score(setup, entries, played - 1)
   }
 }
 
@@ -35,10 +35,10 @@ pub fn it_applies_with_no_preview(take card: Scorecard) -> Bool {
   claim result
 
   (setup, other) = (card.setup, with_other_server(card.setup))
-  prove every i in 0..card.points.size {
-    role_at(other, card.points, i) == role_at(setup, card.points, i)
+  prove every i in 0..card.entries.size {
+    role_at(other, card.entries, i) == role_at(setup, card.entries, i)
   } by {
-    it_changes_every_server_and_no_score(setup, card.points, i)
+    it_changes_every_server_and_no_score(setup, card.entries, i)
   }
 
   card.correct(:set_up(other)) is none

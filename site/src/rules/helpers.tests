@@ -1,4 +1,5 @@
 // Tests write a run of points as letters: "p" for the player's, and "o" for the opponent's.
+import ./entry { Entry, Gap }
 import ./format { Format }
 import ./point { Point }
 import ./score { Score }
@@ -26,14 +27,29 @@ pub fn score_of(letters: Str, format: Format = Format {}) -> Score {
   score
 }
 
-pub fn points_of(letters: Str) -> List<Point> { sides(letters).map(winner => Point { winner }) }
+pub fn recorded(points: [Point]) -> List<Entry> { points.map(point => Entry.point(point)) }
+
+pub fn points_of(letters: Str) -> List<Entry> {
+  recorded(sides(letters).map(winner => Point { winner }))
+}
+
+pub fn gap_to(text: Str) -> Entry { :gap(Gap { reached: line_of(text) }) }
+
+// A gap is written among the letters as its score in brackets, as in "ppo [2-1, 30-0] p".
+pub fn entries_of(letters: Str) -> List<Entry> {
+  letters.split('[').list().flat_map(part => match part.cut(']') {
+    (score, some(points)) => [gap_to(score)] + points_of(points)
+    (points, none) => points_of(points)
+  })
+}
 
 pub fn timeline_of(letters: Str, format: Format = Format {}) -> Timeline {
-  replay(Setup { format }, points_of(letters))
+  replay(Setup { format }, entries_of(letters))
 }
 
 fn read_tally(text: Str, figures: [Str] = []) -> Tally {
-  counts = text.split('-').list().map(it => figures.find(it) else it.to_int() else panic("no count"))
+  counts =
+    text.split('-').list().map(it => figures.find(it) else it.to_int() else panic("no count"))
   tally(counts[0], counts[1])
 }
 

@@ -1,4 +1,5 @@
 // An invented match, which shows a newcomer what a report looks like.
+import ./entry { Entry }
 import ./point { Point }
 import ./scorecard { Scorecard }
 import ./side { Pair }
@@ -39,6 +40,6 @@ pub fn sample_match(started: Moment) -> Match {
   Match {
     names: Pair { player: "Mia", opponent: "Zoe" },
     started,
-    card: Scorecard(Setup {}, points: read_points()),
+    card: Scorecard(Setup {}, entries: read_points().map(point => Entry.point(point))),
   }
 }

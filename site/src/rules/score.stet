@@ -2,7 +2,8 @@
 import ./format { Format, GameKind }
 import ./side { Side, Tally }
 
-// Other files can get a Score only by playing points from the start of a match, or from a score that was stated.
+// Other files can get a Score only by playing points from the start of a match, or from a score
+// that was stated.
 pub type Score {
   pub readonly format: Format,
   pub readonly sets: Tally = Tally {},
@@ -20,7 +21,13 @@ pub fn Score.new(format: Format, first_server: Side) -> Score {
 }
 
 // This is for scoreline.stet, which says what figures a format allows.
-pub fn Score.stated(format: Format, sets: Tally, games: Tally, points: Tally, opener: Side) -> Score {
+pub fn Score.stated(
+  format: Format,
+  sets: Tally,
+  games: Tally,
+  points: Tally,
+  opener: Side,
+) -> Score {
   Score { format, sets, games, points, opener }
 }
 

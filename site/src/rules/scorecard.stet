@@ -2,24 +2,42 @@
 // it.
 import json { Json }
 import ./correction { Correction, Role, corrected, role_at, roles }
+import ./entry { Entry, Gap }
 import ./point { Point }
 import ./score { Score }
+import ./scoreline { Scoreline }
 import ./side { Side }
-import ./timeline { Setup, Timeline, replay, score_after }
+import ./timeline { Setup, Timeline, replay, score_after, standing_after }
 
 pub type Scorecard {
   pub readonly setup: Setup,
-  // These include any points that a correction has left beyond the end of the match.
-  pub readonly points: List<Point> = [],
+  // These include any that a correction has left beyond the end of the match.
+  pub readonly entries: List<Entry> = [],
   pub readonly is_second_serve: Bool = false,
 }
   // Nothing goes around the preview, including a method that's added later.
   claim every pub method except [correct, accept] { @setup == old @setup }
   claim every pub method except [correct, accept, discard_leftovers] {
-    @points.size >= (old @points).size and @points[..(old @points).size] == old @points
+    @entries.size >= (old @entries).size and @entries[..(old @entries).size] == old @entries
   }
 
-pub Scorecard is Json
+// The old name is kept so that a tab with the old page finds a match unreadable, and not empty.
+pub Scorecard is Json {
+  version = 2
+  entries as "points"
+
+  fn upgrade(take old: ScorecardV1) -> Scorecard {
+    Scorecard {
+      setup: old.setup,
+      entries: old.points.map(point => Entry.point(point)),
+      is_second_serve: old.is_second_serve,
+    }
+  }
+}
+
+// A scorecard as it was saved before there were gaps.
+data ScorecardV1 { setup: Setup, points: List<Point> = [], is_second_serve: Bool = false }
+pub ScorecardV1 is Json
 
 // A correction that's waiting for a yes. Only `Scorecard.correct` can make one.
 pub type Preview {
@@ -28,36 +46,37 @@ pub type Preview {
   pub readonly after: Scorecard,
 }
 
-pub fn Scorecard.new(setup: Setup, take points: List<Point> = []) -> Scorecard {
-  Scorecard { setup, points }
+pub fn Scorecard.new(setup: Setup, take entries: List<Entry> = []) -> Scorecard {
+  Scorecard { setup, entries }
 }
 
-pub fn Scorecard.timeline(self) -> Timeline { replay(@setup, @points) }
+pub fn Scorecard.timeline(self) -> Timeline { replay(@setup, @entries) }
 
-pub spec fn Scorecard.score(self) -> Score { score_after(@setup, @points) }
+pub spec fn Scorecard.score(self) -> Score { score_after(@setup, @entries) }
 
 pub fn Scorecard.is_over(self) -> Bool { @timeline().score.is_over() }
 
-pub fn Scorecard.leftovers(self) -> [Point] {
-  // Every recorded point is either played or left over.
-  claim @timeline().plays.map(play => play.point) + result == @points
+pub fn Scorecard.leftovers(self) -> [Entry] {
+  // Every entry is either played or left over.
+  claim @timeline().steps.map(step => step.entry()) + result == @entries
 
-  // A point is left over only if the match was already won without it.
-  claim result.is_empty() or score_after(@setup, @points[..@points.size - result.size]).is_over()
+  // An entry is left over only if the match was already won without it.
+  claim result.is_empty() or score_after(@setup, @entries[..@entries.size - result.size]).is_over()
 
-  @points[@timeline().plays.size..]
+  @entries[@timeline().steps.size..]
 }
 
 pub fn Scorecard.discard_leftovers(edit self) {
-  claim @points == (old self).timeline().plays.map(play => play.point)
+  claim @entries == (old self).timeline().steps.map(step => step.entry())
   claim @score() == (old self).score()
 
-  @points.truncate(@timeline().plays.size)
+  @entries.truncate(@timeline().steps.size)
 }
 
 pub fn Scorecard.award(edit self, winner: Side) {
   spec point = Point { winner, had_fault: old @is_second_serve }
-  claim @points == if (old self).score().is_over() { old @points } else { old @points + [point] }
+  claim @entries
+    == if (old self).score().is_over() { old @entries } else { old @entries + [Entry.point(point)] }
   claim not @is_second_serve
 
   @add(Point { winner, had_fault: @is_second_serve })
@@ -68,11 +87,11 @@ pub fn Scorecard.fault(edit self) {
   spec before = (old self).score()
   spec lost = Point { winner: before.server().other(), had_fault: true, ending: :double_fault }
   claim if before.is_over() {
-    @points == old @points and not @is_second_serve
+    @entries == old @entries and not @is_second_serve
   } else if old @is_second_serve {
-    @points == old @points + [lost] and not @is_second_serve
+    @entries == old @entries + [Entry.point(lost)] and not @is_second_serve
   } else {
-    @points == old @points and @is_second_serve
+    @entries == old @entries and @is_second_serve
   }
 
   score = @timeline().score
@@ -83,62 +102,80 @@ pub fn Scorecard.fault(edit self) {
   }
 }
 
+// Records a gap that ends at `line`, unless that doesn't fit or is already the score.
+pub fn Scorecard.set_score(edit self, line: Scoreline) {
+  spec before = standing_after(old @setup, old @entries)
+  spec gap = Gap { reached: line, had_fault: old @is_second_serve }
+  claim if before.misfit(line) is none and line != before.scoreline() {
+    @entries == old @entries + [Entry.gap(gap)] and not @is_second_serve
+  } else {
+    self == old self
+  }
+
+  standing = @timeline().standing()
+  if standing.misfit(line) is not none or line == standing.scoreline() { return }
+  @entries.push(:gap(Gap { reached: line, had_fault: @is_second_serve }))
+  @is_second_serve = false
+}
+
 pub fn Scorecard.take_back_fault(edit self) {
-  claim @points == old @points and not @is_second_serve
+  claim @entries == old @entries and not @is_second_serve
 
   @is_second_serve = false
 }
 
-// With leftovers there's no one last point to take back, so they have to be reviewed first.
+// With leftovers there's no one last entry to take back, so they have to be reviewed first.
 pub fn Scorecard.can_undo(self) -> Bool {
   spec was_last_played =
-    @points.size > 0 and not score_after(@setup, @points[..@points.size - 1]).is_over()
+    @entries.size > 0 and not score_after(@setup, @entries[..@entries.size - 1]).is_over()
   claim result == (@is_second_serve or was_last_played)
 
-  @is_second_serve or (not @points.is_empty() and @leftovers().is_empty())
+  @is_second_serve or (not @entries.is_empty() and @leftovers().is_empty())
 }
 
 fn Scorecard.add(edit self, point: Point) {
-  if not @is_over() { @points.push(point) }
+  if not @is_over() { @entries.push(:point(point)) }
   @is_second_serve = false
 }
 
-// Every game, set and match ends on the same point as before, and is won by the same side.
+// Every game, set and match ends on the same point as before, and is won by the same side. Every
+// gap still counts, or is still struck out or left over.
 spec fn keeps_boundaries(before: Scorecard, after: Scorecard, correction: Correction) -> Bool {
   adds_no_end = if correction is :insert(at, _) {
-    role_at(after.setup, after.points, at) is not :wins(_, _)
+    role_at(after.setup, after.entries, at) is not :wins(_, _)
   } else {
     true
   }
 
-  adds_no_end and every i in 0..before.points.size {
+  adds_no_end and every i in 0..before.entries.size {
     match correction.new_index(i) {
-      some(j) => role_at(after.setup, after.points, j) == role_at(before.setup, before.points, i)
-      none => role_at(before.setup, before.points, i) is not :wins(_, _)
+      some(j) => role_at(after.setup, after.entries, j) == role_at(before.setup, before.entries, i)
+      none => role_at(before.setup, before.entries, i) is not :wins(_, _)
     }
   }
 }
 
-// Applies a correction at once if it moves no game's boundary. Otherwise it changes nothing, and
-// returns a preview for `accept`.
+// Applies a correction at once if it moves no game's boundary and isn't about a gap. Otherwise it
+// changes nothing, and returns a preview for `accept`.
 pub fn Scorecard.correct(edit self, correction: Correction) -> Preview? {
-  require correction.fits(@points)
+  require correction.fits(@entries)
+  spec is_about_a_gap = correction.is_about_a_gap(old @entries)
   claim match result {
-    none => keeps_boundaries(old self, self, correction)
+    none => keeps_boundaries(old self, self, correction) and not is_about_a_gap
     some(preview) => self == old self
       and preview.before == self
-      and not keeps_boundaries(self, preview.after, correction)
+      and (is_about_a_gap or not keeps_boundaries(self, preview.after, correction))
   }
 
-  // No other point is lost or changed, wherever the match now ends.
-  claim (result?.after else self).points == corrected(old @points, correction)
+  // No other point or gap is lost or changed, wherever the match now ends.
+  claim (result?.after else self).entries == corrected(old @entries, correction)
   claim (result?.after else self).setup
     == if correction is :set_up(setup) { setup } else { old @setup }
 
   // A standing fault belongs to the point that's being played, whoever turns out to be serving it.
   // Undo goes back to an earlier point, and so to that point's fault.
   spec has_fault = if correction is :take_back(at) {
-    (old @points)[at].had_fault
+    (old @entries)[at].had_fault()
   } else {
     old @is_second_serve
   }
@@ -147,12 +184,13 @@ pub fn Scorecard.correct(edit self, correction: Correction) -> Preview? {
     == (has_fault and not (result?.after else self).score().is_over())
 
   var after = self
-  correction.apply(edit after.points)
+  correction.apply(edit after.entries)
   if correction is :set_up(setup) { after.setup = setup }
-  if correction is :take_back(at) { after.is_second_serve = @points[at].had_fault }
+  if correction is :take_back(at) { after.is_second_serve = @entries[at].had_fault() }
   if after.is_over() { after.is_second_serve = false }
 
-  if correction.moves_a_boundary(roles(@setup, @points), roles(after.setup, after.points)) {
+  if correction.is_about_a_gap(@entries)
+      or correction.moves_a_boundary(roles(@setup, @entries), roles(after.setup, after.entries)) {
     return Preview { correction, before: copy self, after }
   }
 

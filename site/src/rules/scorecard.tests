@@ -1,9 +1,9 @@
 import ./format { Format }
-import ./helpers { games_all, love_games, points_of, tally }
+import ./helpers { entries_of, games_all, gap_to, line_of, love_games, points_of, recorded, tally }
 
 const one_set = Setup { format: Format { sets_to_win: 1 } }
 
-fn card_of(letters: Str) -> Scorecard { Scorecard(one_set, points: points_of(letters)) }
+fn card_of(letters: Str) -> Scorecard { Scorecard(one_set, entries: entries_of(letters)) }
 
 test "a fault is noted on the point, and a second gives the point to the receiver" {
   var card = card_of("")
@@ -12,10 +12,10 @@ test "a fault is noted on the point, and a second gives the point to the receive
   card.fault()
   card.fault()
   expect not card.is_second_serve
-  expect card.points == [
+  expect card.entries == recorded([
     Point { winner: :player, had_fault: true },
     Point { winner: :opponent, had_fault: true, ending: :double_fault },
-  ]
+  ])
 }
 
 test "a finished match takes no more points or faults" {
@@ -27,27 +27,27 @@ test "a finished match takes no more points or faults" {
 
 test "a missed point that leaves its game's end in place is added at once" {
   var card = card_of("pppp oo")
-  expect card.correct(:insert(1, Point { winner: :opponent })) is none
+  expect card.correct(:insert(1, :point(Point { winner: :opponent }))) is none
   expect card == card_of("poppp oo")
 }
 
 test "a correction that moves the end of a game waits to be accepted" {
   var card = card_of("pppp po")
-  preview = card.correct(:change(0, Point { winner: :opponent })) else panic("no preview")
+  preview = card.correct(:change(0, :point(Point { winner: :opponent }))) else panic("no preview")
   expect card == card_of("pppp po")
   expect card.accept(preview)
   expect card == card_of("opppp o")
 }
 
 test "a game that ends on the same point, but goes to the other side, is previewed" {
-  var card = Scorecard(Setup { format: Format { is_no_ad: true } }, points: points_of("pppooo p"))
-  expect card.correct(:change(6, Point { winner: :opponent })) is not none
+  var card = Scorecard(Setup { format: Format { is_no_ad: true } }, entries: points_of("pppooo p"))
+  expect card.correct(:change(6, :point(Point { winner: :opponent }))) is not none
 }
 
 test "adding or removing the last point of the last game is previewed" {
   var finished = card_of("pppp"), unfinished = card_of("ppp")
   expect finished.correct(:remove(3)) is not none
-  expect unfinished.correct(:insert(3, Point { winner: :player })) is not none
+  expect unfinished.correct(:insert(3, :point(Point { winner: :player }))) is not none
 }
 
 test "a preview is refused once the card has moved on" {
@@ -91,15 +91,54 @@ test "a standing fault outlasts a correction, even one that changes the server" 
   var card = card_of("ppp")
   card.fault()
   other_server = Setup { ..one_set, first_server: :opponent }
-  apply(edit card, each(:remove(0), :insert(0, Point { winner: :player }), :set_up(other_server)))
+  apply(
+    edit card,
+    each(:remove(0), :insert(0, :point(Point { winner: :player })), :set_up(other_server)),
+  )
   expect card.is_second_serve
 }
 
 test "a standing fault goes for good when a correction ends the match" {
   var card = card_of(love_games("ppppp") + "ppp")
   card.fault()
-  apply(edit card, :insert(0, Point { winner: :player }))
+  apply(edit card, :insert(0, :point(Point { winner: :player })))
   expect card == card_of(love_games("pppppp"))
   apply(edit card, :remove(0))
   expect not card.is_over() and not card.is_second_serve
+}
+
+test "a score that's unchanged or doesn't fit records nothing, and leaves a fault standing" {
+  var card = card_of("pppp" + "po".repeat(5))
+  card.fault()
+  before = copy card
+  card.set_score(line_of(each("1-0, 40-40", "0-3", "7-3")))
+  expect card == before
+}
+
+test "a gap clears a standing fault, which Undo brings back and removing it doesn't" {
+  var card = card_of("p")
+  card.fault()
+  card.set_score(line_of(each("2-1", "6-1")))
+  expect not card.is_second_serve and card.can_undo()
+  is_undo = each(true, false)
+  apply(edit card, if is_undo { :take_back(1) } else { :remove(1) })
+  expect card.entries == points_of("p") and card.is_second_serve == is_undo
+}
+
+test "any correction of a gap is previewed, even within one game" {
+  var card = card_of("p [0-0, 15-15]")
+  gap = gap_to("0-0, 0-15")
+  expect card.correct(each(:change(1, gap), :insert(0, gap), :remove(1), :take_back(1))) is not none
+}
+
+test "a new format is previewed just if a gap stops fitting, or ends other sets or the match" {
+  (letters, format, is_previewed) = each(
+    ("[3-1]", Format { set_kind: :short }, false),
+    ("[4-1]", Format { set_kind: :short }, true),
+    ("[5-1]", Format { set_kind: :short }, true),
+    ("[6-1]", Format {}, true),
+    ("[0-0, AD-40]", Format { is_no_ad: true }, true),
+  )
+  var card = card_of(letters)
+  expect (card.correct(:set_up(Setup { format })) is not none) == is_previewed
 }

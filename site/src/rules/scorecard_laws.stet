@@ -21,7 +21,7 @@ pub fn undo_puts_back_the_point_and_its_fault(take card: Scorecard, winner: Side
   if winner is none and not card.is_second_serve { card.fault() }
   before = copy card
   finish_point(edit card, winner)
-  if card.correct(:take_back(card.points.size - 1)) is some(preview) { _ = card.accept(preview) }
+  if card.correct(:take_back(card.entries.size - 1)) is some(preview) { _ = card.accept(preview) }
   card == before
 }
 

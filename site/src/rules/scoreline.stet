@@ -30,7 +30,11 @@ pub type SetState = open | won | impossible
 
 // A set or a tiebreak in which nothing has been played is left out, so that each score is written
 // in just one way.
-pub fn Scoreline.new(sets: [Tally], points: Tally = Tally {}, is_tiebreak: Bool = false) -> Scoreline {
+pub fn Scoreline.new(
+  sets: [Tally],
+  points: Tally = Tally {},
+  is_tiebreak: Bool = false,
+) -> Scoreline {
   if points != Tally {} { return Scoreline { sets, points, is_tiebreak } }
   last_begun = sets.find_last_where(games => games != Tally {}) else -1
   Scoreline { sets: sets[..last_begun + 1], points, is_tiebreak: false }

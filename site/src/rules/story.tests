@@ -1,5 +1,5 @@
 import random
-import ./helpers { games_all, love_games, names, timeline_of }
+import ./helpers { games_all, love_games, names, recorded, timeline_of }
 import ./odds { Odds, Strength }
 import ./point { Point }
 import ./score { Score }
@@ -58,5 +58,5 @@ test "whoever leads from start to finish makes no comeback" (
     score = score.after(winner)
   }
 
-  expect comeback_in(replay(setup, points), strengths) is none
+  expect comeback_in(replay(setup, recorded(points)), strengths) is none
 }

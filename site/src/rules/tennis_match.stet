@@ -16,4 +16,4 @@ pub data Match {
   is_court_flipped: Bool = false,
 }
 
-pub Match is Json
+pub Match is Json { is_saved = true }

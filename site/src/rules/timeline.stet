@@ -1,54 +1,102 @@
-// No score is ever stored. It's worked out afresh by playing the recorded points in order.
+// The score is worked out afresh by playing the recorded points and gaps in order.
 import json { Json }
+import ./entry { Entry, Gap }
 import ./format { Format }
 import ./point { Ending, Point }
 import ./score { Prize, Score }
 import ./side { Side }
 import ./standing { SetResult, Standing }
 
-// This is all that the score depends on, apart from who won each point.
+// This is all that the score depends on, apart from who won each point and where each gap ends.
 pub data Setup { format: Format = Format {}, first_server: Side = :player }
 pub Setup is Json
 
-// A point, with its position in the record and the score at which it was played.
-pub data Play { key index: Size, point: Point, before: Score }
+// A point, with the score at which it was played. `index` is its position among the points, and
+// `at` is its position in the record, which has the gaps too.
+pub data Play { key index: Size, at: Size, point: Point, before: Score }
 
-pub data Timeline { plays: List<Play>, score: Score, sets: List<SetResult> }
+// A gap in its place. One that's struck out has no `after`.
+pub data Skip { at: Size, gap: Gap, before: Standing, after: Standing? }
+
+pub type Step = play(Play) | skip(Skip)
+
+// There's a step for each entry up to the end of the match, and `plays` has just the points.
+pub data Timeline { steps: List<Step>, plays: List<Play>, score: Score, sets: List<SetResult> }
+
+pub fn Setup.start(self) -> Standing { Standing { score: Score(@format, @first_server) } }
+
+// A gap that doesn't fit changes nothing.
+pub fn advance(take standing: Standing, entry: Entry) -> Standing {
+  match entry {
+    :point(point) => standing.after(point.winner)
+    :gap(gap) => standing.skipped_to(gap.reached) else standing
+  }
+}
 
 // This is the definition of the score, which `replay` is proved to follow.
-pub spec fn score_after(setup: Setup, points: [Point]) -> Score {
-  last = points.last() else return Score(setup.format, setup.first_server)
-  score_after(setup, points[..points.size - 1]).after(last.winner)
+pub spec fn standing_after(setup: Setup, entries: [Entry]) -> Standing {
+  last = entries.last() else return setup.start()
+  advance(standing_after(setup, entries[..entries.size - 1]), last)
 }
 
-// Plays the points until they run out or the match is won.
-pub fn replay(setup: Setup, points: [Point]) -> Timeline {
-  claim result.score == score_after(setup, points)
-  claim result.plays.size <= points.size
-  claim result.plays.size == points.size or result.score.is_over()
-  claim result.score == score_after(setup, points[..result.plays.size])
-  claim every i, play in result.plays {
-    play.index == i
-      and play.point == points[i]
-      and not play.before.is_over()
-      and play.before == score_after(setup, points[..i])
-  }
-
-  var standing = Standing { score: Score(setup.format, setup.first_server) }
-  var plays = List<Play>()
-  for index, point in points {
-    if not standing.score.is_over() { plays.push(Play { index, point, before: standing.score }) }
-    standing = standing.after(point.winner)
-  }
-
-  Timeline { plays, score: standing.score, sets: standing.sets }
+pub spec fn score_after(setup: Setup, entries: [Entry]) -> Score {
+  standing_after(setup, entries).score
 }
 
-// The server and the changes of ends are read from the Score, so they agree as well.
-pub proof fn the_same_winners_give_the_same_score(setup: Setup, first: [Point], second: [Point]) {
+// Plays the entries until they run out or the match is won.
+pub fn replay(setup: Setup, entries: [Entry]) -> Timeline {
+  claim result.standing() == standing_after(setup, entries)
+  claim result.steps.size <= entries.size
+  claim result.steps.size == entries.size or result.score.is_over()
+  claim result.score == score_after(setup, entries[..result.steps.size])
+  claim every i, step in result.steps {
+    step.at() == i
+      and step.entry() == entries[i]
+      and not step.before().is_over()
+      and step.before() == score_after(setup, entries[..i])
+  }
+
+  // No point is invented or dropped, and only points are numbered.
+  claim result.plays == result.steps.filter_map(step => step.as_play())
+  claim every i, play in result.plays { play.index == i }
+
+  var standing = setup.start()
+  var steps = List<Step>(), plays = List<Play>()
+  for at, entry in entries {
+    if standing.score.is_over() { continue }
+    match entry {
+      :point(point) => {
+        play = Play { index: plays.size, at, point, before: standing.score }
+        plays.push(play)
+        steps.push(:play(play))
+      }
+      :gap(gap) => steps.push(:skip(Skip {
+        at,
+        gap,
+        before: copy standing,
+        after: standing.skipped_to(gap.reached),
+      }))
+    }
+
+    standing = advance(standing, entry)
+  }
+
+  Timeline { steps, plays, score: standing.score, sets: standing.sets }
+}
+
+spec fn are_alike(a: Entry, b: Entry) -> Bool {
+  match (a, b) {
+    (:point(first), :point(second)) => first.winner == second.winner
+    (:gap(first), :gap(second)) => first.reached == second.reached
+    else => false
+  }
+}
+
+// The server and the changes of ends are read from the Standing, so they agree as well.
+pub proof fn the_same_winners_give_the_same_score(setup: Setup, first: [Entry], second: [Entry]) {
   require first.size == second.size
-  require every i in 0..first.size { first[i].winner == second[i].winner }
-  claim score_after(setup, first) == score_after(setup, second)
+  require every i in 0..first.size { are_alike(first[i], second[i]) }
+  claim standing_after(setup, first) == standing_after(setup, second)
 
   if first.size > 0 {
     the_same_winners_give_the_same_score(setup, first[..first.size - 1], second[..second.size - 1])
@@ -63,6 +111,31 @@ pub fn Timeline.are_ends_swapped(self) -> Bool {
   claim result == (changes % 2 == 1)
 
   @plays.count(play => play.changes_ends()) % 2 == 1
+}
+
+pub fn Step.as_play(self) -> Play? {
+  if self is :play(play) { play } else { none }
+}
+
+pub fn Step.at(self) -> Size {
+  match self {
+    :play(play) => play.at
+    :skip(skip) => skip.at
+  }
+}
+
+pub fn Step.entry(self) -> Entry {
+  match self {
+    :play(play) => :point(play.point)
+    :skip(skip) => :gap(skip.gap)
+  }
+}
+
+pub fn Step.before(self) -> Score {
+  match self {
+    :play(play) => play.before
+    :skip(skip) => skip.before.score
+  }
 }
 
 pub fn Play.after(self) -> Score { @before.after(@point.winner) }

@@ -1,5 +1,5 @@
 import random
-import ./helpers { love_games, timeline_of }
+import ./helpers { line_of, love_games, recorded, timeline_of }
 
 // A second scorer, written as an umpire would think. It hands the ball over and sends the players
 // across as it goes, where the real one works everything out from the score.
@@ -80,7 +80,7 @@ test "agrees with an umpire through a whole match" (setup: Setup, seed: u32) {
     umpire.award(winner)
   }
 
-  timeline = replay(setup, points)
+  timeline = replay(setup, recorded(points))
   expect timeline.plays.size == points.size
   expect timeline.score.winner() == points.last()?.winner
   expect timeline.are_ends_swapped() == umpire.is_swapped
@@ -109,7 +109,15 @@ test "an ace by the receiver, or a double fault that the server won, isn't count
     Point { winner: :player, ending: :double_fault },
     Point { winner: :opponent, ending: :double_fault },
   ]
-  plays = replay(Setup {}, points).plays
+  plays = replay(Setup {}, recorded(points)).plays
   expect plays.map(play => play.ending()) == [some(:ace), none, none, some(:double_fault)]
   expect plays.map(play => play.missed_first_serve()) == [false, false, false, true]
+}
+
+test "a gap that doesn't fit stays in its place, and later points go on from before it" {
+  timeline = timeline_of("oooo [2-0] pppp [3-1, 15-0] p")
+  expect timeline.standing().scoreline() == line_of("3-1, 30-0")
+  expect timeline.steps.size == 11 and timeline.steps[4] is :skip(skip) and skip.after is none
+  expect timeline.plays[4].before == timeline_of("oooo").score
+  expect (timeline.plays[8].index, timeline.plays[8].at) == (8, 10)
 }

@@ -1,6 +1,6 @@
 // How much each point mattered, and which ones the match turned on.
+import ./entry { Entry }
 import ./odds { Odds }
-import ./point { Point }
 import ./score { Score }
 import ./side { Side }
 import ./timeline { Play, Setup, replay }
@@ -73,8 +73,8 @@ spec fn are_numbered(points: [Weighed]) -> Bool {
   every i, point in points { point.play.index == i }
 }
 
-pub proof fn a_match_has_numbered_points(setup: Setup, points: [Point], odds: Odds) {
-  claim if replay(setup, points) returns timeline { are_numbered(weigh(timeline.plays, odds)) }
+pub proof fn a_match_has_numbered_points(setup: Setup, entries: [Entry], odds: Odds) {
+  claim if replay(setup, entries) returns timeline { are_numbered(weigh(timeline.plays, odds)) }
 }
 
 // The points with most at stake, biggest first. That's ten of them, or a fifth of a short match.

@@ -1,6 +1,7 @@
 import random
 import ./format { Format }
-import ./helpers { games_all, love_games, timeline_of }
+import ./helpers { games_all, love_games, recorded, timeline_of }
+import ./point { Point }
 import ./side { Pair }
 
 // Every point is a coin toss, and a game at deuce is decided by one point.
@@ -55,7 +56,7 @@ test "points are ranked by their true stakes and swings, however small" (
     Point { winner: if rng.below(100) < share { :player } else { :opponent } }
   })
 
-  plays = replay(setup, record).plays
+  plays = replay(setup, recorded(record)).plays
   points = weigh(plays, Odds(setup.format, strengths))
 
   // A float is precise near 0 and not near 1, so the model seats the weaker server as the player.

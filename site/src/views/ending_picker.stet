@@ -10,7 +10,11 @@ pub view EndingPicker(chosen: Ending?, choices: [Ending], loser: Str, on.pick: E
         aria-pressed={chosen == ending}
         on.click={on.pick(if chosen == ending { none } else { ending })}
       >
-        if ending == :error { <span><span class="one-line">{loser}</span>"’s error"</span> } else { {ending.label} }
+        if ending == :error {
+          <span><span class="one-line">{loser}</span>"’s error"</span>
+        } else {
+          {ending.label}
+        }
       </button>
     }
   </div>

@@ -62,7 +62,7 @@ pub view MatchScreen(current: Match) {
     if current.card.is_second_serve {
       matches.change_open(it => it.card.take_back_fault())
     } else if current.card.can_undo() {
-      correct(current.card, :take_back(current.card.points.size - 1))
+      correct(current.card, :take_back(current.card.entries.size - 1))
     }
   }
 
@@ -119,9 +119,9 @@ pub view MatchScreen(current: Match) {
       }
     </tabs.Panel>
     match @open_dialog {
-      some(:point(seen, index)) => <PointEditor
+      some(:point(seen, at)) => <PointEditor
         card={seen}
-        index={index}
+        at={at}
         names={names}
         on.correct={correct(seen, value)}
         on.close={close()}
@@ -134,7 +134,7 @@ pub view MatchScreen(current: Match) {
       />
       some(:settings(seen)) => <Settings
         initial={Choices { names: seen.names, setup: seen.card.setup }}
-        has_points={not seen.card.points.is_empty()}
+        has_points={not seen.card.entries.is_empty()}
         on.choose={save_settings(seen, value)}
         on.close={close()}
       />

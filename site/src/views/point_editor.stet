@@ -1,6 +1,7 @@
 import widgets/dialog
 import ../rules/calls
 import ../rules/correction { Correction }
+import ../rules/entry { point_number }
 import ../rules/point { Ending, Point }
 import ../rules/scorecard { Scorecard }
 import ../rules/side { Names, Side }
@@ -8,18 +9,19 @@ import ../rules/timeline { Play }
 import ./ending_picker { EndingPicker }
 import ./setup_form { SidePicker }
 
-pub view PointEditor(card: Scorecard, index: Size, names: Names, on.correct: Correction, on.close) {
-  var draft = card.points[index]
+pub view PointEditor(card: Scorecard, at: Size, names: Names, on.correct: Correction, on.close) {
+  var draft = card.entries[at].as_point() else panic("this entry is a gap")
 
   // A leftover point was never played, so nothing rules out any of its endings.
-  live play = card.timeline().plays.get(index).map(played => Play { ..played, point: @draft })
+  live play =
+    (card.timeline().steps.get(at)?.as_play()).map(played => Play { ..played, point: @draft })
   live ending = if @play is some(play) { play.ending() } else { @draft.ending }
   live endings = @play?.possible_endings() else Ending.all.map(it => it)
 
   <dialog.Dialog aria-label="Correct a point" on.close={on.close()}>
-    <form on.submit={on.correct(:change(index, Point { ..@draft, ending: @ending }))}>
+    <form on.submit={on.correct(:change(at, :point(Point { ..@draft, ending: @ending })))}>
       <hgroup>
-        <h2>"Point {index + 1}"</h2>
+        <h2>"Point {point_number(card.entries, at)}"</h2>
         <p class="situation">
           if @play is some(play) {
             {calls.situation(play.before, names)}
@@ -31,7 +33,12 @@ pub view PointEditor(card: Scorecard, index: Size, names: Names, on.correct: Cor
       <SidePicker label="Who won it?" names={names} side={edit @draft.winner}/>
       <fieldset>
         <legend>"How did it end?"</legend>
-        <EndingPicker chosen={@ending} choices={@endings} loser={names.get(@draft.winner.other())} on.pick={@draft.ending = value}/>
+        <EndingPicker
+          chosen={@ending}
+          choices={@endings}
+          loser={names.get(@draft.winner.other())}
+          on.pick={@draft.ending = value}
+        />
       </fieldset>
       if @draft.ending is some(noted) and @ending is none {
         <p class="alert warning">
@@ -48,11 +55,11 @@ pub view PointEditor(card: Scorecard, index: Size, names: Names, on.correct: Cor
       <fieldset class="miscount">
         <legend>"Miscounted here?"</legend>
         for side in Side.all {
-          <button type="button" on.click={on.correct(:insert(index, Point { winner: side }))}>
+          <button type="button" on.click={on.correct(:insert(at, :point(Point { winner: side })))}>
             "Add a point before it for {names.get(side)}"
           </button>
         }
-        <button type="button" on.click={on.correct(:remove(index))}>"Remove this point"</button>
+        <button type="button" on.click={on.correct(:remove(at))}>"Remove this point"</button>
       </fieldset>
     </form>
   </dialog.Dialog>

@@ -2,6 +2,7 @@
 import widgets/dialog
 import ../matches
 import ../rules/calls
+import ../rules/entry { point_number }
 import ../rules/games { Game, games_of }
 import ../rules/point { Ending, Point }
 import ../rules/scorecard { Scorecard }
@@ -63,12 +64,12 @@ view GameRow(game: Game, names: Names, on.open: Size) {
     <div class="chips">
       for play in game.plays {
         <PointChip
-          index={play.index}
+          number={play.index + 1}
           point={play.point}
           caption={score_reached(play)}
           names={names}
           is_note_void={play.ending() != play.point.ending}
-          on.open={on.open(play.index)}
+          on.open={on.open(play.at)}
         />
       }
     </div>
@@ -76,7 +77,7 @@ view GameRow(game: Game, names: Names, on.open: Size) {
 }
 
 view PointChip(
-  index: Int,
+  number: Int,
   point: Point,
   caption: Str,
   names: Names,
@@ -84,11 +85,11 @@ view PointChip(
   on.open,
 ) {
   <button
-    id="point-{index + 1}"
+    id="point-{number}"
     class="plain point-chip side-{point.winner.name}"
     on.click={on.open()}
   >
-    <span class="sr-only">"Point {index + 1}: "</span>
+    <span class="sr-only">"Point {number}: "</span>
     <span class="winner one-line">"{names.get(point.winner)} "</span>
     <b>"{caption} "</b>
     if point.had_fault and (is_note_void or point.ending != :double_fault) {
@@ -121,13 +122,15 @@ view Leftovers(card: Scorecard, names: Names, on.open: Size) {
       "still wrong. They’re in none of the figures, and will count again if a correction reopens the match."
     </p>
     <div class="chips">
-      for index in card.points.size - @count..card.points.size {
+      for at in card.entries.size - @count..card.entries.size {
+        :point(point) = card.entries[at] else continue
+        number = point_number(card.entries, at)
         <PointChip
-          index={index}
-          point={card.points[index]}
-          caption="#{index + 1}"
+          number={number}
+          point={point}
+          caption="#{number}"
           names={names}
-          on.open={on.open(index)}
+          on.open={on.open(at)}
         />
       }
     </div>

@@ -42,8 +42,8 @@ pub view PreviewDialog(preview: Preview, names: Names, on.accept, on.close) {
 
 view Mark(reading: Reading?) {
   <span class="mark" class.ends-game={effects.game_winner(reading) is not none}>
-    if reading is some(point) {
-      <i class="side-{point.winner.name}" class.left-over={point.role == :left_over}></i>
+    if reading?.entry is some(:point(point)) {
+      <i class="side-{point.winner.name}" class.left-over={reading?.role == :left_over}></i>
     }
   </span>
 }

@@ -64,7 +64,7 @@ view LastPoint(play: Play, names: Names, on.correct: Correction) {
     chosen={play.ending()}
     choices={play.possible_endings()}
     loser={names.get(play.point.winner.other())}
-    on.pick={on.correct(:change(play.index, Point { ..play.point, ending: value }))}
+    on.pick={on.correct(:change(play.at, :point(Point { ..play.point, ending: value })))}
   />
 }
 
