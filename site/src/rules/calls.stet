@@ -34,9 +34,10 @@ fn set_text(set: SetResult, first: Side) -> Text {
   "{tally_text(set.games, first)}({tiebreak.get(set.winner().other())})"
 }
 
-// What's called after the latest point.
+// What's called after the latest point or gap.
 pub fn call(timeline: Timeline, names: Names) -> Text {
-  play = timeline.plays.last() else return "Ready? Play"
+  if timeline.latest() is none { return "Ready? Play" }
+  play = timeline.last_play() else return call_after_gap(timeline, names)
   winner = names.get(play.point.winner)
   match play.prize() {
     :point if play.before.is_tiebreak() => standing(timeline.score.points, names)
@@ -45,6 +46,23 @@ pub fn call(timeline: Timeline, names: Names) -> Text {
     :set => "Game and set, {winner}"
     :whole_match => "Game, set and match, {winner}"
   }
+}
+
+// Nobody saw who won the last game, unless that also won a set.
+fn call_after_gap(timeline: Timeline, names: Names) -> Text {
+  score = timeline.score
+  if score.winner() is some(winner) { return "Game, set and match, {names.get(winner)}" }
+  if score.points.total() > 0 {
+    return if score.is_tiebreak() {
+      standing(score.points, names)
+    } else {
+      call_points(score, names)
+    }
+  }
+
+  if score.games.total() > 0 { return standing(score.games, names) }
+  set = timeline.sets.last() else return "Love all"
+  "Game and set, {names.get(set.winner())}"
 }
 
 fn standing(tally: Tally, names: Names) -> Text {
@@ -73,12 +91,12 @@ fn Instruction.text(self) -> Text {
 
 // What the players have to do before the next point.
 pub fn instructions(timeline: Timeline, names: Names) -> List<Instruction> {
-  (score, last) = (timeline.score, timeline.plays.last())
+  (score, last) = (timeline.score, timeline.last_play())
   var said = List<Instruction>()
   if score.is_over() { return said }
 
   is_new_game = score.points.total() == 0
-  if last is some(play) and play.changes_ends() { said.push(Instruction { words: "Change ends" }) }
+  if timeline.standing().is_change_of_ends() { said.push(Instruction { words: "Change ends" }) }
   if is_new_game and score.is_tiebreak() {
     said.push(Instruction { words: "Tiebreak to {score.game_kind().target}" })
   }

@@ -59,3 +59,20 @@ test "a situation is given from the server's side" {
   expect situation(score_of("pppp poo"), names) == "Set 1, Zoe serving at 0–1, 30–15"
   expect situation(score_of(games_all(6) + "pp"), names) == "Set 1 tiebreak, Zoe serving at 0–2"
 }
+
+test "after a gap the stated score is called, unless the gap is struck out" {
+  expect called("p [0-1, 30-15]") == "Fifteen–thirty" and called("p [1-2]") == "2–1 Zoe"
+  expect called("p [6-6, tiebreak 3-2]") == "3–2 Mia" and called("p [0-0]") == "Love all"
+  expect called("p [6-7]") == "Game and set, Zoe"
+  expect called("o [6-0 7-5]") == "Game, set and match, Mia"
+  expect called("oooo [2-0]") == "Game Zoe. 1–0 Zoe" and called("[7-3]") == "Ready? Play"
+}
+
+test "after a gap the players are told what they would be at that score, and who serves" {
+  expect instructed("[2-1]") == ["Change ends", "Zoe to serve"]
+  expect instructed("pppp [2-0]") == ["Mia to serve"]
+  expect instructed("pppp [1-0, 15-0]") == ["Zoe to serve"]
+  expect instructed("[6-4]") == ["Mia to serve"]
+  expect instructed("[7-6]") == ["Change ends", "Zoe to serve"]
+  expect instructed("[6-6, tiebreak 3-3]") == ["Change ends", "Zoe to serve"]
+}

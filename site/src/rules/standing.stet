@@ -72,3 +72,29 @@ pub fn Standing.skipped_to(self, line: Scoreline) -> Standing? {
     sets: @sets + unseen_sets.map(games => SetResult { games }),
   }
 }
+
+// Whether the players change ends on reaching this score, however they got here.
+pub fn Standing.is_change_of_ends(self) -> Bool {
+  played = @score.points.total()
+  if @score.is_over() { return false }
+  if played > 0 and @score.game_kind() == :short_tiebreak { return played == 4 }
+  if played > 0 { return @score.is_tiebreak() and played % 6 == 0 }
+  if @score.games.total() > 0 { return @score.games.total() % 2 == 1 }
+  @sets.last() is some(set) and set.games.total() % 2 == 1
+}
+
+// How often the players have changed ends, going by the score alone. That can't say how long a
+// finished tiebreak was, so each is taken to have had the usual one change.
+pub fn Standing.likely_changes_of_ends(self) -> Int {
+  played = @score.points.total()
+  in_this_game = match @score.game_kind() {
+    :advantage | :no_ad => 0
+    :short_tiebreak => min(1, played / 4)
+    :tiebreak | :long_tiebreak => played / 6
+  }
+
+  @sets.sum(set => set.games.total().ceil_div(2))
+    + @sets.count(set => set.games.lead(set.winner()) == 1)
+    + @score.games.total().ceil_div(2)
+    + in_this_game
+}

@@ -105,12 +105,29 @@ pub proof fn the_same_winners_give_the_same_score(setup: Setup, first: [Entry], 
 
 pub fn Timeline.standing(self) -> Standing { Standing { score: @score, sets: @sets } }
 
-// Whether the players are now at the opposite ends from those where they began.
+// The latest point, or gap that counts.
+pub fn Timeline.latest(self) -> Step? { @steps.last_where(step => step.counts()) }
+
+// The point that led to the present score. That's none just after a gap.
+pub fn Timeline.last_play(self) -> Play? { @latest()?.as_play() }
+
+// Whether the players are now at the opposite ends from those where they began. After a tiebreak
+// that ended unseen, this is a guess.
 pub fn Timeline.are_ends_swapped(self) -> Bool {
   spec changes = @plays.count(play => play.before.changes_ends_after(play.point.winner))
-  claim result == (changes % 2 == 1)
+  claim result == ((changes + @steps.count(swaps_ends_unseen)) % 2 == 1)
 
-  @plays.count(play => play.changes_ends()) % 2 == 1
+  (@plays.count(play => play.changes_ends()) + @steps.count(swaps_ends_unseen)) % 2 == 1
+}
+
+fn swaps_ends_unseen(step: Step) -> Bool {
+  step is :skip(skip)
+    and skip.after is some(after)
+    and after.likely_changes_of_ends() % 2 != skip.before.likely_changes_of_ends() % 2
+}
+
+pub fn Step.counts(self) -> Bool {
+  if self is :skip(skip) { skip.after is not none } else { true }
 }
 
 pub fn Step.as_play(self) -> Play? {

@@ -69,7 +69,8 @@ fn Umpire.end_game(edit self, winner: Int, was_tiebreak: Bool) {
   if is_odd and not @is_done() { @is_swapped = not @is_swapped }
 }
 
-test "agrees with an umpire through a whole match" (setup: Setup, seed: u32) {
+// The points of a whole match, the umpire before each of them, and the umpire at the end.
+fn umpire_a_match(setup: Setup, seed: u32) -> (List<Point>, List<Umpire>, Umpire) {
   var rng = random.new(seed), points = List<Point>(), seen = List<Umpire>()
   var umpire = Umpire { format: setup.format, server: Int(setup.first_server) }
   while not umpire.is_done() {
@@ -80,6 +81,11 @@ test "agrees with an umpire through a whole match" (setup: Setup, seed: u32) {
     umpire.award(winner)
   }
 
+  (points, seen, umpire)
+}
+
+test "agrees with an umpire through a whole match" (setup: Setup, seed: u32) {
+  (points, seen, umpire) = umpire_a_match(setup, seed)
   timeline = replay(setup, recorded(points))
   expect timeline.plays.size == points.size
   expect timeline.score.winner() == points.last()?.winner
@@ -92,6 +98,43 @@ test "agrees with an umpire through a whole match" (setup: Setup, seed: u32) {
       expect score.points.get(side) == seen[i].points[Int(side)]
       expect score.games.get(side) == seen[i].games[Int(side)]
       expect score.sets.get(side) == seen[i].sets[Int(side)]
+    }
+  }
+}
+
+test "a scorer who looks away and then sets the score agrees with the umpire" (
+  setup: Setup,
+  seed: u32,
+  glances: u32,
+) {
+  set_time_limit(120s)
+  (points, seen, last) = umpire_a_match(setup, seed)
+  (all, umpires) = (recorded(points), seen + [last])
+  var rng = random.new(glances), entries = List<Entry>(), played = 0
+  while played < all.size {
+    if rng.below(5) == 0 {
+      played = min(all.size, played + 1 + rng.below([4, 30, 150][rng.below(3)]))
+      entries.push(:gap(Gap { reached: replay(setup, all[..played]).standing().scoreline() }))
+    } else {
+      entries.push(all[played])
+      played += 1
+    }
+
+    (timeline, umpire) = (replay(setup, entries), umpires[played])
+    score = timeline.score
+    expect [score.sets.player, score.sets.opponent] == umpire.sets
+    expect [score.games.player, score.games.opponent] == umpire.games
+    expect score.points.lead(:player) == umpire.points[0] - umpire.points[1]
+    expect score.points.player == umpire.points[0]
+      or (not score.is_tiebreak() and min(score.points.player, score.points.opponent) >= 3)
+    expect Int(score.server()) == umpire.server
+    expect timeline.standing().is_change_of_ends()
+      == (umpire.is_swapped != umpires[played - 1].is_swapped)
+
+    // The court isn't drawn after the match, and is only a guess after an unseen tiebreak.
+    is_guess = timeline.sets.any(set => set.games.lead(set.winner()) == 1 and set.tiebreak is none)
+    if not is_guess and not score.is_over() {
+      expect timeline.are_ends_swapped() == umpire.is_swapped
     }
   }
 }

@@ -49,7 +49,7 @@ pub view Scoring(current: Match, timeline: Timeline, on.correct: Correction, on.
       </button>
     </div>
     <div class="last-point">
-      if timeline.plays.last() is some(play) {
+      if timeline.last_play() is some(play) {
         <LastPoint play={play} names={names} on.correct={on.correct(value)}/>
       } else {
         <span>"After a point, you can note a winner or an error."</span>
