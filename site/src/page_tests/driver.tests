@@ -1,6 +1,7 @@
 // Steps that the page tests share. Mia is the player and Zoe the opponent, and Mia serves first.
 import test_tabs { BrowserTab, css, open_tab }
 import ../rules/helpers { names, sides }
+import ../rules/side { Side }
 
 pub fn start_match(format: Str = "Best of three sets") -> BrowserTab {
   tab = open_tab("/")
@@ -13,6 +14,29 @@ pub fn start_match(format: Str = "Best of three sets") -> BrowserTab {
 
 pub fn tap(tab: BrowserTab, letters: Str) {
   for side in sides(letters) { tab.click("Point to {names.get(side)}") }
+}
+
+fn pick_counts(tab: BrowserTab, label: Str, counts: Str) {
+  for i, count in counts.split('-').list() { tab.click("{label}, {names.get(Side.all[i])}: {count}") }
+}
+
+// Fills in the open form with a score such as "6-4 2-1", "2-1, 30-15" or "6-6, tiebreak 3-2".
+pub fn enter_score(tab: BrowserTab, score: Str) {
+  for i, part in score.split_text(", ").list() {
+    if part.strip_prefix("tiebreak ") is some(counts) {
+      pick_counts(tab, "Tiebreak points", counts)
+    } else if i > 0 {
+      pick_counts(tab, "Points in this game", part)
+    } else {
+      for set, games in part.split(' ').list() { pick_counts(tab, "Set {set + 1} games", games) }
+    }
+  }
+}
+
+pub fn set_score(tab: BrowserTab, score: Str) {
+  tab.click("Set the score")
+  enter_score(tab, score)
+  tab.click("Save")
 }
 
 // Reads a scoreboard as "6 1 30* / 4 0 15", where the star marks the server.

@@ -1,9 +1,9 @@
 import test_tabs { BrowserTab, css, open_tab }
-import ./driver { saved_file, start_match, tap, texts }
+import ./driver { enter_score, saved_file, start_match, tap, texts }
 
 with test_tabs
 
-type Dialog = settings | editor | preview
+type Dialog = settings | editor | preview | score_form
 type Meanwhile = rename | fault | strength
 
 fn type_name(tab: BrowserTab, field: Str, name: Str) {
@@ -27,6 +27,11 @@ fn begin(tab: BrowserTab, dialog: Dialog) -> Text {
       tab.click("Undo")
       "Apply correction"
     }
+    :score_form => {
+      tab.click("Set the score")
+      enter_score(tab, "2-1")
+      "Save"
+    }
   }
 }
 
@@ -35,7 +40,7 @@ test "a dialog that was left open keeps another tab's work, and is refused whole
   tab = start_match()
   tap(tab, "poppp")
   other = open_tab(tab.address())
-  finish = begin(tab, each(:settings, :editor, :preview))
+  finish = begin(tab, each(:settings, :editor, :preview, :score_form))
   meanwhile: Meanwhile = each(:fault, :rename, :strength)
   match meanwhile {
     :fault => other.click("Fault")

@@ -14,6 +14,9 @@ pub fn point_figure(score: Score, side: Side) -> Text {
   point_figures.get(points) else (if score.points.lead(side) > 0 { "AD" } else { "40" })
 }
 
+// The same for a stated score, in which a game goes no further than advantage.
+pub fn stated_figure(points: Int) -> Text { point_figures.get(points) else "AD" }
+
 pub fn tally_text(tally: Tally, first: Side) -> Text {
   "{tally.get(first)}–{tally.get(first.other())}"
 }

@@ -6,10 +6,6 @@ import ./scorecard { Scorecard }
 import ./side { Side }
 import ./timeline { Setup, score_after }
 
-fn with_other_server(setup: Setup) -> Setup {
-  Setup { ..setup, first_server: setup.first_server.other() }
-}
-
 spec fn differ_only_in_serve(a: Score, b: Score) -> Bool {
   (a.format, a.sets, a.games, a.points) == (b.format, b.sets, b.games, b.points)
     and a.opener != b.opener
@@ -20,7 +16,7 @@ pub proof fn it_changes_every_server_and_no_score(setup: Setup, entries: [Entry]
   require played <= entries.size
 
   spec before = score_after(setup, entries[..played])
-  spec after = score_after(with_other_server(setup), entries[..played])
+  spec after = score_after(setup.with_other_server(), entries[..played])
   claim differ_only_in_serve(before, after) and after.server() != before.server()
 
   // The induction needs to know that no tally overflows.
@@ -34,7 +30,7 @@ pub proof fn it_changes_every_server_and_no_score(setup: Setup, entries: [Entry]
 pub fn it_applies_with_no_preview(take card: Scorecard) -> Bool {
   claim result
 
-  (setup, other) = (card.setup, with_other_server(card.setup))
+  (setup, other) = (card.setup, card.setup.with_other_server())
   prove every i in 0..card.entries.size {
     role_at(other, card.entries, i) == role_at(setup, card.entries, i)
   } by {

@@ -32,6 +32,10 @@ pub fn Tally.get(self, side: Side) -> Count {
   if side == :player { @player } else { @opponent }
 }
 
+pub fn Tally.set(edit self, side: Side, count: Count) {
+  if side == :player { @player = count } else { @opponent = count }
+}
+
 pub fn Tally.total(self) -> Count { @player + @opponent }
 
 pub fn Tally.lead(self, side: Side) -> Int { @get(side) - @get(side.other()) }

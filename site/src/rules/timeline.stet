@@ -11,6 +11,8 @@ import ./standing { SetResult, Standing }
 pub data Setup { format: Format = Format {}, first_server: Side = :player }
 pub Setup is Json
 
+pub fn Setup.with_other_server(self) -> Setup { Setup { ..self, first_server: @first_server.other() } }
+
 // A point, with the score at which it was played. `index` is its position among the points, and
 // `at` is its position in the record, which has the gaps too.
 pub data Play { key index: Size, at: Size, point: Point, before: Score }

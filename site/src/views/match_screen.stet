@@ -18,11 +18,12 @@ import ./point_editor { PointEditor }
 import ./point_log { PointLog }
 import ./preview_dialog { PreviewDialog }
 import ./report { Report }
+import ./score_form { ScoreForm, Stated }
 import ./scoring { Scoring }
 import ./setup_form { Choices, SetupForm }
 
 // A dialog keeps what it was opened on, since another tab may change the saved match.
-type OpenDialog = point(Scorecard, Size) | preview(Preview) | settings(Match)
+type OpenDialog = point(Scorecard, Size) | preview(Preview) | settings(Match) | set_score(Scorecard)
 
 pub view MatchScreen(current: Match) {
   var open_dialog: OpenDialog? = none
@@ -54,6 +55,15 @@ pub view MatchScreen(current: Match) {
 
     matches.change_open(it => it.names = choices.names)
     correct(seen.card, :set_up(choices.setup))
+  }
+
+  fn set_score(seen: Scorecard, stated: Stated) {
+    matches.change_seen_card(seen, card => {
+      // A new first server never needs a preview.
+      if stated.swaps_server { _ = card.correct(:set_up(seen.setup.with_other_server())) }
+      card.set_score(stated.line)
+    })
+    close()
   }
 
   fn close() { @open_dialog = none }
@@ -107,6 +117,7 @@ pub view MatchScreen(current: Match) {
             timeline={@timeline}
             on.correct={correct(card, value)}
             on.undo={undo()}
+            on.set_score={@open_dialog = :set_score(card)}
           />
         </Courtside>
         :points => <PointLog
@@ -136,6 +147,15 @@ pub view MatchScreen(current: Match) {
         initial={Choices { names: seen.names, setup: seen.card.setup }}
         has_points={not seen.card.entries.is_empty()}
         on.choose={save_settings(seen, value)}
+        on.close={close()}
+      />
+      some(:set_score(seen)) => <ScoreForm
+        title="Set the score"
+        before={seen.timeline().standing()}
+        initial={seen.timeline().standing().scoreline()}
+        names={names}
+        can_choose_server={seen.entries.is_empty()}
+        on.save={set_score(seen, value)}
         on.close={close()}
       />
       none => {}

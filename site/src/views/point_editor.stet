@@ -30,7 +30,7 @@ pub view PointEditor(card: Scorecard, at: Size, names: Names, on.correct: Correc
           }
         </p>
       </hgroup>
-      <SidePicker label="Who won it?" names={names} side={edit @draft.winner}/>
+      <SidePicker label="Who won it?" names={names} side={@draft.winner} on.pick={@draft.winner = value}/>
       <fieldset>
         <legend>"How did it end?"</legend>
         <EndingPicker

@@ -25,7 +25,7 @@
 }
 
 .pair { display: grid; grid-auto-flow: column; grid-auto-columns: minmax(0, 1fr); gap: 0.5rem; }
-.minor > * { min-height: 3rem; border: 1px solid var(--border); border-radius: 0.8rem; font-size: 1rem; }
+.minor > * { min-height: 3rem; padding: 0 0.25rem; border: 1px solid var(--border); border-radius: 0.8rem; font-size: 1rem; line-height: 1.15; white-space: normal; }
 .minor > :where(:not(.primary)) { background: var(--panel); }
 .minor > .armed { background: var(--ball); border-color: var(--night); color: var(--night); }
 

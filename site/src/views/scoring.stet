@@ -13,7 +13,7 @@ import ./court { Court }
 import ./ending_picker { EndingPicker }
 import ./scoreboard { Scoreboard }
 
-pub view Scoring(current: Match, timeline: Timeline, on.correct: Correction, on.undo) {
+pub view Scoring(current: Match, timeline: Timeline, on.correct: Correction, on.undo, on.set_score) {
   (card, names) = (current.card, current.names)
 
   <section class="scoring" aria-label="Scoring">
@@ -41,6 +41,7 @@ pub view Scoring(current: Match, timeline: Timeline, on.correct: Correction, on.
         >
           if card.is_second_serve { "Double fault" } else { "Fault" }
         </button>
+        <button on.click={on.set_score()}>"Set the score"</button>
       } else {
         <button class="primary" on.click={matches.show(:report)}>"See where it turned"</button>
       }

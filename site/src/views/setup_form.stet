@@ -52,7 +52,7 @@ pub view SetupForm(
     if @names_clash {
       <p class="alert warning" role="alert">"Add an initial, so that you can tell them apart."</p>
     }
-    <SidePicker label="Who serves first?" names={@names} side={edit @setup.first_server}/>
+    <SidePicker label="Who serves first?" names={@names} side={@setup.first_server} on.pick={@setup.first_server = value}/>
     // This moves no game's end, so no preview will say what it does.
     if has_points and @setup.first_server != initial.setup.first_server {
       <p class="alert warning" role="alert">
@@ -64,7 +64,7 @@ pub view SetupForm(
   </form>
 }
 
-pub view SidePicker(label: Str, names: Names, edit side: Side) {
+pub view SidePicker(label: Str, names: Names, side: Side, on.pick: Side) {
   <fieldset>
     <legend>{label}</legend>
     <div class="names">
@@ -72,8 +72,8 @@ pub view SidePicker(label: Str, names: Names, edit side: Side) {
         <button
           type="button"
           class="pick side-{choice.name}"
-          aria-pressed={@side == choice}
-          on.click={@side = choice}
+          aria-pressed={side == choice}
+          on.click={on.pick(choice)}
         >
           <span class="one-line">{names.get(choice)}</span>
         </button>

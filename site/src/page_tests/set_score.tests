@@ -1,0 +1,115 @@
+import test_tabs { css }
+import ./driver { board, enter_score, saved_file, set_score, start_match, tap, texts }
+
+with test_tabs
+
+test "a late arrival sets the score and the server" {
+  tab = start_match()
+  tab.click("Set the score")
+  enter_score(tab, "6-4 2-1, 30-15")
+  expect texts(tab, ".pick[aria-pressed=true]") == ["Zoe"]
+  for target in [css(".pick.side-player"), "Save"] { tab.click(target) }
+  expect board(tab) == "6 2 30* / 4 1 15"
+  tap(tab, "pp")
+  if each(false, true) { tab.reload() }
+  expect board(tab) == "6 3 0 / 4 1 0*" and texts(tab, ".instructions span") == ["Zoe to serve"]
+  for label in ["More", "Change names or format"] { tab.click(label) }
+  expect texts(tab, ".pick[aria-pressed=true]") == ["Zoe"]
+}
+
+test "a server who's chosen before the score is entered stays chosen" {
+  tab = start_match()
+  for target in ["Set the score", css(".pick.side-opponent")] { tab.click(target) }
+  games = each(0, 1, 2)
+  enter_score(tab, "{games}-0")
+  tab.click("Save")
+  expect board(tab) == "{games} 0 / 0 0*" and tab.is_disabled("Undo") == (games == 0)
+}
+
+test "a tiebreak goes on from its stated score" {
+  tab = start_match()
+  tap(tab, "pppp")
+  tab.click("Set the score")
+  enter_score(tab, "6-6, tiebreak 3-2")
+  expect tab.is_visible("Zoe is serving.") and tab.count(css(".pick")) == 0
+  tab.click("Save")
+  expect board(tab) == "6 3 / 6 2*" and tab.count(css(".endings")) == 0
+  tap(tab, "o")
+  expect board(tab) == "6 3 / 6 3*" and texts(tab, ".instructions span") == ["Change ends"]
+  for label in ["Ace", "Points"] { tab.click(label) }
+  expect texts(tab, "#point-5") == ["Point 5: Zoe 3–3 Ace"]
+}
+
+test "a long tiebreak can be entered" {
+  tab = start_match(format: "One tiebreak to 10")
+  tab.click("Set the score")
+  for counts in ["10-11", "12-13"] { enter_score(tab, "tiebreak {counts}") }
+  tab.click("Save")
+  expect board(tab) == "12 / 13*"
+}
+
+test "a score that doesn't fit is refused, with the reason" {
+  (format, score, reason) = each(
+    (
+      "Best of three sets",
+      "0-3",
+      "That takes back a finished game. Set 1 had already reached 1–0.",
+    ),
+    ("Best of three sets", "7-3", "A set can’t reach 7–3 in this format."),
+    (
+      "Fast4",
+      "1-0, AD-40",
+      "This format has no advantage, since one point decides a game at deuce.",
+    ),
+  )
+  tab = start_match(format: format)
+  tap(tab, "pppp")
+  set_score(tab, score)
+  expect texts(tab, ".score-form .warning") == [reason]
+  tab.click("Cancel")
+  expect board(tab) == "1 0 / 0 0*"
+}
+
+test "the form opens at the present score, and records nothing unless that's changed" {
+  tab = start_match()
+  tap(tab, "oooo" + "po".repeat(5) + "p")
+  tab.click("Fault")
+  saved = tab.stored_file(saved_file(tab))
+  tab.click("Set the score")
+  expect texts(tab, ".chosen") == ["0", "1", "AD", "40"]
+  tab.click("Save")
+  expect tab.stored_file(saved_file(tab)) == saved and tab.is_visible("Second serve")
+  set_score(tab, "0-1, 15-30")
+  expect board(tab) == "0 15 / 1 30*" and not tab.is_visible("Second serve")
+}
+
+test "a final score can be set, and undoing it brings back the fault" {
+  tab = start_match(format: "Two sets and a match tiebreak")
+  tap(tab, "pppp")
+  for label in ["Fault", "Set the score"] { tab.click(label) }
+  enter_score(tab, "7-6 4-6")
+  for label in ["Match tiebreak: Mia won", "Save"] { tab.click(label) }
+  expect board(tab) == "7 4 1 / 6 6 0" and not tab.is_visible("Set the score")
+  tab.click("Report")
+  expect texts(tab, ".story h2") == ["Mia beat Zoe 7–6 4–6 1–0"]
+  expect texts(tab, ".figures-panel td")[..2] == ["Points won", "100% 4/4"]
+  expect tab.count(css(".big-points .deed")) == 1
+  for label in ["Score", "Undo"] { tab.click(label) }
+  expect tab.is_visible("Take back the gap?")
+  tab.click("Apply correction")
+  expect board(tab) == "1 0 / 0 0*" and tab.is_visible("Second serve")
+}
+
+test "on a small phone a row stays under the thumb, and Save stays in sight through five sets" {
+  set_time_limit(120s)
+  tab = start_match(format: "Best of five sets")
+  tab.resize(360, 640)
+  tab.click("Set the score")
+  enter_score(tab, "1-0")
+  first = tab.bounding_box("Set 1 games, Zoe: 4")
+  enter_score(tab, "6-4")
+  expect tab.bounding_box("Set 1 games, Zoe: 4") == first and first.width >= 28.0
+  enter_score(tab, "6-4 4-6 6-4 4-6 2-1")
+  save = tab.bounding_box("Save")
+  expect save.y + save.height <= 640.0 and not tab.overflows_horizontally(css(".score-form"))
+}

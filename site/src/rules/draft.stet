@@ -1,0 +1,52 @@
+// A score while it's being entered in the form, and why it would be refused.
+import ./calls { tally_text }
+import ./format { Format }
+import ./score { Score }
+import ./scoreline { Misfit, Scoreline }
+import ./side { Tally }
+
+const most_sets = 5
+
+// A game's points are kept apart from a tiebreak's, so that picking 6–6 doesn't make 30–15 into
+// 2–1.
+pub data Draft { games: List<Tally>, game_points: Tally, tiebreak_points: Tally }
+
+pub fn Draft.new(line: Scoreline) -> Draft {
+  Draft {
+    games: List.filled_by(most_sets, i => line.sets.get(i) else Tally {}),
+    game_points: if line.is_tiebreak { Tally {} } else { line.points },
+    tiebreak_points: if line.is_tiebreak { line.points } else { Tally {} },
+  }
+}
+
+// The score at the start of the game in play, whoever serves it.
+pub fn Draft.game_start(self, format: Format) -> Score { Scoreline(@games).score(format, :player) }
+
+// The form shows each set that has games in it, and the next one as soon as they're all finished.
+pub fn Draft.sets_shown(self, format: Format) -> Int {
+  (begun, start) = (Scoreline(@games), @game_start(format))
+  is_new_set = begun.misfit(format) is none and start.games == Tally {} and not start.is_over()
+  if is_new_set { begun.sets.size + 1 } else { begun.sets.size }
+}
+
+pub fn Draft.scoreline(self, format: Format) -> Scoreline {
+  (sets, start) = (@games[..@sets_shown(format)], @game_start(format))
+  if start.is_over() { return Scoreline(sets) }
+  points = if start.is_tiebreak() { @tiebreak_points } else { @game_points }
+  Scoreline(sets, points: points, is_tiebreak: start.is_tiebreak())
+}
+
+pub fn refusal(misfit: Misfit) -> Text {
+  match misfit {
+    :impossible_set(games) => "A set can’t reach {tally_text(games, :player)} in this format."
+    :impossible_match_tiebreak => "This format has a match tiebreak in place of the final set."
+    :unfinished_set(set) => "Set {set + 1} isn’t finished, so the next can’t have begun."
+    :past_the_end => "The match would be over before that score."
+    :impossible_points =>
+      "The game in play can’t stand at those points. If it’s over, add it to the games."
+    :no_advantage => "This format has no advantage, since one point decides a game at deuce."
+    :changes_set(set, games) =>
+      "That takes back set {set + 1}, which finished {tally_text(games, :player)}."
+    :takes_back_game(set, games) => "That takes back a finished game. Set {set + 1} had already reached {tally_text(games, :player)}."
+  }
+}
