@@ -1,5 +1,6 @@
 // The score in the words that an umpire would use.
 import ./score { Prize, Score }
+import ./scoreline { Scoreline }
 import ./side { Names, Side, Tally }
 import ./standing { SetResult }
 import ./timeline { Play, Timeline }
@@ -24,6 +25,20 @@ pub fn tally_text(tally: Tally, first: Side) -> Text {
 // The points in the current game, with the server's first.
 pub fn points_text(score: Score) -> Text {
   "{point_figure(score, score.server())}–{point_figure(score, score.server().other())}"
+}
+
+// A stated score, with the player's first, such as "6–4, 2–1, 30–15" or "6–6, tiebreak 3–2".
+pub fn scoreline_text(line: Scoreline) -> Text {
+  var parts = line.sets.map(games => tally_text(games, :player))
+  if line.is_tiebreak {
+    // A match tiebreak has no games.
+    if line.sets.last() == Tally {} { _ = parts.pop() }
+    parts.push("tiebreak {tally_text(line.points, :player)}")
+  } else if line.points != Tally {} {
+    parts.push("{stated_figure(line.points.player)}–{stated_figure(line.points.opponent)}")
+  }
+
+  if parts.is_empty() { "0–0" } else { parts.join(", ") }
 }
 
 // A result as it's printed, such as "6–4 6–7(5) [10–8]".

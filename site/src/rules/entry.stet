@@ -25,3 +25,16 @@ pub fn Entry.had_fault(self) -> Bool {
 pub fn point_number(entries: [Entry], at: Size) -> Int {
   entries[..at].count(entry => entry is :point(_)) + 1
 }
+
+// Such as "2 points and 1 gap", with `prefix` before each noun.
+pub fn entries_text(entries: [Entry], prefix: Str = "") -> Text {
+  points = entries.count(entry => entry is :point(_))
+  [(points, "point"), (entries.size - points, "gap")]
+    .filter(((count, _)) => count > 0)
+    .map(((count, noun)) => count.with_noun("{prefix}{noun}", "{prefix}{noun}s"))
+    .join(" and ")
+}
+
+pub fn left_over_text(leftovers: [Entry]) -> Text {
+  "{entries_text(leftovers)} {if leftovers.size == 1 { "is" } else { "are" }} left over"
+}

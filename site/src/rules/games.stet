@@ -1,33 +1,35 @@
-// Groups the points that were played into games.
+// Groups the points that were played into games. A gap goes with the game in which it begins.
 import ./score { Score }
 import ./side { Side, Tally }
-import ./timeline { Play }
+import ./timeline { Play, Step }
 
 // A game or a tiebreak, which may still be going on.
-pub data Game { plays: List<Play> } where plays.size > 0
+pub data Game { steps: List<Step> } where steps.size > 0
 
-pub fn games_of(plays: [Play]) -> List<Game> {
+pub fn games_of(steps: [Step]) -> List<Game> {
   var games = List<Game>(), start = 0
-  for i, play in plays {
-    if play.prize() == :point and i < plays.size - 1 { continue }
-    games.push(Game { plays: plays[start..i + 1] })
+  for i, step in steps {
+    if steps.get(i + 1) is some(next) and next.before().is_same_game(step.before()) { continue }
+    games.push(Game { steps: steps[start..i + 1] })
     start = i + 1
   }
 
   games
 }
 
-pub fn Game.start(self) -> read Score { @plays[0].before }
+pub fn Game.start(self) -> Score { @steps[0].before() }
 
-pub fn Game.last(self) -> read Play { @plays[@plays.size - 1] }
+pub fn Game.plays(self) -> List<Play> { @steps.filter_map(step => step.as_play()) }
 
 pub fn Game.set_number(self) -> Int { @start().sets.total() + 1 }
 
 // Games are numbered within their set.
 pub fn Game.number(self) -> Int { @start().games.total() + 1 }
 
+// That's none unless the game's last point was recorded.
 pub fn Game.winner(self) -> Side? {
-  if @last().prize() == :point { none } else { @last().point.winner }
+  last = try @steps[@steps.size - 1].as_play()
+  if last.prize() == :point { none } else { last.point.winner }
 }
 
 pub fn Game.is_break(self) -> Bool {

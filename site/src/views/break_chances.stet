@@ -3,15 +3,15 @@ import ../rules/calls
 import ../rules/figures { break_chances, won_by }
 import ../rules/games { Game, games_of }
 import ../rules/side { Names, Side }
-import ../rules/timeline { Play }
+import ../rules/timeline { Timeline }
 
-pub view BreakChances(plays: [Play], names: Names) {
-  live games = games_of(plays)
+pub view BreakChances(timeline: Timeline, names: Names) {
+  live games = games_of(timeline.steps)
 
   <section class="panel breaks">
     <h2>"Break chances"</h2>
     for side in Side.all {
-      taken = won_by(side, break_chances(side, plays))
+      taken = won_by(side, break_chances(side, timeline.plays))
       <div class="side-{side.name}">
         <p>
           <b>{names.get(side)}</b>
@@ -26,7 +26,7 @@ pub view BreakChances(plays: [Play], names: Names) {
 }
 
 view ChancesInGame(game: Game, side: Side) {
-  chances = break_chances(side, game.plays)
+  chances = break_chances(side, game.plays())
 
   if not chances.is_empty() {
     <li>

@@ -5,6 +5,7 @@ import widgets/tabs
 import ../keys
 import ../matches { Tab }
 import ../rules/correction { Correction }
+import ../rules/entry { Entry, left_over_text }
 import ../rules/odds { Odds }
 import ../rules/score { Score }
 import ../rules/scorecard { Preview, Scorecard }
@@ -104,7 +105,7 @@ pub view MatchScreen(current: Match) {
       view label(tab) { {tab.label} }
     </tabs.Tabs>
     <tabs.Panel id="parts" class="part">
-      if matches.open_tab != :points { <LeftoverNotice count={card.leftovers().size}/> }
+      if matches.open_tab != :points { <LeftoverNotice leftovers={card.leftovers()}/> }
       match matches.open_tab {
         :score => <Courtside
           current={current}
@@ -191,10 +192,10 @@ view Settings(initial: Choices, has_points: Bool, on.choose: Choices, on.close) 
   </dialog.Dialog>
 }
 
-view LeftoverNotice(count: Int) {
-  if count > 0 {
+view LeftoverNotice(leftovers: [Entry]) {
+  if not leftovers.is_empty() {
     <p class="alert warning">
-      <span>"{count.with_noun("point is", "points are")} left over after the match."</span>
+      <span>"{left_over_text(leftovers)} after the match."</span>
       <button class="small" on.click={matches.show(:points)}>"Review"</button>
     </p>
   }

@@ -27,6 +27,25 @@ h3 small { margin-right: 0.25rem; color: var(--muted-foreground); font-weight: 4
 .winner { max-width: 100%; color: var(--side); font-size: 0.72rem; font-weight: 600; }
 .point-chip small { font-size: 0.68rem; line-height: 1.2; }
 
+.gap-chip {
+  display: grid;
+  grid-column: 1 / -1;
+  justify-content: start;
+  gap: 0;
+  min-height: 2.9rem;
+  padding: 0.3rem 0.7rem;
+  border: 2px dashed var(--muted-foreground);
+  border-radius: 0.5rem;
+  font-size: 0.9rem;
+  line-height: 1.25;
+  text-align: start;
+  white-space: normal;
+  overflow-wrap: anywhere;
+}
+
+.gap-chip:hover { background: rgb(128 128 128 / 14%); }
+.gap-chip small { font-size: 0.72rem; }
+
 @media (min-width: 44rem) {
   .game { grid-template-columns: 11rem 1fr; }
   h3 small { display: block; }

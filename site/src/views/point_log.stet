@@ -1,8 +1,8 @@
-// Every recorded point, game by game. Each is a button that opens it for correction.
+// Every recorded point and gap, game by game. Each is a button that opens it for correction.
 import widgets/dialog
 import ../matches
 import ../rules/calls
-import ../rules/entry { point_number }
+import ../rules/entry { Gap, entries_text, point_number }
 import ../rules/games { Game, games_of }
 import ../rules/point { Ending, Point }
 import ../rules/scorecard { Scorecard }
@@ -10,7 +10,7 @@ import ../rules/side { Names }
 import ../rules/timeline { Play, Timeline }
 
 pub view PointLog(card: Scorecard, timeline: Timeline, names: Names, on.open: Size) {
-  live newest_first = games_of(timeline.plays).reversed()
+  live newest_first = games_of(timeline.steps).reversed()
   live sets_begun = @newest_first.first()?.set_number() else 0
 
   <div class="log">
@@ -26,10 +26,12 @@ pub view PointLog(card: Scorecard, timeline: Timeline, names: Names, on.open: Si
       </p>
     }
     for set_number in reverse 1..=@sets_begun {
+      games = @newest_first.filter(it => it.set_number() == set_number)
+      if games.is_empty() { continue }
       <section class="panel">
         <h2>"Set {set_number}"</h2>
-        for game in @newest_first.filter(it => it.set_number() == set_number) key game.number() {
-          <GameRow game={game} names={names} on.open={on.open(value)}/>
+        for game in games key game.number() {
+          <GameRow game={game} is_in_play={game.start().is_same_game(timeline.score)} names={names} on.open={on.open(value)}/>
         }
       </section>
     }
@@ -37,7 +39,7 @@ pub view PointLog(card: Scorecard, timeline: Timeline, names: Names, on.open: Si
 }
 
 fn outcome(game: Game, names: Names) -> Text {
-  winner = game.winner() else return "In play"
+  winner = game.winner() else return "Ended unseen"
   verb = if game.start().is_tiebreak() { "won" } else if game.is_break() { "broke" } else { "held" }
   if game.start().is_match_tiebreak() { return "{names.get(winner)} {verb}" }
   "{names.get(winner)} {verb} for {calls.tally_text(game.standing(), winner)}"
@@ -58,19 +60,22 @@ fn note(ending: Ending) -> Str {
   if ending == :error { "Opp. error" } else { ending.label }
 }
 
-view GameRow(game: Game, names: Names, on.open: Size) {
+view GameRow(game: Game, is_in_play: Bool, names: Names, on.open: Size) {
   <div class="game">
-    <h3><small>"{calls.game_name(game.start())} "</small>{outcome(game, names)}</h3>
+    <h3><small>"{calls.game_name(game.start())} "</small>if is_in_play { "In play" } else { {outcome(game, names)} }</h3>
     <div class="chips">
-      for play in game.plays {
-        <PointChip
-          number={play.index + 1}
-          point={play.point}
-          caption={score_reached(play)}
-          names={names}
-          is_note_void={play.ending() != play.point.ending}
-          on.open={on.open(play.at)}
-        />
+      for step in game.steps key step.at() {
+        match step {
+          :play(play) => <PointChip
+            number={play.index + 1}
+            point={play.point}
+            caption={score_reached(play)}
+            names={names}
+            is_note_void={play.ending() != play.point.ending}
+            on.open={on.open(play.at)}
+          />
+          :skip(skip) => <GapChip gap={skip.gap} names={names} is_struck_out={skip.after is none}/>
+        }
       }
     </div>
   </div>
@@ -103,35 +108,45 @@ view PointChip(
   </button>
 }
 
+view GapChip(gap: Gap, names: Names, is_struck_out: Bool = false) {
+  score = calls.scoreline_text(gap.reached)
+
+  <button class="plain gap-chip">
+    if is_struck_out {
+      <del>"Gap to {score}"</del>
+      <small>" Struck out, since it doesn’t fit. {names.player}’s score is first."</small>
+    } else {
+      <strong>"Gap to {score}"</strong>
+      <small>" Not seen. {names.player}’s score is first."</small>
+    }
+  </button>
+}
+
 view Leftovers(card: Scorecard, names: Names, on.open: Size) {
   live count = card.leftovers().size
 
   action ask_to_discard(seen: Scorecard) {
     skip if running
 
-    question = "Discard {@count.with_noun("leftover point", "leftover points")}?"
+    question = "Discard {entries_text(seen.leftovers(), prefix: "leftover ")}?"
     if await dialog.confirm(question, accept: "Discard", is_destructive: true) {
       matches.change_seen_card(seen, it => it.discard_leftovers())
     }
   }
 
   <section class="panel leftovers">
-    <h2>"{@count.with_noun("point", "points")} left over"</h2>
+    <h2>"{entries_text(card.leftovers())} left over"</h2>
     <p>
       "The corrected match ends before these were played, which may mean that another point is "
       "still wrong. They’re in none of the figures, and will count again if a correction reopens the match."
     </p>
     <div class="chips">
       for at in card.entries.size - @count..card.entries.size {
-        :point(point) = card.entries[at] else continue
         number = point_number(card.entries, at)
-        <PointChip
-          number={number}
-          point={point}
-          caption="#{number}"
-          names={names}
-          on.open={on.open(at)}
-        />
+        match card.entries[at] {
+          :point(point) => <PointChip number={number} point={point} caption="#{number}" names={names} on.open={on.open(at)}/>
+          :gap(gap) => <GapChip gap={gap} names={names}/>
+        }
       }
     </div>
     <div><button on.click={ask_to_discard(card)}>"Discard leftovers"</button></div>

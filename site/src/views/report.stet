@@ -21,7 +21,7 @@ pub view Report(current: Match, timeline: Timeline, points: [Weighed]) {
           <Strengths strengths={current.strengths} names={names}/>
         </div>
         <div class="column">
-          <BreakChances plays={timeline.plays} names={names}/>
+          <BreakChances timeline={timeline} names={names}/>
           <FiguresTable plays={timeline.plays} names={names}/>
         </div>
       </div>
