@@ -1,6 +1,7 @@
 // What a previewed correction would do, point by point and in words.
+import ./calls { scoreline_text }
 import ./correction { Correction, Role, roles }
-import ./entry { Entry, point_number }
+import ./entry { Entry, left_over_text, point_number }
 import ./scorecard { Preview, Scorecard }
 import ./side { Names, Side }
 
@@ -34,6 +35,13 @@ pub fn game_winner(reading: Reading?) -> Side? {
 }
 
 fn ends_set(reading: Reading?) -> Bool { reading?.role is some(:wins(:set | :whole_match, _)) }
+
+fn Comparison.moves_a_set(self) -> Bool {
+  match (@before?.role, @after?.role) {
+    (some(:unseen(sets, _)), some(:unseen(new_sets, _))) => sets != new_sets
+    else => ends_set(@before) != ends_set(@after)
+  }
+}
 
 fn Comparison.is_changed(self) -> Bool {
   @before?.entry != @after?.entry or @before?.role != @after?.role
@@ -77,27 +85,46 @@ pub fn consequences(preview: Preview, names: Names) -> List<Text> {
   reversed = points.count(it => are_opposite(game_winner(it.before), game_winner(it.after)))
   new_servers = points.count(it => are_opposite(it.before?.server, it.after?.server))
   revived = points.count(it => it.before?.role == :left_over and it.after?.server is not none)
-  moved_sets = points.any(it => ends_set(it.before) != ends_set(it.after))
-  leftovers = preview.after.leftovers().size
+  moved_sets = points.any(it => it.moves_a_set())
+  leftovers = preview.after.leftovers()
 
-  [
-    result_change(preview, names),
-    if moved_sets and preview.correction is :set_up(_) {
-      "The sets end in different places."
-    } else {
-      none
-    },
-    counted(ends_lost, "game no longer ends where it did.", "games no longer end where they did."),
-    counted(ends_added, "game ends on a new point.", "games end on new points."),
-    counted(reversed, "game goes to the other player.", "games go to the other player."),
-    counted(new_servers, "point gets a different server.", "points get a different server."),
-    counted(revived, "leftover point counts again.", "leftover points count again."),
-    counted(
-      leftovers,
-      "point is left over, and kept for review.",
-      "points are left over, and kept for review.",
-    ),
-  ].filter_map(sentence => sentence)
+  points.filter_map(gap_change)
+    + [
+      result_change(preview, names),
+      if moved_sets and preview.correction is :set_up(_) {
+        "The sets end in different places."
+      } else {
+        none
+      },
+      counted(
+        ends_lost,
+        "game no longer ends where it did.",
+        "games no longer end where they did.",
+      ),
+      counted(ends_added, "game ends on a new point.", "games end on new points."),
+      counted(reversed, "game goes to the other player.", "games go to the other player."),
+      counted(new_servers, "point gets a different server.", "points get a different server."),
+      counted(revived, "leftover point counts again.", "leftover points count again."),
+      if leftovers.is_empty() { none } else { "{left_over_text(leftovers)}, and kept for review." },
+    ].filter_map(sentence => sentence)
+}
+
+fn gap_end(reading: Reading?) -> Text? {
+  if reading?.entry is some(:gap(gap)) { scoreline_text(gap.reached) } else { none }
+}
+
+fn gap_change(gap: Comparison) -> Text? {
+  end = gap_end(gap.after) else return "The gap to {try gap_end(gap.before)} is removed."
+  old_end = gap_end(gap.before) else return "A gap to {end} is added."
+  if end != old_end { return "The gap to {old_end} becomes a gap to {end}." }
+
+  (old_role, role) = (try gap.before?.role, try gap.after?.role)
+  match role {
+    :struck_out if old_role != :struck_out => "The gap to {end} won’t fit, and will be struck out."
+    :unseen(_, _) if old_role is not :unseen(_, _) =>
+      "The gap to {end} will be restored, and count again."
+    else => none
+  }
 }
 
 fn result_change(preview: Preview, names: Names) -> Text? {

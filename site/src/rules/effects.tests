@@ -1,12 +1,13 @@
 import random
+import ./entry { Gap }
 import ./format { Format }
-import ./helpers { love_games, names, points_of, recorded }
+import ./helpers { entries_of, gap_to, love_games, names, recorded }
 import ./point { Point }
-import ./timeline { Setup }
+import ./timeline { Setup, replay }
 
 fn preview_of(letters: Str, correction: Correction) -> Preview {
   setup = Setup { format: Format { sets_to_win: 1, set_kind: :short, is_no_ad: true } }
-  var card = Scorecard(setup, entries: points_of(letters))
+  var card = Scorecard(setup, entries: entries_of(letters))
   card.correct(correction) else panic("no preview")
 }
 
@@ -74,5 +75,60 @@ test "every preview has something to show and to say" (setup: Setup, other: Setu
     (question, after) = (describe(preview, names), preview.after.setup)
     expect question.contains("format") == (after.format != setup.format)
     expect question.contains("first server") == (after.first_server != setup.first_server)
+  }
+}
+
+test "a preview says what becomes of a gap, and doesn't count it among the points" {
+  (correction, question, sentence) = each(
+    (Correction.remove(0), "Remove the gap?", "The gap to 1–0, 0–40 is removed."),
+    (:change(0, gap_to("2-0")), "Change the gap?", "The gap to 1–0, 0–40 becomes a gap to 2–0."),
+    (:insert(1, gap_to("2-0")), "Add a gap before point 1?", "A gap to 2–0 is added."),
+    (:remove(1), "Remove point 1?", "1 game no longer ends where it did."),
+  )
+  preview = preview_of("[1-0, 0-40] o", correction)
+  expect describe(preview, names) == question and consequences(preview, names)[0] == sentence
+}
+
+// The gaps that count, and those that are struck out.
+fn gap_counts(card: Scorecard) -> (Int, Int) {
+  gaps = card.timeline().steps.filter(step => step is :skip(_))
+  (gaps.count(step => step.counts()), gaps.count(step => not step.counts()))
+}
+
+test "no gap is struck out, restored or left over without a preview that says so" (
+  setup: Setup,
+  other: Setup,
+  seed: u32,
+) {
+  var rng = random.new(seed), entries = List<Entry>(), played = 0
+  all = recorded(List.filled_by(1 + rng.below(150), _ => Point { winner: Side.all[rng.below(2)] }))
+  while played < all.size {
+    // Some points are tapped for the wrong side, so that some gaps don't fit.
+    entries.push(all[if rng.below(4) == 0 { 0 } else { played }])
+    played += 1
+    if rng.below(5) > 0 { continue }
+    played = min(all.size, played + rng.below(12))
+    entries.push(:gap(Gap { reached: replay(setup, all[..played]).standing().scoreline() }))
+  }
+
+  at = rng.below(entries.size)
+  for correction in [
+    Correction.set_up(other),
+    :insert(at, all[0]),
+    :remove(at),
+    :take_back(entries.size - 1),
+  ] {
+    var card = Scorecard(setup, entries: entries)
+    (counting, struck_out) = gap_counts(card)
+    preview = card.correct(correction) else {
+      expect gap_counts(card) == (counting, struck_out)
+      continue
+    }
+
+    (said, after) = (consequences(preview, names).join(" "), gap_counts(preview.after))
+    expect not said.is_empty() and not affected_points(preview).is_empty()
+    if after != (counting, struck_out) { expect said.contains("gap") }
+    if after.0 > counting { expect said.contains("restored") }
+    if after.1 > struck_out { expect said.contains("struck out") }
   }
 }

@@ -13,6 +13,8 @@ figcaption { color: var(--muted-foreground); font-size: 0.8rem; }
 .mark { display: grid; place-items: center; width: 1.2rem; border-right: 3px solid transparent; }
 .ends-game { border-color: var(--foreground); }
 i { width: 0.7rem; height: 0.7rem; border: 2px solid var(--side); border-radius: 50%; background: var(--side); }
+.gap { --side: var(--muted-foreground); border-radius: 0; }
+.struck-out { background: linear-gradient(135deg, transparent 38%, var(--side) 0 62%, transparent 0); }
 .left-over { background: none; }
 
 .consequences { margin: 0; padding-left: 1.2rem; list-style: disc; font-size: 0.92rem; }

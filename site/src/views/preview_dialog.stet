@@ -27,7 +27,10 @@ pub view PreviewDialog(preview: Preview, names: Names, on.accept, on.close) {
             <div><Mark reading={point.before}/><Mark reading={point.after}/></div>
           }
         </div>
-        <figcaption>"Dots are points, and a bar ends a game."</figcaption>
+        <figcaption>
+          "Dots are points, and a bar ends a game."
+          if @points.any(it => (it.before else it.after)?.entry is some(:gap(_))) { " A box is a gap." }
+        </figcaption>
       </figure>
       <ul class="consequences">
         for sentence in effects.consequences(preview, names) { <li>{sentence}</li> }
@@ -44,6 +47,8 @@ view Mark(reading: Reading?) {
   <span class="mark" class.ends-game={effects.game_winner(reading) is not none}>
     if reading?.entry is some(:point(point)) {
       <i class="side-{point.winner.name}" class.left-over={reading?.role == :left_over}></i>
+    } else if reading is some(gap) {
+      <i class="gap" class.left-over={gap.role == :left_over} class.struck-out={gap.role == :struck_out}></i>
     }
   </span>
 }
