@@ -1,5 +1,5 @@
 import test_tabs { BrowserTab, css }
-import ./driver { board, set_score, start_match, tap, texts }
+import ./driver { board, enter_score, set_score, start_match, tap, texts }
 
 with test_tabs
 
@@ -82,4 +82,85 @@ test "discarding leftovers asks about their gaps too" {
   expect tab.is_visible("Discard 2 leftover points and 1 leftover gap?")
   tab.click("Discard")
   expect tab.count(css(".chips button")) == 24
+}
+
+test "a point before a gap is corrected at once, but removing the gap is previewed" {
+  tab = start_match()
+  tap(tab, "ppo")
+  set_score(tab, "2-1, 0-0")
+  tap(tab, "oooo")
+  expect board(tab) == "2 0* / 2 0"
+  for target in ["Points", css("#point-1"), css(".pick.side-opponent"), "Save"] {
+    tab.click(target)
+  }
+
+  expect texts(tab, "#point-1") == ["Point 1: Zoe 0–15"]
+  for target in [css(".gap-chip"), "Remove this gap"] { tab.click(target) }
+  expect board(tab, within: ".now") == "2 0* / 2 0"
+  applies = each(true, false)
+  for label in [if applies { "Apply correction" } else { "Keep as it is" }, "Score"] {
+    tab.click(label)
+  }
+
+  expect board(tab) == if applies { "0 0 / 1 30*" } else { "2 0* / 2 0" }
+}
+
+test "a gap can be added before an earlier point, unless it changes nothing" {
+  tab = start_match(format: "One tiebreak to 10")
+  tap(tab, "ppppp")
+  for target in ["Fault", "Points", css("#point-4"), "Add a gap before it", "Save"] {
+    tab.click(target)
+  }
+
+  expect texts(tab, ".game :is(b, strong)") == ["1–0", "2–0", "3–0", "4–0", "5–0"]
+  for target in [css("#point-4"), "Add a gap before it"] { tab.click(target) }
+  enter_score(tab, "tiebreak 3-4")
+  for label in ["Save", "Apply correction"] { tab.click(label) }
+  expect texts(tab, ".game :is(b, strong)")[2..] == ["3–0", "Gap to tiebreak 3–4", "4–4", "5–4"]
+  expect texts(tab, "#point-4 b") == ["4–4"]
+  tab.click("Score")
+  expect board(tab) == "5 / 4*"
+  for label in ["Double fault", "Report"] {
+    tab.click(css(".minor button, [role=tab]", text: label))
+  }
+
+  expect texts(tab, ".measure")[8..] == ["Double faults"]
+}
+
+test "a gap can be changed to a score that fits its place, and keeps its fault" {
+  tab = start_match()
+  tap(tab, "pppp")
+  tab.click("Fault")
+  set_score(tab, "4-3")
+  for target in ["Points", css(".gap-chip"), "Save", css(".gap-chip")] { tab.click(target) }
+  expect texts(tab, ".chosen") == ["4", "3", "0", "0"]
+  enter_score(tab, "0-2")
+  tab.click("Save")
+  expect tab.has_text(css(".score-form .warning"), "That takes back a finished game.")
+  enter_score(tab, "1-2")
+  for label in ["Save", "Apply correction", "Score"] { tab.click(label) }
+  expect board(tab) == "1 0 / 2 0*"
+  for label in ["Undo", "Apply correction"] { tab.click(label) }
+  expect board(tab) == "1 0 / 0 0*" and tab.is_visible("Second serve")
+}
+
+test "a gap that a new format strikes out can be changed until it fits" {
+  tab = start_match()
+  set_score(tab, "6-2 1-0")
+  choose_format(tab, "Fast4")
+  for target in ["Apply correction", "Points", css(".gap-chip")] { tab.click(target) }
+  expect texts(tab, ".chosen") == ["6", "2", "1", "0", "0", "0"]
+  expect tab.is_visible("A set can’t reach 6–2 in this format.")
+  enter_score(tab, "4-2")
+  for label in ["Save", "Apply correction", "Score"] { tab.click(label) }
+  expect board(tab) == "4 1 0 / 2 0 0*"
+}
+
+test "a leftover gap can be removed by itself" {
+  tab = match_with_leftover_gap()
+  for target in ["Review", css(".gap-chip"), "Remove this gap", "Apply correction"] {
+    tab.click(target)
+  }
+
+  expect texts(tab, ".leftovers :is(strong, b)") == ["#25", "#26"]
 }

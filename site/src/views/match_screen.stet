@@ -14,6 +14,7 @@ import ../rules/tennis_match { Match }
 import ../rules/weights { Weighed, weigh }
 import ./chances { Chances, Strengths }
 import ./chart { Chart }
+import ./gap_editor { GapAdder, GapEditor }
 import ./match_header { MatchHeader }
 import ./point_editor { PointEditor }
 import ./point_log { PointLog }
@@ -24,7 +25,7 @@ import ./scoring { Scoring }
 import ./setup_form { Choices, SetupForm }
 
 // A dialog keeps what it was opened on, since another tab may change the saved match.
-type OpenDialog = point(Scorecard, Size) | preview(Preview) | settings(Match) | set_score(Scorecard)
+type OpenDialog = entry(Scorecard, Size) | new_gap(Scorecard, Size) | preview(Preview) | settings(Match) | set_score(Scorecard)
 
 pub view MatchScreen(current: Match) {
   var open_dialog: OpenDialog? = none
@@ -125,19 +126,25 @@ pub view MatchScreen(current: Match) {
           card={card}
           timeline={@timeline}
           names={names}
-          on.open={@open_dialog = :point(card, value)}
+          on.open={@open_dialog = :entry(card, value)}
         />
         :report => <Report current={current} timeline={@timeline} points={@points}/>
       }
     </tabs.Panel>
     match @open_dialog {
-      some(:point(seen, at)) => <PointEditor
-        card={seen}
-        at={at}
-        names={names}
-        on.correct={correct(seen, value)}
-        on.close={close()}
-      />
+      some(:entry(seen, at)) => match seen.entries[at] {
+        :point(point) => <PointEditor
+          card={seen}
+          at={at}
+          point={point}
+          names={names}
+          on.correct={correct(seen, value)}
+          on.add_gap={@open_dialog = :new_gap(seen, at)}
+          on.close={close()}
+        />
+        :gap(gap) => <GapEditor card={seen} at={at} gap={gap} names={names} on.correct={correct(seen, value)} on.close={close()}/>
+      }
+      some(:new_gap(seen, at)) => <GapAdder card={seen} at={at} names={names} on.correct={correct(seen, value)} on.close={close()}/>
       some(:preview(preview)) => <PreviewDialog
         preview={preview}
         names={names}

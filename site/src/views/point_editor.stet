@@ -9,8 +9,8 @@ import ../rules/timeline { Play }
 import ./ending_picker { EndingPicker }
 import ./setup_form { SidePicker }
 
-pub view PointEditor(card: Scorecard, at: Size, names: Names, on.correct: Correction, on.close) {
-  var draft = card.entries[at].as_point() else panic("this entry is a gap")
+pub view PointEditor(card: Scorecard, at: Size, point: Point, names: Names, on.correct: Correction, on.add_gap, on.close) {
+  var draft = point
 
   // A leftover point was never played, so nothing rules out any of its endings.
   live play =
@@ -58,6 +58,9 @@ pub view PointEditor(card: Scorecard, at: Size, names: Names, on.correct: Correc
           <button type="button" on.click={on.correct(:insert(at, :point(Point { winner: side })))}>
             "Add a point before it for {names.get(side)}"
           </button>
+        }
+        if @play is not none {
+          <button type="button" on.click={on.add_gap()}>"Add a gap before it"</button>
         }
         <button type="button" on.click={on.correct(:remove(at))}>"Remove this point"</button>
       </fieldset>

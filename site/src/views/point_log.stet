@@ -74,7 +74,7 @@ view GameRow(game: Game, is_in_play: Bool, names: Names, on.open: Size) {
             is_note_void={play.ending() != play.point.ending}
             on.open={on.open(play.at)}
           />
-          :skip(skip) => <GapChip gap={skip.gap} names={names} is_struck_out={skip.after is none}/>
+          :skip(skip) => <GapChip gap={skip.gap} names={names} is_struck_out={skip.after is none} on.open={on.open(skip.at)}/>
         }
       }
     </div>
@@ -108,10 +108,10 @@ view PointChip(
   </button>
 }
 
-view GapChip(gap: Gap, names: Names, is_struck_out: Bool = false) {
+view GapChip(gap: Gap, names: Names, is_struck_out: Bool = false, on.open) {
   score = calls.scoreline_text(gap.reached)
 
-  <button class="plain gap-chip">
+  <button class="plain gap-chip" on.click={on.open()}>
     if is_struck_out {
       <del>"Gap to {score}"</del>
       <small>" Struck out, since it doesn’t fit. {names.player}’s score is first."</small>
@@ -145,7 +145,7 @@ view Leftovers(card: Scorecard, names: Names, on.open: Size) {
         number = point_number(card.entries, at)
         match card.entries[at] {
           :point(point) => <PointChip number={number} point={point} caption="#{number}" names={names} on.open={on.open(at)}/>
-          :gap(gap) => <GapChip gap={gap} names={names}/>
+          :gap(gap) => <GapChip gap={gap} names={names} on.open={on.open(at)}/>
         }
       }
     </div>

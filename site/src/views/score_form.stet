@@ -9,7 +9,8 @@ import ./setup_form { SidePicker }
 
 pub data Stated { line: Scoreline, swaps_server: Bool }
 
-// `before` is where the unseen play begins, and only a score that fits it can be saved.
+// `before` is where the unseen play begins, and only a score that fits it can be saved. The
+// children are any further buttons.
 pub view ScoreForm(
   title: Str,
   before: Standing,
@@ -18,6 +19,7 @@ pub view ScoreForm(
   can_choose_server: Bool = false,
   on.save: Stated,
   on.close,
+  children: view() = view() {},
 ) {
   var entered = Draft(initial)
   var chosen_server: Side? = none
@@ -65,6 +67,7 @@ pub view ScoreForm(
           }
         }
         <div class="buttons">
+          children()
           <button type="button" on.click={on.close()}>"Cancel"</button>
           <button class="primary">"Save"</button>
         </div>
