@@ -1,5 +1,5 @@
 import test_tabs { BrowserTab, css }
-import ./driver { start_match, style, tap, texts }
+import ./driver { enter_score, set_score, start_match, style, tap, texts }
 
 with test_tabs
 
@@ -195,4 +195,46 @@ test "the log shows a missed first serve just where the report counts one" {
   tab.click("Report")
   serves_in = rows(tab, ".figures-panel", 3).filter(row => row.starts_with("First serves in"))
   expect serves_in[0].contains(if is_shown { "0/2" } else { "1/2" })
+}
+
+const unseen = "Part of the match wasn’t seen, so only the recorded points are counted."
+
+test "after a late arrival the figures count only what was recorded, and the summary says so too" {
+  tab = start_match()
+  tab.click("Set the score")
+  enter_score(tab, "6-4 2-1, 30-15")
+  click_each(tab, [css(".pick.side-player"), "Save", "Point to Mia", "Point to Mia", "Report"])
+  if each(false, true) { tab.reload() }
+  expect rows(tab, ".figures-panel", 3) == [
+    "Points won | 100% 2/2 | 0% 0/2",
+    "Break points won | None played | None played",
+    "Break points saved | None played | None played",
+    "Service games held | 100% 1/1 | None played",
+    "Points won on serve | 100% 2/2 | None played",
+  ]
+  expect texts(tab, ".story header > *") == ["Mia v Zoe, 6–4 3–1 so far", unseen]
+  click_each(tab, ["More", "Copy a summary"])
+  expect (tab.copied() else "").lines()[..2] == ["Mia v Zoe, 6–4 3–1 so far", unseen]
+}
+
+test "recorded points still count when a gap lowers the score, or ends their game" {
+  tab = start_match()
+  tap(tab, "ppo")
+  set_score(tab, "0-0, 15-30")
+  tab.click("Report")
+  expect rows(tab, ".figures-panel", 3)[0] == "Points won | 67% 2/3 | 33% 1/3"
+  tab.click("Score")
+  tap(tab, "op")
+  set_score(tab, "0-1, 0-0")
+  tab.click("Report")
+  expect texts(tab, ".breaks p") == ["Mia had none", "Zoe took 0 of 1"]
+  expect rows(tab, ".figures-panel", 3)[3] == "Service games held | None played | None played"
+}
+
+test "a match that's only a final score is reported as that" {
+  tab = start_match()
+  set_score(tab, "6-7 2-6")
+  tab.click("Report")
+  expect texts(tab, ".panel > *")
+    == ["Zoe beat Mia 7–6 6–2", "Part of the match wasn’t seen, and no point has been recorded."]
 }

@@ -117,3 +117,11 @@ pub fn Score.changes_ends_after(self, side: Side) -> Bool {
     :whole_match => false
   }
 }
+
+pub fn Score.changes_of_ends_in_game(self) -> Int {
+  match @game_kind() {
+    :advantage | :no_ad => 0
+    :short_tiebreak => min(1, @points.total() / 4)
+    :tiebreak | :long_tiebreak => @points.total() / 6
+  }
+}

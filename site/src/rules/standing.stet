@@ -86,15 +86,8 @@ pub fn Standing.is_change_of_ends(self) -> Bool {
 // How often the players have changed ends, going by the score alone. That can't say how long a
 // finished tiebreak was, so each is taken to have had the usual one change.
 pub fn Standing.likely_changes_of_ends(self) -> Int {
-  played = @score.points.total()
-  in_this_game = match @score.game_kind() {
-    :advantage | :no_ad => 0
-    :short_tiebreak => min(1, played / 4)
-    :tiebreak | :long_tiebreak => played / 6
-  }
-
   @sets.sum(set => set.games.total().ceil_div(2))
     + @sets.count(set => set.games.lead(set.winner()) == 1)
     + @score.games.total().ceil_div(2)
-    + in_this_game
+    + @score.changes_of_ends_in_game()
 }

@@ -1,9 +1,10 @@
 // The sentences in which a report tells the match.
 import ./calls { sets_text, situation, tally_text }
+import ./odds { Odds }
 import ./point { Ending }
 import ./side { Names }
 import ./timeline { Play, Timeline }
-import ./weights { Weighed, certain, chance_for, percent_text, turning_points }
+import ./weights { Weighed, certain, chance_at, chance_for, percent_text, turning_points }
 
 pub fn headline(timeline: Timeline, names: Names) -> Text {
   (score, sets) = (timeline.score, timeline.sets)
@@ -21,18 +22,24 @@ pub fn headline(timeline: Timeline, names: Names) -> Text {
   "{names.player} v {names.opponent}, {so_far.trim()} so far"
 }
 
+pub fn unseen_note(timeline: Timeline) -> Text? {
+  if timeline.unseen_stretches().is_empty() { return none }
+  "Part of the match wasn’t seen, so only the recorded points are counted."
+}
+
 // A winner whose chance was ever below this has made a comeback. That's one in three, or less for
 // an underdog, who would otherwise be below it before the first point.
 fn comeback_below(opening_chance: Int) -> Int { min(opening_chance, certain / 2) * 2 / 3 }
 
-pub fn comeback(points: [Weighed], names: Names) -> Text? {
-  winner = try (try points.last()).play.after().winner()
-  chances = points.map(point => chance_for(winner, point.before))
+pub fn comeback(timeline: Timeline, points: [Weighed], odds: Odds, names: Names) -> Text? {
+  winner = try timeline.score.winner()
+  opening_chance = chance_for(winner, chance_at(odds, timeline.steps[0].before()))
+  chances = points.map(it => min(chance_for(winner, it.before), chance_for(winner, it.after)))
   lowest = try chances.min()
   saved = points.count(point => point.play.before.prize_for(winner.other()) == :whole_match)
 
   var feats = List<Text>()
-  if lowest < comeback_below(chances[0]) {
+  if lowest < comeback_below(opening_chance) {
     feats.push("came back from a chance of {percent_text(lowest)}")
   }
 
@@ -44,9 +51,10 @@ pub fn comeback(points: [Weighed], names: Names) -> Text? {
 }
 
 // The match in a few lines, to paste into a message.
-pub fn summary(timeline: Timeline, points: [Weighed], names: Names) -> Text {
+pub fn summary(timeline: Timeline, points: [Weighed], odds: Odds, names: Names) -> Text {
   var lines: List<Text> = [headline(timeline, names)]
-  if comeback(points, names) is some(sentence) { lines.push(sentence) }
+  if unseen_note(timeline) is some(sentence) { lines.push(sentence) }
+  if comeback(timeline, points, odds, names) is some(sentence) { lines.push(sentence) }
   for point in turning_points(points) {
     told = "{situation(point.play.before, names)}: {what_happened(point.play, names)}"
     lines.push("• {told} (chance of winning {swing_text(point)})")

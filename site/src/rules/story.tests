@@ -33,7 +33,8 @@ test "a double fault isn't told as a point won on return" {
 }
 
 fn comeback_in(timeline: Timeline, strengths: Pair<Strength>) -> Text? {
-  comeback(weigh(timeline.plays, Odds(timeline.score.format, strengths)), names)
+  odds = Odds(timeline.score.format, strengths)
+  comeback(timeline, weigh(timeline.plays, odds), odds, names)
 }
 
 test "an underdog has come back only if they fell behind" {
@@ -59,4 +60,14 @@ test "whoever leads from start to finish makes no comeback" (
   }
 
   expect comeback_in(replay(setup, recorded(points)), strengths) is none
+}
+
+test "a comeback is told from recorded points, even if the start or the end wasn't seen" {
+  // With coin tosses, a match point down in the last tiebreak is one chance in four.
+  even: Pair<Strength> = Pair { player: 50, opponent: 50 }
+  expect comeback_in(timeline_of("[6-0 0-6 6-6, tiebreak 5-6] p [6-0 0-6 7-6]"), even)
+    == "Mia came back from a chance of 25% and saved 1 match point."
+  expect comeback_in(timeline_of("[6-0 0-6 6-6, tiebreak 5-5] o [6-0 0-6 7-6]"), even)
+    == "Mia came back from a chance of 25%."
+  expect comeback_in(timeline_of(each("", "p") + "[0-6 0-5] [0-6 7-5 6-0]"), even) is none
 }

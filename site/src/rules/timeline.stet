@@ -11,7 +11,9 @@ import ./standing { SetResult, Standing }
 pub data Setup { format: Format = Format {}, first_server: Side = :player }
 pub Setup is Json
 
-pub fn Setup.with_other_server(self) -> Setup { Setup { ..self, first_server: @first_server.other() } }
+pub fn Setup.with_other_server(self) -> Setup {
+  Setup { ..self, first_server: @first_server.other() }
+}
 
 // A point, with the score at which it was played. `index` is its position among the points, and
 // `at` is its position in the record, which has the gaps too.
@@ -106,6 +108,20 @@ pub proof fn the_same_winners_give_the_same_score(setup: Setup, first: [Entry], 
 }
 
 pub fn Timeline.standing(self) -> Standing { Standing { score: @score, sets: @sets } }
+
+// For each stretch of unseen play, how many points were recorded before it.
+pub fn Timeline.unseen_stretches(self) -> List<Size> {
+  var found = List<Size>(), played: Size = 0
+  for step in @steps {
+    if step is :play(_) {
+      played += 1
+    } else if step.counts() and found.last() != played {
+      found.push(played)
+    }
+  }
+
+  found
+}
 
 // The latest point, or gap that counts.
 pub fn Timeline.latest(self) -> Step? { @steps.last_where(step => step.counts()) }

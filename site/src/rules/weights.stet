@@ -118,7 +118,7 @@ pub fn turning_points(points: [Weighed]) -> List<Weighed> {
       points[j].swing <= 0 or any chosen in candidates { chosen.swing >= points[j].swing }
     }
 
-    if point.play.prize() == :point and not point.play.changes_ends() and i < points.size - 1 {
+    if points.get(i + 1) is some(next) and is_same_spell(point.play.before, next.play.before) {
       continue
     }
 
@@ -136,4 +136,8 @@ pub fn turning_points(points: [Weighed]) -> List<Weighed> {
 
   candidates.truncate(most_turning_points)
   candidates.sorted_by(point => point.play.index)
+}
+
+fn is_same_spell(a: Score, b: Score) -> Bool {
+  a.is_same_game(b) and a.changes_of_ends_in_game() == b.changes_of_ends_in_game()
 }

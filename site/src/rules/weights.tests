@@ -84,3 +84,15 @@ test "points are ranked by their true stakes and swings, however small" (
   turns = turning_points(points).map(point => swings[point.play.index])
   expect swings.all(swing => turns.any(turn => turn >= swing * 0.999))
 }
+
+test "a gap is no turning point, and each game around it still offers one" {
+  expect turning_points(weighed("p [3-0] p")).map(it => it.play.index) == [0, 1]
+  expect turning_points(weighed("p [0-0, 40-40] p")).map(it => it.play.index) == [1]
+  expect turning_points(weighed("[3-3] p [3-3, tiebreak 3-3] p")).size == 2
+  expect turning_points(weighed("[0-3] [4-3]")).is_empty()
+}
+
+test "a point after a gap is weighed at its true score" {
+  found = biggest(weighed("pp [3-3, tiebreak 4-4] o"))
+  expect found.map(it => (it.play.index, it.stake, it.before)) == [(2, certain, certain / 2)]
+}

@@ -50,12 +50,13 @@ pub view Home() {
 view Sample() {
   var sample = sample_match(Clock.now())
   live timeline = @sample.card.timeline()
-  live points = weigh(@timeline.plays, Odds(@sample.card.setup.format, @sample.strengths))
+  live odds = Odds(@sample.card.setup.format, @sample.strengths)
+  live points = weigh(@timeline.plays, @odds)
 
   <div class="sample">
     <p>
       <b>"{story.headline(@timeline, @sample.names)}. "</b>
-      {story.comeback(@points, @sample.names) else ""}
+      {story.comeback(@timeline, @points, @odds, @sample.names) else ""}
     </p>
     <Chart points={@points} numbered={turning_points(@points)} names={@sample.names}/>
     <button on.click={matches.open_sample()}>"Explore this sample match"</button>

@@ -93,7 +93,7 @@ pub view MatchScreen(current: Match) {
   <main on.keydown={press(event)}>
     <MatchHeader
       current={current}
-      summary={story.summary(@timeline, @points, names)}
+      summary={story.summary(@timeline, @points, @odds, names)}
       on.settings={@open_dialog = :settings(current)}
     />
     <tabs.Tabs
@@ -128,7 +128,7 @@ pub view MatchScreen(current: Match) {
           names={names}
           on.open={@open_dialog = :entry(card, value)}
         />
-        :report => <Report current={current} timeline={@timeline} points={@points}/>
+        :report => <Report current={current} timeline={@timeline} points={@points} odds={@odds}/>
       }
     </tabs.Panel>
     match @open_dialog {

@@ -1,3 +1,5 @@
+import ../rules/odds { Odds }
+import ../rules/story
 import ../rules/tennis_match { Match }
 import ../rules/timeline { Timeline }
 import ../rules/weights { Weighed }
@@ -7,14 +9,21 @@ import ./chances { Strengths }
 import ./figures_table { FiguresTable }
 import ./turning_points { TurningPoints }
 
-pub view Report(current: Match, timeline: Timeline, points: [Weighed]) {
+pub view Report(current: Match, timeline: Timeline, points: [Weighed], odds: Odds) {
   names = current.names
 
   if timeline.plays.is_empty() {
-    <p class="panel muted">"The report begins with the first point."</p>
+    if timeline.unseen_stretches().is_empty() {
+      <p class="panel muted">"The report begins with the first point."</p>
+    } else {
+      <section class="panel">
+        <h2>{story.headline(timeline, names)}</h2>
+        <p>"Part of the match wasn’t seen, and no point has been recorded."</p>
+      </section>
+    }
   } else {
     <div class="column">
-      <TurningPoints timeline={timeline} points={points} names={names}/>
+      <TurningPoints timeline={timeline} points={points} odds={odds} names={names}/>
       <div class="two-columns">
         <div class="column">
           <BigPoints points={points} names={names}/>

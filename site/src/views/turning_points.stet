@@ -1,17 +1,19 @@
 import ../rules/calls
+import ../rules/odds { Odds }
 import ../rules/side { Names }
 import ../rules/story
 import ../rules/timeline { Timeline }
 import ../rules/weights { Weighed, turning_points }
 import ./chart { Chart }
 
-pub view TurningPoints(timeline: Timeline, points: [Weighed], names: Names) {
+pub view TurningPoints(timeline: Timeline, points: [Weighed], odds: Odds, names: Names) {
   live turns = turning_points(points)
 
   <section class="story night">
     <header>
       <h2>{story.headline(timeline, names)}</h2>
-      if story.comeback(points, names) is some(sentence) { <p>{sentence}</p> }
+      if story.unseen_note(timeline) is some(sentence) { <p>{sentence}</p> }
+      if story.comeback(timeline, points, odds, names) is some(sentence) { <p>{sentence}</p> }
     </header>
     <Chart points={points} numbered={@turns} names={names}/>
     <h3>
