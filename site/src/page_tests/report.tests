@@ -238,3 +238,22 @@ test "a match that's only a final score is reported as that" {
   expect texts(tab, ".panel > *")
     == ["Zoe beat Mia 7–6 6–2", "Part of the match wasn’t seen, and no point has been recorded."]
 }
+
+test "the chart's line breaks at a gap, and the bars, markers and pointer go around it" {
+  tab = start_match(format: "One tiebreak to 10")
+  for name in ["Mia", "Zoe"] { tab.type("{name}’s serve strength", "50") }
+  set_score(tab, "tiebreak 8-8")
+  tap(tab, "o")
+  set_score(tab, "tiebreak 10-9")
+  tap(tab, "p")
+  tab.click("Report")
+  expect [1, 2].filter_map(
+    n => tab.attribute(css(".side-player polyline:nth-of-type({n})"), "points")
+  ) == ["1,50 2,75", "3,25 4,0"]
+  expect tab.count(css(".unseen")) == 2 and tab.count(css(".stakes rect")) == 2
+  expect tab.attribute(css(".stakes .side-player"), "x") == "3.15"
+  expect tab.attribute(css(".leaders circle.side-opponent"), "cx") == "50%"
+  expect texts(tab, ".set") == ["Set 1"]
+  tab.point_at(css(".plot"), tab.bounding_box(css(".plot")).width * 0.8, 20.0)
+  expect texts(tab, "figcaption b") == ["Match tiebreak, Mia serving at 10–9."]
+}

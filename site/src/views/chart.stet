@@ -10,21 +10,37 @@ const marker_gap = 8.0
 
 fn depth(chance: Int) -> F64 { ((100.0 - as_percent(chance)) * 10.0).round() / 10.0 }
 
-fn percent_across(position: Int, points: [Weighed]) -> F64 {
-  F64(position) * 100.0 / F64(points.size)
+// Where things go across the chart. `gaps` has the number of points before each gap.
+data Layout { points: Int, gaps: List<Size> }
+
+// In a long match a gap is wider than a point, so that it can still be seen.
+fn Layout.gap_width(self) -> Int { @points.ceil_div(30) }
+
+fn Layout.left_of(self, index: Int) -> Int { index + @gap_width() * @gaps.count(gap => gap <= index) }
+
+fn Layout.width(self) -> Int { @left_of(@points) }
+
+fn Layout.percent(self, units: Int) -> F64 { F64(units) * 100.0 / F64(@width()) }
+
+// The runs of points that have no gap in them.
+fn Layout.runs(self) -> List<(Int, Int)> {
+  List.filled_by(@gaps.size + 1, i => (Int(@gaps.get(i - 1) else 0), Int(@gaps.get(i) else @points)))
+    .filter(((from, to)) => from < to)
 }
 
-fn line_through(points: [Weighed]) -> Text {
-  first = points.first() else return ""
-  "0,{depth(first.before)} " + points.map(it => "{it.play.index + 1},{depth(it.after)}").join(" ")
+fn line_through(run: [Weighed], left: Int) -> Text {
+  "{left},{depth(run[0].before)} "
+    + List.filled_by(run.size, i => "{left + i + 1},{depth(run[i].after)}").join(" ")
 }
 
 // The points in `numbered` get a marker each.
-pub view Chart(points: [Weighed], numbered: [Weighed], names: Names) {
+pub view Chart(points: [Weighed], gaps: [Size], numbered: [Weighed], names: Names) {
   var pointed_at: Int? = none
+  live layout = Layout { points: points.size, gaps }
 
   fn point_at(event: PointerEvent) {
-    @pointed_at = (event.x / event.width * F64(points.size)).to_int_clamped(0, points.size - 1)
+    across = event.x / event.width * F64(@layout.width())
+    @pointed_at = points.find_last_where(it => F64(@layout.left_of(it.play.index)) <= across) else 0
   }
 
   if points.is_empty() { return }
@@ -35,20 +51,23 @@ pub view Chart(points: [Weighed], numbered: [Weighed], names: Names) {
     <div class="plot" on.pointerdown={point_at(event)} on.pointermove={point_at(event)}>
       <div class="halves">
         for side in Side.all {
-          <Half side={side} points={points} name={names.get(side)}/>
+          <Half side={side} points={points} layout={@layout} name={names.get(side)}/>
+        }
+        for gap in gaps {
+          <div class="unseen" style.right="{100.0 - @layout.percent(@layout.left_of(gap))}%" style.width="{@layout.percent(@layout.gap_width())}%"></div>
         }
         for percent in [100, 50, 0] {
           <span class="tick" aria-hidden="true" style.bottom="{percent}%">"{percent}%"</span>
         }
-        <Markers points={points} numbered={numbered}/>
+        <Markers layout={@layout} numbered={numbered}/>
       </div>
-      <Stakes points={points}/>
-      <SetLabels points={points}/>
+      <Stakes points={points} layout={@layout}/>
+      <SetLabels points={points} layout={@layout}/>
       if chosen is some(point) {
         <span
           class="cursor"
-          style.left="{percent_across(point.play.index, points)}%"
-          style.width="{percent_across(1, points)}%"
+          style.left="{@layout.percent(@layout.left_of(point.play.index))}%"
+          style.width="{@layout.percent(1)}%"
         ></span>
       }
     </div>
@@ -68,23 +87,26 @@ pub view Chart(points: [Weighed], numbered: [Weighed], names: Names) {
         "with {percent_text(point.stake)} at stake."
       } else {
         "The line is {names.player}’s chance of winning. Tap a bar to see how much its point mattered."
+        if not gaps.is_empty() { " The line breaks where play wasn’t seen." }
       }
     </figcaption>
   </figure>
 }
 
 // Each side draws the whole line in its own color, and shows just the half where it's the favorite.
-view Half(side: Side, points: [Weighed], name: Str) {
-  live line = line_through(points)
-
+view Half(side: Side, points: [Weighed], layout: Layout, name: Str) {
   <div class="half side-{side.name}">
     <svg
-      viewBox="0 {if side == :player { 0 } else { 50 }} {points.size} 50"
+      viewBox="0 {if side == :player { 0 } else { 50 }} {layout.width()} 50"
       preserveAspectRatio="none"
       aria-hidden="true"
     >
-      <polygon points="0,50 {@line} {points.size},50"/>
-      <polyline points={@line}/>
+      for (from, to) in layout.runs() key from {
+        left = layout.left_of(from)
+        line = line_through(points[from..to], left)
+        <polygon points="{left},50 {line} {left + to - from},50"/>
+        <polyline points={line}/>
+      }
     </svg>
     <span>"{name} favored"</span>
   </div>
@@ -105,8 +127,8 @@ fn spread(wanted: [F64]) -> List<F64> {
 expect spread([10.0, 11.0, 50.0, 99.0, 100.0]) == [10.0, 18.0, 50.0, 92.0, 100.0]
 
 // Turning points come in bunches, so their numbers go above the chart, each with a line to its dot.
-view Markers(points: [Weighed], numbered: [Weighed]) {
-  dots = numbered.map(point => percent_across(point.play.index + 1, points))
+view Markers(layout: Layout, numbered: [Weighed]) {
+  dots = numbered.map(point => layout.percent(layout.left_of(point.play.index) + 1))
   labels = spread(dots)
 
   <svg class="leaders" aria-hidden="true">
@@ -131,15 +153,15 @@ view Markers(points: [Weighed], numbered: [Weighed]) {
   }
 }
 
-view Stakes(points: [Weighed]) {
+view Stakes(points: [Weighed], layout: Layout) {
   live tallest = max(1, points.map(point => point.importance).max() else 0)
 
-  <svg class="stakes" viewBox="0 0 {points.size} 100" preserveAspectRatio="none" aria-hidden="true">
+  <svg class="stakes" viewBox="0 0 {layout.width()} 100" preserveAspectRatio="none" aria-hidden="true">
     for i, point in points key i {
       height = (point.importance * 100).ceil_div(@tallest)
       <rect
         class="side-{point.play.point.winner.name}"
-        x={F64(i) + 0.15}
+        x={F64(layout.left_of(i)) + 0.15}
         y={100 - height}
         width="0.7"
         height={height}
@@ -148,13 +170,14 @@ view Stakes(points: [Weighed]) {
   </svg>
 }
 
-view SetLabels(points: [Weighed]) {
-  for i, point in points key i {
-    score = point.play.before
-    if score.games.total() + score.points.total() == 0 {
-      <span class="set" style.left="{percent_across(i, points)}%">
-        "Set {score.sets.total() + 1}"
-      </span>
-    }
+// Each set is marked from its first recorded point, and its label stops where the next begins.
+view SetLabels(points: [Weighed], layout: Layout) {
+  live firsts = points.filter(it => points.get(it.play.index - 1)?.play.before.sets != it.play.before.sets)
+
+  for i, first in @firsts key i {
+    end = layout.left_of(@firsts.get(i + 1)?.play.index else points.size)
+    <span class="set" style.left="{layout.percent(layout.left_of(first.play.index))}%" style.right="{100.0 - layout.percent(end)}%">
+      "Set {first.play.before.sets.total() + 1}"
+    </span>
   }
 }

@@ -58,7 +58,7 @@ view Sample() {
       <b>"{story.headline(@timeline, @sample.names)}. "</b>
       {story.comeback(@timeline, @points, @odds, @sample.names) else ""}
     </p>
-    <Chart points={@points} numbered={turning_points(@points)} names={@sample.names}/>
+    <Chart points={@points} gaps={[]} numbered={turning_points(@points)} names={@sample.names}/>
     <button on.click={matches.open_sample()}>"Explore this sample match"</button>
   </div>
 }

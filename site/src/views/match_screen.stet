@@ -7,10 +7,10 @@ import ../matches { Tab }
 import ../rules/correction { Correction }
 import ../rules/entry { Entry, left_over_text }
 import ../rules/odds { Odds }
-import ../rules/score { Score }
 import ../rules/scorecard { Preview, Scorecard }
 import ../rules/story
 import ../rules/tennis_match { Match }
+import ../rules/timeline { Timeline }
 import ../rules/weights { Weighed, weigh }
 import ./chances { Chances, Strengths }
 import ./chart { Chart }
@@ -110,7 +110,7 @@ pub view MatchScreen(current: Match) {
       match matches.open_tab {
         :score => <Courtside
           current={current}
-          score={@timeline.score}
+          timeline={@timeline}
           odds={@odds}
           points={@points}
         >
@@ -172,14 +172,14 @@ pub view MatchScreen(current: Match) {
 }
 
 // The children are the scoring controls, and the estimates go beside them or below.
-view Courtside(current: Match, score: Score, odds: Odds, points: [Weighed], children: view()) {
+view Courtside(current: Match, timeline: Timeline, odds: Odds, points: [Weighed], children: view()) {
   <div class="two-columns">
     children()
     <div class="column">
       <section class="panel">
         <h2>"Chance of winning"</h2>
-        <Chances score={score} odds={odds} names={current.names}/>
-        <Chart points={points} numbered={[]} names={current.names}/>
+        <Chances score={timeline.score} odds={odds} names={current.names}/>
+        <Chart points={points} gaps={timeline.unseen_stretches()} numbered={[]} names={current.names}/>
       </section>
       <Strengths strengths={current.strengths} names={current.names}/>
     </div>

@@ -15,7 +15,7 @@ pub view TurningPoints(timeline: Timeline, points: [Weighed], odds: Odds, names:
       if story.unseen_note(timeline) is some(sentence) { <p>{sentence}</p> }
       if story.comeback(timeline, points, odds, names) is some(sentence) { <p>{sentence}</p> }
     </header>
-    <Chart points={points} numbered={@turns} names={names}/>
+    <Chart points={points} gaps={timeline.unseen_stretches()} numbered={@turns} names={names}/>
     <h3>
       if timeline.score.is_over() { "Where it turned" } else { "Where it has turned so far" }
     </h3>
