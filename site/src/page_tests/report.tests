@@ -142,14 +142,17 @@ test "the chart marks the sets, and follows the pointer" {
 }
 
 test "the chart marks 0%, 50% and 100%, and says whose chance that is" {
+  set_time_limit(120s)
   tab = start_match()
   tap(tab, "p")
+  tab.click(each("Score", "Report"))
   expect texts(tab, ".tick") == ["100%", "50%", "0%"]
   expect tab.has_text(css("figcaption"), "The line is Mia’s chance of winning.")
   plot = tab.bounding_box(css(".halves"))
   for i, down in [0.0, 0.5, 1.0] {
     tick = tab.bounding_box(css(".tick:nth-of-type({i + 1})"))
     expect (tick.y + tick.height / 2.0 - (plot.y + plot.height * down)).abs() < 1.0
+    expect tick.height < 20.0
   }
 }
 

@@ -13,7 +13,7 @@ polygon { fill: var(--side-fill); opacity: 0.45; }
 polyline { fill: none; stroke: var(--side); stroke-width: 2; stroke-linejoin: round; vector-effect: non-scaling-stroke; }
 
 .unseen { position: absolute; inset-block: 0; background: repeating-linear-gradient(135deg, rgb(128 128 128 / 35%) 0 1px, transparent 1px 6px); }
-.tick { position: absolute; right: calc(100% + 0.25rem); translate: 0 50%; opacity: 0.8; font-size: 0.68rem; }
+.tick { position: absolute; right: calc(100% + 0.25rem); translate: 0 50%; opacity: 0.8; font-size: 0.68rem; white-space: nowrap; }
 
 .stakes { height: calc(var(--chart-height, 7rem) / 5); margin-top: 0.5rem; }
 rect { fill: var(--side); }
