@@ -17,7 +17,9 @@ pub fn tap(tab: BrowserTab, letters: Str) {
 }
 
 fn pick_counts(tab: BrowserTab, label: Str, counts: Str) {
-  for i, count in counts.split('-').list() { tab.click("{label}, {names.get(Side.all[i])}: {count}") }
+  for i, count in counts.split('-').list() {
+    tab.click("{label}, {names.get(Side.all[i])}: {count}")
+  }
 }
 
 // Fills in the open form with a score such as "6-4 2-1", "2-1, 30-15" or "6-6, tiebreak 3-2".

@@ -39,7 +39,9 @@ pub fn Score.winner(self) -> Side? {
 
 pub fn Score.is_over(self) -> Bool { @winner() is not none }
 
-pub fn Score.is_same_game(self, other: Score) -> Bool { @sets == other.sets and @games == other.games }
+pub fn Score.is_same_game(self, other: Score) -> Bool {
+  @sets == other.sets and @games == other.games
+}
 
 pub fn Score.is_final_set(self) -> Bool {
   @sets.player == @format.sets_to_win - 1 and @sets.opponent == @sets.player

@@ -16,7 +16,9 @@ data Layout { points: Int, gaps: List<Size> }
 // In a long match a gap is wider than a point, so that it can still be seen.
 fn Layout.gap_width(self) -> Int { @points.ceil_div(30) }
 
-fn Layout.left_of(self, index: Int) -> Int { index + @gap_width() * @gaps.count(gap => gap <= index) }
+fn Layout.left_of(self, index: Int) -> Int {
+  index + @gap_width() * @gaps.count(gap => gap <= index)
+}
 
 fn Layout.width(self) -> Int { @left_of(@points) }
 
@@ -24,7 +26,8 @@ fn Layout.percent(self, units: Int) -> F64 { F64(units) * 100.0 / F64(@width()) 
 
 // The runs of points that have no gap in them.
 fn Layout.runs(self) -> List<(Int, Int)> {
-  List.filled_by(@gaps.size + 1, i => (Int(@gaps.get(i - 1) else 0), Int(@gaps.get(i) else @points)))
+  List
+    .filled_by(@gaps.size + 1, i => (Int(@gaps.get(i - 1) else 0), Int(@gaps.get(i) else @points)))
     .filter(((from, to)) => from < to)
 }
 
@@ -54,7 +57,11 @@ pub view Chart(points: [Weighed], gaps: [Size], numbered: [Weighed], names: Name
           <Half side={side} points={points} layout={@layout} name={names.get(side)}/>
         }
         for gap in gaps {
-          <div class="unseen" style.right="{100.0 - @layout.percent(@layout.left_of(gap))}%" style.width="{@layout.percent(@layout.gap_width())}%"></div>
+          <div
+            class="unseen"
+            style.right="{100.0 - @layout.percent(@layout.left_of(gap))}%"
+            style.width="{@layout.percent(@layout.gap_width())}%"
+          ></div>
         }
         for percent in [100, 50, 0] {
           <span class="tick" aria-hidden="true" style.bottom="{percent}%">"{percent}%"</span>
@@ -156,7 +163,12 @@ view Markers(layout: Layout, numbered: [Weighed]) {
 view Stakes(points: [Weighed], layout: Layout) {
   live tallest = max(1, points.map(point => point.importance).max() else 0)
 
-  <svg class="stakes" viewBox="0 0 {layout.width()} 100" preserveAspectRatio="none" aria-hidden="true">
+  <svg
+    class="stakes"
+    viewBox="0 0 {layout.width()} 100"
+    preserveAspectRatio="none"
+    aria-hidden="true"
+  >
     for i, point in points key i {
       height = (point.importance * 100).ceil_div(@tallest)
       <rect
@@ -172,11 +184,16 @@ view Stakes(points: [Weighed], layout: Layout) {
 
 // Each set is marked from its first recorded point, and its label stops where the next begins.
 view SetLabels(points: [Weighed], layout: Layout) {
-  live firsts = points.filter(it => points.get(it.play.index - 1)?.play.before.sets != it.play.before.sets)
+  live firsts =
+    points.filter(it => points.get(it.play.index - 1)?.play.before.sets != it.play.before.sets)
 
   for i, first in @firsts key i {
     end = layout.left_of(@firsts.get(i + 1)?.play.index else points.size)
-    <span class="set" style.left="{layout.percent(layout.left_of(first.play.index))}%" style.right="{100.0 - layout.percent(end)}%">
+    <span
+      class="set"
+      style.left="{layout.percent(layout.left_of(first.play.index))}%"
+      style.right="{100.0 - layout.percent(end)}%"
+    >
       "Set {first.play.before.sets.total() + 1}"
     </span>
   }

@@ -7,7 +7,14 @@ import ../rules/side { Names }
 import ../rules/timeline { replay }
 import ./score_form { ScoreForm }
 
-pub view GapEditor(card: Scorecard, at: Size, gap: Gap, names: Names, on.correct: Correction, on.close) {
+pub view GapEditor(
+  card: Scorecard,
+  at: Size,
+  gap: Gap,
+  names: Names,
+  on.correct: Correction,
+  on.close,
+) {
   live before = replay(card.setup, card.entries[..at]).standing()
 
   fn save(line: Scoreline) {
@@ -15,7 +22,14 @@ pub view GapEditor(card: Scorecard, at: Size, gap: Gap, names: Names, on.correct
     on.correct(:change(at, :gap(Gap { ..gap, reached: line })))
   }
 
-  <ScoreForm title="Change the gap" before={@before} initial={gap.reached} names={names} on.save={save(value.line)} on.close={on.close()}>
+  <ScoreForm
+    title="Change the gap"
+    before={@before}
+    initial={gap.reached}
+    names={names}
+    on.save={save(value.line)}
+    on.close={on.close()}
+  >
     <button type="button" on.click={on.correct(:remove(at))}>"Remove this gap"</button>
   </ScoreForm>
 }

@@ -25,7 +25,12 @@ import ./scoring { Scoring }
 import ./setup_form { Choices, SetupForm }
 
 // A dialog keeps what it was opened on, since another tab may change the saved match.
-type OpenDialog = entry(Scorecard, Size) | new_gap(Scorecard, Size) | preview(Preview) | settings(Match) | set_score(Scorecard)
+type OpenDialog =
+  | entry(Scorecard, Size)
+  | new_gap(Scorecard, Size)
+  | preview(Preview)
+  | settings(Match)
+  | set_score(Scorecard)
 
 pub view MatchScreen(current: Match) {
   var open_dialog: OpenDialog? = none
@@ -65,6 +70,7 @@ pub view MatchScreen(current: Match) {
       if stated.swaps_server { _ = card.correct(:set_up(seen.setup.with_other_server())) }
       card.set_score(stated.line)
     })
+
     close()
   }
 
@@ -108,12 +114,7 @@ pub view MatchScreen(current: Match) {
     <tabs.Panel id="parts" class="part">
       if matches.open_tab != :points { <LeftoverNotice leftovers={card.leftovers()}/> }
       match matches.open_tab {
-        :score => <Courtside
-          current={current}
-          timeline={@timeline}
-          odds={@odds}
-          points={@points}
-        >
+        :score => <Courtside current={current} timeline={@timeline} odds={@odds} points={@points}>
           <Scoring
             current={current}
             timeline={@timeline}
@@ -142,9 +143,22 @@ pub view MatchScreen(current: Match) {
           on.add_gap={@open_dialog = :new_gap(seen, at)}
           on.close={close()}
         />
-        :gap(gap) => <GapEditor card={seen} at={at} gap={gap} names={names} on.correct={correct(seen, value)} on.close={close()}/>
+        :gap(gap) => <GapEditor
+          card={seen}
+          at={at}
+          gap={gap}
+          names={names}
+          on.correct={correct(seen, value)}
+          on.close={close()}
+        />
       }
-      some(:new_gap(seen, at)) => <GapAdder card={seen} at={at} names={names} on.correct={correct(seen, value)} on.close={close()}/>
+      some(:new_gap(seen, at)) => <GapAdder
+        card={seen}
+        at={at}
+        names={names}
+        on.correct={correct(seen, value)}
+        on.close={close()}
+      />
       some(:preview(preview)) => <PreviewDialog
         preview={preview}
         names={names}
@@ -172,14 +186,25 @@ pub view MatchScreen(current: Match) {
 }
 
 // The children are the scoring controls, and the estimates go beside them or below.
-view Courtside(current: Match, timeline: Timeline, odds: Odds, points: [Weighed], children: view()) {
+view Courtside(
+  current: Match,
+  timeline: Timeline,
+  odds: Odds,
+  points: [Weighed],
+  children: view(),
+) {
   <div class="two-columns">
     children()
     <div class="column">
       <section class="panel">
         <h2>"Chance of winning"</h2>
         <Chances score={timeline.score} odds={odds} names={current.names}/>
-        <Chart points={points} gaps={timeline.unseen_stretches()} numbered={[]} names={current.names}/>
+        <Chart
+          points={points}
+          gaps={timeline.unseen_stretches()}
+          numbered={[]}
+          names={current.names}
+        />
       </section>
       <Strengths strengths={current.strengths} names={current.names}/>
     </div>

@@ -9,7 +9,15 @@ import ../rules/timeline { Play }
 import ./ending_picker { EndingPicker }
 import ./setup_form { SidePicker }
 
-pub view PointEditor(card: Scorecard, at: Size, point: Point, names: Names, on.correct: Correction, on.add_gap, on.close) {
+pub view PointEditor(
+  card: Scorecard,
+  at: Size,
+  point: Point,
+  names: Names,
+  on.correct: Correction,
+  on.add_gap,
+  on.close,
+) {
   var draft = point
 
   // A leftover point was never played, so nothing rules out any of its endings.
@@ -30,7 +38,12 @@ pub view PointEditor(card: Scorecard, at: Size, point: Point, names: Names, on.c
           }
         </p>
       </hgroup>
-      <SidePicker label="Who won it?" names={names} side={@draft.winner} on.pick={@draft.winner = value}/>
+      <SidePicker
+        label="Who won it?"
+        names={names}
+        side={@draft.winner}
+        on.pick={@draft.winner = value}
+      />
       <fieldset>
         <legend>"How did it end?"</legend>
         <EndingPicker

@@ -31,7 +31,12 @@ pub view PointLog(card: Scorecard, timeline: Timeline, names: Names, on.open: Si
       <section class="panel">
         <h2>"Set {set_number}"</h2>
         for game in games key game.number() {
-          <GameRow game={game} is_in_play={game.start().is_same_game(timeline.score)} names={names} on.open={on.open(value)}/>
+          <GameRow
+            game={game}
+            is_in_play={game.start().is_same_game(timeline.score)}
+            names={names}
+            on.open={on.open(value)}
+          />
         }
       </section>
     }
@@ -62,7 +67,10 @@ fn note(ending: Ending) -> Str {
 
 view GameRow(game: Game, is_in_play: Bool, names: Names, on.open: Size) {
   <div class="game">
-    <h3><small>"{calls.game_name(game.start())} "</small>if is_in_play { "In play" } else { {outcome(game, names)} }</h3>
+    <h3>
+      <small>"{calls.game_name(game.start())} "</small>
+      if is_in_play { "In play" } else { {outcome(game, names)} }
+    </h3>
     <div class="chips">
       for step in game.steps key step.at() {
         match step {
@@ -74,7 +82,12 @@ view GameRow(game: Game, is_in_play: Bool, names: Names, on.open: Size) {
             is_note_void={play.ending() != play.point.ending}
             on.open={on.open(play.at)}
           />
-          :skip(skip) => <GapChip gap={skip.gap} names={names} is_struck_out={skip.after is none} on.open={on.open(skip.at)}/>
+          :skip(skip) => <GapChip
+            gap={skip.gap}
+            names={names}
+            is_struck_out={skip.after is none}
+            on.open={on.open(skip.at)}
+          />
         }
       }
     </div>
@@ -144,7 +157,13 @@ view Leftovers(card: Scorecard, names: Names, on.open: Size) {
       for at in card.entries.size - @count..card.entries.size {
         number = point_number(card.entries, at)
         match card.entries[at] {
-          :point(point) => <PointChip number={number} point={point} caption="#{number}" names={names} on.open={on.open(at)}/>
+          :point(point) => <PointChip
+            number={number}
+            point={point}
+            caption="#{number}"
+            names={names}
+            on.open={on.open(at)}
+          />
           :gap(gap) => <GapChip gap={gap} names={names} on.open={on.open(at)}/>
         }
       }

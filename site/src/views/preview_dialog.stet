@@ -29,7 +29,9 @@ pub view PreviewDialog(preview: Preview, names: Names, on.accept, on.close) {
         </div>
         <figcaption>
           "Dots are points, and a bar ends a game."
-          if @points.any(it => (it.before else it.after)?.entry is some(:gap(_))) { " A box is a gap." }
+          if @points.any(it => (it.before else it.after)?.entry is some(:gap(_))) {
+            " A box is a gap."
+          }
         </figcaption>
       </figure>
       <ul class="consequences">
@@ -48,7 +50,11 @@ view Mark(reading: Reading?) {
     if reading?.entry is some(:point(point)) {
       <i class="side-{point.winner.name}" class.left-over={reading?.role == :left_over}></i>
     } else if reading is some(gap) {
-      <i class="gap" class.left-over={gap.role == :left_over} class.struck-out={gap.role == :struck_out}></i>
+      <i
+        class="gap"
+        class.left-over={gap.role == :left_over}
+        class.struck-out={gap.role == :struck_out}
+      ></i>
     }
   </span>
 }

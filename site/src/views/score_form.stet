@@ -25,7 +25,11 @@ pub view ScoreForm(
   var chosen_server: Side? = none
   live line = @entered.scoreline(before.score.format)
   live reached = before.skipped_to(@line)?.score
-  live usual_server = if @reached is some(score) and not score.is_over() { some(score.server()) } else { none }
+  live usual_server = if @reached is some(score) and not score.is_over() {
+    some(score.server())
+  } else {
+    none
+  }
 
   fn save() {
     if @reached is none { return }
@@ -43,16 +47,32 @@ pub view ScoreForm(
         if format.is_match_tiebreak(set) {
           <MatchTiebreak names={names} games={edit @entered.games[set]}/>
         } else {
-          <Counts label="Set {set + 1} games" most={format.set_kind.tiebreak_at + 1} names={names} tally={edit @entered.games[set]}/>
+          <Counts
+            label="Set {set + 1} games"
+            most={format.set_kind.tiebreak_at + 1}
+            names={names}
+            tally={edit @entered.games[set]}
+          />
         }
       }
       if start.is_tiebreak() {
         // A tiebreak can go on for ever, so there's always one more to choose.
         points = @entered.tiebreak_points
         most = max(start.game_kind().target, max(points.player, points.opponent) + 1)
-        <Counts label="Tiebreak points" most={most} names={names} tally={edit @entered.tiebreak_points}/>
+        <Counts
+          label="Tiebreak points"
+          most={most}
+          names={names}
+          tally={edit @entered.tiebreak_points}
+        />
       } else if not start.is_over() {
-        <Counts label="Points in this game" most={4} is_game={true} names={names} tally={edit @entered.game_points}/>
+        <Counts
+          label="Points in this game"
+          most={4}
+          is_game={true}
+          names={names}
+          tally={edit @entered.game_points}
+        />
       }
       <div class="outcome">
         if before.misfit(@line) is some(misfit) {
@@ -61,7 +81,12 @@ pub view ScoreForm(
           <p role="status">"{names.get(winner)} wins the match."</p>
         } else if @usual_server is some(usual) {
           if can_choose_server {
-            <SidePicker label="Who’s serving?" names={names} side={@chosen_server else usual} on.pick={@chosen_server = value}/>
+            <SidePicker
+              label="Who’s serving?"
+              names={names}
+              side={@chosen_server else usual}
+              on.pick={@chosen_server = value}
+            />
           } else {
             <p role="status">"{names.get(usual)} is serving."</p>
           }
@@ -103,10 +128,20 @@ view MatchTiebreak(names: Names, edit games: Tally) {
   <fieldset class="counts">
     <legend>"Match tiebreak"</legend>
     <div class="choices">
-      <Choice group="Match tiebreak" text="In play" is_chosen={@games == Tally {}} on.choose={@games = Tally {}}/>
+      <Choice
+        group="Match tiebreak"
+        text="In play"
+        is_chosen={@games == Tally {}}
+        on.choose={@games = Tally {}}
+      />
       for side in Side.all {
         won = Tally {}.plus_one(side)
-        <Choice group="Match tiebreak" text="{names.get(side)} won" is_chosen={@games == won} on.choose={@games = won}/>
+        <Choice
+          group="Match tiebreak"
+          text="{names.get(side)} won"
+          is_chosen={@games == won}
+          on.choose={@games = won}
+        />
       }
     </div>
   </fieldset>
@@ -114,7 +149,13 @@ view MatchTiebreak(names: Names, edit games: Tally) {
 
 view Choice(group: Str, text: Str, is_chosen: Bool, on.choose) {
   <label class="choice" class.chosen={is_chosen}>
-    <input type="radio" name="score-{group}" aria-label="{group}: {text}" checked={is_chosen} on.change={on.choose()}/>
+    <input
+      type="radio"
+      name="score-{group}"
+      aria-label="{group}: {text}"
+      checked={is_chosen}
+      on.change={on.choose()}
+    />
     {text}
   </label>
 }

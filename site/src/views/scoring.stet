@@ -13,7 +13,13 @@ import ./court { Court }
 import ./ending_picker { EndingPicker }
 import ./scoreboard { Scoreboard }
 
-pub view Scoring(current: Match, timeline: Timeline, on.correct: Correction, on.undo, on.set_score) {
+pub view Scoring(
+  current: Match,
+  timeline: Timeline,
+  on.correct: Correction,
+  on.undo,
+  on.set_score,
+) {
   (card, names) = (current.card, current.names)
 
   <section class="scoring" aria-label="Scoring">

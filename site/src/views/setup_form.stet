@@ -52,7 +52,12 @@ pub view SetupForm(
     if @names_clash {
       <p class="alert warning" role="alert">"Add an initial, so that you can tell them apart."</p>
     }
-    <SidePicker label="Who serves first?" names={@names} side={@setup.first_server} on.pick={@setup.first_server = value}/>
+    <SidePicker
+      label="Who serves first?"
+      names={@names}
+      side={@setup.first_server}
+      on.pick={@setup.first_server = value}
+    />
     // This moves no game's end, so no preview will say what it does.
     if has_points and @setup.first_server != initial.setup.first_server {
       <p class="alert warning" role="alert">
