@@ -3,7 +3,7 @@ import ./entry { Entry }
 import ./score { Prize, Score }
 import ./side { Side, Tally }
 import ./standing { Standing }
-import ./timeline { Setup, advance, standing_after }
+import ./timeline { Setup, advance, can_be_played, standing_after }
 
 // `take_back` is Undo. It removes the last entry, and leaves any fault before it still standing.
 pub type Correction =
@@ -106,11 +106,15 @@ pub spec fn role_at(setup: Setup, entries: [Entry], index: Int) -> Role {
 pub fn roles(setup: Setup, entries: [Entry]) -> List<Role> {
   claim result.size == entries.size
   claim every i, role in result { role == role_at(setup, entries, i) }
+  claim can_be_played(setup, entries)
 
   var standing = setup.start()
   var found = List<Role>()
   for done, entry in entries {
     invariant standing == standing_after(setup, entries[..done])
+    invariant every i in 0..done {
+      advance(standing_after(setup, entries[..i]), entries[i]) returns _
+    }
 
     found.push(entry_role(standing, entry))
     standing = advance(standing, entry)

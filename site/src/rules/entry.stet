@@ -10,7 +10,7 @@ pub Gap is Json
 pub type Entry = point(Point) | gap(Gap)
 pub Entry is Json
 
-pub fn Entry.as_point(self) -> Point? {
+pub spec fn Entry.as_point(self) -> Point? {
   if self is :point(point) { point } else { none }
 }
 

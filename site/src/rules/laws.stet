@@ -5,7 +5,9 @@ import ./rulebook {
   is_in_play, is_in_tiebreak, takes_game, takes_set, tiebreak_target,
 }
 import ./score { Score }
+import ./scoreline { Scoreline }
 import ./side { Side, Tally }
+import ./standing { Standing }
 
 // These are the only helpers that the rulebook shares with the code.
 pub proof fn a_tally_is_read_as_it_is_written(tally: Tally, side: Side) {
@@ -142,4 +144,8 @@ spec fn is_possible(score: Score) -> Bool {
 pub proof fn no_point_leads_to_an_impossible_score(score: Score, side: Side) {
   require is_possible(score)
   claim is_possible(score.after(side))
+}
+
+pub proof fn no_gap_leads_to_an_impossible_score(before: Standing, line: Scoreline) {
+  claim if before.skipped_to(line) returns some(after) { is_possible(after.score) }
 }

@@ -1,9 +1,9 @@
 // The terms in which laws.stet judges the scorer. They read just the figures on the scoreboard and
 // the choices in the format. Keep them apart from score.stet and from format.stet's tables, however
 // alike they look, or one slip would change both the code and its judge.
-import ./format { SetKind }
+import ./format { Format, SetKind }
 import ./score { Score }
-import ./side { Side }
+import ./side { Side, Tally }
 
 pub spec fn has_won_match(score: Score, side: Side) -> Bool {
   score.sets.get(side) >= score.format.sets_to_win
@@ -68,4 +68,28 @@ pub spec fn ends_set(score: Score, side: Side) -> Bool {
 
 pub spec fn ends_match(score: Score, side: Side) -> Bool {
   ends_set(score, side) and score.sets.get(side) + 1 == score.format.sets_to_win
+}
+
+spec fn is_just_a_tiebreak(format: Format, set_index: Int) -> Bool {
+  set_index + 1 == 2 * format.sets_to_win - 1
+    and format.final_set is :tiebreak_to_10 | :tiebreak_to_7
+}
+
+// Whether a set can stand at these games with more to play. Sets are counted from 0.
+pub spec fn set_goes_on(format: Format, set_index: Int, won: Int, lost: Int) -> Bool {
+  level = if is_just_a_tiebreak(format, set_index) {
+    0
+  } else {
+    games_each_at_tiebreak(format.set_kind)
+  }
+
+  0 <= won <= level
+    and 0 <= lost <= level
+    and (max(won, lost) < games_for_set(format.set_kind) or -2 < won - lost < 2)
+}
+
+// Whether these games are just one more than a set could go on from.
+pub spec fn set_ends_at(format: Format, set_index: Int, games: Tally) -> Bool {
+  (won, lost) = (max(games.player, games.opponent), min(games.player, games.opponent))
+  set_goes_on(format, set_index, won - 1, lost) and not set_goes_on(format, set_index, won, lost)
 }

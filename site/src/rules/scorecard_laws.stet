@@ -2,6 +2,7 @@
 // so each law takes the steps itself, and is proved to return true.
 import ./rulebook { is_in_play }
 import ./scorecard { Scorecard }
+import ./scoreline { Scoreline }
 import ./side { Side }
 
 // No fault carries over from one point to the next, however that point ended.
@@ -30,4 +31,17 @@ fn finish_point(edit card: Scorecard, winner: Side?) {
   if winner is some(side) { return card.award(side) }
   if not card.is_second_serve { card.fault() }
   card.fault()
+}
+
+pub fn undo_of_a_gap_is_previewed_and_puts_back_its_fault(
+  take card: Scorecard,
+  line: Scoreline,
+) -> Bool {
+  claim result
+
+  before = copy card
+  card.set_score(line)
+  if card == before { return true }
+  preview = card.correct(:take_back(card.entries.size - 1)) else return false
+  card.accept(preview) and card == before
 }

@@ -1,6 +1,7 @@
 // A score as someone states it, and whether a format allows it.
 import json { Json }
 import ./format { Format }
+import ./rulebook { is_in_fast4_tiebreak, is_in_tiebreak, set_ends_at, set_goes_on, takes_game }
 import ./score { Score }
 import ./side { Side, Tally }
 
@@ -41,6 +42,9 @@ pub fn Scoreline.new(
 }
 
 pub fn set_state(format: Format, set_index: Int, games: Tally) -> SetState {
+  claim (result == :open) == set_goes_on(format, set_index, games.player, games.opponent)
+  claim (result == :won) == set_ends_at(format, set_index, games)
+
   (most, fewest) = (max(games.player, games.opponent), min(games.player, games.opponent))
   if format.is_match_tiebreak(set_index) {
     return if most == 0 { :open } else if (most, fewest) == (1, 0) { :won } else { :impossible }
@@ -76,8 +80,34 @@ pub fn Scoreline.score(self, format: Format, opener: Side) -> Score {
   Score.stated(format, sets_won(finished), games, @points, opener)
 }
 
+pub spec fn Scoreline.has_possible_set(self, format: Format, i: Int) -> Bool {
+  games = @sets[i]
+  is_in_play = i == @sets.size - 1 and set_goes_on(format, i, games.player, games.opponent)
+  not decide_the_match(format, @sets[..i]) and (is_in_play or set_ends_at(format, i, games))
+}
+
+pub spec fn Scoreline.has_possible_points(self, format: Format) -> Bool {
+  if @points == Tally {} { return true }
+
+  (score, won, lost) = (@score(format, :player), @points.player, @points.opponent)
+  @sets.size > 0
+    and not set_ends_at(format, @sets.size - 1, @sets[@sets.size - 1])
+    and @is_tiebreak == is_in_tiebreak(score)
+    and not takes_game(score, won, lost)
+    and not takes_game(score, lost, won)
+    and (@is_tiebreak or min(won, lost) <= 3)
+    and (not is_in_fast4_tiebreak(score) or min(won, lost) <= 4)
+}
+
+pub spec fn Scoreline.is_allowed(self, format: Format) -> Bool {
+  @has_possible_points(format) and every i in 0..@sets.size { @has_possible_set(format, i) }
+}
+
 // Why no match in this format could reach this score, or none if one could.
 pub fn Scoreline.misfit(self, format: Format) -> Misfit? {
+  claim (result is none) == @is_allowed(format)
+  claim never panics
+
   for i, games in @sets {
     if decide_the_match(format, @sets[..i]) { return :past_the_end }
     match set_state(format, i, games) {

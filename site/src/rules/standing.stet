@@ -1,4 +1,5 @@
 // All that the scoreboard shows: the score, and how each finished set ended.
+import ./rulebook { is_in_play }
 import ./score { Score }
 import ./scoreline { Misfit, Scoreline }
 import ./side { Side, Tally }
@@ -39,8 +40,21 @@ pub fn Standing.scoreline(self) -> Scoreline {
   )
 }
 
+// The format allows `line`, and it takes back no finished set or game.
+pub spec fn Standing.can_reach(self, line: Scoreline) -> Bool {
+  games = line.sets.get(@sets.size) else Tally {}
+  is_in_play(@score)
+    and line.is_allowed(@score.format)
+    and @sets.size <= line.sets.size
+    and every i, set in @sets { line.sets[i] == set.games }
+    and every side: Side { games.get(side) >= @score.games.get(side) }
+}
+
 // Why unseen play can't lead from here to `line`, or none if it fits.
 pub fn Standing.misfit(self, line: Scoreline) -> Misfit? {
+  claim (result is none) == @can_reach(line)
+  claim never panics
+
   if @score.is_over() { return :past_the_end }
   if line.misfit(@score.format) is some(misfit) { return misfit }
   for i, set in @sets {
@@ -55,16 +69,15 @@ pub fn Standing.misfit(self, line: Scoreline) -> Misfit? {
   none
 }
 
-// A tiebreak counts as one game.
-pub fn Standing.games_played(self) -> Int {
-  @sets.sum(set => set.games.total()) + @score.games.total()
-}
-
 // The standing after unseen play that ends at `line`, or none if that doesn't fit.
 pub fn Standing.skipped_to(self, line: Scoreline) -> Standing? {
+  claim (result is not none) == @can_reach(line)
+
   if @misfit(line) is not none { return none }
 
-  unseen_games = line.sets.sum(games => games.total()) - @games_played()
+  // A tiebreak counts as one game.
+  unseen_games =
+    line.sets[@sets.size..].sum(games => games.player + games.opponent) - @score.games.total()
   opener = if unseen_games % 2 == 0 { @score.opener } else { @score.opener.other() }
   unseen_sets = line.finished_sets(@score.format)[@sets.size..]
   Standing {

@@ -40,11 +40,22 @@ pub fn advance(take standing: Standing, entry: Entry) -> Standing {
 // This is the definition of the score, which `replay` is proved to follow.
 pub spec fn standing_after(setup: Setup, entries: [Entry]) -> Standing {
   last = entries.last() else return setup.start()
-  advance(standing_after(setup, entries[..entries.size - 1]), last)
+  before = standing_after(setup, entries[..entries.size - 1])
+  match last {
+    :point(point) => before.after(point.winner)
+    :gap(gap) => before.skipped_to(gap.reached) else before
+  }
 }
 
 pub spec fn score_after(setup: Setup, entries: [Entry]) -> Score {
   standing_after(setup, entries).score
+}
+
+// No count overflows along the way, as it would at 2^63 points.
+pub spec fn can_be_played(setup: Setup, entries: [Entry]) -> Bool {
+  every i, entry in entries {
+    advance(standing_after(setup, entries[..i]), entry) returns _
+  }
 }
 
 // Plays the entries until they run out or the match is won.
@@ -53,6 +64,8 @@ pub fn replay(setup: Setup, entries: [Entry]) -> Timeline {
   claim result.steps.size <= entries.size
   claim result.steps.size == entries.size or result.score.is_over()
   claim result.score == score_after(setup, entries[..result.steps.size])
+  claim result.steps.size == entries.size
+    or score_after(setup, entries[..entries.size - 1]).is_over()
   claim every i, step in result.steps {
     step.at() == i
       and step.entry() == entries[i]
@@ -61,12 +74,19 @@ pub fn replay(setup: Setup, entries: [Entry]) -> Timeline {
   }
 
   // No point is invented or dropped, and only points are numbered.
+  claim result.plays.map(play => play.point)
+    == entries[..result.steps.size].filter_map(entry => entry.as_point())
   claim result.plays == result.steps.filter_map(step => step.as_play())
   claim every i, play in result.plays { play.index == i }
 
   var standing = setup.start()
   var steps = List<Step>(), plays = List<Play>()
   for at, entry in entries {
+    invariant standing == standing_after(setup, entries[..at])
+    invariant steps.size <= at and standing == standing_after(setup, entries[..steps.size])
+    invariant steps.size == at or standing.score.is_over()
+    invariant steps.size == at or score_after(setup, entries[..at - 1]).is_over()
+
     if standing.score.is_over() { continue }
     match entry {
       :point(point) => {
