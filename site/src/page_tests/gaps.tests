@@ -152,7 +152,9 @@ test "a gap that a new format strikes out can be changed until it fits" {
   expect texts(tab, ".chosen") == ["6", "2", "1", "0", "0", "0"]
   expect tab.is_visible("A set can’t reach 6–2 in this format.")
   enter_score(tab, "4-2")
-  for label in ["Save", "Apply correction", "Score"] { tab.click(label) }
+  tab.click("Save")
+  expect tab.is_visible("The gap to 6–2, 1–0 becomes a gap to 4–2, 1–0, and counts again.")
+  for label in ["Apply correction", "Score"] { tab.click(label) }
   expect board(tab) == "4 1 0 / 2 0 0*"
 }
 

@@ -116,15 +116,15 @@ fn gap_end(reading: Reading?) -> Text? {
 fn gap_change(gap: Comparison) -> Text? {
   end = gap_end(gap.after) else return "The gap to {try gap_end(gap.before)} is removed."
   old_end = gap_end(gap.before) else return "A gap to {end} is added."
-  if end != old_end { return "The gap to {old_end} becomes a gap to {end}." }
-
   (old_role, role) = (try gap.before?.role, try gap.after?.role)
-  match role {
-    :struck_out if old_role != :struck_out => "The gap to {end} won’t fit, and will be struck out."
-    :unseen(_, _) if old_role is not :unseen(_, _) =>
-      "The gap to {end} will be restored, and count again."
-    else => none
+  is_restored = role is :unseen(_, _) and old_role is not :unseen(_, _)
+  if end != old_end {
+    return "The gap to {old_end} becomes a gap to {end}{if is_restored { ", and counts again" } else { "" }}."
   }
+
+  if is_restored { return "The gap to {end} will be restored, and count again." }
+  if role != :struck_out or old_role == :struck_out { return none }
+  "The gap to {end} won’t fit, and will be struck out."
 }
 
 fn result_change(preview: Preview, names: Names) -> Text? {
