@@ -166,3 +166,17 @@ test "a leftover gap can be removed by itself" {
 
   expect texts(tab, ".leftovers :is(strong, b)") == ["#25", "#26"]
 }
+
+test "nothing that's pressed at random breaks a match with gaps" {
+  set_time_limit(5m)
+  tab = start_match(format: "Short sets")
+  set_score(tab, "5-4 1-3, 30-40")
+  tap(tab, "op")
+  if each(true, false) {
+    tab.click("Set the score")
+  } else {
+    for target in ["Points", css(".gap-chip")] { tab.click(target) }
+  }
+
+  expect tab.run_random_steps(40) succeeds
+}

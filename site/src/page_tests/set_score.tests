@@ -113,3 +113,10 @@ test "on a small phone a row stays under the thumb, and Save stays in sight thro
   save = tab.bounding_box("Save")
   expect save.y + save.height <= 640.0 and not tab.overflows_horizontally(css(".score-form"))
 }
+
+test "keys score nothing behind the form" {
+  tab = start_match()
+  tab.click("Set the score")
+  for key in ["1", "2", "f", "escape"] { tab.press(key) }
+  expect board(tab) == "0 0* / 0 0" and tab.is_disabled("Undo")
+}

@@ -1,4 +1,8 @@
+import random
 import ./helpers { line_of, tally }
+import ./odds { Odds }
+import ./side { Pair }
+import ./timeline { Setup }
 
 test "a draft that isn't touched gives back its score, and shows the set in play" {
   (text, shown) = each(
@@ -25,4 +29,27 @@ test "reopening a set doesn't hide the games of the next" {
   draft.games[0] = tally(5, 4)
   expect draft.scoreline(Format {}).misfit(Format {}).map(refusal)
     == "Set 1 isn’t finished, so the next can’t have begun."
+}
+
+test "whatever is tapped in the form is refused, or gives a score that has a chance" (
+  setup: Setup,
+  seed: u32,
+) {
+  set_time_limit(120s)
+  odds = Odds(setup.format, Pair { player: 55, opponent: 55 })
+  var rng = random.new(seed), draft = Draft(line_of("0-0"))
+  for _ in 0..200 {
+    counts = tally(rng.below(10) * rng.below(2), rng.below(10))
+    match rng.below(4) {
+      0 => draft.game_points = tally(rng.below(5), rng.below(5))
+      1 => draft.tiebreak_points = tally(counts.opponent * 3, counts.opponent * 3 + rng.below(3))
+      2 => draft.games[draft.sets_shown(setup.format) - 1] = counts
+      else =>
+        draft.games[draft.sets_shown(setup.format) - 1] = tally(counts.opponent, counts.player)
+    }
+
+    line = draft.scoreline(setup.format)
+    reached = setup.start().skipped_to(line) else continue
+    expect reached.scoreline() == line and 0.0 <= odds.chance(reached.score) <= 1.0
+  }
 }
