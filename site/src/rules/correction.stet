@@ -89,6 +89,9 @@ pub proof fn a_game_ends_where_the_scoreboard_says(score: Score, winner: Side) {
 }
 
 fn entry_role(standing: Standing, entry: Entry) -> Role {
+  claim (result == :left_over) == standing.score.is_over()
+  claim (result is :unseen(_, _)) == (entry is :gap(gap) and standing.can_reach(gap.reached))
+
   match entry {
     :point(point) => role_of(standing.score, point.winner)
     :gap(_) if standing.score.is_over() => :left_over
