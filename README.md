@@ -22,9 +22,9 @@ Name the players, and choose the first server and a format. Or open the sample m
 
 - **Score.** Tap who won each point. If you like, tap Fault before it, and Ace, Winner or Error after
   it. The page calls the score, the server and the changes of ends, aloud if you ask. The keys are
-  1, 2, F and U.
-- **Points.** Tap any point to change it, remove it, or add a missed one before it. The ⋯ menu changes
-  the names, the first server or the format.
+  1, 2, F and U. If you've missed some play, tap "Set the score".
+- **Points.** Tap any point to change it, remove it, or add a missed point or a gap before it. Tap a
+  gap to change or remove it. The ⋯ menu changes the names, the first server or the format.
 - **Report.** See the chance of winning after every point, the turning points, how your player fared
   on the biggest points, the break chances and the serving figures.
 
@@ -56,11 +56,12 @@ play, or a final score. Saving records a *gap*, which is unseen play that ends a
 
 The proofs are about the functions in site/src/rules, for calls that don't panic, as a count of 2^63
 points would. That the page calls them, and draws and saves their answers, is only tested. That a
-correction names a point which exists is checked at run time.
+correction names a point or gap which exists is checked at run time.
 
 **The same points and format always give the same score and server, including through tiebreaks.** No
-score is stored. It's proved that the score and the server depend only on the format, the first server
-and who won each point. These are proved for every format too, in laws.stet:
+score is stored but a gap's. It's proved that the score and the server depend only on the format, the
+first server, who won each point and where each gap ends. These are proved for every format too, in
+laws.stet:
 
 - A match begins at love all, with the chosen server. Each point adds one point, game or set for its
   winner, and none changes the score of a finished match.
@@ -83,6 +84,22 @@ calls none of the scorer's logic, so a new format has to be written in both. The
 against a second one on generated matches. It's proved how many sets each named format takes, but the
 rest of what the form's labels mean is only tested.
 
+**After a gap that counts, the match goes on as if it had been tapped in.** It's proved that, whatever
+is recorded before it, a gap gives the same score, server and change of ends as any other way of
+reaching its score, and that each later point keeps them the same. Only the number of deuces and a
+finished tiebreak's points can differ. These are proved too:
+
+- A gap counts just if the match is unfinished, the format allows its score, and it takes back no
+  finished game or set. It never leads to a score at which someone plays on in what they've won.
+- Setting a score that fits adds one gap and clears the fault. An unchanged score, or one that doesn't
+  fit, changes nothing. Undoing a new gap is previewed, and puts back the record with its fault.
+- No point is invented. The points that are played are just the recorded ones up to the end of the
+  match, numbered in order, each at the score that the points and gaps before it give.
+
+That the form states the score that was tapped, and that the report uses those points alone, is only
+tested. So are the reasons for a refusal, the log, the chart and the court picture. What fits is also
+tested against tapping the score in, and the calls after a gap against the second scorer.
+
 **A first fault changes no score, and a second gives just one point, to the receiver.** That's proved,
 and so are these:
 
@@ -94,11 +111,13 @@ and so are these:
 
 **A correction that moves a game boundary is previewed before it applies.** It's proved that a
 correction applies at once just when every game, set and match still ends on the same point, with the
-same winner. Otherwise nothing changes until its preview is accepted. Accepting gives exactly the
-record that was previewed, and is refused if the record has changed since. Apart from discarding
-leftovers, no other method of a scorecard alters a recorded point, the format or the first server. No
-proof stops the page from replacing a whole scorecard, or from accepting a preview that nobody saw.
-That it does neither is only tested, as are the preview's picture and sentences.
+same winner, no gap is struck out, restored or left over, and the correction isn't of a gap itself.
+Telling which are of a gap, and that a gap now ends other sets or the match, is only tested. Otherwise
+nothing changes until its preview is accepted. Accepting gives exactly the record that was previewed,
+and is refused if the record has changed since. Apart from discarding leftovers, no other method of a
+scorecard alters a recorded point or gap, the format or the first server. No proof stops the page from
+replacing a whole scorecard, or from accepting a preview that nobody saw. That it does neither is only
+tested, as are the preview's picture and sentences.
 
 **A change of first server alone applies with no preview, and swaps holds and breaks.** It's proved
 that it applies at once, keeps every point and score, and gives every point the other server. So every
@@ -107,7 +126,7 @@ afresh. The form warns of this before you save, and changing back restores them 
 the words "held" and "broke", are only tested.
 
 **Points left over after a corrected match ends are kept for review.** It's proved that a correction
-loses or alters no point but its own, that each recorded point is either played or left over, and that
+loses or alters no point or gap but its own, that each is either in the match or left over, and that
 it's left over just if the match was won before it. So discarding leftovers removes no point that was
 played. Under Stet's experimental model of pages, it's also proved that "Discard leftovers" and
 deleting a match, which includes resetting a changed sample, happen only after a yes. That they remove
@@ -125,6 +144,9 @@ so are these:
 These proofs rank whatever stakes and swings they're given, which are rounded to a billionth of the
 match's largest stake. Those, the chances, the calls and the other figures are only tested.
 
+**Matches saved before there were gaps open as they were.** That's only tested. A tab that still has
+the older page can't read a match once this one has saved it, and says so.
+
 **After one visit, the page opens with no network.** That's only tested. test/offline.py serves the
 built site from a folder, stops the server and restarts Chromium. It then starts a match, scores,
 reopens it and reads the report. It doesn't try a slow network, or an update to a new release. Nothing
@@ -134,8 +156,8 @@ has been tried on a phone, including the real voice and keeping the screen awake
 
 - Undo and a change of format are corrections too, so undoing the point that won a game is previewed.
 - Removing one point doesn't ask first, even a leftover. If it moves no game's end, it goes at once.
-- A new first server or format that moves no game's end has no preview, unless it strikes out or
-  restores a gap.
+- A new first server or format that moves no game's end has no preview, unless it moves the end
+  of a set or the match, or strikes out or restores a gap.
 - A standing fault belongs to the point that's being played, and not to a player. The scorer saw that
   serve miss, and a correction only puts right who hit it. If that's wrong, Undo takes it back. It goes
   if a correction ends the match.
@@ -146,13 +168,22 @@ has been tried on a phone, including the real voice and keeping the screen awake
 - On a narrow screen a preview has Apply on the left, so that one tap too many on Undo can't press it.
 - Leftovers are in no figure, and count again if a correction reopens the match. Undo is off while
   there are any. One can be removed by itself, like any other point.
+- A gap keeps its score as it was stated, and a new format reads the games afresh. So 4–1 can become a
+  finished short set, and 1–0 a match tiebreak that was won. Those are previewed.
+- Undo brings back a gap's fault, but removing the gap doesn't. A gap that's added before an earlier
+  point leaves a standing fault alone. Undo keeps a first server that was chosen in the form.
+- A leftover gap can be removed or discarded, but not changed, since no score fits after the match.
+- The log puts a gap in the game where it began. The report says that play wasn't seen only if a gap
+  counts.
+- The court picture follows a gap, but has to guess the length of a tiebreak that ended unseen, so it
+  may need flipping.
 - If a correction hands an ace to the receiver, or a double fault's point to the server, the note is
   struck out and isn't counted. A first fault before it still counts.
 - First-serve figures appear only once a fault has been noted. Tiebreaks have no break points.
 - It scores singles, and every set has a tiebreak. There are no retirements or penalties.
 - "Explore this sample match" opens the original sample. If it has been changed, the page asks first.
 - A winner "came back" if their chance fell below one in three. An underdog's has to fall below two
-  thirds of what they began with.
+  thirds of what they began with. Only the chances before and after recorded points count.
 
 ## The code
 
