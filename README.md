@@ -97,8 +97,9 @@ finished tiebreak's points can differ. These are proved too:
   match, numbered in order, each at the score that the points and gaps before it give.
 
 That the form states the score that was tapped, and that the report uses those points alone, is only
-tested. So are the reasons for a refusal, the log, the chart and the court picture. What fits is also
-tested against tapping the score in, and the calls after a gap against the second scorer.
+tested. So are the reasons for a refusal, the log, the chart and the court picture. The claim about
+what a format allows counts sets with the code's own helpers, so what fits is also tested against
+tapping the score in. The calls after a gap are tested against the second scorer.
 
 **A first fault changes no score, and a second gives just one point, to the receiver.** That's proved,
 and so are these:
