@@ -11,10 +11,9 @@ It's written in Stet, whose pages are experimental, and has been tried only in C
 
 ## Questions for the owner
 
-- **Should the log put your player first in ordinary games too?** "Throughout" is taken to mean
-  throughout a tiebreak. An ordinary game still has the server's points first, as they're called.
-- **Should a new format turn a gap's 30–15 into a tiebreak's 2–1?** It doesn't, since that isn't what
-  the players called. The gap is struck out, and can be changed.
+- **If a correction finishes the match before its retirement, who has won?** Whoever won on the court,
+  even if that's the player who retired. The retirement is left over, as a point would be, and counts
+  again if the match is reopened. Both are previewed.
 
 ## Using it
 
@@ -51,6 +50,22 @@ play, or a final score. Saving records a *gap*, which is unseen play that ends a
 - No point is invented. Only recorded points are numbered, counted or ranked, each at its true score,
   and a game is a hold or a break only if its last point was recorded.
 - No correction loses any point or gap but its own.
+
+## Retirements
+
+While a match is unfinished, "A player retired" in the ⋯ menu asks which one. The other player wins,
+whoever was ahead.
+
+- The scoreboard stays where play stopped, with nobody serving, and the winner's chance is 100%. No
+  more points or faults can be scored, and the score can't be set.
+- The result reads like "Mia beat Zoe 6–4 2–3 ret.", with the winner's games first. An unfinished match
+  tiebreak reads like [5–3], and no other unfinished game's points are printed. A set with no games or
+  points is left out, unless it's the first.
+- A retirement gives nobody a point, a game or a set, and changes no figure. The report's chart,
+  biggest points and turning points stay as they were, and it tells of no comeback.
+- Undo takes it back, and so does removing it in the log. Either is previewed, and leaves the match
+  exactly as it was, with any fault that was standing.
+- Points, gaps, names and the format can still be corrected afterward.
 
 ## The rules that it keeps
 
@@ -166,6 +181,10 @@ has been tried on a phone, including the real voice and keeping the screen awake
 - There's no export. Matches are only in this browser, and go if it clears its data.
 - New names are saved at once, even if the format and first server that came with them are declined.
   The whole form is refused if another tab has changed the names or the scorecard since it was opened.
+- An ordinary game in the log has the server's points first, as they're called. A tiebreak has your
+  player's first.
+- A new format never rereads a gap's 30–15 as a tiebreak's 2–1. The gap is struck out, and can be
+  changed.
 - On a narrow screen a preview has Apply on the left, so that one tap too many on Undo can't press it.
 - Leftovers are in no figure, and count again if a correction reopens the match. Undo is off while
   there are any. One can be removed by itself, like any other point.
@@ -181,7 +200,7 @@ has been tried on a phone, including the real voice and keeping the screen awake
 - If a correction hands an ace to the receiver, or a double fault's point to the server, the note is
   struck out and isn't counted. A first fault before it still counts.
 - First-serve figures appear only once a fault has been noted. Tiebreaks have no break points.
-- It scores singles, and every set has a tiebreak. There are no retirements or penalties.
+- It scores singles, and every set has a tiebreak. There are no walkovers, defaults or penalties.
 - "Explore this sample match" opens the original sample. If it has been changed, the page asks first.
 - A winner "came back" if their chance fell below one in three. An underdog's has to fall below two
   thirds of what they began with. Only the chances before and after recorded points count.
