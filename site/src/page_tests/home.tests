@@ -127,3 +127,19 @@ test "a match that was saved before there were gaps opens as it was, and can go 
     "Point 4: Zoe 30–30 2nd serve",
   ]
 }
+
+test "a match that was saved before there were retirements opens as it was" {
+  saved = `{"names":{"player":"Mia","opponent":"Zoe"},"started":"2027-01-01T09:00:00.000252Z",`
+    + `"card":{"stet_version":2,"setup":{"format":{"sets_to_win":2,"set_kind":"standard",`
+    + `"final_set":"ordinary","is_no_ad":false},"first_server":"player"},"points":[`
+    + `{"point":{"winner":"player","had_fault":false}},`
+    + `{"gap":{"reached":{"sets":[{"player":6,"opponent":4},{"player":2,"opponent":1}],`
+    + `"points":{"player":2,"opponent":1},"is_tiebreak":false},"had_fault":true}}],`
+    + `"is_second_serve":true},"strengths":{"player":55,"opponent":55},"is_court_flipped":false}`
+  tab = open_tab("/")
+  tab.store_file("matches/old", saved.bytes)
+  tab.visit("/?match=old")
+  expect board(tab) == "6 2 30 / 4 1 15*" and tab.is_visible("Second serve")
+  for label in ["Undo", "Undo", "Apply correction"] { tab.click(label) }
+  expect board(tab) == "0 15* / 0 0" and tab.is_visible("Second serve")
+}

@@ -15,7 +15,7 @@ pub type Correction =
 
 // The part that an entry plays in the match. A gap that counts is `unseen`, with the sets that each
 // side has by its end, and any winner of the match.
-pub type Role = within_game | wins(Prize, Side) | unseen(Tally, Side?) | struck_out | left_over
+pub type Role = within_game | wins(Prize, Side) | unseen(Tally, Side?) | stops_play | struck_out | left_over
 
 pub fn Correction.fits(self, entries: [Entry]) -> Bool {
   match self {
@@ -89,16 +89,17 @@ pub proof fn a_game_ends_where_the_scoreboard_says(score: Score, winner: Side) {
 }
 
 fn entry_role(standing: Standing, entry: Entry) -> Role {
-  claim (result == :left_over) == standing.score.is_over()
+  claim (result == :left_over) == standing.is_over()
   claim (result is :unseen(_, _)) == (entry is :gap(gap) and standing.can_reach(gap.reached))
 
+  if standing.is_over() { return :left_over }
   match entry {
     :point(point) => role_of(standing.score, point.winner)
-    :gap(_) if standing.score.is_over() => :left_over
     :gap(gap) => {
       after = standing.skipped_to(gap.reached) else return :struck_out
       :unseen(after.score.sets, after.score.winner())
     }
+    :retirement(_) => :stops_play
   }
 }
 
@@ -126,10 +127,11 @@ pub fn roles(setup: Setup, entries: [Entry]) -> List<Role> {
   found
 }
 
-pub fn Correction.is_about_a_gap(self, entries: [Entry]) -> Bool {
+// A correction of a gap or a retirement is previewed even if it moves no boundary.
+pub fn Correction.is_always_previewed(self, entries: [Entry]) -> Bool {
   match self {
-    :insert(_, :gap(_)) | :change(_, :gap(_)) => true
-    :change(at, _) | :remove(at) | :take_back(at) => entries[at] is :gap(_)
+    :insert(_, entry) | :change(_, entry) if entry is not :point(_) => true
+    :change(at, _) | :remove(at) | :take_back(at) => entries[at] is not :point(_)
     else => false
   }
 }

@@ -66,9 +66,12 @@ pub fn describe(preview: Preview, names: Names) -> Text {
     :change(_, :gap(_)) => "Change the gap?"
     :insert(_, :point(point)) => "Add a missed point for {names.get(point.winner)}?"
     :insert(at, :gap(_)) => "Add a gap before point {point_number(entries, at)}?"
+    :insert(_, :retirement(_)) | :change(_, :retirement(_)) => "Record a retirement?"
     :take_back(at) if entries[at] is :gap(_) => "Take back the gap?"
+    :take_back(at) if entries[at] is :retirement(_) => "Take back the retirement?"
     :take_back(_) => "Take back the last point?"
     :remove(at) if entries[at] is :gap(_) => "Remove the gap?"
+    :remove(at) if entries[at] is :retirement(_) => "Remove the retirement?"
     :remove(at) => "Remove point {point_number(entries, at)}?"
     :set_up(setup) if setup.first_server == preview.before.setup.first_server =>
       "Change the format?"

@@ -1,13 +1,18 @@
-// What a scorecard records: the points that were seen, and the gaps between them.
+// What a scorecard records: the points that were seen, the gaps between them, and any retirement.
 import json { Json }
 import ./point { Point }
 import ./scoreline { Scoreline }
+import ./side { Side }
 
 // Unseen play that ends at a stated score. It keeps the fault that it cleared, for Undo.
 pub data Gap { reached: Scoreline, had_fault: Bool = false }
 pub Gap is Json
 
-pub type Entry = point(Point) | gap(Gap)
+// `side` is the one who stopped. Like a gap, it keeps the fault that it cleared.
+pub data Retirement { side: Side, had_fault: Bool = false }
+pub Retirement is Json
+
+pub type Entry = point(Point) | gap(Gap) | retirement(Retirement)
 pub Entry is Json
 
 pub spec fn Entry.as_point(self) -> Point? {
@@ -18,6 +23,7 @@ pub fn Entry.had_fault(self) -> Bool {
   match self {
     :point(point) => point.had_fault
     :gap(gap) => gap.had_fault
+    :retirement(retirement) => retirement.had_fault
   }
 }
 

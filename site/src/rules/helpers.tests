@@ -1,5 +1,5 @@
 // Tests write a run of points as letters: "p" for the player's, and "o" for the opponent's.
-import ./entry { Entry, Gap }
+import ./entry { Entry, Gap, Retirement }
 import ./format { Format }
 import ./point { Point }
 import ./score { Score }
@@ -35,10 +35,15 @@ pub fn points_of(letters: Str) -> List<Entry> {
 
 pub fn gap_to(text: Str) -> Entry { :gap(Gap { reached: line_of(text) }) }
 
-// A gap is written among the letters as its score in brackets, as in "ppo [2-1, 30-0] p".
+fn bracketed(text: Str) -> Entry {
+  side = Side.all.first_where(it => text == "{names.get(it)} retires") else return gap_to(text)
+  :retirement(Retirement { side })
+}
+
+// A gap or a retirement is written in brackets, as in "ppo [2-1, 30-0] p [Zoe retires]".
 pub fn entries_of(letters: Str) -> List<Entry> {
   letters.split('[').list().flat_map(part => match part.cut(']') {
-    (score, some(points)) => [gap_to(score)] + points_of(points)
+    (inside, some(points)) => [bracketed(inside)] + points_of(points)
     (points, none) => points_of(points)
   })
 }

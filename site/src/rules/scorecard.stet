@@ -2,11 +2,12 @@
 // it.
 import json { Json }
 import ./correction { Correction, Role, corrected, role_at, roles }
-import ./entry { Entry, Gap }
+import ./entry { Entry, Gap, Retirement }
 import ./point { Point }
 import ./score { Score }
 import ./scoreline { Scoreline }
 import ./side { Side }
+import ./standing { Standing }
 import ./timeline { Setup, Timeline, replay, score_after, standing_after }
 
 pub type Scorecard {
@@ -54,21 +55,24 @@ pub fn Scorecard.timeline(self) -> Timeline { replay(@setup, @entries) }
 
 pub spec fn Scorecard.score(self) -> Score { score_after(@setup, @entries) }
 
-pub fn Scorecard.is_over(self) -> Bool { @timeline().score.is_over() }
+pub spec fn Scorecard.standing(self) -> Standing { standing_after(@setup, @entries) }
+
+pub fn Scorecard.is_over(self) -> Bool { @timeline().is_over() }
 
 pub fn Scorecard.leftovers(self) -> [Entry] {
   // Every entry is either played or left over.
   claim @timeline().steps.map(step => step.entry()) + result == @entries
 
   // An entry is left over only if the match was already won without it.
-  claim result.is_empty() or score_after(@setup, @entries[..@entries.size - result.size]).is_over()
+  claim result.is_empty()
+    or standing_after(@setup, @entries[..@entries.size - result.size]).is_over()
 
   @entries[@timeline().steps.size..]
 }
 
 pub fn Scorecard.discard_leftovers(edit self) {
   claim @entries == (old self).timeline().steps.map(step => step.entry())
-  claim @score() == (old self).score()
+  claim @standing() == (old self).standing()
 
   @entries.truncate(@timeline().steps.size)
 }
@@ -76,7 +80,12 @@ pub fn Scorecard.discard_leftovers(edit self) {
 pub fn Scorecard.award(edit self, winner: Side) {
   spec point = Point { winner, had_fault: old @is_second_serve }
   claim @entries
-    == if (old self).score().is_over() { old @entries } else { old @entries + [Entry.point(point)] }
+    == if (old self).standing().is_over() {
+      old @entries
+    } else {
+      old @entries + [Entry.point(point)]
+    }
+
   claim not @is_second_serve
 
   @add(Point { winner, had_fault: @is_second_serve })
@@ -84,8 +93,13 @@ pub fn Scorecard.award(edit self, winner: Side) {
 
 // A first fault changes no score, and a second gives just one point, to the receiver.
 pub fn Scorecard.fault(edit self) {
-  spec before = (old self).score()
-  spec lost = Point { winner: before.server().other(), had_fault: true, ending: :double_fault }
+  spec before = (old self).standing()
+  spec lost = Point {
+    winner: before.score.server().other(),
+    had_fault: true,
+    ending: :double_fault,
+  }
+
   claim if before.is_over() {
     @entries == old @entries and not @is_second_serve
   } else if old @is_second_serve {
@@ -94,11 +108,11 @@ pub fn Scorecard.fault(edit self) {
     @entries == old @entries and @is_second_serve
   }
 
-  score = @timeline().score
+  timeline = @timeline()
   if @is_second_serve {
-    @add(Point { winner: score.server().other(), had_fault: true, ending: :double_fault })
+    @add(Point { winner: timeline.score.server().other(), had_fault: true, ending: :double_fault })
   } else {
-    @is_second_serve = not score.is_over()
+    @is_second_serve = not timeline.is_over()
   }
 }
 
@@ -118,6 +132,12 @@ pub fn Scorecard.set_score(edit self, line: Scoreline) {
   @is_second_serve = false
 }
 
+pub fn Scorecard.retire(edit self, side: Side) {
+  if @is_over() { return }
+  @entries.push(:retirement(Retirement { side, had_fault: @is_second_serve }))
+  @is_second_serve = false
+}
+
 pub fn Scorecard.take_back_fault(edit self) {
   claim @entries == old @entries and not @is_second_serve
 
@@ -127,7 +147,7 @@ pub fn Scorecard.take_back_fault(edit self) {
 // With leftovers there's no one last entry to take back, so they have to be reviewed first.
 pub fn Scorecard.can_undo(self) -> Bool {
   spec was_last_played =
-    @entries.size > 0 and not score_after(@setup, @entries[..@entries.size - 1]).is_over()
+    @entries.size > 0 and not standing_after(@setup, @entries[..@entries.size - 1]).is_over()
   claim result == (@is_second_serve or was_last_played)
 
   @is_second_serve or (not @entries.is_empty() and @leftovers().is_empty())
@@ -139,7 +159,7 @@ fn Scorecard.add(edit self, point: Point) {
 }
 
 // Every game, set and match ends on the same point as before, and is won by the same side. Every
-// gap still counts, or is still struck out or left over.
+// gap or retirement still counts, or is still struck out or left over.
 spec fn keeps_boundaries(before: Scorecard, after: Scorecard, correction: Correction) -> Bool {
   adds_no_end = if correction is :insert(at, _) {
     role_at(after.setup, after.entries, at) is not :wins(_, _)
@@ -155,16 +175,16 @@ spec fn keeps_boundaries(before: Scorecard, after: Scorecard, correction: Correc
   }
 }
 
-// Applies a correction at once if it moves no game's boundary and isn't about a gap. Otherwise it
-// changes nothing, and returns a preview for `accept`.
+// Applies a correction at once if it moves no game's boundary and isn't about a gap or a
+// retirement. Otherwise it changes nothing, and returns a preview for `accept`.
 pub fn Scorecard.correct(edit self, correction: Correction) -> Preview? {
   require correction.fits(@entries)
-  spec is_about_a_gap = correction.is_about_a_gap(old @entries)
+  spec is_always_previewed = correction.is_always_previewed(old @entries)
   claim match result {
-    none => keeps_boundaries(old self, self, correction) and not is_about_a_gap
+    none => keeps_boundaries(old self, self, correction) and not is_always_previewed
     some(preview) => self == old self
       and preview.before == self
-      and (is_about_a_gap or not keeps_boundaries(self, preview.after, correction))
+      and (is_always_previewed or not keeps_boundaries(self, preview.after, correction))
   }
 
   // No other point or gap is lost or changed, wherever the match now ends.
@@ -173,23 +193,28 @@ pub fn Scorecard.correct(edit self, correction: Correction) -> Preview? {
     == if correction is :set_up(setup) { setup } else { old @setup }
 
   // A standing fault belongs to the point that's being played, whoever turns out to be serving it.
-  // Undo goes back to an earlier point, and so to that point's fault.
-  spec has_fault = if correction is :take_back(at) {
-    (old @entries)[at].had_fault()
-  } else {
-    old @is_second_serve
+  // Undo goes back to an earlier point, and so to that point's fault. So does removing a
+  // retirement.
+  spec has_fault = match correction {
+    :take_back(at) => (old @entries)[at].had_fault()
+    :remove(at) if (old @entries)[at] is :retirement(retirement) => retirement.had_fault
+    else => old @is_second_serve
   }
 
   claim (result?.after else self).is_second_serve
-    == (has_fault and not (result?.after else self).score().is_over())
+    == (has_fault and not (result?.after else self).standing().is_over())
 
   var after = self
   correction.apply(edit after.entries)
   if correction is :set_up(setup) { after.setup = setup }
   if correction is :take_back(at) { after.is_second_serve = @entries[at].had_fault() }
+  if correction is :remove(at) and @entries[at] is :retirement(retirement) {
+    after.is_second_serve = retirement.had_fault
+  }
+
   if after.is_over() { after.is_second_serve = false }
 
-  if correction.is_about_a_gap(@entries)
+  if correction.is_always_previewed(@entries)
       or correction.moves_a_boundary(roles(@setup, @entries), roles(after.setup, after.entries)) {
     return Preview { correction, before: copy self, after }
   }

@@ -142,3 +142,50 @@ test "a new format is previewed just if a gap stops fitting, or ends other sets 
   var card = card_of(letters)
   expect (card.correct(:set_up(Setup { format })) is not none) == is_previewed
 }
+
+test "a retirement gives the match to the other player, and leaves the score and the points" {
+  var card = card_of(each("", "ppo", "p".repeat(23), "o [6-6, tiebreak 3-2]"))
+  before = card.timeline()
+  side: Side = each(:player, :opponent)
+  card.retire(side)
+  after = card.timeline()
+  expect card.is_over() and after.winner() == side.other()
+  expect (after.score, after.sets, after.plays) == (before.score, before.sets, before.plays)
+  expect after.unseen_stretches() == before.unseen_stretches()
+}
+
+test "nothing is recorded after a retirement, and nobody retires from a finished match" {
+  var card = card_of(each("p [Zoe retires]", "p".repeat(24)))
+  before = copy card
+  card.award(:player)
+  card.set_score(line_of("6-1"))
+  card.retire(:player)
+  card.fault()
+  expect card == before
+}
+
+test "undoing or removing a retirement is previewed, and brings back any fault" {
+  var card = card_of(each("", "ppppp"))
+  if each(true, false) { card.fault() }
+  before = copy card
+  card.retire(:opponent)
+  expect not card.is_second_serve and card.can_undo()
+  at = before.entries.size
+  preview = card.correct(each(:take_back(at), :remove(at))) else panic("no preview")
+  expect card.accept(preview)
+  expect card == before
+}
+
+test "a point before a retirement is corrected at once, if no game's end moves" {
+  var card = card_of("ppo [Zoe retires]")
+  expect card.correct(:remove(2)) is none
+  expect card == card_of("pp [Zoe retires]")
+}
+
+test "a retirement is left over if the corrected match ends before it, and can count again" {
+  var card = card_of("p".repeat(23) + "[Mia retires]")
+  apply(edit card, :insert(0, :point(Point { winner: :player })))
+  expect card.timeline().winner() == :player and card.leftovers() == entries_of("[Mia retires]")
+  apply(edit card, :remove(0))
+  expect card.timeline().winner() == :opponent and card.leftovers().is_empty()
+}

@@ -1,4 +1,4 @@
-// All that the scoreboard shows: the score, and how each finished set ended.
+// Where a match stands: the score, how each finished set ended, and whether anyone has retired.
 import ./rulebook { is_in_play }
 import ./score { Score }
 import ./scoreline { Misfit, Scoreline }
@@ -14,10 +14,23 @@ pub fn SetResult.winner(self) -> Side {
 
 pub fn SetResult.is_match_tiebreak(self) -> Bool { @games.total() == 1 }
 
-pub data Standing { score: Score, sets: List<SetResult> = [] }
+pub data Standing { score: Score, sets: List<SetResult> = [], retired: Side? = none }
+
+// A retirement decides the match, though its score is still unfinished.
+pub fn Standing.winner(self) -> Side? {
+  if @retired is some(side) { side.other() } else { @score.winner() }
+}
+
+pub fn Standing.is_over(self) -> Bool { @winner() is not none }
+
+pub fn Standing.after_retirement(take self, side: Side) -> Standing {
+  if @is_over() { self } else { Standing { ..self, retired: side } }
+}
 
 // The standing once `side` has won the next point.
 pub fn Standing.after(take self, side: Side) -> Standing {
+  if @is_over() { return self }
+
   score = @score.after(side)
   if score.sets == @score.sets { return Standing { score, sets: @sets } }
 
@@ -44,6 +57,7 @@ pub fn Standing.scoreline(self) -> Scoreline {
 pub spec fn Standing.can_reach(self, line: Scoreline) -> Bool {
   games = line.sets.get(@sets.size) else Tally {}
   is_in_play(@score)
+    and @retired is none
     and line.is_allowed(@score.format)
     and @sets.size <= line.sets.size
     and every i, set in @sets { line.sets[i] == set.games }
@@ -55,7 +69,7 @@ pub fn Standing.misfit(self, line: Scoreline) -> Misfit? {
   claim (result is none) == @can_reach(line)
   claim never panics
 
-  if @score.is_over() { return :past_the_end }
+  if @is_over() { return :past_the_end }
   if line.misfit(@score.format) is some(misfit) { return misfit }
   for i, set in @sets {
     if line.sets.get(i) != set.games { return :changes_set(i, set.games) }
@@ -89,7 +103,7 @@ pub fn Standing.skipped_to(self, line: Scoreline) -> Standing? {
 // Whether the players change ends on reaching this score, however they got here.
 pub fn Standing.is_change_of_ends(self) -> Bool {
   played = @score.points.total()
-  if @score.is_over() { return false }
+  if @is_over() { return false }
   if played > 0 and @score.game_kind() == :short_tiebreak { return played == 4 }
   if played > 0 { return @score.is_tiebreak() and played % 6 == 0 }
   if @score.games.total() > 0 { return @score.games.total() % 2 == 1 }

@@ -1,6 +1,6 @@
 // The score is worked out afresh by playing the recorded points and gaps in order.
 import json { Json }
-import ./entry { Entry, Gap }
+import ./entry { Entry, Gap, Retirement }
 import ./format { Format }
 import ./point { Ending, Point }
 import ./score { Prize, Score }
@@ -22,10 +22,19 @@ pub data Play { key index: Size, at: Size, point: Point, before: Score }
 // A gap in its place. One that's struck out has no `after`.
 pub data Skip { at: Size, gap: Gap, before: Standing, after: Standing? }
 
-pub type Step = play(Play) | skip(Skip)
+// A retirement, with the score at which play stopped.
+pub data Stop { at: Size, retirement: Retirement, before: Score }
+
+pub type Step = play(Play) | skip(Skip) | stop(Stop)
 
 // There's a step for each entry up to the end of the match, and `plays` has just the points.
-pub data Timeline { steps: List<Step>, plays: List<Play>, score: Score, sets: List<SetResult> }
+pub data Timeline {
+  steps: List<Step>,
+  plays: List<Play>,
+  score: Score,
+  sets: List<SetResult>,
+  retired: Side?,
+}
 
 pub fn Setup.start(self) -> Standing { Standing { score: Score(@format, @first_server) } }
 
@@ -34,6 +43,7 @@ pub fn advance(take standing: Standing, entry: Entry) -> Standing {
   match entry {
     :point(point) => standing.after(point.winner)
     :gap(gap) => standing.skipped_to(gap.reached) else standing
+    :retirement(retirement) => standing.after_retirement(retirement.side)
   }
 }
 
@@ -44,6 +54,7 @@ pub spec fn standing_after(setup: Setup, entries: [Entry]) -> Standing {
   match last {
     :point(point) => before.after(point.winner)
     :gap(gap) => before.skipped_to(gap.reached) else before
+    :retirement(retirement) => before.after_retirement(retirement.side)
   }
 }
 
@@ -62,14 +73,14 @@ pub spec fn can_be_played(setup: Setup, entries: [Entry]) -> Bool {
 pub fn replay(setup: Setup, entries: [Entry]) -> Timeline {
   claim result.standing() == standing_after(setup, entries)
   claim result.steps.size <= entries.size
-  claim result.steps.size == entries.size or result.score.is_over()
-  claim result.score == score_after(setup, entries[..result.steps.size])
+  claim result.steps.size == entries.size or result.is_over()
+  claim result.standing() == standing_after(setup, entries[..result.steps.size])
   claim result.steps.size == entries.size
-    or score_after(setup, entries[..entries.size - 1]).is_over()
+    or standing_after(setup, entries[..entries.size - 1]).is_over()
   claim every i, step in result.steps {
     step.at() == i
       and step.entry() == entries[i]
-      and not step.before().is_over()
+      and not standing_after(setup, entries[..i]).is_over()
       and step.before() == score_after(setup, entries[..i])
   }
 
@@ -84,10 +95,10 @@ pub fn replay(setup: Setup, entries: [Entry]) -> Timeline {
   for at, entry in entries {
     invariant standing == standing_after(setup, entries[..at])
     invariant steps.size <= at and standing == standing_after(setup, entries[..steps.size])
-    invariant steps.size == at or standing.score.is_over()
-    invariant steps.size == at or score_after(setup, entries[..at - 1]).is_over()
+    invariant steps.size == at or standing.is_over()
+    invariant steps.size == at or standing_after(setup, entries[..at - 1]).is_over()
 
-    if standing.score.is_over() { continue }
+    if standing.is_over() { continue }
     match entry {
       :point(point) => {
         play = Play { index: plays.size, at, point, before: standing.score }
@@ -100,18 +111,20 @@ pub fn replay(setup: Setup, entries: [Entry]) -> Timeline {
         before: copy standing,
         after: standing.skipped_to(gap.reached),
       }))
+      :retirement(retirement) => steps.push(:stop(Stop { at, retirement, before: standing.score }))
     }
 
     standing = advance(standing, entry)
   }
 
-  Timeline { steps, plays, score: standing.score, sets: standing.sets }
+  Timeline { steps, plays, score: standing.score, sets: standing.sets, retired: standing.retired }
 }
 
 spec fn are_alike(a: Entry, b: Entry) -> Bool {
   match (a, b) {
     (:point(first), :point(second)) => first.winner == second.winner
     (:gap(first), :gap(second)) => first.reached == second.reached
+    (:retirement(first), :retirement(second)) => first.side == second.side
     else => false
   }
 }
@@ -127,7 +140,13 @@ pub proof fn the_same_winners_give_the_same_score(setup: Setup, first: [Entry], 
   }
 }
 
-pub fn Timeline.standing(self) -> Standing { Standing { score: @score, sets: @sets } }
+pub fn Timeline.standing(self) -> Standing {
+  Standing { score: @score, sets: @sets, retired: @retired }
+}
+
+pub fn Timeline.winner(self) -> Side? { @standing().winner() }
+
+pub fn Timeline.is_over(self) -> Bool { @standing().is_over() }
 
 // For each stretch of unseen play, how many points were recorded before it.
 pub fn Timeline.unseen_stretches(self) -> List<Size> {
@@ -135,7 +154,7 @@ pub fn Timeline.unseen_stretches(self) -> List<Size> {
   for step in @steps {
     if step is :play(_) {
       played += 1
-    } else if step.counts() and found.last() != played {
+    } else if step is :skip(_) and step.counts() and found.last() != played {
       found.push(played)
     }
   }
@@ -143,10 +162,10 @@ pub fn Timeline.unseen_stretches(self) -> List<Size> {
   found
 }
 
-// The latest point, or gap that counts.
+// The latest step, passing over any gap that's struck out.
 pub fn Timeline.latest(self) -> Step? { @steps.last_where(step => step.counts()) }
 
-// The point that led to the present score. That's none just after a gap.
+// The point that led to the present score. That's none just after a gap or a retirement.
 pub fn Timeline.last_play(self) -> Play? { @latest()?.as_play() }
 
 // Whether the players are now at the opposite ends from those where they began. After a tiebreak
@@ -176,6 +195,7 @@ pub fn Step.at(self) -> Size {
   match self {
     :play(play) => play.at
     :skip(skip) => skip.at
+    :stop(stop) => stop.at
   }
 }
 
@@ -183,6 +203,7 @@ pub fn Step.entry(self) -> Entry {
   match self {
     :play(play) => :point(play.point)
     :skip(skip) => :gap(skip.gap)
+    :stop(stop) => :retirement(stop.retirement)
   }
 }
 
@@ -190,6 +211,7 @@ pub fn Step.before(self) -> Score {
   match self {
     :play(play) => play.before
     :skip(skip) => skip.before.score
+    :stop(stop) => stop.before
   }
 }
 

@@ -151,6 +151,7 @@ pub view MatchScreen(current: Match) {
           on.correct={correct(seen, value)}
           on.close={close()}
         />
+        :retirement(_) => {}
       }
       some(:new_gap(seen, at)) => <GapAdder
         card={seen}

@@ -88,6 +88,7 @@ view GameRow(game: Game, is_in_play: Bool, names: Names, on.open: Size) {
             is_struck_out={skip.after is none}
             on.open={on.open(skip.at)}
           />
+          :stop(_) => {}
         }
       }
     </div>
@@ -165,6 +166,7 @@ view Leftovers(card: Scorecard, names: Names, on.open: Size) {
             on.open={on.open(at)}
           />
           :gap(gap) => <GapChip gap={gap} names={names} on.open={on.open(at)}/>
+          :retirement(_) => {}
         }
       }
     </div>
