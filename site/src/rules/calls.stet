@@ -52,8 +52,12 @@ fn set_text(set: SetResult, first: Side) -> Text {
   "{tally_text(set.games, first)}({tiebreak.get(set.winner().other())})"
 }
 
-// What's called after the latest point or gap.
+// What's called after the latest point, gap or retirement.
 pub fn call(timeline: Timeline, names: Names) -> Text {
+  if timeline.retired is some(side) {
+    return "{names.get(side)} retires. Match to {names.get(side.other())}"
+  }
+
   if timeline.latest() is none { return "Ready? Play" }
   play = timeline.last_play() else return call_after_gap(timeline, names)
   winner = names.get(play.point.winner)
@@ -111,7 +115,7 @@ fn Instruction.text(self) -> Text {
 pub fn instructions(timeline: Timeline, names: Names) -> List<Instruction> {
   (score, last) = (timeline.score, timeline.last_play())
   var said = List<Instruction>()
-  if score.is_over() { return said }
+  if timeline.is_over() { return said }
 
   is_new_game = score.points.total() == 0
   if timeline.standing().is_change_of_ends() { said.push(Instruction { words: "Change ends" }) }

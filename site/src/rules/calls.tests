@@ -76,3 +76,8 @@ test "after a gap the players are told what they would be at that score, and who
   expect instructed("[7-6]") == ["Change ends", "Zoe to serve"]
   expect instructed("[6-6, tiebreak 3-3]") == ["Change ends", "Zoe to serve"]
 }
+
+test "a retirement is called, and nobody is told to serve or change ends" {
+  expect called("[Mia retires]") == "Mia retires. Match to Zoe"
+  expect spoken(timeline_of("pppp [Zoe retires]"), names) == "Zoe retires. Match to Mia"
+}

@@ -2,24 +2,36 @@
 import ./calls { sets_text, situation, tally_text }
 import ./odds { Odds }
 import ./point { Ending }
-import ./side { Names }
+import ./side { Names, Side }
 import ./timeline { Play, Timeline }
 import ./weights { Weighed, certain, chance_at, chance_for, percent_text, turning_points }
 
 pub fn headline(timeline: Timeline, names: Names) -> Text {
-  (score, sets) = (timeline.score, timeline.sets)
-  if score.winner() is some(winner) {
-    return "{names.get(winner)} beat {names.get(winner.other())} {sets_text(sets, winner)}"
-  }
+  winner = timeline.winner()
+    else return "{names.player} v {names.opponent}, {sets_so_far(timeline, :player)} so far"
 
-  this_set = if score.is_match_tiebreak() {
-    "[{tally_text(score.points, :player)}]"
+  score = timeline.score
+  is_within_a_set = timeline.sets.is_empty() or score.games.total() > 0 or score.points.total() > 0
+  sets = if is_within_a_set {
+    sets_so_far(timeline, winner)
   } else {
-    tally_text(score.games, :player)
+    sets_text(timeline.sets, winner)
   }
 
-  so_far = "{sets_text(sets, :player)} {this_set}"
-  "{names.player} v {names.opponent}, {so_far.trim()} so far"
+  result = "{names.get(winner)} beat {names.get(winner.other())} {sets}"
+  if timeline.retired is none { result } else { "{result} ret." }
+}
+
+// The finished sets, and then the unfinished one.
+fn sets_so_far(timeline: Timeline, first: Side) -> Text {
+  score = timeline.score
+  this_set = if score.is_match_tiebreak() {
+    "[{tally_text(score.points, first)}]"
+  } else {
+    tally_text(score.games, first)
+  }
+
+  "{sets_text(timeline.sets, first)} {this_set}".trim()
 }
 
 pub fn unseen_note(timeline: Timeline) -> Text? {
@@ -32,6 +44,7 @@ pub fn unseen_note(timeline: Timeline) -> Text? {
 fn comeback_below(opening_chance: Int) -> Int { min(opening_chance, certain / 2) * 2 / 3 }
 
 pub fn comeback(timeline: Timeline, points: [Weighed], odds: Odds, names: Names) -> Text? {
+  // This asks the score, since a match that's won by a retirement is no comeback.
   winner = try timeline.score.winner()
   opening_chance = chance_for(winner, chance_at(odds, timeline.steps[0].before()))
   chances = points.map(it => min(chance_for(winner, it.before), chance_for(winner, it.after)))

@@ -1,4 +1,5 @@
 import random
+import ./format { Preset }
 import ./helpers { games_all, love_games, names, recorded, timeline_of }
 import ./odds { Odds, Strength }
 import ./point { Point }
@@ -70,4 +71,25 @@ test "a comeback is told from recorded points, even if the start or the end wasn
   expect comeback_in(timeline_of("[6-0 0-6 6-6, tiebreak 5-5] o [6-0 0-6 7-6]"), even)
     == "Mia came back from a chance of 25%."
   expect comeback_in(timeline_of(each("", "p") + "[0-6 0-5] [0-6 7-5 6-0]"), even) is none
+}
+
+test "a retirement's headline has the sets that had begun, with the winner's games first" {
+  (preset, letters, expected) = each(
+    (Preset.best_of_three, "[6-4 2-3, 40-15] [Zoe retires]", "Mia beat Zoe 6–4 2–3 ret."),
+    (:best_of_three, "[6-4 2-3] [Mia retires]", "Zoe beat Mia 4–6 3–2 ret."),
+    (:best_of_three, "[6-6] oo ppppppp [Zoe retires]", "Mia beat Zoe 7–6(2) ret."),
+    (:best_of_three, "[6-0] p [6-0] [Zoe retires]", "Mia beat Zoe 6–0 ret."),
+    (:match_tiebreak, "[6-4 4-6] [Zoe retires]", "Mia beat Zoe 6–4 4–6 ret."),
+    (:match_tiebreak, "[6-4 4-6] o [Zoe retires]", "Mia beat Zoe 6–4 4–6 [0–1] ret."),
+    (:tiebreak_only, "[Zoe retires]", "Mia beat Zoe [0–0] ret."),
+  )
+  expect headline(timeline_of(letters, format: preset.format), names) == expected
+}
+
+test "whoever wins by a retirement hasn't come back, or saved match points to win" {
+  even: Pair<Strength> = Pair { player: 50, opponent: 50 }
+  letters = "p".repeat(47) + "oo"
+  expect comeback_in(timeline_of("{letters} [6-0 5-7 0-6]"), even)
+    == "Zoe came back from a chance of <1% and saved 2 match points."
+  expect comeback_in(timeline_of("{letters} [Mia retires]"), even) is none
 }
