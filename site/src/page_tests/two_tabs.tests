@@ -3,7 +3,7 @@ import ./driver { enter_score, saved_file, start_match, tap, texts }
 
 with test_tabs
 
-type Dialog = settings | editor | preview | score_form
+type Dialog = settings | editor | preview | score_form | retirement
 type Meanwhile = rename | fault | strength
 
 fn type_name(tab: BrowserTab, field: Str, name: Str) {
@@ -32,6 +32,10 @@ fn begin(tab: BrowserTab, dialog: Dialog) -> Text {
       enter_score(tab, "2-1")
       "Save"
     }
+    :retirement => {
+      for label in ["More", "A player retired"] { tab.click(label) }
+      "Mia retired"
+    }
   }
 }
 
@@ -40,7 +44,7 @@ test "a dialog that was left open keeps another tab's work, and is refused whole
   tab = start_match()
   tap(tab, "poppp")
   other = open_tab(tab.address())
-  finish = begin(tab, each(:settings, :editor, :preview, :score_form))
+  finish = begin(tab, each(:settings, :editor, :preview, :score_form, :retirement))
   meanwhile: Meanwhile = each(:fault, :rename, :strength)
   match meanwhile {
     :fault => other.click("Fault")
@@ -57,7 +61,7 @@ test "a dialog that was left open keeps another tab's work, and is refused whole
   expect is_refused == (tab.stored_file(saved_file(tab)) == before)
   expect match meanwhile {
     :fault => other.is_visible("Second serve")
-    :rename => other.is_visible("Point to Zoë")
+    :rename => texts(other, ".scoreboard .side-opponent .name") == ["Zoë"]
     :strength => texts(other, ".strength b") == ["55%", "70%"]
   }
 }

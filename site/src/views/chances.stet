@@ -1,11 +1,16 @@
 import ../matches
 import ../rules/odds { Odds, Strength }
-import ../rules/score { Score }
 import ../rules/side { Names, Pair, Side }
-import ../rules/weights { as_percent, chance_at, chance_for, percent_text }
+import ../rules/standing { Standing }
+import ../rules/weights { as_percent, certain, chance_at, chance_for, percent_text }
 
-pub view Chances(score: Score, odds: Odds, names: Names) {
-  chance = chance_at(odds, score)
+pub view Chances(standing: Standing, odds: Odds, names: Names) {
+  score = standing.score
+  chance = match standing.winner() {
+    some(:player) => certain
+    some(:opponent) => 0
+    none => chance_at(odds, score)
+  }
 
   <div class="chances">
     for side in Side.all {
@@ -18,7 +23,7 @@ pub view Chances(score: Score, odds: Odds, names: Names) {
       <div class="side-player" style.width="{as_percent(chance)}%"></div>
     </div>
   </div>
-  if not score.is_over() {
+  if not standing.is_over() {
     <p class="next-point">
       "The next point takes {names.player} to "
       <b>{percent_text(chance_at(odds, score.after(:player)))}</b>

@@ -14,7 +14,7 @@ action copy_summary(summary: Text) {
   }
 }
 
-pub view MatchHeader(current: Match, summary: Str, on.settings) {
+pub view MatchHeader(current: Match, summary: Str, can_retire: Bool, on.settings, on.retire) {
   title = "{current.names.player} v {current.names.opponent}"
 
   <title>"{title} · Tennis Point by Point"</title>
@@ -39,6 +39,7 @@ pub view MatchHeader(current: Match, summary: Str, on.settings) {
       view label() { <Icon name={icons.ellipsis}/> }
       <menus.MenuItem on.click={on.settings()}>"Change names or format"</menus.MenuItem>
       <menus.MenuItem on.click={copy_summary(summary)}>"Copy a summary"</menus.MenuItem>
+      if can_retire { <menus.MenuItem on.click={on.retire()}>"A player retired"</menus.MenuItem> }
     </menus.Menu>
   </header>
 }

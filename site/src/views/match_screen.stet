@@ -8,6 +8,7 @@ import ../rules/correction { Correction }
 import ../rules/entry { Entry, left_over_text }
 import ../rules/odds { Odds }
 import ../rules/scorecard { Preview, Scorecard }
+import ../rules/side { Side }
 import ../rules/story
 import ../rules/tennis_match { Match }
 import ../rules/timeline { Timeline }
@@ -20,6 +21,7 @@ import ./point_editor { PointEditor }
 import ./point_log { PointLog }
 import ./preview_dialog { PreviewDialog }
 import ./report { Report }
+import ./retirement { RetirementForm }
 import ./score_form { ScoreForm, Stated }
 import ./scoring { Scoring }
 import ./setup_form { Choices, SetupForm }
@@ -29,6 +31,7 @@ type OpenDialog =
   | entry(Scorecard, Size)
   | new_gap(Scorecard, Size)
   | preview(Preview)
+  | retirement(Scorecard)
   | settings(Match)
   | set_score(Scorecard)
 
@@ -74,6 +77,11 @@ pub view MatchScreen(current: Match) {
     close()
   }
 
+  fn retire(seen: Scorecard, side: Side) {
+    matches.change_seen_card(seen, card => card.retire(side))
+    close()
+  }
+
   fn close() { @open_dialog = none }
 
   fn undo() {
@@ -100,7 +108,9 @@ pub view MatchScreen(current: Match) {
     <MatchHeader
       current={current}
       summary={story.summary(@timeline, @points, @odds, names)}
+      can_retire={not @timeline.is_over()}
       on.settings={@open_dialog = :settings(current)}
+      on.retire={@open_dialog = :retirement(card)}
     />
     <tabs.Tabs
       id="parts"
@@ -166,6 +176,11 @@ pub view MatchScreen(current: Match) {
         on.accept={accept(preview)}
         on.close={close()}
       />
+      some(:retirement(seen)) => <RetirementForm
+        names={names}
+        on.retire={retire(seen, value)}
+        on.close={close()}
+      />
       some(:settings(seen)) => <Settings
         initial={Choices { names: seen.names, setup: seen.card.setup }}
         has_points={not seen.card.entries.is_empty()}
@@ -199,7 +214,7 @@ view Courtside(
     <div class="column">
       <section class="panel">
         <h2>"Chance of winning"</h2>
-        <Chances score={timeline.score} odds={odds} names={current.names}/>
+        <Chances standing={timeline.standing()} odds={odds} names={current.names}/>
         <Chart
           points={points}
           gaps={timeline.unseen_stretches()}

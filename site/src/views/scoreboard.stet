@@ -10,7 +10,7 @@ pub view Scoreboard(timeline: Timeline, names: Names) {
     for side in Side.all {
       <li class="side-{side.name}">
         <span class="name one-line">{names.get(side)}</span>
-        if not score.is_over() and score.server() == side {
+        if not timeline.is_over() and score.server() == side {
           <span class="ball" role="img" aria-label="serving"></span>
         }
         <span class="figures">

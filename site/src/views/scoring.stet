@@ -26,9 +26,9 @@ pub view Scoring(
     <div class="stage night">
       <Scoreboard timeline={timeline} names={names}/>
       <Call timeline={timeline} names={names} is_second_serve={card.is_second_serve}/>
-      if not timeline.score.is_over() { <Court current={current} timeline={timeline}/> }
+      if not timeline.is_over() { <Court current={current} timeline={timeline}/> }
     </div>
-    if not timeline.score.is_over() {
+    if not timeline.is_over() {
       <div class="pair">
         for side in Side.all {
           <PointButton
@@ -40,7 +40,7 @@ pub view Scoring(
       </div>
     }
     <div class="pair minor">
-      if not timeline.score.is_over() {
+      if not timeline.is_over() {
         <button
           class.armed={card.is_second_serve}
           on.click={matches.change_open(it => it.card.fault())}
@@ -58,7 +58,7 @@ pub view Scoring(
     <div class="last-point">
       if timeline.last_play() is some(play) {
         <LastPoint play={play} names={names} on.correct={on.correct(value)}/>
-      } else {
+      } else if timeline.retired is none {
         <span>"After a point, you can note a winner or an error."</span>
       }
     </div>

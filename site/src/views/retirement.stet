@@ -1,0 +1,21 @@
+import widgets/dialog
+import ../rules/side { Names, Side }
+
+pub view RetirementForm(names: Names, on.retire: Side, on.close) {
+  <dialog.Dialog aria-label="Who retired?" on.close={on.close()}>
+    <div class="stack">
+      <hgroup>
+        <h2>"Who retired?"</h2>
+        <p>"The other player wins, whoever was ahead."</p>
+      </hgroup>
+      <div class="players">
+        for side in Side.all {
+          <button class="side-{side.name}" on.click={on.retire(side)}>
+            "{names.get(side)} retired"
+          </button>
+        }
+      </div>
+      <div class="buttons"><button autofocus on.click={on.close()}>"Cancel"</button></div>
+    </div>
+  </dialog.Dialog>
+}
