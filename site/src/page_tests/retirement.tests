@@ -1,5 +1,5 @@
-import test_tabs { BrowserTab }
-import ./driver { board, saved_file, start_match, tap, texts }
+import test_tabs { BrowserTab, css }
+import ./driver { board, saved_file, set_score, start_match, tap, texts }
 
 with test_tabs
 
@@ -64,4 +64,69 @@ test "nobody can retire from a match that has been won" {
   tab = start_match(format: "One tiebreak to 10")
   tap(tab, "p".repeat(10))
   expect not offers_retirement(tab)
+}
+
+test "the report, the summary and the list give the result, and tell of no comeback" {
+  (name, result) = each(("Zoe", "Mia beat Zoe 6–0 0–1 ret."), ("Mia", "Zoe beat Mia 0–6 1–0 ret."))
+  tab = match_in_second_set()
+  retire(tab, name)
+  if each(false, true) { tab.reload() }
+  tab.click("All matches")
+  expect texts(tab, ".saved b") == [result] and not tab.is_visible("In play")
+  tab.click(css(".saved a"))
+  expect texts(tab, ".story header > *") == [result] and tab.is_visible("Where it turned")
+  for label in ["More", "Copy a summary"] { tab.click(label) }
+  expect (tab.copied() else "").lines().filter(line => not line.starts_with("•")) == [result]
+}
+
+// All of the report below its headline.
+fn analysis(tab: BrowserTab) -> (List<Text>, Text?, Int) {
+  (
+    texts(tab, ".chart, .turns, .big-points, .breaks, .figures-panel"),
+    tab.attribute(css(".side-player polyline"), "points"),
+    tab.count(css(".chart *")),
+  )
+}
+
+test "a retirement changes no figure, and neither the chart nor the biggest or turning points" {
+  tab = match_in_second_set()
+  tab.click("Report")
+  before = analysis(tab)
+  expect before.0.size == 5 and before.1 is not none
+  retire(tab, each("Zoe", "Mia"))
+  expect analysis(tab) == before
+  figures = texts(tab, ".figures-panel td")
+  expect figures[..3] == ["Points won", "87% 26/30", "13% 4/30"]
+  expect figures[9..12] == ["Service games held", "75% 3/4", "0% 0/3"]
+}
+
+test "a set with no games or points is left out, unless it's the first" {
+  (points, result) = each(
+    (24, "Mia beat Zoe 6–0 ret."),
+    (25, "Mia beat Zoe 6–0 0–0 ret."),
+    (0, "Mia beat Zoe 0–0 ret."),
+  )
+  tab = start_match()
+  tap(tab, "p".repeat(points))
+  retire(tab, "Zoe")
+  tab.click("Report")
+  expect tab.is_visible(result) and not tab.screen().contains("wasn’t seen")
+}
+
+test "after a gap, a match tiebreak's points are printed and a set tiebreak's aren't" {
+  (format, score, name, result) = each(
+    (
+      "Two sets and a match tiebreak",
+      "6-4 4-6, tiebreak 5-3",
+      "Mia",
+      "Zoe beat Mia 4–6 6–4 [3–5] ret.",
+    ),
+    ("Best of three sets", "6-6, tiebreak 3-2", "Zoe", "Mia beat Zoe 6–6 ret."),
+  )
+  tab = start_match(format: format)
+  set_score(tab, score)
+  retire(tab, name)
+  tab.click("Report")
+  expect texts(tab, ".panel > *")
+    == [result, "Part of the match wasn’t seen, and no point has been recorded."]
 }

@@ -13,12 +13,17 @@ pub view Report(current: Match, timeline: Timeline, points: [Weighed], odds: Odd
   names = current.names
 
   if timeline.plays.is_empty() {
-    if timeline.unseen_stretches().is_empty() {
+    is_all_seen = timeline.unseen_stretches().is_empty()
+    if is_all_seen and not timeline.is_over() {
       <p class="panel muted">"The report begins with the first point."</p>
     } else {
       <section class="panel">
         <h2>{story.headline(timeline, names)}</h2>
-        <p>"Part of the match wasn’t seen, and no point has been recorded."</p>
+        if is_all_seen {
+          <p>"No point was recorded."</p>
+        } else {
+          <p>"Part of the match wasn’t seen, and no point has been recorded."</p>
+        }
       </section>
     }
   } else {
