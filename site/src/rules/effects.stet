@@ -5,7 +5,7 @@ import ./entry { Entry, left_over_text, point_number }
 import ./scorecard { Preview, Scorecard }
 import ./side { Names, Side }
 
-// One entry, as a scorecard reads it. A gap or a leftover point has no server.
+// One entry, as a scorecard reads it. Only a point that was played has a server.
 pub data Reading { entry: Entry, role: Role, server: Side? }
 
 // The same entry before and after. One that's added has no `before`, and one that's removed no
@@ -92,6 +92,7 @@ pub fn consequences(preview: Preview, names: Names) -> List<Text> {
   leftovers = preview.after.leftovers()
 
   points.filter_map(gap_change)
+    + points.filter_map(it => retirement_change(it, names))
     + [
       result_change(preview, names),
       if moved_sets and preview.correction is :set_up(_) {
@@ -130,8 +131,18 @@ fn gap_change(gap: Comparison) -> Text? {
   "The gap to {end} won’t fit, and will be struck out."
 }
 
+fn retirement_change(compared: Comparison, names: Names) -> Text? {
+  before = try compared.before
+  :retirement(retirement) = before.entry else return none
+  subject = "{names.get(retirement.side)}’s retirement"
+  role = compared.after?.role else return "{subject} is taken back."
+  if role == before.role { return none }
+  if role == :stops_play { return "{subject} counts again." }
+  "{subject} won’t count, since the match ends before it."
+}
+
 fn result_change(preview: Preview, names: Names) -> Text? {
-  (before, after) = (preview.before.timeline().score, preview.after.timeline().score)
+  (before, after) = (preview.before.timeline(), preview.after.timeline())
   if before.winner() == after.winner() { return none }
   winner = after.winner() else return "The match is no longer finished."
   "{names.get(winner)} wins the match."

@@ -132,3 +132,30 @@ test "no gap is struck out, restored or left over without a preview that says so
     if after.1 > struck_out { expect said.contains("struck out") }
   }
 }
+
+test "a preview says that a retirement is taken back" {
+  (correction, question) = each(
+    (Correction.take_back(4), "Take back the retirement?"),
+    (:remove(4), "Remove the retirement?"),
+  )
+  preview = preview_of("pppp [Zoe retires]", correction)
+  expect describe(preview, names) == question and affected_points(preview).size == 1
+  expect consequences(preview, names)
+    == ["Zoe’s retirement is taken back.", "The match is no longer finished."]
+}
+
+test "a preview says when a retirement stops counting or counts again, and who then wins" {
+  point = Entry.point(Point { winner: :player })
+  ending = preview_of("[3-0, 40-0] o [3-1] [Mia retires]", :insert(1, point))
+  expect consequences(ending, names) == [
+    "Mia’s retirement won’t count, since the match ends before it.",
+    "Mia wins the match.",
+    "1 game ends on a new point.",
+    "1 point, 1 gap and 1 retirement are left over, and kept for review.",
+  ]
+  expect consequences(preview_of("[3-0, 40-0] p [Mia retires]", :remove(1)), names) == [
+    "Mia’s retirement counts again.",
+    "Zoe wins the match.",
+    "1 game no longer ends where it did.",
+  ]
+}

@@ -32,13 +32,15 @@ pub fn point_number(entries: [Entry], at: Size) -> Int {
   entries[..at].count(entry => entry is :point(_)) + 1
 }
 
-// Such as "2 points and 1 gap", with `prefix` before each noun.
+// Such as "2 points, 1 gap and 1 retirement", with `prefix` before each noun.
 pub fn entries_text(entries: [Entry], prefix: Str = "") -> Text {
   points = entries.count(entry => entry is :point(_))
-  [(points, "point"), (entries.size - points, "gap")]
+  gaps = entries.count(entry => entry is :gap(_))
+  var parts = [(points, "point"), (gaps, "gap"), (entries.size - points - gaps, "retirement")]
     .filter(((count, _)) => count > 0)
     .map(((count, noun)) => count.with_noun("{prefix}{noun}", "{prefix}{noun}s"))
-    .join(" and ")
+  last = parts.pop() else return ""
+  if parts.is_empty() { last } else { "{parts.join(", ")} and {last}" }
 }
 
 pub fn left_over_text(leftovers: [Entry]) -> Text {

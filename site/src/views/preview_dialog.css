@@ -16,6 +16,8 @@ i { width: 0.7rem; height: 0.7rem; border: 2px solid var(--side); border-radius:
 .gap { --side: var(--muted-foreground); border-radius: 0; }
 .struck-out { background: linear-gradient(135deg, transparent 38%, var(--side) 0 62%, transparent 0); }
 .left-over { background: none; }
+.cross { color: var(--side); font-size: 1.3rem; line-height: 1; }
+.cross.left-over { color: var(--muted-foreground); font-weight: 400; }
 
 .consequences { margin: 0; padding-left: 1.2rem; list-style: disc; font-size: 0.92rem; }
 

@@ -32,6 +32,9 @@ pub view PreviewDialog(preview: Preview, names: Names, on.accept, on.close) {
           if @points.any(it => (it.before else it.after)?.entry is some(:gap(_))) {
             " A box is a gap."
           }
+          if @points.any(it => it.before?.entry is some(:retirement(_))) {
+            " A cross is the retirement."
+          }
         </figcaption>
       </figure>
       <ul class="consequences">
@@ -49,6 +52,8 @@ view Mark(reading: Reading?) {
   <span class="mark" class.ends-game={effects.game_winner(reading) is not none}>
     if reading?.entry is some(:point(point)) {
       <i class="side-{point.winner.name}" class.left-over={reading?.role == :left_over}></i>
+    } else if reading?.entry is some(:retirement(retirement)) {
+      <b class="cross side-{retirement.side.name}" class.left-over={reading?.role == :left_over}>"×"</b>
     } else if reading is some(gap) {
       <i
         class="gap"
