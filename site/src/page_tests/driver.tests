@@ -41,6 +41,12 @@ pub fn set_score(tab: BrowserTab, score: Str) {
   tab.click("Save")
 }
 
+pub fn choose_format(tab: BrowserTab, format: Str) {
+  for label in ["More", "Change names or format"] { tab.click(label) }
+  tab.type("Format", format)
+  tab.click("Save")
+}
+
 // Reads a scoreboard as "6 1 30* / 4 0 15", where the star marks the server.
 pub fn board(tab: BrowserTab, within: Str = ".scoring") -> Text {
   ["player", "opponent"]

@@ -1,5 +1,5 @@
 import test_tabs { BrowserTab, css }
-import ./driver { board, enter_score, set_score, start_match, tap, texts }
+import ./driver { board, choose_format, enter_score, set_score, start_match, tap, texts }
 
 with test_tabs
 
@@ -44,12 +44,6 @@ test "a gap that stops fitting is struck out, and counts again once it fits" {
   expect texts(tab, ".gap-chip strong") == ["Gap to 2–0"]
   tab.click("Score")
   expect board(tab) == "3 0 / 0 0*"
-}
-
-fn choose_format(tab: BrowserTab, format: Str) {
-  for label in ["More", "Change names or format"] { tab.click(label) }
-  tab.type("Format", format)
-  tab.click("Save")
 }
 
 fn match_with_leftover_gap() -> BrowserTab {

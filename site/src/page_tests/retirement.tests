@@ -1,5 +1,7 @@
 import test_tabs { BrowserTab, css }
-import ./driver { board, saved_file, set_score, start_match, tap, texts }
+import ./driver {
+  board, choose_format, enter_score, saved_file, set_score, start_match, tap, texts,
+}
 
 with test_tabs
 
@@ -129,4 +131,80 @@ test "after a gap, a match tiebreak's points are printed and a set tiebreak's ar
   tab.click("Report")
   expect texts(tab, ".panel > *")
     == [result, "Part of the match wasn’t seen, and no point has been recorded."]
+}
+
+test "the log shows a retirement last, where it outlasts a correction and can be removed" {
+  tab = start_match()
+  tap(tab, "ppp")
+  has_fault = each(false, true)
+  if has_fault { tab.click("Fault") }
+  retire(tab, "Zoe")
+  tab.click("Points")
+  expect texts(tab, ".game h3") == ["Game 1 Play stopped"]
+  expect texts(tab, ".chips button")[2..] == ["Point 3: Mia 40–0", "Zoe retired"]
+
+  for target in [css("#point-1"), "Add a point before it for Mia"] { tab.click(target) }
+  expect texts(tab, ".consequences li") == ["1 game ends on a new point."]
+  tab.click("Apply correction")
+  expect texts(tab, ".game h3") == ["Game 2 Play stopped", "Game 1 Mia held for 1–0"]
+  tab.click("Report")
+  expect texts(tab, ".story h2") == ["Mia beat Zoe 1–0 ret."]
+
+  for label in ["Points", "Zoe retired", "Remove this retirement"] { tab.click(label) }
+  expect board(tab, within: ".now") == "1 0 / 0 0" and tab.count(css(".mark .cross")) == 1
+  for label in ["Apply correction", "Score"] { tab.click(label) }
+  expect board(tab) == "1 0 / 0 0*" and tab.is_visible("Second serve") == has_fault
+}
+
+test "a gap, the names and the format can be corrected after a retirement" {
+  tab = start_match()
+  set_score(tab, "3-1")
+  retire(tab, "Zoe")
+  for target in ["Points", css(".gap-chip")] { tab.click(target) }
+  enter_score(tab, "4-1")
+  for label in ["Save", "Apply correction", "More", "Change names or format"] { tab.click(label) }
+  tab.type("Their opponent", "Zoë")
+  tab.click("Save")
+  choose_format(tab, "Short sets")
+  for label in ["Apply correction", "Score"] { tab.click(label) }
+  expect board(tab) == "4 0 0 / 1 0 0" and tab.is_visible("Zoë retires. Match to Mia")
+}
+
+fn match_with_leftover_retirement() -> BrowserTab {
+  tab = match_in_second_set()
+  tab.click("Fault")
+  retire(tab, "Mia")
+  choose_format(tab, "One set")
+  tab.click("Apply correction")
+  tab
+}
+
+test "a retirement is left over by a shorter format, and counts again in the longer" {
+  tab = match_with_leftover_retirement()
+  expect tab.is_visible("Game, set and match, Mia") and tab.is_disabled("Undo")
+  tab.click("Report")
+  expect texts(tab, ".story h2") == ["Mia beat Zoe 6–0"]
+  expect tab.is_visible("6 points and 1 retirement are left over after the match.")
+  choose_format(tab, "Best of three sets")
+  tab.click("Apply correction")
+  expect texts(tab, ".story h2") == ["Zoe beat Mia 0–6 1–0 ret."]
+}
+
+test "a leftover retirement can be removed by itself, which gives a finished match no fault" {
+  tab = match_with_leftover_retirement()
+  for label in ["Review", "Mia retired", "Remove this retirement", "Apply correction", "Score"] {
+    tab.click(label)
+  }
+
+  expect tab.is_visible("6 points are left over after the match.")
+  expect not tab.is_visible("Second serve")
+}
+
+test "nothing that's pressed at random breaks a match with a retirement" {
+  set_time_limit(5m)
+  tab = start_match(format: "Fast4")
+  tap(tab, each("", "pppp o"))
+  retire(tab, "Mia")
+  tab.click("Points")
+  expect tab.run_random_steps(40) succeeds
 }

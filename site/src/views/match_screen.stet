@@ -21,7 +21,7 @@ import ./point_editor { PointEditor }
 import ./point_log { PointLog }
 import ./preview_dialog { PreviewDialog }
 import ./report { Report }
-import ./retirement { RetirementForm }
+import ./retirement { RetirementEditor, RetirementForm }
 import ./score_form { ScoreForm, Stated }
 import ./scoring { Scoring }
 import ./setup_form { Choices, SetupForm }
@@ -161,7 +161,11 @@ pub view MatchScreen(current: Match) {
           on.correct={correct(seen, value)}
           on.close={close()}
         />
-        :retirement(_) => {}
+        :retirement(retirement) => <RetirementEditor
+          name={names.get(retirement.side)}
+          on.remove={correct(seen, :remove(at))}
+          on.close={close()}
+        />
       }
       some(:new_gap(seen, at)) => <GapAdder
         card={seen}

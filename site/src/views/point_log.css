@@ -27,7 +27,7 @@ h3 small { margin-right: 0.25rem; color: var(--muted-foreground); font-weight: 4
 .winner { max-width: 100%; color: var(--side); font-size: 0.72rem; font-weight: 600; }
 .point-chip small { font-size: 0.68rem; line-height: 1.2; }
 
-.gap-chip {
+.gap-chip, .retirement-chip {
   display: grid;
   grid-column: 1 / -1;
   justify-content: start;
@@ -43,8 +43,9 @@ h3 small { margin-right: 0.25rem; color: var(--muted-foreground); font-weight: 4
   overflow-wrap: anywhere;
 }
 
-.gap-chip:hover { background: rgb(128 128 128 / 14%); }
+.gap-chip:hover, .retirement-chip:hover { background: rgb(128 128 128 / 14%); }
 .gap-chip small { font-size: 0.72rem; }
+.retirement-chip { align-items: center; border: 2px solid var(--side); }
 
 @media (min-width: 44rem) {
   .game { grid-template-columns: 11rem 1fr; }

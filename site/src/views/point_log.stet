@@ -1,8 +1,8 @@
-// Every recorded point and gap, game by game. Each is a button that opens it for correction.
+// Everything that's recorded, game by game. Each is a button that opens it for correction.
 import widgets/dialog
 import ../matches
 import ../rules/calls
-import ../rules/entry { Gap, entries_text, point_number }
+import ../rules/entry { Gap, Retirement, entries_text, point_number }
 import ../rules/games { Game, games_of }
 import ../rules/point { Ending, Point }
 import ../rules/scorecard { Scorecard }
@@ -33,7 +33,7 @@ pub view PointLog(card: Scorecard, timeline: Timeline, names: Names, on.open: Si
         for game in games key game.number() {
           <GameRow
             game={game}
-            is_in_play={game.start().is_same_game(timeline.score)}
+            is_in_play={not timeline.is_over() and game.start().is_same_game(timeline.score)}
             names={names}
             on.open={on.open(value)}
           />
@@ -44,6 +44,7 @@ pub view PointLog(card: Scorecard, timeline: Timeline, names: Names, on.open: Si
 }
 
 fn outcome(game: Game, names: Names) -> Text {
+  if game.steps.last() is some(:stop(_)) { return "Play stopped" }
   winner = game.winner() else return "Ended unseen"
   verb = if game.start().is_tiebreak() { "won" } else if game.is_break() { "broke" } else { "held" }
   if game.start().is_match_tiebreak() { return "{names.get(winner)} {verb}" }
@@ -88,7 +89,7 @@ view GameRow(game: Game, is_in_play: Bool, names: Names, on.open: Size) {
             is_struck_out={skip.after is none}
             on.open={on.open(skip.at)}
           />
-          :stop(_) => {}
+          :stop(stop) => <RetirementChip retirement={stop.retirement} names={names} on.open={on.open(stop.at)}/>
         }
       }
     </div>
@@ -136,6 +137,12 @@ view GapChip(gap: Gap, names: Names, is_struck_out: Bool = false, on.open) {
   </button>
 }
 
+view RetirementChip(retirement: Retirement, names: Names, on.open) {
+  <button class="plain retirement-chip side-{retirement.side.name}" on.click={on.open()}>
+    <strong>"{names.get(retirement.side)} retired"</strong>
+  </button>
+}
+
 view Leftovers(card: Scorecard, names: Names, on.open: Size) {
   live count = card.leftovers().size
 
@@ -151,7 +158,7 @@ view Leftovers(card: Scorecard, names: Names, on.open: Size) {
   <section class="panel leftovers">
     <h2>"{entries_text(card.leftovers())} left over"</h2>
     <p>
-      "The corrected match ends before these were played, which may mean that another point is "
+      "The corrected match ends before these were recorded, which may mean that another point is "
       "still wrong. They’re in none of the figures, and will count again if a correction reopens the match."
     </p>
     <div class="chips">
@@ -166,7 +173,7 @@ view Leftovers(card: Scorecard, names: Names, on.open: Size) {
             on.open={on.open(at)}
           />
           :gap(gap) => <GapChip gap={gap} names={names} on.open={on.open(at)}/>
-          :retirement(_) => {}
+          :retirement(retirement) => <RetirementChip retirement={retirement} names={names} on.open={on.open(at)}/>
         }
       }
     </div>

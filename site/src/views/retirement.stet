@@ -19,3 +19,15 @@ pub view RetirementForm(names: Names, on.retire: Side, on.close) {
     </div>
   </dialog.Dialog>
 }
+
+pub view RetirementEditor(name: Str, on.remove, on.close) {
+  <dialog.Dialog aria-label="Correct the retirement" on.close={on.close()}>
+    <div class="stack">
+      <h2>"{name} retired"</h2>
+      <div class="buttons">
+        <button on.click={on.remove()}>"Remove this retirement"</button>
+        <button autofocus on.click={on.close()}>"Cancel"</button>
+      </div>
+    </div>
+  </dialog.Dialog>
+}
