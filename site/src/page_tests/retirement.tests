@@ -1,4 +1,4 @@
-import test_tabs { BrowserTab, css }
+import test_tabs { BrowserTab, css, open_tab }
 import ./driver {
   board, choose_format, enter_score, saved_file, set_score, start_match, tap, texts,
 }
@@ -207,4 +207,17 @@ test "nothing that's pressed at random breaks a match with a retirement" {
   retire(tab, "Mia")
   tab.click("Points")
   expect tab.run_random_steps(40) succeeds
+}
+
+test "on a small phone, a call with two long names stays clear of the scoreboard" {
+  set_time_limit(120s)
+  tab = open_tab("/")
+  tab.resize(320, 640)
+  tab.type("Your player", "ALEXANDRA WOJCIECHOWSKA")
+  tab.type("Their opponent", "ANASTASIA PAVLYUCHENKOVA")
+  tab.click("Start scoring")
+  retire(tab, "ANASTASIA PAVLYUCHENKOVA")
+  scoreboard = tab.bounding_box(css(".scoreboard"))
+  expect tab.bounding_box(css(".call")).y >= scoreboard.y + scoreboard.height
+  expect not tab.overflows_horizontally(css("html"))
 }

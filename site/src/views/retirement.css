@@ -1,4 +1,4 @@
-.players { display: grid; grid-template-columns: repeat(2, minmax(0, 1fr)); gap: 0.6rem; }
+.players { display: grid; grid-template-columns: minmax(0, 1fr); gap: 0.6rem; }
 
 .players button {
   min-height: 3.5rem;

@@ -16,6 +16,9 @@
   white-space: pre;
 }
 
+/* Once the court has gone the call may grow, as one that names both players has to. */
+.umpire:last-child { height: auto; min-height: 4.4rem; }
+
 /* Only a name may be shortened to make them fit. */
 .instructions span:has(.name) { min-width: 0; }
 .instructions .name { font-weight: inherit; }
@@ -49,6 +52,7 @@
 .point .stake { background: white; color: var(--side-fill); font-weight: 700; }
 
 .last-point { display: flex; align-items: center; justify-content: center; gap: 0.6rem; min-height: 2.5rem; }
+.last-point:empty { display: none; }
 .last-point > span { color: var(--muted-foreground); font-size: 0.9rem; }
 
 @media (width < 30rem) {
