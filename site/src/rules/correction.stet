@@ -15,7 +15,13 @@ pub type Correction =
 
 // The part that an entry plays in the match. A gap that counts is `unseen`, with the sets that each
 // side has by its end, and any winner of the match.
-pub type Role = within_game | wins(Prize, Side) | unseen(Tally, Side?) | stops_play | struck_out | left_over
+pub type Role =
+  | within_game
+  | wins(Prize, Side)
+  | unseen(Tally, Side?)
+  | stops_play
+  | struck_out
+  | left_over
 
 pub fn Correction.fits(self, entries: [Entry]) -> Bool {
   match self {

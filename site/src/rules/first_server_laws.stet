@@ -9,6 +9,7 @@ spec fn differ_only_in_serve(first: Standing, second: Standing) -> Bool {
   (a, b) = (first.score, second.score)
   (a.format, a.sets, a.games, a.points) == (b.format, b.sets, b.games, b.points)
     and first.sets == second.sets
+    and first.retired == second.retired
     and a.opener != b.opener
 }
 

@@ -78,6 +78,7 @@ proof fn every_record_adds_up(setup: Setup, entries: [Entry], played: Size) {
     match entries[played - 1] {
       :point(point) => a_point_keeps_it_adding_up(setup, before, point.winner)
       :gap(gap) => a_gap_keeps_it_adding_up(setup, before, gap.reached)
+      :retirement(_) => {}
     }
   }
 }
@@ -91,11 +92,12 @@ spec fn are_alike(first: Standing, second: Standing) -> Bool {
 
   (a.format, a.sets, a.games, a.opener) == (b.format, b.sets, b.games, b.opener)
     and set_games(first) == set_games(second)
+    and first.retired == second.retired
     and (a.points == b.points or are_past_deuce)
 }
 
 proof fn a_scoreline_says_it_all(setup: Setup, before: Standing, tapped: Standing) {
-  require adds_up(setup, before) and adds_up(setup, tapped)
+  require adds_up(setup, before) and adds_up(setup, tapped) and tapped.retired is none
   claim if tapped.scoreline() returns line {
     if before.skipped_to(line) returns some(after) { are_alike(after, tapped) }
   }
@@ -112,6 +114,7 @@ proof fn a_scoreline_says_it_all(setup: Setup, before: Standing, tapped: Standin
 // `recorded` is whatever comes before the gap, and `tapped` is any other way to reach its score.
 pub proof fn a_gap_is_like_tapping(setup: Setup, recorded: [Entry], tapped: [Entry]) {
   require can_be_played(setup, recorded) and can_be_played(setup, tapped)
+  require standing_after(setup, tapped).retired is none
 
   spec before = standing_after(setup, recorded)
   spec expected = standing_after(setup, tapped)
@@ -134,7 +137,7 @@ pub proof fn what_is_alike_goes_on_alike(first: Standing, second: Standing, winn
 }
 
 pub proof fn the_score_alone_says_when_to_change_ends(standing: Standing, side: Side) {
-  require is_in_play(standing.score)
+  require is_in_play(standing.score) and standing.retired is none
   claim if standing.after(side) returns next {
     next.is_change_of_ends() == standing.score.changes_ends_after(side)
   }

@@ -133,6 +133,13 @@ pub fn Scorecard.set_score(edit self, line: Scoreline) {
 }
 
 pub fn Scorecard.retire(edit self, side: Side) {
+  spec retirement = Retirement { side, had_fault: old @is_second_serve }
+  claim if (old self).standing().is_over() {
+    self == old self
+  } else {
+    @entries == old @entries + [Entry.retirement(retirement)] and not @is_second_serve
+  }
+
   if @is_over() { return }
   @entries.push(:retirement(Retirement { side, had_fault: @is_second_serve }))
   @is_second_serve = false

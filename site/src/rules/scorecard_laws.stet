@@ -16,7 +16,7 @@ pub fn one_fault_never_costs_a_point(take card: Scorecard, winner: Side?) -> Boo
 }
 
 pub fn undo_puts_back_the_point_and_its_fault(take card: Scorecard, winner: Side?) -> Bool {
-  proved require is_in_play(card.score())
+  proved require is_in_play(card.score()) and card.standing().retired is none
   claim result
 
   if winner is none and not card.is_second_serve { card.fault() }

@@ -89,6 +89,11 @@ pub fn replay(setup: Setup, entries: [Entry]) -> Timeline {
     == entries[..result.steps.size].filter_map(entry => entry.as_point())
   claim result.plays == result.steps.filter_map(step => step.as_play())
   claim every i, play in result.plays { play.index == i }
+  claim every i, step in result.steps {
+    if step is :play(play) {
+      play.index == entries[..i].filter_map(entry => entry.as_point()).size
+    }
+  }
 
   var standing = setup.start()
   var steps = List<Step>(), plays = List<Play>()

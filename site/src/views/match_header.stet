@@ -39,7 +39,9 @@ pub view MatchHeader(current: Match, summary: Str, can_retire: Bool, on.settings
       view label() { <Icon name={icons.ellipsis}/> }
       <menus.MenuItem on.click={on.settings()}>"Change names or format"</menus.MenuItem>
       <menus.MenuItem on.click={copy_summary(summary)}>"Copy a summary"</menus.MenuItem>
-      if can_retire { <menus.MenuItem on.click={on.retire()}>"A player retired"</menus.MenuItem> }
+      if can_retire {
+        <menus.MenuItem on.click={on.retire()}>"A player retired"</menus.MenuItem>
+      }
     </menus.Menu>
   </header>
 }

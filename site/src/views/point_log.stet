@@ -89,7 +89,11 @@ view GameRow(game: Game, is_in_play: Bool, names: Names, on.open: Size) {
             is_struck_out={skip.after is none}
             on.open={on.open(skip.at)}
           />
-          :stop(stop) => <RetirementChip retirement={stop.retirement} names={names} on.open={on.open(stop.at)}/>
+          :stop(stop) => <RetirementChip
+            retirement={stop.retirement}
+            names={names}
+            on.open={on.open(stop.at)}
+          />
         }
       }
     </div>
@@ -173,7 +177,11 @@ view Leftovers(card: Scorecard, names: Names, on.open: Size) {
             on.open={on.open(at)}
           />
           :gap(gap) => <GapChip gap={gap} names={names} on.open={on.open(at)}/>
-          :retirement(retirement) => <RetirementChip retirement={retirement} names={names} on.open={on.open(at)}/>
+          :retirement(retirement) => <RetirementChip
+            retirement={retirement}
+            names={names}
+            on.open={on.open(at)}
+          />
         }
       }
     </div>

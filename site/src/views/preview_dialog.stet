@@ -53,7 +53,9 @@ view Mark(reading: Reading?) {
     if reading?.entry is some(:point(point)) {
       <i class="side-{point.winner.name}" class.left-over={reading?.role == :left_over}></i>
     } else if reading?.entry is some(:retirement(retirement)) {
-      <b class="cross side-{retirement.side.name}" class.left-over={reading?.role == :left_over}>"×"</b>
+      <b class="cross side-{retirement.side.name}" class.left-over={reading?.role == :left_over}>
+        "×"
+      </b>
     } else if reading is some(gap) {
       <i
         class="gap"
