@@ -23,7 +23,8 @@ Name the players, and choose the first server and a format. Or open the sample m
   it. The page calls the score, the server and the changes of ends, aloud if you ask. The keys are
   1, 2, F and U. If you've missed some play, tap "Set the score".
 - **Points.** Tap any point to change it, remove it, or add a missed point or a gap before it. Tap a
-  gap to change or remove it. The ⋯ menu changes the names, the first server or the format.
+  gap to change or remove it. The ⋯ menu changes the names, the first server or the format, and
+  records a retirement.
 - **Report.** See the chance of winning after every point, the turning points, how your player fared
   on the biggest points, the break chances and the serving figures.
 
@@ -75,8 +76,8 @@ correction names a point or gap which exists is checked at run time.
 
 **The same points and format always give the same score and server, including through tiebreaks.** No
 score is stored but a gap's. It's proved that the score and the server depend only on the format, the
-first server, who won each point and where each gap ends. These are proved for every format too, in
-laws.stet:
+first server, who won each point, where each gap ends and any retirement. These are proved for every
+format too, in laws.stet:
 
 - A match begins at love all, with the chosen server. Each point adds one point, game or set for its
   winner, and none changes the score of a finished match.
@@ -116,24 +117,39 @@ tested. So are the reasons for a refusal, the log, the chart and the court pictu
 what a format allows counts sets with the code's own helpers, so what fits is also tested against
 tapping the score in. The calls after a gap are tested against the second scorer.
 
+**A retirement decides the match, and gives nobody a point, a game or a set.** That's proved, and so
+are these:
+
+- The other player wins, if the match was unfinished. Nobody wins but by the score or by the other's
+  recorded retirement, and a retirement never counts in a match that was won on the court.
+- The points that were played stay the same, each with its number and its score. That the figures,
+  the chart and the biggest and turning points then stay the same is only tested.
+- No point, fault, new score or second retirement is taken after it.
+- Recording one and then undoing or removing it is previewed, and puts back the record exactly as it
+  was, with its fault.
+
+The menu, the call, the 100%, the scoreboard, the printed result, the log and that no comeback is told
+are only tested.
+
 **A first fault changes no score, and a second gives just one point, to the receiver.** That's proved,
 and so are these:
 
 - No fault carries over to the next point, and a finished match takes none.
 - Undoing a point puts back the record as it was just before, with any first fault still standing.
   Taking back a fault changes no point. That Undo takes back a standing fault first is only tested.
-- Any other correction leaves a standing fault in place, even if it changes who's serving. But one
-  that ends the match drops the fault, and reopening the match doesn't bring it back.
+- Apart from Undo and removing a retirement, a correction leaves a standing fault in place, even if it
+  changes who's serving. But one that ends the match drops the fault, and reopening the match doesn't
+  bring it back.
 
 **A correction that moves a game boundary is previewed before it applies.** It's proved that a
 correction applies at once just when every game, set and match still ends on the same point, with the
-same winner, no gap is struck out, restored or left over, and the correction isn't of a gap itself.
-Telling which are of a gap, and that a gap now ends other sets or the match, is only tested. Otherwise
-nothing changes until its preview is accepted. Accepting gives exactly the record that was previewed,
-and is refused if the record has changed since. Apart from discarding leftovers, no other method of a
-scorecard alters a recorded point or gap, the format or the first server. No proof stops the page from
-replacing a whole scorecard, or from accepting a preview that nobody saw. That it does neither is only
-tested, as are the preview's picture and sentences.
+same winner, no gap or retirement is struck out, restored or left over, and the correction isn't of one
+itself. Telling which are of a gap, and that a gap now ends other sets or the match, is only tested.
+Otherwise nothing changes until its preview is accepted. Accepting gives exactly the record that was
+previewed, and is refused if the record has changed since. Apart from discarding leftovers, no other
+method of a scorecard alters what's recorded, the format or the first server. No proof stops the page
+from replacing a whole scorecard, or from accepting a preview that nobody saw. That it does neither is
+only tested, as are the preview's picture and sentences.
 
 **A change of first server alone applies with no preview, and swaps holds and breaks.** It's proved
 that it applies at once, keeps every point and score, and gives every point the other server. So every
@@ -142,11 +158,11 @@ afresh. The form warns of this before you save, and changing back restores them 
 the words "held" and "broke", are only tested.
 
 **Points left over after a corrected match ends are kept for review.** It's proved that a correction
-loses or alters no point or gap but its own, that each is either in the match or left over, and that
-it's left over just if the match was won before it. So discarding leftovers removes no point that was
-played. Under Stet's experimental model of pages, it's also proved that "Discard leftovers" and
-deleting a match, which includes resetting a changed sample, happen only after a yes. That they remove
-just what was asked about, and that nothing else writes over a saved match, is only tested.
+loses or alters no point, gap or retirement but its own, that each is either in the match or left over,
+and that it's left over just if the match was won before it. So discarding leftovers removes no point
+that was played. Under Stet's experimental model of pages, it's also proved that "Discard leftovers"
+and deleting a match, which includes resetting a changed sample, happen only after a yes. That they
+remove just what was asked about, and that nothing else writes over a saved match, is only tested.
 
 **The report lists no point twice** among the biggest, or among the turning points. That's proved, and
 so are these:
@@ -160,8 +176,9 @@ so are these:
 These proofs rank whatever stakes and swings they're given, which are rounded to a billionth of the
 match's largest stake. Those, the chances, the calls and the other figures are only tested.
 
-**Matches saved before there were gaps open as they were.** That's only tested. A tab that still has
-the older page can't read a match once this one has saved it, and says so.
+**Matches saved before there were gaps or retirements open as they were.** That's only tested. A tab
+that still has the page from before retirements can't read a match that has one, and says so. The page
+from before gaps can't read any match that this one has saved.
 
 **After one visit, the page opens with no network.** That's only tested. test/offline.py serves the
 built site from a folder, stops the server and restarts Chromium. It then starts a match, scores,
@@ -195,6 +212,9 @@ has been tried on a phone, including the real voice and keeping the screen awake
 - A leftover gap can be removed or discarded, but not changed, since no score fits after the match.
 - The log puts a gap in the game where it began. The report says that play wasn't seen only if a gap
   counts.
+- The log puts a retirement last in the game where play stopped, which is at the top. To change who
+  retired, take it back and record it again. A leftover one is removed in the log, since Undo is off.
+- A retirement before any point of a match that's just one tiebreak reads "[0–0] ret."
 - The court picture follows a gap, but has to guess the length of a tiebreak that ended unseen, so it
   may need flipping.
 - If a correction hands an ace to the receiver, or a double fault's point to the server, the note is
