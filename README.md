@@ -70,14 +70,14 @@ whoever was ahead.
 
 ## The rules that it keeps
 
-The proofs are about the functions in site/src/rules, for calls that don't panic, as a count of 2^63
-points would. That the page calls them, and draws and saves their answers, is only tested. That a
-correction names a point or gap which exists is checked at run time.
+Nearly all the proofs are about the rules in site/src/rules. That the page calls those rules, and draws
+and saves their answers, is only tested. No proof covers a step that stops with an error. That a
+correction names a point or gap which exists is checked on every call.
 
 **The same points and format always give the same score and server, including through tiebreaks.** No
 score is stored but a gap's. It's proved that the score and the server depend only on the format, the
-first server, who won each point, where each gap ends and any retirement. These are proved for every
-format too, in laws.stet:
+first server, who won each point, where each gap ends and any retirement. These rules of tennis are
+proved for every format, one point at a time:
 
 - A match begins at love all, with the chosen server. Each point adds one point, game or set for its
   winner, and none changes the score of a finished match.
@@ -95,10 +95,12 @@ format too, in laws.stet:
 - Nobody plays on in a game or a set that they've won, no set runs past its tiebreak, and no match
   has two winners.
 
-The laws take their terms, such as "is a tiebreak", from rulebook.stet. It has its own numbers and
-calls none of the scorer's logic, so a new format has to be written in both. The scorer is also tested
-against a second one on generated matches. It's proved how many sets each named format takes, but the
-rest of what the form's labels mean is only tested.
+It's also proved how many sets each named format takes. These are only tested:
+
+- The score that's kept for a finished set, such as the 6–2 or 7–6(5) in a result.
+- That the recorded points are each put through these rules. Generated matches are compared with a
+  second scorer.
+- The rest of what the form's labels mean.
 
 **After a gap that counts, the match goes on as if it had been tapped in.** It's proved that, whatever
 is recorded before it, a gap gives the same score, server and change of ends as any other way of
@@ -112,10 +114,9 @@ finished tiebreak's points can differ. These are proved too:
 - No point is invented. The points that are played are just the recorded ones up to the end of the
   match, numbered in order, each at the score that the points and gaps before it give.
 
-That the form states the score that was tapped, and that the report uses those points alone, is only
-tested. So are the reasons for a refusal, the log, the chart and the court picture. The claim about
-what a format allows counts sets with the code's own helpers, so what fits is also tested against
-tapping the score in. The calls after a gap are tested against the second scorer.
+That the form states the score that was tapped, and that the report uses only recorded points, is only
+tested. So are the reasons for a refusal, the calls, the log, the chart and the court picture. The proof
+of which scores fit trusts the code's own count of sets, so that's also tested by tapping the score in.
 
 **A retirement decides the match, and gives nobody a point, a game or a set.** That's proved, and so
 are these:
@@ -141,15 +142,24 @@ and so are these:
   changes who's serving. But one that ends the match drops the fault, and reopening the match doesn't
   bring it back.
 
-**A correction that moves a game boundary is previewed before it applies.** It's proved that a
-correction applies at once just when every game, set and match still ends on the same point, with the
-same winner, no gap or retirement is struck out, restored or left over, and the correction isn't of one
-itself. Telling which are of a gap, and that a gap now ends other sets or the match, is only tested.
-Otherwise nothing changes until its preview is accepted. Accepting gives exactly the record that was
-previewed, and is refused if the record has changed since. Apart from discarding leftovers, no other
-method of a scorecard alters what's recorded, the format or the first server. No proof stops the page
-from replacing a whole scorecard, or from accepting a preview that nobody saw. That it does neither is
-only tested, as are the preview's picture and sentences.
+**A correction that moves a game boundary is previewed before it applies.** A correction applies at
+once just if all of these hold:
+
+- Every game, set and match still ends in the same place, with the same winner.
+- No gap or retirement is struck out, restored or left over.
+- It doesn't add, change or remove a gap or a retirement.
+
+That rule is only partly proved. The proof trusts the code to find which points and gaps end a game, a
+set or the match, and to tell whether a correction is of a gap or a retirement. Those two jobs are only
+tested. These are proved in full:
+
+- A correction that needs a preview changes nothing until it's accepted.
+- Accepting gives exactly the record that was previewed, and is refused if the record has changed since.
+- Only a correction, or discarding leftovers, alters what's already recorded. Only a correction changes
+  the format or the first server.
+
+It's only tested that the page shows each preview before accepting it, and never replaces a whole record
+instead. So are the preview's picture and sentences.
 
 **A change of first server alone applies with no preview, and swaps holds and breaks.** It's proved
 that it applies at once, keeps every point and score, and gives every point the other server. So every
@@ -157,12 +167,16 @@ hold becomes a break and every break a hold, and the serving figures and chances
 afresh. The form warns of this before you save, and changing back restores them all. The warning, and
 the words "held" and "broke", are only tested.
 
-**Points left over after a corrected match ends are kept for review.** It's proved that a correction
-loses or alters no point, gap or retirement but its own, that each is either in the match or left over,
-and that it's left over just if the match was won before it. So discarding leftovers removes no point
-that was played. Under Stet's experimental model of pages, it's also proved that "Discard leftovers"
-and deleting a match, which includes resetting a changed sample, happen only after a yes. That they
-remove just what was asked about, and that nothing else writes over a saved match, is only tested.
+**Points left over after a corrected match ends are kept for review.** These are proved:
+
+- A correction loses or alters no point, gap or retirement but its own.
+- Each of those is either in the match or left over, and is left over just if the match was won before
+  it. So discarding leftovers removes no point that was played.
+- Discarding leftovers, deleting a match and resetting a changed sample happen only after a yes. This
+  proof rests on Stet's experimental model of pages.
+
+That those three remove just what was asked about, and that nothing else writes over a saved match, is
+only tested.
 
 **The report lists no point twice** among the biggest, or among the turning points. That's proved, and
 so are these:
@@ -173,8 +187,9 @@ so are these:
   and no point did so by more than the largest of them. The choice of the others is only tested.
 - The break chances are just the points on which the receiver could have won an ordinary game.
 
-These proofs rank whatever stakes and swings they're given, which are rounded to a billionth of the
-match's largest stake. Those, the chances, the calls and the other figures are only tested.
+These proofs take each point's stake, and how far it moved the chance, as given. Working those out is
+only tested, as are the chances, the calls and the other figures. Points whose stakes differ by less
+than a billionth of the match's largest may rank as equal.
 
 **Matches saved before there were gaps or retirements open as they were.** That's only tested. A tab
 that still has the page from before retirements can't read a match that has one, and says so. The page
@@ -231,6 +246,9 @@ site/src/rules has the rules, with no vars or views. matches.stet has what's sav
 screens, and page_tests/ drives them. The files whose names end in laws.stet are only there to be
 proved. saved/ records the layout of a saved match, and proofs/ keeps the proofs that were slow to
 find. Some tests need Chromium, and the script in test/ needs Python 3 as well.
+
+laws.stet takes its terms, such as "is a tiebreak", from rulebook.stet. That has its own numbers and
+calls none of the scorer's logic, so a new format has to be written in both.
 
 The page uses Stet's look, icons, dialogs, tabs, menus, toasts, tooltips, shortcuts and data table.
 It leaves these parts:
