@@ -9,12 +9,6 @@ It's written in Stet, whose pages are experimental, and has been tried only in C
     stet prove          # proves its claims
     stet release        # writes the site to site/dist
 
-## Questions for the owner
-
-- **If a correction finishes the match before its retirement, who has won?** Whoever won on the court,
-  even if that's the player who retired. The retirement is left over, as a point would be, and counts
-  again if the match is reopened. Both are previewed.
-
 ## Using it
 
 Name the players, and choose the first server and a format. Or open the sample match.
@@ -225,10 +219,15 @@ has been tried on a phone, including the real voice and keeping the screen awake
 - Undo brings back a gap's fault, but removing the gap doesn't. A gap that's added before an earlier
   point leaves a standing fault alone. Undo keeps a first server that was chosen in the form.
 - A leftover gap can be removed or discarded, but not changed, since no score fits after the match.
+- A gap that's changed to skip nothing stays a gap until it's removed.
+- A match tiebreak that ended unseen has no points, and reads 1–0.
 - The log puts a gap in the game where it began. The report says that play wasn't seen only if a gap
   counts.
 - The log puts a retirement last in the game where play stopped, which is at the top. To change who
   retired, take it back and record it again. A leftover one is removed in the log, since Undo is off.
+- If a correction finishes the match before its retirement, the result on court stands, even if the
+  player who retired is then the winner. The retirement is left over, and counts again if the match
+  reopens. Both are previewed.
 - A retirement before any point of a match that's just one tiebreak reads "[0–0] ret."
 - The court picture follows a gap, but has to guess the length of a tiebreak that ended unseen, so it
   may need flipping.
