@@ -1,0 +1,88 @@
+import test_tabs { BrowserTab, css, open_tab }
+import ./driver { start_match, tap, texts }
+
+with test_tabs
+
+const slider = "Mia’s serve strength"
+
+fn sample_report(width: Int = 390, height: Int = 844) -> BrowserTab {
+  tab = open_tab("/")
+  tab.resize(width, height)
+  tab.click("Explore this sample match")
+  tab
+}
+
+// Scrolls until Mia's slider is this far down the screen, or as near as the page allows.
+fn scroll_slider_to(tab: BrowserTab, top: F64) {
+  tab.hover(slider)
+  tab.scroll_by(slider, 0.0, tab.bounding_box(slider).y - top)
+}
+
+// How far along Mia's slider its knob is at this strength. The knob is 16 pixels wide.
+fn knob_at(tab: BrowserTab, strength: Int) -> F64 {
+  8.0 + (tab.bounding_box(slider).width - 16.0) * F64(strength - 20) / 70.0
+}
+
+// Returns how far the page moved.
+fn swipe_slider(tab: BrowserTab, from: Int, down: F64) -> F64 {
+  scroll_slider_to(tab, 410.0)
+  (across, top) = (knob_at(tab, from), tab.bounding_box(slider).y)
+  tab.finger_down(slider, across, 12.0)
+  tab.finger_move(slider, across, 12.0 + down)
+  tab.finger_up()
+  tab.bounding_box(slider).y - top
+}
+
+test "a swipe down from a slider scrolls, and leaves the strengths and the chance alone" {
+  set_time_limit(120s)
+  tab = start_match()
+  tab.resize(390, 844)
+  tap(tab, "ppppo")
+  for from in [88, 55] {
+    expect swipe_slider(tab, from, 100.0) > 50.0
+    expect tab.value(slider) == "55"
+    for _ in 0..2 {
+      expect texts(tab, ".strength b, .chances b") == ["53%", "47%", "55%", "55%"]
+      tab.reload()
+    }
+  }
+}
+
+test "a swipe up from a slider leaves the report as it was" {
+  set_time_limit(120s)
+  tab = sample_report()
+  turns = texts(tab, ".turns li")
+  for from in [88, 55] {
+    moved = swipe_slider(tab, from, -150.0)
+    expect tab.has_text(css(".story header"), "came back from a chance of 6%")
+    expect texts(tab, ".turns li") == turns and turns.size == 5 and moved < -50.0
+  }
+}
+
+test "a sideways drag, a tap, the mouse and the arrow keys each set a strength" {
+  set_time_limit(120s)
+  tab = start_match()
+  tab.resize(390, 844)
+  scroll_slider_to(tab, 410.0)
+  tab.finger_down(slider, knob_at(tab, 55), 12.0)
+  tab.finger_move(slider, knob_at(tab, 40), 20.0)
+  expect texts(tab, ".strength b") == ["40%", "55%"]
+  tab.finger_up()
+  expect texts(tab, ".strength b") == ["40%", "55%"]
+
+  tab.finger_down(slider, knob_at(tab, 70), 12.0)
+  tab.finger_up()
+  expect texts(tab, ".strength b") == ["70%", "55%"] and tab.value(slider) == "70"
+
+  // Neither of these is held up by a swipe that came before it.
+  _ = swipe_slider(tab, 70, 40.0)
+  tab.press_in(slider, "right")
+  expect texts(tab, ".strength b") == ["71%", "55%"]
+  _ = swipe_slider(tab, 71, 40.0)
+  tab.point_at(slider, knob_at(tab, 71), 12.0)
+  tab.pointer_down()
+  tab.point_at(slider, knob_at(tab, 30), 12.0)
+  tab.pointer_up()
+  tab.reload()
+  expect texts(tab, ".strength b") == ["30%", "55%"]
+}
