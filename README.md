@@ -27,6 +27,9 @@ The chances assume that each server wins a fixed share of points, which two slid
 points* are the ten with most at stake, or a fifth of a short match. The *turning points* are the five
 that moved the chance furthest, with at most one from each game, or each spell at one end in a tiebreak.
 
+A slider is set by a sideways drag, a tap, the mouse or the arrow keys. A swipe that scrolls changes
+nothing, wherever it begins, and nor does a touch that stops the page gliding.
+
 ## Gaps
 
 While a match is unfinished, "Set the score" takes each set's games and the points of the game in
@@ -184,6 +187,9 @@ so are these:
 These proofs take each point's stake, and how far it moved the chance, as given. Working those out is
 only tested, as are the chances, the calls and the other figures. Points whose stakes differ by less
 than a billionth of the match's largest may rank as equal.
+
+**Scrolling never changes a match.** That's only tested, by swipes from each control on the three tabs,
+with Chromium's emulated touch. The touch that stops a glide was only tried by hand.
 
 **Matches saved before there were gaps or retirements open as they were.** That's only tested. A tab
 that still has the page from before retirements can't read a match that has one, and says so. The page

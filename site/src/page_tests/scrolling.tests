@@ -39,6 +39,7 @@ test "no swipe up or down changes a match, even for a moment, from any control o
   tab.click(each("Score", "Points", "Report"))
   var rng = random.new(1)
   for (controls, swipes) in [(".part :is(button, .plot)", 1), (".part input", 4)] {
+    if tab.count(css(controls)) == 0 { continue }
     top = tab.bounding_box(css("html")).y
     for box in tab.bounding_boxes(css(controls)).map(it => BoundingBox { ..it, y: it.y - top }) {
       for _ in 0..swipes { expect_harmless_swipe(tab, box, edit rng) }

@@ -86,3 +86,26 @@ test "a sideways drag, a tap, the mouse and the arrow keys each set a strength" 
   tab.reload()
   expect texts(tab, ".strength b") == ["30%", "55%"]
 }
+
+test "a drag that the browser takes over is put back" {
+  set_time_limit(120s)
+  tab = sample_report()
+  tab.finger_down(slider, knob_at(tab, 55), 12.0)
+  tab.finger_move(slider, knob_at(tab, 70), 12.0)
+  expect texts(tab, ".strength b") == ["70%", "55%"]
+  tab.cancel_touch()
+  expect texts(tab, ".strength b") == ["55%", "55%"] and tab.value(slider) == "55"
+}
+
+test "a second finger that lands on a slider while the page is scrolling sets nothing" {
+  set_time_limit(120s)
+  tab = sample_report()
+  scroll_slider_to(tab, 410.0)
+  name = css(".strength.side-opponent span")
+  tab.finger_down(name, 10.0, 10.0)
+  tab.finger_move(name, 10.0, 60.0)
+  tab.finger_down(slider, knob_at(tab, 88), 12.0, finger: 2)
+  if each(false, true) { tab.finger_move(slider, knob_at(tab, 30), 12.0, finger: 2) }
+  for finger in [2, 1] { tab.finger_up(finger: finger) }
+  expect texts(tab, ".strength b") == ["55%", "55%"] and tab.value(slider) == "55"
+}

@@ -8,5 +8,4 @@
 .next-point { font-size: 0.9rem; }
 
 .strength { display: grid; grid-template-columns: 5rem minmax(0, 1fr) 2.5rem; align-items: center; gap: 0.6rem; }
-.strength input { width: 100%; }
 .strength b { text-align: right; }

@@ -3,6 +3,7 @@ import ../rules/odds { Odds, Strength }
 import ../rules/side { Names, Pair, Side }
 import ../rules/standing { Standing }
 import ../rules/weights { as_percent, certain, chance_at, chance_for, percent_text }
+import ./strength_slider { StrengthSlider }
 
 pub view Chances(standing: Standing, odds: Odds, names: Names) {
   score = standing.score
@@ -44,13 +45,10 @@ pub view Strengths(strengths: Pair<Strength>, names: Names) {
     for side in Side.all {
       <div class="strength side-{side.name}">
         <span class="one-line">{names.get(side)}</span>
-        <input
-          type="range"
-          aria-label="{names.get(side)}’s serve strength"
-          min="20"
-          max="90"
-          value={strengths.get(side)}
-          on.input={matches.change_open(it => it.strengths.set(side, value))}
+        <StrengthSlider
+          label="{names.get(side)}’s serve strength"
+          strength={strengths.get(side)}
+          on.set={matches.change_open(it => it.strengths.set(side, value))}
         />
         <b>"{strengths.get(side)}%"</b>
       </div>
