@@ -17,6 +17,19 @@ from support.server import serving
 READING = (pathlib.Path(__file__).parent / "support/reading.js").read_text()
 HEBREW, ARABIC = "נועה", "نور"
 
+# Each name as it's typed, and as it should stand on the screen from left to right.
+SEEN = {
+    HEBREW: HEBREW[::-1],
+    ARABIC: ARABIC[::-1],
+    f"{HEBREW} 2": f"2 {HEBREW[::-1]}",
+    f"Noa {ARABIC}": f"Noa {ARABIC[::-1]}",
+    f"{ARABIC}!": f"!{ARABIC[::-1]}",
+    # A pasted name can bring invisible marks, which may open what they never close, or the reverse.
+    "\u202eadA": "Ada",
+    f"\u2069{HEBREW}": HEBREW[::-1],
+    f"{ARABIC}\u2067": ARABIC[::-1],
+}
+
 
 def start_match(tab, player, opponent):
     tab.visit(home)
@@ -87,6 +100,82 @@ def two_right_to_left_names(tab):
     expect_reading(tab, ".story h2", f"{player} beat {opponent} 6–0 6–0")
 
 
+def tour(tab, player, opponent):
+    """Returns all that's read on the way through every screen and dialog that has a name in it."""
+    lines = []
+
+    def look(selector):
+        tab.wait_for(f"document.querySelector({json.dumps(selector)}) != null")
+        lines.extend(json.loads(tab.evaluate("JSON.stringify(read(document.body))")))
+
+    def look_and_cancel(selector, cancel="Cancel"):
+        look(selector)
+        press(tab, cancel)
+
+    start_match(tab, player, opponent)
+    for letters in ["", "pppp", "oooo" * 2, "pppooop"]:
+        tap(tab, letters)
+        look(".call")
+    press(tab, "Set the score")
+    for pick in ["Set 1 games, [^:]*: 6", "Tiebreak points, [^:]*: 2"]:
+        radios = f"[...document.querySelectorAll('input')].filter(it => /{pick}/.test(it.ariaLabel))"
+        for side in range(2):
+            tab.wait_for(f"{radios}[{side}].click(), true")
+    look(".score-form")
+    press(tab, "Save")
+    for letters in ["o", "oooo", "pppp"]:
+        tap(tab, letters)
+        look(".call")
+    press(tab, "Undo")
+    look_and_cancel(".preview", "Keep as it is")
+    press(tab, "More", "Change names or format")
+    look_and_cancel("dialog form")
+    press(tab, "More", "A player retired")
+    look_and_cancel(".players")
+    retire_opponent(tab)
+    look(".minor .primary")
+    press(tab, "Undo")
+    look_and_cancel(".preview", "Keep as it is")
+
+    press(tab, "Points")
+    for chip in [".gap-chip", ".retirement-chip"]:
+        tab.click(chip)
+        look_and_cancel("dialog[open]")
+    tab.click("#point-4")
+    tab.click(".pick.side-opponent")
+    look("dialog form")
+    press(tab, "Save")
+    look_and_cancel(".preview", "Keep as it is")
+
+    press(tab, "Report")
+    look(".story")
+    tab.evaluate("document.querySelector('.chart input').focus()")
+    tab.call("Input.dispatchKeyEvent", type="rawKeyDown", key="ArrowRight", windowsVirtualKeyCode=39)
+    look("figcaption b")
+    copy_summary(tab)
+    lines.extend(json.loads(tab.evaluate("readClipboard().then(JSON.stringify)")))
+
+    # The toast goes by the clock, so it's left behind here.
+    tab.visit(home)
+    tab.click(".saved button")
+    tab.evaluate(READING)
+    look("dialog.confirm")
+    press(tab, "Delete")
+    tab.wait_for("document.querySelector('.saved') == null")
+    return lines
+
+
+def everything_reads_as_with_latin_names(tab):
+    latin = tour(tab, "Ann", "Bea")
+    typed = list(SEEN)
+    for player, opponent in [*zip(typed, typed[1:] + typed[:1]), ("Ann", ARABIC), (HEBREW, "Bea")]:
+        for line, found in zip(latin, tour(tab, player, opponent), strict=True):
+            wanted = line.replace("Ann", SEEN.get(player, player))
+            wanted = wanted.replace("Bea", SEEN.get(opponent, opponent))
+            if found != wanted:
+                sys.exit(f"With {player!r} and {opponent!r}, the page reads\n{found}\nand not\n{wanted}")
+
+
 signal.signal(signal.SIGALRM, lambda *_: sys.exit("The test ran out of time."))
 signal.alarm(300)
 with tempfile.TemporaryDirectory(ignore_cleanup_errors=True) as profile:
@@ -94,6 +183,7 @@ with tempfile.TemporaryDirectory(ignore_cleanup_errors=True) as profile:
         tab.call("Browser.grantPermissions", permissions=["clipboardReadWrite", "clipboardSanitizedWrite"])
         tab.visit(home)
         tab.call("Emulation.setFocusEmulationEnabled", enabled=True)
+        everything_reads_as_with_latin_names(tab)
         for name in [HEBREW, ARABIC]:
             a_right_to_left_opponent(tab, name)
         two_right_to_left_names(tab)
