@@ -5,7 +5,7 @@ on which the match turned. It's a web page with no server, and matches are saved
 It's written in Stet, whose pages are experimental, and has been tried only in Chromium.
 
     stet run --watch    # serves it, and prints its address
-    stet test           # checks the code and runs its tests, and with --scripts the offline one
+    stet test           # checks the code and runs its tests, and with --scripts those in test/
     stet prove          # proves its claims
     stet release        # writes the site to site/dist
 
@@ -191,6 +191,10 @@ than a billionth of the match's largest may rank as equal.
 **Scrolling never changes a match.** That's only tested, by swipes from each control on the three tabs,
 with Chromium's emulated touch. The touch that stops a glide was only tried by hand.
 
+**A score reads the same way round on the screen, whatever the names.** That's only tested.
+test/names.py measures where Chromium puts each letter, on every screen and in the copied summary, and
+compares that with Latin names. It doesn't try the browser's own title bar, or paste into another app.
+
 **Matches saved before there were gaps or retirements open as they were.** That's only tested. A tab
 that still has the page from before retirements can't read a match that has one, and says so. The page
 from before gaps can't read any match that this one has saved.
@@ -213,6 +217,8 @@ has been tried on a phone, including the real voice and keeping the screen awake
 - There's no export. Matches are only in this browser, and go if it clears its data.
 - New names are saved at once, even if the format and first server that came with them are declined.
   The whole form is refused if another tab has changed the names or the scorecard since it was opened.
+- A name with right-to-left letters is shown and copied between two invisible Unicode marks, which keep
+  the words and figures around it in order. It's saved as typed, and a Latin name gets no marks.
 - An ordinary game in the log has the server's points first, as they're called. A tiebreak has your
   player's first.
 - A new format never rereads a gap's 30–15 as a tiebreak's 2–1. The gap is struck out, and can be
@@ -250,7 +256,7 @@ has been tried on a phone, including the real voice and keeping the screen awake
 site/src/rules has the rules, with no vars or views. matches.stet has what's saved, views/ has the
 screens, and page_tests/ drives them. The files whose names end in laws.stet are only there to be
 proved. saved/ records the layout of a saved match, and proofs/ keeps the proofs that were slow to
-find. Some tests need Chromium, and the script in test/ needs Python 3 as well.
+find. Some tests need Chromium, and the scripts in test/ need Python 3 as well.
 
 laws.stet takes its terms, such as "is a tiebreak", from rulebook.stet. That has its own numbers and
 calls none of the scorer's logic, so a new format has to be written in both.

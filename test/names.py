@@ -31,10 +31,17 @@ SEEN = {
 }
 
 
-def start_match(tab, player, opponent):
+def load_afresh(tab):
+    # The page objects to being left until its points are on disk.
+    tab.wait_for("dispatchEvent(new Event('beforeunload', { cancelable: true }))")
     tab.visit(home)
+    tab.wait_for("typeof read", "undefined")
     tab.expect_text(".start", "Start scoring")
     tab.evaluate(READING)
+
+
+def start_match(tab, player, opponent):
+    load_afresh(tab)
     for side, name in [("Player", player), ("Opponent", opponent)]:
         tab.evaluate(f"document.querySelector('[placeholder={side}]').focus()")
         tab.call("Input.insertText", text=name)
@@ -156,9 +163,8 @@ def tour(tab, player, opponent):
     lines.extend(json.loads(tab.evaluate("readClipboard().then(JSON.stringify)")))
 
     # The toast goes by the clock, so it's left behind here.
-    tab.visit(home)
+    load_afresh(tab)
     tab.click(".saved button")
-    tab.evaluate(READING)
     look("dialog.confirm")
     press(tab, "Delete")
     tab.wait_for("document.querySelector('.saved') == null")

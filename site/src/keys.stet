@@ -6,8 +6,12 @@ pub type KeyAction = award(Side) | fault | undo
 
 pub fn commands(names: Names) -> List<Command<KeyAction>> {
   [
-    Command { id: KeyAction.award(:player), label: "Point for {names.player}", keys: "1" },
-    Command { id: KeyAction.award(:opponent), label: "Point for {names.opponent}", keys: "2" },
+    Command { id: KeyAction.award(:player), label: "Point for {names.get(:player)}", keys: "1" },
+    Command {
+      id: KeyAction.award(:opponent),
+      label: "Point for {names.get(:opponent)}",
+      keys: "2",
+    },
     Command { id: KeyAction.fault, label: "Note a fault", keys: "f" },
     Command { id: KeyAction.undo, label: "Take it back", keys: "u" },
   ]

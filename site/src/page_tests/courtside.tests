@@ -1,6 +1,6 @@
 import test_tabs { css }
 import ../voice { Voice }
-import ./driver { board, start_match, tap }
+import ./driver { board, saved_file, start_match, tap }
 
 data SilentVoice {}
 
@@ -63,4 +63,21 @@ test "with the longest names, only a name is ever cut from an instruction" with 
     tab.press("{key}")
     expect not tab.overflows_horizontally(css(".umpire, .instructions :not(.name)"))
   }
+}
+
+test "a right-to-left name is saved, edited, spoken and labeled as it was typed"
+    with test_tabs, Voice = SilentVoice {} {
+  name = "נועה כהן"
+  tab = test_tabs.open_tab("/")
+  tab.type("Their opponent", name)
+  tab.click("Start scoring")
+  for _ in 0..4 { tab.click("Point to {name}") }
+  expect tab.texts(css(".court text")) == ["P", "נ"] and tab.count(css(".point .long")) == 0
+  for label in ["Call the score aloud", "More", "Change names or format"] { tab.click(label) }
+  expect Voice.say.calls.map(call => call.args.words)
+    == ["Game {name}. 1 0 {name}. Change ends. {name} to serve"]
+  expect tab.value("Their opponent") == name
+  tab.click("Save")
+  saved = tab.stored_file(saved_file(tab)) else panic("nothing is saved")
+  expect saved.text().starts_with(`{"names":{"player":"Player","opponent":"` + name + `"},`)
 }

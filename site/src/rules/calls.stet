@@ -1,4 +1,5 @@
 // The score in the words that an umpire would use.
+import ./direction { unmarked }
 import ./score { Prize, Score }
 import ./scoreline { Scoreline }
 import ./side { Names, Side, Tally }
@@ -137,7 +138,7 @@ pub fn instructions(timeline: Timeline, names: Names) -> List<Instruction> {
 // A voice would read the dash in a score as "to" or "minus".
 pub fn spoken(timeline: Timeline, names: Names) -> Text {
   instructed = instructions(timeline, names).map(it => it.text())
-  ([call(timeline, names)] + instructed).join(". ").replace("–", " ")
+  unmarked(([call(timeline, names)] + instructed).join(". ")).replace("–", " ")
 }
 
 // What the next point would win for this side, if it's anything special.

@@ -4,10 +4,10 @@ import ./format { Format }
 import ./point { Point }
 import ./score { Score }
 import ./scoreline { Scoreline }
-import ./side { Names, Pair, Side, Tally }
+import ./side { Names, Side, Tally }
 import ./timeline { Setup, Timeline, replay }
 
-pub const names: Names = Pair { player: "Mia", opponent: "Zoe" }
+pub const names = Names("Mia", "Zoe")
 
 pub fn sides(letters: Str) -> List<Side> {
   letters.bytes.filter(c => c != ' ').map(c => if c == 'p' { Side.player } else { Side.opponent })

@@ -2,7 +2,7 @@
 import ./entry { Entry }
 import ./point { Point }
 import ./scorecard { Scorecard }
-import ./side { Pair }
+import ./side { Names }
 import ./tennis_match { Match }
 import ./timeline { Setup }
 
@@ -38,7 +38,7 @@ fn read_points() -> List<Point> {
 
 pub fn sample_match(started: Moment) -> Match {
   Match {
-    names: Pair { player: "Mia", opponent: "Zoe" },
+    names: Names("Mia", "Zoe"),
     started,
     card: Scorecard(Setup {}, entries: read_points().map(point => Entry.point(point))),
   }

@@ -1,4 +1,5 @@
 import json { Json }
+import ./direction { isolated }
 
 // The player is the one whom the scorer came to watch, and the report is told from their side.
 pub type Side = player | opponent
@@ -21,7 +22,19 @@ pub fn Pair.set(edit self, side: Side, take value: T) {
   if side == :player { @player = value } else { @opponent = value }
 }
 
-pub type Names = Pair<Text>
+// The fields are private, so that a name gets into a sentence as it was typed only by asking for
+// that.
+pub type Names { player: Text, opponent: Text }
+pub Names is Json
+
+pub fn Names.new(player: Str, opponent: Str) -> Names { Names { player, opponent } }
+
+// The name to show, which leaves the words and figures around it in their order.
+pub fn Names.get(self, side: Side) -> Text { isolated(@as_typed(side)) }
+
+pub fn Names.as_typed(self, side: Side) -> Str {
+  if side == :player { @player } else { @opponent }
+}
 
 pub type Count = Int where it >= 0
 

@@ -8,7 +8,7 @@ import ./weights { Weighed, certain, chance_at, chance_for, percent_text, turnin
 
 pub fn headline(timeline: Timeline, names: Names) -> Text {
   winner = timeline.winner()
-    else return "{names.player} v {names.opponent}, {sets_so_far(timeline, :player)} so far"
+    else return "{names.get(:player)} v {names.get(:opponent)}, {sets_so_far(timeline, :player)} so far"
 
   score = timeline.score
   is_within_a_set = timeline.sets.is_empty() or score.games.total() > 0 or score.points.total() > 0

@@ -26,7 +26,7 @@ pub view Chances(standing: Standing, odds: Odds, names: Names) {
   </div>
   if not standing.is_over() {
     <p class="next-point">
-      "The next point takes {names.player} to "
+      "The next point takes {names.get(:player)} to "
       <b>{percent_text(chance_at(odds, score.after(:player)))}</b>
       " if it’s won, and "
       <b>{percent_text(chance_at(odds, score.after(:opponent)))}</b>
@@ -46,7 +46,7 @@ pub view Strengths(strengths: Pair<Strength>, names: Names) {
       <div class="strength side-{side.name}">
         <span class="one-line">{names.get(side)}</span>
         <StrengthSlider
-          label="{names.get(side)}’s serve strength"
+          label="{names.as_typed(side)}’s serve strength"
           strength={strengths.get(side)}
           on.set={matches.change_open(it => it.strengths.set(side, value))}
         />

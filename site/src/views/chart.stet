@@ -93,7 +93,7 @@ pub view Chart(points: [Weighed], gaps: [Size], numbered: [Weighed], names: Name
         "{names.get(point.play.point.winner)} won it: {swing_text(point)}, "
         "with {percent_text(point.stake)} at stake."
       } else {
-        "The line is {names.player}’s chance of winning. Tap a bar to see how much its point mattered."
+        "The line is {names.get(:player)}’s chance of winning. Tap a bar to see how much its point mattered."
         if not gaps.is_empty() { " The line breaks where play wasn’t seen." }
       }
     </figcaption>

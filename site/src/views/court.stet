@@ -19,7 +19,7 @@ pub view Court(current: Match, timeline: Timeline) {
     <svg
       viewBox="-50 -19 100 38"
       role="img"
-      aria-label="{names.get(on_left)} is on the left, and {names.get(on_left.other())} is on the right"
+      aria-label="{names.as_typed(on_left)} is on the left, and {names.as_typed(on_left.other())} is on the right"
     >
       <rect class="surface" x="-39" y="-18" width="78" height="36"/>
       if not score.is_deciding_point() {
@@ -41,7 +41,7 @@ pub view Court(current: Match, timeline: Timeline) {
         (across, down) = corner(side == on_left, is_deuce_court)
         <g class="figure side-{side.name}" style.translate="{across * 42.0}px {down * 7.0}px">
           <circle r="4.6"/>
-          <text>{initial(names.get(side))}</text>
+          <text>{initial(names.as_typed(side))}</text>
           if score.server() == side { <circle class="ball" cx={across * -4.0} cy="-4" r="1.8"/> }
         </g>
       }

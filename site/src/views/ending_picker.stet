@@ -1,3 +1,4 @@
+import ../rules/direction { unmarked }
 import ../rules/point { Ending }
 
 // Pressing the chosen ending again clears it. A bare "Error" would read as the winner's own.
@@ -6,7 +7,7 @@ pub view EndingPicker(chosen: Ending?, choices: [Ending], loser: Str, on.pick: E
     for ending in choices {
       <button
         type="button"
-        aria-label={if ending == :error { "{loser}’s error" } else { ending.label }}
+        aria-label={if ending == :error { "{unmarked(loser)}’s error" } else { ending.label }}
         aria-pressed={chosen == ending}
         on.click={on.pick(if chosen == ending { none } else { ending })}
       >

@@ -15,7 +15,7 @@ action copy_summary(summary: Text) {
 }
 
 pub view MatchHeader(current: Match, summary: Str, can_retire: Bool, on.settings, on.retire) {
-  title = "{current.names.player} v {current.names.opponent}"
+  title = "{current.names.get(:player)} v {current.names.get(:opponent)}"
 
   <title>"{title} · Tennis Point by Point"</title>
   <header>

@@ -2,6 +2,7 @@ import icons { Icon }
 import locale
 import widgets/dialog
 import ../matches
+import ../rules/direction { unmarked }
 import ../rules/story
 import ../rules/tennis_match { Match }
 
@@ -43,7 +44,7 @@ view MatchRow(id: Str, saved: Match) {
       <small>"{day} · {saved.card.setup.format.label()}"</small>
     </a>
     if tab == :score { <span class="badge success">"In play"</span> }
-    <button class="ghost icon" aria-label="Delete {@headline}" on.click={ask_to_delete()}>
+    <button class="ghost icon" aria-label="Delete {unmarked(@headline)}" on.click={ask_to_delete()}>
       <Icon name={icons.trash_2}/>
     </button>
   </li>

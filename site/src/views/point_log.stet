@@ -22,7 +22,7 @@ pub view PointLog(card: Scorecard, timeline: Timeline, names: Names, on.open: Si
     } else {
       <p class="muted">
         "Tap a point to correct it. Each shows who won it and the score that followed, with the "
-        "server’s first. In a tiebreak, {names.player}’s is always first. The latest game is at the top."
+        "server’s first. In a tiebreak, {names.get(:player)}’s is always first. The latest game is at the top."
       </p>
     }
     for set_number in reverse 1..=@sets_begun {
@@ -133,10 +133,10 @@ view GapChip(gap: Gap, names: Names, is_struck_out: Bool = false, on.open) {
   <button class="plain gap-chip" on.click={on.open()}>
     if is_struck_out {
       <del>"Gap to {score}"</del>
-      <small>" Struck out, since it doesn’t fit. {names.player}’s score is first."</small>
+      <small>" Struck out, since it doesn’t fit. {names.get(:player)}’s score is first."</small>
     } else {
       <strong>"Gap to {score}"</strong>
-      <small>" Not seen. {names.player}’s score is first."</small>
+      <small>" Not seen. {names.get(:player)}’s score is first."</small>
     }
   </button>
 }

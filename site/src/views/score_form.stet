@@ -1,6 +1,7 @@
 // The form in which a score is stated. Each figure takes one tap, so a phone needs no keyboard.
 import widgets/dialog
 import ../rules/calls
+import ../rules/direction { unmarked }
 import ../rules/draft { Draft, refusal }
 import ../rules/scoreline { Scoreline }
 import ../rules/side { Names, Side, Tally }
@@ -112,7 +113,7 @@ view Counts(label: Str, most: Int, is_game: Bool = false, names: Names, edit tal
           for count in 0..=max(most, @tally.get(side)) {
             figure = if is_game { calls.stated_figure(count) } else { "{count}" }
             <Choice
-              group="{label}, {names.get(side)}"
+              group="{label}, {names.as_typed(side)}"
               text={figure}
               is_chosen={@tally.get(side) == count}
               on.choose={@tally.set(side, count)}
@@ -152,7 +153,7 @@ view Choice(group: Str, text: Str, is_chosen: Bool, on.choose) {
     <input
       type="radio"
       name="score-{group}"
-      aria-label="{group}: {text}"
+      aria-label="{group}: {unmarked(text)}"
       checked={is_chosen}
       on.change={on.choose()}
     />

@@ -31,11 +31,7 @@ pub view Scoring(
     if not timeline.is_over() {
       <div class="pair">
         for side in Side.all {
-          <PointButton
-            side={side}
-            name={names.get(side)}
-            stake={calls.stake(timeline.score, side)}
-          />
+          <PointButton side={side} names={names} stake={calls.stake(timeline.score, side)}/>
         }
       </div>
     }
@@ -102,13 +98,13 @@ view Call(timeline: Timeline, names: Names, is_second_serve: Bool) {
   </div>
 }
 
-view PointButton(side: Side, name: Str, stake: Str?) {
+view PointButton(side: Side, names: Names, stake: Str?) {
   <button
     class="point side-{side.name}"
-    aria-label="Point to {name}"
+    aria-label="Point to {names.as_typed(side)}"
     on.click={matches.change_open(it => it.card.award(side))}
   >
     <small class.stake={stake is not none}>{stake else "Point to"}</small>
-    <strong class.long={name.char_count() > 8}>{name}</strong>
+    <strong class.long={names.as_typed(side).char_count() > 8}>{names.get(side)}</strong>
   </button>
 }

@@ -3,7 +3,7 @@ import ../rules/format { FinalSet, Format, Preset, SetKind }
 import ../rules/side { Names, Pair, Side }
 import ../rules/timeline { Setup }
 
-pub data Choices { names: Names = Pair { player: "", opponent: "" }, setup: Setup = Setup {} }
+pub data Choices { names: Names = Names("", ""), setup: Setup = Setup {} }
 
 table set_label(kind: SetKind) -> Str {
   :standard => "6 games, tiebreak at 6–6"
@@ -31,14 +31,15 @@ pub view SetupForm(
   on.choose: Choices,
   children: view(),
 ) {
-  var typed = initial.names
-  var setup = initial.setup
-  live names: Names = Pair {
-    player: name_or(@typed.player, "Player"),
-    opponent: name_or(@typed.opponent, "Opponent"),
+  var typed = Pair {
+    player: Text(initial.names.as_typed(:player)),
+    opponent: Text(initial.names.as_typed(:opponent)),
   }
 
-  live names_clash = unicode.name_key(@names.player) == unicode.name_key(@names.opponent)
+  var setup = initial.setup
+  live names = Names(name_or(@typed.player, "Player"), name_or(@typed.opponent, "Opponent"))
+  live names_clash =
+    unicode.name_key(@names.as_typed(:player)) == unicode.name_key(@names.as_typed(:opponent))
 
   <form on.submit={if not @names_clash { on.choose(Choices { names: @names, setup: @setup }) }}>
     <div class="names">

@@ -6,11 +6,7 @@ import ../rules/odds { Strength }
 // A finger that has moved this many pixels sideways, and less far up or down, is dragging.
 const least_drag = 6.0
 
-type Finger =
-  | lifted
-  | landed(x: F64, y: F64)
-  | dragging(from: Strength)
-  | scrolling
+type Finger = lifted | landed(x: F64, y: F64) | dragging(from: Strength) | scrolling
 
 pub view StrengthSlider(label: Str, strength: Strength, on.set: Strength) {
   var input: HTMLInputElement? = none
