@@ -174,3 +174,22 @@ test "nothing that's pressed at random breaks a match with gaps" {
 
   expect tab.run_random_steps(40) succeeds
 }
+
+test "a gap that's added with new games leaves its game's points behind" {
+  tab = start_match()
+  tap(tab, "ppppp")
+  for target in ["Points", css("#point-4"), "Add a gap before it", "Set 1 games, Mia: 1", "Save"] {
+    tab.click(target)
+  }
+
+  for label in ["Apply correction", "Score"] { tab.click(label) }
+  expect board(tab) == "1 30 / 0 0*"
+}
+
+test "a gap whose games are changed keeps its points" {
+  tab = start_match()
+  set_score(tab, "2-1, 30-15")
+  for target in ["Points", css(".gap-chip"), "Set 1 games, Mia: 3", "Save"] { tab.click(target) }
+  for label in ["Apply correction", "Score"] { tab.click(label) }
+  expect board(tab) == "3 30* / 1 15"
+}

@@ -120,3 +120,31 @@ test "keys score nothing behind the form" {
   for key in ["1", "2", "f", "escape"] { tab.press(key) }
   expect board(tab) == "0 0* / 0 0" and tab.is_disabled("Undo")
 }
+
+test "new games begin at 0–0, until a point is changed in the form" {
+  (six, five, fifteen) =
+    ("Set 1 games, Mia: 6", "Set 1 games, Mia: 5", "Points in this game, Zoe: 15")
+  (first, second, shown, expected) = each<(Str, Str?, Str, Str)>(
+    (six, none, "6 0 0 0 0 0", "6 0 0* / 0 0 0"),
+    (six, fifteen, "6 0 0 0 0 15", "6 0 0* / 0 0 15"),
+    (fifteen, six, "6 0 0 0 40 15", "6 0 40* / 0 0 15"),
+    (six, five, "5 0 40 0", "5 40 / 0 0*"),
+  )
+  tab = start_match()
+  tap(tab, "p".repeat(23))
+  saved = tab.stored_file(saved_file(tab))
+  tab.click("Set the score")
+  tab.click(first)
+  if second is some(label) { tab.click(label) }
+  expect texts(tab, ".chosen").join(" ") == shown
+  tab.click("Save")
+  expect board(tab) == expected
+  expect (tab.stored_file(saved_file(tab)) == saved) == (second == five)
+}
+
+test "a set's tiebreak isn't carried into the match tiebreak" {
+  tab = start_match(format: "Two sets and a match tiebreak")
+  set_score(tab, "6-4 6-6, tiebreak 3-6")
+  for label in ["Set the score", "Set 2 games, Zoe: 7", "Save"] { tab.click(label) }
+  expect texts(tab, ".scoreboard .points") == ["0", "0"] and tab.is_visible("Tiebreak to 10")
+}
