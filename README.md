@@ -37,6 +37,10 @@ play, or a final score. Saving records a *gap*, which is unseen play that ends a
 
 - A score *fits* if the format allows it and it takes back no finished game or set. The points of the
   game in play may go down. Any other is refused with a reason, and an unchanged one records nothing.
+- Until you change a point in the form, the points are 0–0 whenever the games differ from those it
+  opened with, and otherwise are those it opened with. Once you've changed a point, changing the games no
+  longer resets the points. This covers a tiebreak's points, and adding a gap before an earlier point.
+  Changing an existing gap keeps its points.
 - The form shows who serves. Until a point or a gap is recorded, choosing the other player there sets
   the first server.
 - Saving needs no preview, and clears a standing fault. Changing, removing, adding or undoing a gap is
@@ -110,10 +114,12 @@ finished tiebreak's points can differ. These are proved too:
   fit, changes nothing. Undoing a new gap is previewed, and puts back the record with its fault.
 - No point is invented. The points that are played are just the recorded ones up to the end of the
   match, numbered in order, each at the score that the points and gaps before it give.
+- Changing just the games in the form leaves the points at 0–0, unless it's an existing gap's form.
 
 That the form states the score that was tapped, and that the report uses only recorded points, is only
-tested. So are the reasons for a refusal, the calls, the log, the chart and the court picture. The proof
-of which scores fit trusts the code's own count of sets, so that's also tested by tapping the score in.
+tested. So are the rest of the form's rule for points, the reasons for a refusal, the calls, the log, the
+chart and the court picture. The proof of which scores fit trusts the code's own count of sets, so that's
+also tested by tapping the score in.
 
 **A retirement decides the match, and gives nobody a point, a game or a set.** That's proved, and so
 are these:

@@ -1,6 +1,7 @@
+import random
 import test_tabs { css }
-import ../rules/helpers { names }
-import ../rules/side { Pair, Side }
+import ../rules/helpers { names, tally }
+import ../rules/side { Side }
 import ./driver { board, enter_score, saved_file, set_score, start_match, tap, texts }
 
 with test_tabs
@@ -151,43 +152,36 @@ test "a set's tiebreak isn't carried into the match tiebreak" {
   expect texts(tab, ".scoreboard .points") == ["0", "0"] and tab.is_visible("Tiebreak to 10")
 }
 
-type FewPoints = Int where 0 <= it <= 3
-type FormTap = other_games | opening_games | points(Side, FewPoints)
-
-test "whatever is tapped, the form shows the points that README.md's rule gives" (
-  taps: List<FormTap>,
-  is_tiebreak: Bool,
-) {
+test "whatever is tapped, the form shows the points that README.md's rule gives" {
   set_time_limit(120s)
-  (opening, label, figures) = if is_tiebreak {
-    ("6-4 6-6, tiebreak 2-1", "Tiebreak points", ["0", "1", "2", "3"])
-  } else {
-    ("6-4 2-3, 30-15", "Points in this game", ["0", "15", "30", "40"])
-  }
-
+  (opening, games, label, figures) = each(
+    ("6-4 2-3, 30-15", 3, "Points in this game", ["0", "15", "30", "40"]),
+    ("6-4 6-6, tiebreak 2-1", 6, "Tiebreak points", ["0", "1", "2", "3"]),
+  )
   tab = start_match(format: "Two sets and a match tiebreak")
   set_score(tab, opening)
-  tab.click("Set the score")
-  (games, opened) = (if is_tiebreak { 6 } else { 3 }, Pair { player: 2, opponent: 1 })
-  var points = copy opened, is_changed = false
-  for next in taps + [:other_games] {
-    match next {
-      :other_games => {
-        tab.click("Set 2 games, Zoe: {games + 1}")
-        if not is_changed { points = Pair { player: 0, opponent: 0 } }
-      }
-      :opening_games => {
-        tab.click("Set 2 games, Zoe: {games}")
-        if not is_changed { points = copy opened }
-      }
-      :points(side, count) => {
+  var rng = random.new(1)
+  for _ in 0..20 {
+    tab.click("Set the score")
+    var points = tally(2, 1), is_changed = false
+    for _ in 0..6 {
+      if rng.below(3) > 0 {
+        more = rng.below(2)
+        tab.click("Set 2 games, Zoe: {games + more}")
+        if not is_changed {
+          points = if more == 0 { tally(2, 1) } else { tally(0, 0) }
+        }
+      } else {
+        (side, count) = (Side.all[rng.below(2)], rng.below(4))
         tab.click("{label}, {names.get(side)}: {figures[count]}")
         if count != points.get(side) { is_changed = true }
         points.set(side, count)
       }
+
+      chosen = texts(tab, ".chosen")
+      expect chosen[chosen.size - 2..] == [figures[points.player], figures[points.opponent]]
     }
 
-    chosen = texts(tab, ".chosen")
-    expect chosen[chosen.size - 2..] == [figures[points.player], figures[points.opponent]]
+    tab.click("Cancel")
   }
 }

@@ -9,13 +9,21 @@ const most_sets = 5
 
 // A game's points are kept apart from a tiebreak's, so that picking 6–6 doesn't make 30–15 into
 // 2–1.
-pub data Draft { games: List<Tally>, game_points: Tally, tiebreak_points: Tally }
+pub type Draft {
+  pub games: List<Tally>,
+  game_points: Tally,
+  tiebreak_points: Tally,
+  // The points count only with these games. That's none once someone has stated the points.
+  points_belong_to: List<Tally>?,
+}
 
-pub fn Draft.new(line: Scoreline) -> Draft {
+pub fn Draft.new(line: Scoreline, are_points_stated: Bool = false) -> Draft {
+  games = List.filled_by(most_sets, i => line.sets.get(i) else Tally {})
   Draft {
-    games: List.filled_by(most_sets, i => line.sets.get(i) else Tally {}),
+    games,
     game_points: if line.is_tiebreak { Tally {} } else { line.points },
     tiebreak_points: if line.is_tiebreak { line.points } else { Tally {} },
+    points_belong_to: if are_points_stated { none } else { games },
   }
 }
 
@@ -29,11 +37,26 @@ pub fn Draft.sets_shown(self, format: Format) -> Int {
   if is_new_set { begun.sets.size + 1 } else { begun.sets.size }
 }
 
+fn Draft.has_left_its_points(self) -> Bool { @points_belong_to is some(games) and games != @games }
+
+// The points of the game or tiebreak in play.
+pub fn Draft.points(self, format: Format) -> Tally {
+  if @has_left_its_points() { return Tally {} }
+  if @game_start(format).is_tiebreak() { @tiebreak_points } else { @game_points }
+}
+
+pub fn Draft.set_points(edit self, format: Format, points: Tally) {
+  claim @points(format) == points and @games == old @games
+
+  if @has_left_its_points() { (@game_points, @tiebreak_points) = (Tally {}, Tally {}) }
+  @points_belong_to = none
+  if @game_start(format).is_tiebreak() { @tiebreak_points = points } else { @game_points = points }
+}
+
 pub fn Draft.scoreline(self, format: Format) -> Scoreline {
   (sets, start) = (@games[..@sets_shown(format)], @game_start(format))
   if start.is_over() { return Scoreline(sets) }
-  points = if start.is_tiebreak() { @tiebreak_points } else { @game_points }
-  Scoreline(sets, points: points, is_tiebreak: start.is_tiebreak())
+  Scoreline(sets, points: @points(format), is_tiebreak: start.is_tiebreak())
 }
 
 // Changing just the games never gives anyone a point.

@@ -17,7 +17,7 @@ test "a draft that isn't touched gives back its score, and shows the set in play
 }
 
 test "a game's points aren't carried into a tiebreak or a final score" {
-  var draft = Draft(line_of("6-4 2-1, 30-15"))
+  var draft = Draft(line_of("6-4 2-1, 30-15"), are_points_stated: true)
   draft.games[1] = tally(6, 6)
   expect draft.scoreline(Format {}) == line_of("6-4 6-6")
   draft.games[1] = tally(6, 1)
@@ -37,7 +37,7 @@ test "whatever is tapped in the form is refused, or gives a score that has a cha
 ) {
   set_time_limit(120s)
   odds = Odds(setup.format, Pair { player: 55, opponent: 55 })
-  var rng = random.new(seed), draft = Draft(line_of("0-0"))
+  var rng = random.new(seed), draft = Draft(line_of("0-0"), are_points_stated: true)
   for _ in 0..200 {
     counts = tally(rng.below(10) * rng.below(2), rng.below(10))
     match rng.below(4) {

@@ -26,6 +26,7 @@ pub view GapEditor(
     title="Change the gap"
     before={@before}
     initial={gap.reached}
+    are_points_stated={true}
     names={names}
     on.save={save(value.line)}
     on.close={on.close()}

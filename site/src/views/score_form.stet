@@ -4,25 +4,26 @@ import ../rules/calls
 import ../rules/direction { unmarked }
 import ../rules/draft { Draft, refusal }
 import ../rules/scoreline { Scoreline }
-import ../rules/side { Names, Side, Tally }
+import ../rules/side { Count, Names, Side, Tally }
 import ../rules/standing { Standing }
 import ./setup_form { SidePicker }
 
 pub data Stated { line: Scoreline, swaps_server: Bool }
 
-// `before` is where the unseen play begins, and only a score that fits it can be saved. The
-// children are any further buttons.
+// `before` is where the unseen play begins, and only a score that fits it can be saved. Unless
+// the initial points were stated, new games reset them. The children are any further buttons.
 pub view ScoreForm(
   title: Str,
   before: Standing,
   initial: Scoreline,
   names: Names,
+  are_points_stated: Bool = false,
   can_choose_server: Bool = false,
   on.save: Stated,
   on.close,
   children: view() = view() {},
 ) {
-  var entered = Draft(initial)
+  var entered = Draft(initial, are_points_stated: are_points_stated)
   var chosen_server: Side? = none
   live line = @entered.scoreline(before.score.format)
   live reached = before.skipped_to(@line)?.score
@@ -39,7 +40,7 @@ pub view ScoreForm(
   }
 
   format = before.score.format
-  start = @entered.game_start(format)
+  (start, points) = (@entered.game_start(format), @entered.points(format))
 
   <dialog.Dialog class="score-form" aria-label={title} on.close={on.close()}>
     <form on.submit={save()}>
@@ -52,19 +53,20 @@ pub view ScoreForm(
             label="Set {set + 1} games"
             most={format.set_kind.tiebreak_at + 1}
             names={names}
-            tally={edit @entered.games[set]}
+            tally={@entered.games[set]}
+            on.pick={@entered.games[set] = value}
           />
         }
       }
       if start.is_tiebreak() {
         // A tiebreak can go on for ever, so there's always one more to choose.
-        points = @entered.tiebreak_points
         most = max(start.game_kind().target, max(points.player, points.opponent) + 1)
         <Counts
           label="Tiebreak points"
           most={most}
           names={names}
-          tally={edit @entered.tiebreak_points}
+          tally={points}
+          on.pick={@entered.set_points(format, value)}
         />
       } else if not start.is_over() {
         <Counts
@@ -72,7 +74,8 @@ pub view ScoreForm(
           most={4}
           is_game={true}
           names={names}
-          tally={edit @entered.game_points}
+          tally={points}
+          on.pick={@entered.set_points(format, value)}
         />
       }
       <div class="outcome">
@@ -102,7 +105,13 @@ pub view ScoreForm(
   </dialog.Dialog>
 }
 
-view Counts(label: Str, most: Int, is_game: Bool = false, names: Names, edit tally: Tally) {
+view Counts(label: Str, most: Int, is_game: Bool = false, names: Names, tally: Tally, on.pick: Tally) {
+  fn pick(side: Side, count: Count) {
+    var picked = tally
+    picked.set(side, count)
+    on.pick(picked)
+  }
+
   <fieldset class="counts">
     <legend>{label}</legend>
     for side in Side.all {
@@ -110,13 +119,13 @@ view Counts(label: Str, most: Int, is_game: Bool = false, names: Names, edit tal
         <span class="one-line">{names.get(side)}</span>
         <div class="choices">
           // A gap from another format can have more games than this one offers.
-          for count in 0..=max(most, @tally.get(side)) {
+          for count in 0..=max(most, tally.get(side)) {
             figure = if is_game { calls.stated_figure(count) } else { "{count}" }
             <Choice
               group="{label}, {names.as_typed(side)}"
               text={figure}
-              is_chosen={@tally.get(side) == count}
-              on.choose={@tally.set(side, count)}
+              is_chosen={tally.get(side) == count}
+              on.choose={pick(side, count)}
             />
           }
         </div>
