@@ -1,4 +1,4 @@
-import test_tabs { BrowserTab, css, open_tab }
+import test_tabs { BrowserTab, css, open_tab, wait }
 import ./driver { start_match, tap, texts }
 
 with test_tabs
@@ -108,4 +108,38 @@ test "a second finger that lands on a slider while the page is scrolling sets no
   if each(false, true) { tab.finger_move(slider, knob_at(tab, 30), 12.0, finger: 2) }
   for finger in [2, 1] { tab.finger_up(finger: finger) }
   expect texts(tab, ".strength b") == ["55%", "55%"] and tab.value(slider) == "55"
+}
+
+test "on the report a slider stays put while it's dragged, and the report follows it" {
+  set_time_limit(120s)
+  (is_touch, width, height) = each((true, 390, 844), (false, 1200, 800))
+  tab = sample_report(width: width, height: height)
+  first_report = texts(tab, ".story header, .turns li, .big-points")
+  scroll_slider_to(tab, F64(height) / 2.0)
+  top = tab.bounding_box(slider).y
+  if is_touch {
+    tab.finger_down(slider, knob_at(tab, 55), 12.0)
+  } else {
+    tab.point_at(slider, knob_at(tab, 55), 12.0)
+    tab.pointer_down()
+  }
+
+  for strength in reverse 40..55 {
+    across = knob_at(tab, strength)
+    if is_touch {
+      tab.finger_move(slider, across, 12.0)
+    } else {
+      tab.point_at(slider, across, 12.0)
+    }
+
+    expect (tab.bounding_box(slider).y - top).abs() <= 2.0
+  }
+
+  report = texts(tab, ".story header, .turns li, .big-points")
+  if is_touch { tab.finger_up() } else { tab.pointer_up() }
+  wait(1s)
+  expect (tab.bounding_box(slider).y - top).abs() <= 2.0
+  tab.reload()
+  expect texts(tab, ".strength b") == ["40%", "55%"]
+  expect texts(tab, ".story header, .turns li, .big-points") == report and report != first_report
 }
