@@ -1,3 +1,4 @@
+import random
 import test_tabs { BrowserTab, css, open_tab, wait }
 import ./driver { start_match, tap, texts }
 
@@ -142,4 +143,28 @@ test "on the report a slider stays put while it's dragged, and the report follow
   tab.reload()
   expect texts(tab, ".strength b") == ["40%", "55%"]
   expect texts(tab, ".story header, .turns li, .big-points") == report and report != first_report
+}
+
+test "no strength moves a slider, on any tab or screen, even where the page can't scroll" {
+  set_time_limit(180s)
+  (screen, width, height) =
+    each(("Report", 320, 640), ("Report", 900, 700), ("Report", 1200, 3000), ("Score", 360, 640))
+  tab = sample_report(width: width, height: height)
+
+  // The chances take more room while a match is unfinished.
+  if screen == "Score" {
+    for label in ["Score", "Undo", "Apply correction"] { tab.click(label) }
+  }
+
+  var rng = random.new(1)
+  for top in [40, height / 2, height - 60] {
+    scroll_slider_to(tab, F64(top))
+    for label in [slider, "Zoe’s serve strength"] {
+      place = tab.bounding_box(label)
+      for _ in 0..4 {
+        tab.press_in(label, rng.choice(["home", "end", "pageup", "pagedown"]) else panic("no keys"))
+        expect (tab.bounding_box(label).y - place.y).abs() <= 2.0
+      }
+    }
+  }
 }
