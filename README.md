@@ -28,7 +28,8 @@ points* are the ten with most at stake, or a fifth of a short match. The *turnin
 that moved the chance furthest, with at most one from each game, or each spell at one end in a tiebreak.
 
 A slider is set by a sideways drag, a tap, the mouse or the arrow keys. A swipe that scrolls changes
-nothing, wherever it begins, and nor does a touch that stops the page gliding.
+nothing, wherever it begins, and nor does a touch that stops the page gliding. A slider stays where it
+is on the screen while it's set, and the page above it moves instead.
 
 ## Gaps
 
@@ -195,7 +196,8 @@ only tested, as are the chances, the calls and the other figures. Points whose s
 than a billionth of the match's largest may rank as equal.
 
 **Scrolling never changes a match.** That's only tested, by swipes from each control on the three tabs,
-with Chromium's emulated touch. The touch that stops a glide was only tried by hand.
+with Chromium's emulated touch. The touch that stops a glide was only tried by hand. That a slider
+stays in place is only tested too.
 
 **A score reads the same way round on the screen, whatever the names.** That's only tested.
 test/names.py measures where Chromium puts each letter, on every screen and in the copied summary, and

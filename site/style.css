@@ -51,6 +51,10 @@ button { touch-action: manipulation; }
   .two-columns { grid-template-columns: repeat(2, minmax(0, 1fr)); }
 }
 
+/* This is the room that steady.stet adds where the page can't scroll far enough. */
+.steady { position: relative; margin-top: var(--room-above, 0); }
+.steady::after { content: ""; position: absolute; top: 0; width: 1px; height: var(--room-below, 0); }
+
 /* A turning point has the same numbered marker on the chart and in the list below it. */
 .marker {
   display: grid;

@@ -91,11 +91,12 @@ test "a sideways drag, a tap, the mouse and the arrow keys each set a strength" 
 test "a drag that the browser takes over is put back" {
   set_time_limit(120s)
   tab = sample_report()
-  tab.finger_down(slider, knob_at(tab, 55), 12.0)
+  tab.press_in(slider, "right")
+  tab.finger_down(slider, knob_at(tab, 56), 12.0)
   tab.finger_move(slider, knob_at(tab, 70), 12.0)
   expect texts(tab, ".strength b") == ["70%", "55%"]
   tab.cancel_touch()
-  expect texts(tab, ".strength b") == ["55%", "55%"] and tab.value(slider) == "55"
+  expect texts(tab, ".strength b") == ["56%", "55%"] and tab.value(slider) == "56"
 }
 
 test "a second finger that lands on a slider while the page is scrolling sets nothing" {
@@ -148,7 +149,7 @@ test "on the report a slider stays put while it's dragged, and the report follow
 test "no strength moves a slider, on any tab or screen, even where the page can't scroll" {
   set_time_limit(180s)
   (screen, width, height) =
-    each(("Report", 320, 640), ("Report", 900, 700), ("Report", 1200, 3000), ("Score", 360, 640))
+    each(("Report", 320, 640), ("Report", 900, 700), ("Report", 1000, 3000), ("Score", 360, 640))
   tab = sample_report(width: width, height: height)
 
   // The chances take more room while a match is unfinished.
@@ -160,6 +161,7 @@ test "no strength moves a slider, on any tab or screen, even where the page can'
   for top in [40, height / 2, height - 60] {
     scroll_slider_to(tab, F64(top))
     for label in [slider, "Zoe’s serve strength"] {
+      tab.focus(label)
       place = tab.bounding_box(label)
       for _ in 0..4 {
         tab.press_in(label, rng.choice(["home", "end", "pageup", "pagedown"]) else panic("no keys"))

@@ -7,5 +7,6 @@
 .bar div { height: 100%; background: var(--side-fill); box-shadow: 2px 0 var(--panel); transition: width 300ms; }
 .next-point { font-size: 0.9rem; }
 
+.strengths { display: grid; grid-template-columns: minmax(0, 1fr); gap: 0.9rem; }
 .strength { display: grid; grid-template-columns: 5rem minmax(0, 1fr) 2.5rem; align-items: center; gap: 0.6rem; }
 .strength b { text-align: right; }

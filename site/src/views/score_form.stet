@@ -105,7 +105,14 @@ pub view ScoreForm(
   </dialog.Dialog>
 }
 
-view Counts(label: Str, most: Int, is_game: Bool = false, names: Names, tally: Tally, on.pick: Tally) {
+view Counts(
+  label: Str,
+  most: Int,
+  is_game: Bool = false,
+  names: Names,
+  tally: Tally,
+  on.pick: Tally,
+) {
   fn pick(side: Side, count: Count) {
     var picked = tally
     picked.set(side, count)
