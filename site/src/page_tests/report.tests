@@ -260,3 +260,15 @@ test "the chart's line breaks at a gap, and the bars, markers and pointer go aro
   tab.point_at(css(".plot"), tab.bounding_box(css(".plot")).width * 0.8, 20.0)
   expect texts(tab, "figcaption b") == ["Match tiebreak, Mia serving at 10–9."]
 }
+
+test "setting a tiebreak back across a change of ends lists no turning point twice" {
+  tab = start_match(format: "One tiebreak to 10")
+  tap(tab, "popopop")
+  set_score(tab, "tiebreak 3-2")
+  tap(tab, "op")
+  tab.click("Report")
+  expect texts(tab, ".turns b") == ["50% → 61%", "50% → 62%"]
+  expect texts(tab, ".turns p") == ["Mia took a mini-break", "Mia took a mini-break"]
+  expect texts(tab, ".turns small")
+    == ["Match tiebreak, Zoe serving at 1–1", "Match tiebreak, Zoe serving at 3–3"]
+}

@@ -96,3 +96,10 @@ test "a point after a gap is weighed at its true score" {
   found = biggest(weighed("pp [3-3, tiebreak 4-4] o"))
   expect found.map(it => (it.play.index, it.stake, it.before)) == [(2, certain, certain / 2)]
 }
+
+test "a spell that's played again offers one turning point, and the earlier of two that are equal" {
+  format = Format { sets_to_win: 1, final_set: :tiebreak_to_10 }
+  plays = timeline_of("popopop [0-0, tiebreak 3-2] op", format: format).plays
+  points = weigh(plays, Odds(format, Pair { player: 55, opponent: 55 }))
+  expect turning_points(points).map(it => it.play.index + 1) == [3, 7]
+}
