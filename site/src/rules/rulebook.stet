@@ -42,6 +42,18 @@ pub spec fn is_in_tiebreak(score: Score) -> Bool { tiebreak_target(score) is not
 
 pub spec fn is_in_fast4_tiebreak(score: Score) -> Bool { tiebreak_target(score) == 5 }
 
+// The game or tiebreak in play, and how often the ends have changed within it.
+pub spec fn spell_of(score: Score) -> (Tally, Tally, Int) {
+  played = score.points.player + score.points.opponent
+  changes = match tiebreak_target(score) {
+    none => 0
+    some(5) => if played < 4 { 0 } else { 1 }
+    some(_) => played / 6
+  }
+
+  (score.sets, score.games, changes)
+}
+
 // Whether `won` points against `lost` are enough for the current game or tiebreak.
 pub spec fn takes_game(score: Score, won: Int, lost: Int) -> Bool {
   match tiebreak_target(score) {

@@ -1,6 +1,7 @@
 // How much each point mattered, and which ones the match turned on.
 import ./entry { Entry }
 import ./odds { Odds }
+import ./rulebook { spell_of }
 import ./score { Score }
 import ./side { Side }
 import ./timeline { Play, Setup, replay }
@@ -100,6 +101,9 @@ pub fn turning_points(points: [Weighed]) -> List<Weighed> {
   claim if are_numbered(points) {
     every i in 1..result.size { result[i - 1].play.index < result[i].play.index }
   }
+
+  // No two come from one game, or from one spell at one end, however the points are ordered.
+  claim result.all_distinct(chosen => spell_of(chosen.play.before))
 
   // The point that moved the chance furthest is never missed.
   claim every point in points {
