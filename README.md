@@ -26,6 +26,8 @@ The chances assume that each server wins a fixed share of points, which two slid
 *stake* is the gap between the chance of the match after winning it and after losing it. The *biggest
 points* are the ten with most at stake, or a fifth of a short match. The *turning points* are the five
 that moved the chance furthest, with at most one from each game, or each spell at one end in a tiebreak.
+A point's spell goes by the score at which it was played, whatever gaps lie between. Of two points that
+moved the chance equally, the earlier is listed.
 
 A slider is set by a sideways drag, a tap, the mouse or the arrow keys. A swipe that scrolls changes
 nothing, wherever it begins, and nor does a touch that stops the page gliding. A slider stays where it
@@ -188,7 +190,10 @@ so are these:
 - The biggest points are ten of the match's own, or a fifth of them rounded up if that's fewer. They
   come biggest first, and no point outside them has a larger stake than one inside.
 - There are at most five turning points, in the order played. Each moved the chance toward its winner,
-  and no point did so by more than the largest of them. The choice of the others is only tested.
+  and no point did so by more than the largest of them.
+- No two turning points come from one game, or from one spell at one end in a tiebreak. A point that
+  moved the chance toward its winner is left out only for a better one from its own game or spell, or
+  for five better ones. Of two that moved it equally, the earlier is the better.
 - The break chances are just the points on which the receiver could have won an ordinary game.
 
 These proofs take each point's stake, and how far it moved the chance, as given. Working those out is

@@ -1,7 +1,7 @@
 // How much each point mattered, and which ones the match turned on.
 import ./entry { Entry }
 import ./odds { Odds }
-import ./rulebook { spell_of }
+import ./rulebook { is_in_play, spell_of }
 import ./score { Score }
 import ./side { Side }
 import ./timeline { Play, Setup, replay }
@@ -78,6 +78,15 @@ pub proof fn a_match_has_numbered_points(setup: Setup, entries: [Entry], odds: O
   claim if replay(setup, entries) returns timeline { are_numbered(weigh(timeline.plays, odds)) }
 }
 
+// No point comes after the end of the match, where a score has no game in play.
+spec fn are_in_play(points: [Weighed]) -> Bool {
+  every point in points { is_in_play(point.play.before) }
+}
+
+pub proof fn a_match_has_its_points_in_play(setup: Setup, entries: [Entry], odds: Odds) {
+  claim if replay(setup, entries) returns timeline { are_in_play(weigh(timeline.plays, odds)) }
+}
+
 // The points with most at stake, biggest first. That's ten of them, or a fifth of a short match.
 pub fn biggest(points: [Weighed]) -> List<Weighed> {
   claim result.size == min(10, (points.size + 4) / 5)
@@ -103,45 +112,53 @@ pub fn turning_points(points: [Weighed]) -> List<Weighed> {
   }
 
   // No two come from one game, or from one spell at one end, however the points are ordered.
-  claim result.all_distinct(chosen => spell_of(chosen.play.before))
+  claim if are_in_play(points) { result.all_distinct(chosen => spell_of(chosen.play.before)) }
 
   // The point that moved the chance furthest is never missed.
   claim every point in points {
     point.swing <= 0 or any chosen in result { chosen.swing >= point.swing }
   }
 
-  var candidates = List<Weighed>(), start = 0
-  for i, point in points {
-    invariant 0 <= start <= i and (start == i or i < points.size)
-    invariant if are_numbered(points) {
-      candidates.all_distinct(it => it.play.index)
-        and every chosen in candidates { chosen.play.index < start }
-    }
-
-    invariant every j in 0..start {
-      points[j].swing <= 0 or any chosen in candidates { chosen.swing >= points[j].swing }
-    }
-
-    if points.get(i + 1) is some(next) and is_same_spell(point.play.before, next.play.before) {
-      continue
-    }
-
-    if points[start..i + 1].max_by(it => it.swing) is some(best) and best.swing > 0 {
-      candidates.push(best)
-    }
-
-    start = i + 1
+  // A point is left out only for a better one from its own spell, or for five better ones.
+  claim if are_in_play(points) {
+    every point in points { point.swing <= 0 or is_covered(point, result) }
   }
 
-  candidates.sort_by(point => -point.swing)
-  prove every point in points {
-    point.swing <= 0 or (candidates.size > 0 and candidates[0].swing >= point.swing)
+  // A gap can set a tiebreak back, so one spell's points needn't be next to each other.
+  ranked = points.sorted_by(point => (-point.swing, point.play.index))
+  var found = List<Weighed>()
+  for i, point in ranked {
+    invariant every chosen in found { ranked[..i].has(chosen) and chosen.swing > 0 }
+    invariant if are_numbered(points) { found.all_distinct(it => it.play.index) }
+    invariant if are_in_play(points) { found.all_distinct(it => spell_of(it.play.before)) }
+    invariant every j in 0..i {
+      ranked[j].swing <= 0 or any chosen in found { chosen.swing >= ranked[j].swing }
+    }
+
+    invariant if are_in_play(points) {
+      every j in 0..i { ranked[j].swing <= 0 or is_covered(ranked[j], found) }
+    }
+
+    if point.swing <= 0 or found.size == most_turning_points { continue }
+    if not found.any(it => is_same_spell(it.play.before, point.play.before)) { found.push(point) }
   }
 
-  candidates.truncate(most_turning_points)
-  candidates.sorted_by(point => point.play.index)
+  found.sorted_by(point => point.play.index)
+}
+
+// Of two points that moved the chance equally, the earlier comes first.
+spec fn turns_as_much(a: Weighed, b: Weighed) -> Bool {
+  a.swing > b.swing or (a.swing == b.swing and a.play.index <= b.play.index)
+}
+
+spec fn is_covered(point: Weighed, listed: [Weighed]) -> Bool {
+  (any chosen in listed {
+    spell_of(chosen.play.before) == spell_of(point.play.before) and turns_as_much(chosen, point)
+  }) or (listed.size == 5 and every chosen in listed { turns_as_much(chosen, point) })
 }
 
 fn is_same_spell(a: Score, b: Score) -> Bool {
+  claim if is_in_play(a) and is_in_play(b) { result == (spell_of(a) == spell_of(b)) }
+
   a.is_same_game(b) and a.changes_of_ends_in_game() == b.changes_of_ends_in_game()
 }
