@@ -117,7 +117,8 @@ finished tiebreak's points can differ. These are proved too:
   fit, changes nothing. Undoing a new gap is previewed, and puts back the record with its fault.
 - No point is invented. The points that are played are just the recorded ones up to the end of the
   match, numbered in order, each at the score that the points and gaps before it give.
-- Changing just the games in the form leaves the points at 0–0, unless it's an existing gap's form.
+- While no point has been changed in the form, games other than those it opened with have points of 0–0.
+  That leaves out the form for an existing gap.
 
 That the form states the score that was tapped, and that the report uses only recorded points, is only
 tested. So are the rest of the form's rule for points, the reasons for a refusal, the calls, the log, the
@@ -200,9 +201,9 @@ These proofs take each point's stake, and how far it moved the chance, as given.
 only tested, as are the chances, the calls and the other figures. Points whose stakes differ by less
 than a billionth of the match's largest may rank as equal.
 
-**Scrolling never changes a match.** That's only tested, by swipes from each control on the three tabs,
-with Chromium's emulated touch. The touch that stops a glide was only tried by hand. That a slider
-stays in place is only tested too.
+**Scrolling never changes a match.** That's only tested, by swipes from each control within the three
+tabs, with Chromium's emulated touch. The touch that stops a glide has no test, and was tried once by
+hand. That a slider stays in place is only tested too.
 
 **A score reads the same way round on the screen, whatever the names.** That's only tested.
 test/names.py measures where Chromium puts each letter, on every screen and in the copied summary, and
@@ -280,4 +281,5 @@ It leaves these parts:
 - extra/data_table, for the scoreboard and the log of points. The scoreboard is two lines with no
   headers, and the log is rows of buttons that wrap.
 - extra/diff_view, for previews. It compares text, and a preview compares where games end.
+- widgets/range_slider, for the serve strengths. It has two thumbs, and a strength has one.
 - extra/undo. It restores whole copies, which would go around the preview and be lost at a reload.
