@@ -1,5 +1,5 @@
 import test_tabs { css, open_tab }
-import ./page_tests/driver { board, start_match, tap, texts }
+import ./page_tests/driver { board, click_each, start_match, tap, texts }
 import ./rules/helpers { games_all, love_games }
 
 with test_tabs
@@ -87,7 +87,7 @@ test "each adjustment gives the rule that its label names" {
 
 test "the no-ad switch lets one point decide a game" {
   tab = open_tab("/")
-  for label in ["Adjust the rules", "No-ad games", "Start scoring"] { tab.click(label) }
+  click_each(tab, ["Adjust the rules", "No-ad games", "Start scoring"])
   for key in ["1", "1", "1", "2", "2", "2", "2"] { tab.press(key) }
   expect board(tab) == "0 0 / 1 0*"
 }

@@ -1,13 +1,8 @@
 import test_tabs { BrowserTab, css, open_tab }
 import ../rules/helpers { games_all, love_games }
-import ./driver { board, start_match, tap, texts }
+import ./driver { board, choose_format, open_point, start_match, tap, texts }
 
 with test_tabs
-
-fn open_point(tab: BrowserTab, number: Int) {
-  tab.click("Points")
-  tab.click(css("#point-{number}"))
-}
 
 // Mia leads a tiebreak 9-2, and then a missed point of hers turns out to have won it 10-0.
 fn match_with_leftovers() -> BrowserTab {
@@ -184,9 +179,8 @@ test "noting how the last point ended leaves the next point's fault standing" {
 
 test "a preview's picture can be scrolled from the keyboard" {
   tab = open_tab("/")
-  for label in ["Explore this sample match", "More", "Change names or format"] { tab.click(label) }
-  tab.type("Format", "Fast4")
-  tab.click("Save")
+  tab.click("Explore this sample match")
+  choose_format(tab, "Fast4")
   expect tab.overflows_horizontally(css(".strip"))
   tab.press("shift+tab")
   expect tab.is_focused(css(".strip"))

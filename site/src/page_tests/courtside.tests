@@ -1,6 +1,6 @@
 import test_tabs { css }
 import ../voice { Voice }
-import ./driver { board, saved_file, start_match, tap }
+import ./driver { board, click_each, open_settings, saved_file, start_match, tap }
 
 data SilentVoice {}
 
@@ -56,7 +56,7 @@ test "with the longest names, only a name is ever cut from an instruction" with 
   tab.type("Your player", "Alexandra Wojciechowska")
   tab.type("Their opponent", "Anastasia Pavlyuchenkova")
   tab.type("Format", "Short sets")
-  for label in ["Adjust the rules", "No-ad games", "Start scoring"] { tab.click(label) }
+  click_each(tab, ["Adjust the rules", "No-ad games", "Start scoring"])
 
   // This has a deciding point, changes of ends, and a match tiebreak that begins with one.
   for key in ("222" + "1".repeat(20) + "2".repeat(17)).chars {
@@ -73,7 +73,8 @@ test "a right-to-left name is saved, edited, spoken and labeled as it was typed"
   tab.click("Start scoring")
   for _ in 0..4 { tab.click("Point to {name}") }
   expect tab.texts(css(".court text")) == ["P", "נ"] and tab.count(css(".point .long")) == 0
-  for label in ["Call the score aloud", "More", "Change names or format"] { tab.click(label) }
+  tab.click("Call the score aloud")
+  open_settings(tab)
   expect Voice.say.calls.map(call => call.args.words)
     == ["Game {name}. 1 0 {name}. Change ends. {name} to serve"]
   expect tab.value("Their opponent") == name

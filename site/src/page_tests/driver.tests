@@ -12,6 +12,10 @@ pub fn start_match(format: Str = "Best of three sets") -> BrowserTab {
   tab
 }
 
+pub fn click_each(tab: BrowserTab, targets: [Str]) {
+  for target in targets { tab.click(target) }
+}
+
 pub fn tap(tab: BrowserTab, letters: Str) {
   for side in sides(letters) { tab.click("Point to {names.get(side)}") }
 }
@@ -41,8 +45,26 @@ pub fn set_score(tab: BrowserTab, score: Str) {
   tab.click("Save")
 }
 
+pub fn retire(tab: BrowserTab, name: Str) {
+  click_each(tab, ["More", "A player retired", "{name} retired"])
+}
+
+pub fn open_point(tab: BrowserTab, number: Int) {
+  click_each(tab, ["Points", css("#point-{number}")])
+}
+
+// The log has to have just one gap.
+pub fn open_gap(tab: BrowserTab) { click_each(tab, ["Points", css(".gap-chip")]) }
+
+pub fn open_settings(tab: BrowserTab) { click_each(tab, ["More", "Change names or format"]) }
+
+pub fn pick_first_server(tab: BrowserTab, side: Side) {
+  open_settings(tab)
+  tab.click(css(".pick.side-{side.name}"))
+}
+
 pub fn choose_format(tab: BrowserTab, format: Str) {
-  for label in ["More", "Change names or format"] { tab.click(label) }
+  open_settings(tab)
   tab.type("Format", format)
   tab.click("Save")
 }

@@ -1,5 +1,8 @@
 import test_tabs { BrowserTab, css }
-import ./driver { board, choose_format, enter_score, set_score, start_match, tap, texts }
+import ./driver {
+  board, choose_format, click_each, enter_score, open_gap, open_point, set_score, start_match, tap,
+  texts,
+}
 
 with test_tabs
 
@@ -29,7 +32,8 @@ test "a gap that stops fitting is struck out, and counts again once it fits" {
   tap(tab, "ooo")
   set_score(tab, "2-0, 0-0")
   tap(tab, "pppp")
-  for target in ["Points", css("#point-1"), "Add a point before it for Zoe"] { tab.click(target) }
+  open_point(tab, 1)
+  tab.click("Add a point before it for Zoe")
   expect tab.is_visible("The gap to 2–0 won’t fit, and will be struck out.")
   expect tab.count(css(".mark .gap")) == 2 and tab.count(css(".mark:last-child .struck-out")) == 1
   tab.click("Apply correction")
@@ -38,7 +42,8 @@ test "a gap that stops fitting is struck out, and counts again once it fits" {
   tab.click("Score")
   expect board(tab) == "1 0* / 1 0"
 
-  for target in ["Points", css("#point-1"), "Remove this point"] { tab.click(target) }
+  open_point(tab, 1)
+  tab.click("Remove this point")
   expect tab.is_visible("The gap to 2–0 will be restored, and count again.")
   tab.click("Apply correction")
   expect texts(tab, ".gap-chip strong") == ["Gap to 2–0"]
@@ -66,13 +71,13 @@ test "a gap is left over by a shorter format, and counts again in the longer" {
   tab.click("Review")
   expect texts(tab, ".leftovers :is(strong, b)") == ["Gap to 6–0, 2–1", "#25", "#26"]
   choose_format(tab, "Best of three sets")
-  for label in ["Apply correction", "Score"] { tab.click(label) }
+  click_each(tab, ["Apply correction", "Score"])
   expect board(tab) == "6 2 30 / 0 1 0*"
 }
 
 test "discarding leftovers asks about their gaps too" {
   tab = match_with_leftover_gap()
-  for label in ["Review", "Discard leftovers"] { tab.click(label) }
+  click_each(tab, ["Review", "Discard leftovers"])
   expect tab.is_visible("Discard 2 leftover points and 1 leftover gap?")
   tab.click("Discard")
   expect tab.count(css(".chips button")) == 24
@@ -84,32 +89,26 @@ test "a point before a gap is corrected at once, but removing the gap is preview
   set_score(tab, "2-1, 0-0")
   tap(tab, "oooo")
   expect board(tab) == "2 0* / 2 0"
-  for target in ["Points", css("#point-1"), css(".pick.side-opponent"), "Save"] {
-    tab.click(target)
-  }
-
+  open_point(tab, 1)
+  click_each(tab, [css(".pick.side-opponent"), "Save"])
   expect texts(tab, "#point-1") == ["Point 1: Zoe 0–15"]
-  for target in [css(".gap-chip"), "Remove this gap"] { tab.click(target) }
+  click_each(tab, [css(".gap-chip"), "Remove this gap"])
   expect board(tab, within: ".now") == "2 0* / 2 0"
   applies = each(true, false)
-  for label in [if applies { "Apply correction" } else { "Keep as it is" }, "Score"] {
-    tab.click(label)
-  }
-
+  click_each(tab, [if applies { "Apply correction" } else { "Keep as it is" }, "Score"])
   expect board(tab) == if applies { "0 0 / 1 30*" } else { "2 0* / 2 0" }
 }
 
 test "a gap can be added before an earlier point, unless it changes nothing" {
   tab = start_match(format: "One tiebreak to 10")
   tap(tab, "ppppp")
-  for target in ["Fault", "Points", css("#point-4"), "Add a gap before it", "Save"] {
-    tab.click(target)
-  }
-
+  tab.click("Fault")
+  open_point(tab, 4)
+  click_each(tab, ["Add a gap before it", "Save"])
   expect texts(tab, ".game :is(b, strong)") == ["1–0", "2–0", "3–0", "4–0", "5–0"]
-  for target in [css("#point-4"), "Add a gap before it"] { tab.click(target) }
+  click_each(tab, [css("#point-4"), "Add a gap before it"])
   enter_score(tab, "tiebreak 3-4")
-  for label in ["Save", "Apply correction"] { tab.click(label) }
+  click_each(tab, ["Save", "Apply correction"])
   expect texts(tab, ".game :is(b, strong)")[2..] == ["3–0", "Gap to tiebreak 3–4", "4–4", "5–4"]
   expect texts(tab, "#point-4 b") == ["4–4"]
   tab.click("Score")
@@ -126,15 +125,16 @@ test "a gap can be changed to a score that fits its place, and keeps its fault" 
   tap(tab, "pppp")
   tab.click("Fault")
   set_score(tab, "4-3")
-  for target in ["Points", css(".gap-chip"), "Save", css(".gap-chip")] { tab.click(target) }
+  open_gap(tab)
+  click_each(tab, ["Save", css(".gap-chip")])
   expect texts(tab, ".chosen") == ["4", "3", "0", "0"]
   enter_score(tab, "0-2")
   tab.click("Save")
   expect tab.has_text(css(".score-form .warning"), "That takes back a finished game.")
   enter_score(tab, "1-2")
-  for label in ["Save", "Apply correction", "Score"] { tab.click(label) }
+  click_each(tab, ["Save", "Apply correction", "Score"])
   expect board(tab) == "1 0 / 2 0*"
-  for label in ["Undo", "Apply correction"] { tab.click(label) }
+  click_each(tab, ["Undo", "Apply correction"])
   expect board(tab) == "1 0 / 0 0*" and tab.is_visible("Second serve")
 }
 
@@ -142,22 +142,20 @@ test "a gap that a new format strikes out can be changed until it fits" {
   tab = start_match()
   set_score(tab, "6-2 1-0")
   choose_format(tab, "Fast4")
-  for target in ["Apply correction", "Points", css(".gap-chip")] { tab.click(target) }
+  tab.click("Apply correction")
+  open_gap(tab)
   expect texts(tab, ".chosen") == ["6", "2", "1", "0", "0", "0"]
   expect tab.is_visible("A set can’t reach 6–2 in this format.")
   enter_score(tab, "4-2")
   tab.click("Save")
   expect tab.is_visible("The gap to 6–2, 1–0 becomes a gap to 4–2, 1–0, and counts again.")
-  for label in ["Apply correction", "Score"] { tab.click(label) }
+  click_each(tab, ["Apply correction", "Score"])
   expect board(tab) == "4 1 0 / 2 0 0*"
 }
 
 test "a leftover gap can be removed by itself" {
   tab = match_with_leftover_gap()
-  for target in ["Review", css(".gap-chip"), "Remove this gap", "Apply correction"] {
-    tab.click(target)
-  }
-
+  click_each(tab, ["Review", css(".gap-chip"), "Remove this gap", "Apply correction"])
   expect texts(tab, ".leftovers :is(strong, b)") == ["#25", "#26"]
 }
 
@@ -166,30 +164,28 @@ test "nothing that's pressed at random breaks a match with gaps" {
   tab = start_match(format: "Short sets")
   set_score(tab, "5-4 1-3, 30-40")
   tap(tab, "op")
-  if each(true, false) {
-    tab.click("Set the score")
-  } else {
-    for target in ["Points", css(".gap-chip")] { tab.click(target) }
-  }
-
+  if each(true, false) { tab.click("Set the score") } else { open_gap(tab) }
   expect tab.run_random_steps(40) succeeds
 }
 
 test "a gap that's added with new games leaves its game's points behind" {
   tab = start_match()
   tap(tab, "ppppp")
-  for target in ["Points", css("#point-4"), "Add a gap before it", "Set 1 games, Mia: 1", "Save"] {
-    tab.click(target)
-  }
-
-  for label in ["Apply correction", "Score"] { tab.click(label) }
+  open_point(tab, 4)
+  click_each(tab, [
+    "Add a gap before it",
+    "Set 1 games, Mia: 1",
+    "Save",
+    "Apply correction",
+    "Score",
+  ])
   expect board(tab) == "1 30 / 0 0*"
 }
 
 test "a gap whose games are changed keeps its points" {
   tab = start_match()
   set_score(tab, "2-1, 30-15")
-  for target in ["Points", css(".gap-chip"), "Set 1 games, Mia: 3", "Save"] { tab.click(target) }
-  for label in ["Apply correction", "Score"] { tab.click(label) }
+  open_gap(tab)
+  click_each(tab, ["Set 1 games, Mia: 3", "Save", "Apply correction", "Score"])
   expect board(tab) == "3 30* / 1 15"
 }

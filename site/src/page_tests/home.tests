@@ -1,5 +1,5 @@
 import test_tabs { css, open_tab, wait }
-import ./driver { board, saved_file, start_match, tap, texts }
+import ./driver { board, choose_format, click_each, saved_file, start_match, tap, texts }
 
 with test_tabs
 
@@ -41,10 +41,7 @@ test "deleting a match leaves the others" {
 
 test "a sample that has been changed is reset after a yes" {
   tab = open_tab("/")
-  for label in ["Explore this sample match", "Score", "Undo", "Apply correction", "All matches"] {
-    tab.click(label)
-  }
-
+  click_each(tab, ["Explore this sample match", "Score", "Undo", "Apply correction", "All matches"])
   expect texts(tab, ".saved b") == ["Mia v Zoe, 4–6 7–6(7) 5–4 so far"]
   tab.click("Explore this sample match")
   tab.click("Reset")
@@ -74,14 +71,11 @@ test "a saved match that can't be read is mentioned, and left alone" {
 
 test "exploring the sample again doesn't erase a match that was scored in it" {
   tab = open_tab("/")
-  for label in ["Explore this sample match", "Score", "More", "Change names or format"] {
-    tab.click(label)
-  }
-
-  tab.type("Format", "Best of five sets")
-  for label in ["Save", "Apply correction"] { tab.click(label) }
+  click_each(tab, ["Explore this sample match", "Score"])
+  choose_format(tab, "Best of five sets")
+  tab.click("Apply correction")
   tap(tab, "oooo")
-  for label in ["All matches", "Explore this sample match"] { tab.click(label) }
+  click_each(tab, ["All matches", "Explore this sample match"])
   tab.press("escape")
   tab.visit("/")
   expect texts(tab, ".saved b") == ["Mia v Zoe, 4–6 7–6(7) 6–4 0–1 so far"]
@@ -91,7 +85,7 @@ test "without a yes, no control on the home page alters what someone has saved" 
   set_time_limit(5m)
   tab = open_tab("/")
   (opener, change) = each(("Start scoring", "Fault"), ("Explore this sample match", "Winner"))
-  for label in [opener, "Score", change] { tab.click(label) }
+  click_each(tab, [opener, "Score", change])
   file = saved_file(tab)
   saved = tab.stored_file(file) else panic("the match wasn't saved")
 
@@ -140,6 +134,6 @@ test "a match that was saved before there were retirements opens as it was" {
   tab.store_file("matches/old", saved.bytes)
   tab.visit("/?match=old")
   expect board(tab) == "6 2 30 / 4 1 15*" and tab.is_visible("Second serve")
-  for label in ["Undo", "Undo", "Apply correction"] { tab.click(label) }
+  click_each(tab, ["Undo", "Undo", "Apply correction"])
   expect board(tab) == "0 15* / 0 0" and tab.is_visible("Second serve")
 }

@@ -1,14 +1,12 @@
 import test_tabs { BrowserTab, css }
-import ./driver { enter_score, set_score, start_match, style, tap, texts }
+import ./driver {
+  click_each, enter_score, pick_first_server, set_score, start_match, style, tap, texts,
+}
 
 with test_tabs
 
 fn rows(tab: BrowserTab, panel: Str, columns: Size) -> List<Text> {
   texts(tab, "{panel} td").chunks(columns).map(cells => cells.join(" | "))
-}
-
-fn click_each(tab: BrowserTab, labels: [Str]) {
-  for label in labels { tab.click(label) }
 }
 
 test "the figures count what was tapped" {
@@ -177,8 +175,9 @@ test "whenever a note adds a figure, the report says that it counts only what wa
 
 test "the log still shows the first fault of a double fault that's struck out" {
   tab = start_match()
-  click_each(tab, ["Fault", "Double fault", "More", "Change names or format"])
-  click_each(tab, [css(".pick.side-opponent"), "Save", "Points"])
+  click_each(tab, ["Fault", "Double fault"])
+  pick_first_server(tab, :opponent)
+  click_each(tab, ["Save", "Points"])
   expect texts(tab, "#point-1 del") == ["Double fault"]
   expect texts(tab, "#point-1 small") == ["2nd serve", "Double fault"]
 }
@@ -188,8 +187,8 @@ test "the log shows a missed first serve just where the report counts one" {
   tab = start_match()
   if each(false, true) { tab.click("Fault") }
   click_each(tab, ["Point to Zoe", each("Winner", "Double fault")])
-  click_each(tab, ["More", "Change names or format"])
-  click_each(tab, [css(".pick.side-{each("player", "opponent")}"), "Save", "Fault"])
+  pick_first_server(tab, each(:player, :opponent))
+  click_each(tab, ["Save", "Fault"])
 
   // A second point has a fault in any case, so that the figures appear.
   click_each(tab, ["Point to Zoe", "Points"])

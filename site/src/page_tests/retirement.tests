@@ -1,13 +1,10 @@
 import test_tabs { BrowserTab, css, open_tab }
 import ./driver {
-  board, choose_format, enter_score, saved_file, set_score, start_match, tap, texts,
+  board, choose_format, click_each, enter_score, open_gap, open_settings, retire, saved_file,
+  set_score, start_match, tap, texts,
 }
 
 with test_tabs
-
-fn retire(tab: BrowserTab, name: Str) {
-  for label in ["More", "A player retired", "{name} retired"] { tab.click(label) }
-}
 
 fn offers_retirement(tab: BrowserTab) -> Bool {
   tab.click("More")
@@ -42,7 +39,7 @@ test "a retirement can be cancelled, stops the keys, and is undone back to the s
   tap(tab, "ppppp")
   tab.click("Fault")
   in_play = tab.stored_file(saved_file(tab))
-  for label in ["More", "A player retired"] { tab.click(label) }
+  click_each(tab, ["More", "A player retired"])
   tab.press("1")
   if each(true, false) { tab.click("Cancel") } else { tab.press("escape") }
   expect tab.stored_file(saved_file(tab)) == in_play
@@ -77,7 +74,7 @@ test "the report, the summary and the list give the result, and tell of no comeb
   expect texts(tab, ".saved b") == [result] and not tab.is_visible("In play")
   tab.click(css(".saved a"))
   expect texts(tab, ".story header > *") == [result] and tab.is_visible("Where it turned")
-  for label in ["More", "Copy a summary"] { tab.click(label) }
+  click_each(tab, ["More", "Copy a summary"])
   expect (tab.copied() else "").lines().filter(line => not line.starts_with("•")) == [result]
 }
 
@@ -143,16 +140,16 @@ test "the log shows a retirement last, where it outlasts a correction and can be
   expect texts(tab, ".game h3") == ["Game 1 Play stopped"]
   expect texts(tab, ".chips button")[2..] == ["Point 3: Mia 40–0", "Zoe retired"]
 
-  for target in [css("#point-1"), "Add a point before it for Mia"] { tab.click(target) }
+  click_each(tab, [css("#point-1"), "Add a point before it for Mia"])
   expect texts(tab, ".consequences li") == ["1 game ends on a new point."]
   tab.click("Apply correction")
   expect texts(tab, ".game h3") == ["Game 2 Play stopped", "Game 1 Mia held for 1–0"]
   tab.click("Report")
   expect texts(tab, ".story h2") == ["Mia beat Zoe 1–0 ret."]
 
-  for label in ["Points", "Zoe retired", "Remove this retirement"] { tab.click(label) }
+  click_each(tab, ["Points", "Zoe retired", "Remove this retirement"])
   expect board(tab, within: ".now") == "1 0 / 0 0" and tab.count(css(".mark .cross")) == 1
-  for label in ["Apply correction", "Score"] { tab.click(label) }
+  click_each(tab, ["Apply correction", "Score"])
   expect board(tab) == "1 0 / 0 0*" and tab.is_visible("Second serve") == has_fault
 }
 
@@ -160,13 +157,14 @@ test "a gap, the names and the format can be corrected after a retirement" {
   tab = start_match()
   set_score(tab, "3-1")
   retire(tab, "Zoe")
-  for target in ["Points", css(".gap-chip")] { tab.click(target) }
+  open_gap(tab)
   enter_score(tab, "4-1")
-  for label in ["Save", "Apply correction", "More", "Change names or format"] { tab.click(label) }
+  click_each(tab, ["Save", "Apply correction"])
+  open_settings(tab)
   tab.type("Their opponent", "Zoë")
   tab.click("Save")
   choose_format(tab, "Short sets")
-  for label in ["Apply correction", "Score"] { tab.click(label) }
+  click_each(tab, ["Apply correction", "Score"])
   expect board(tab) == "4 0 0 / 1 0 0" and tab.is_visible("Zoë retires. Match to Mia")
 }
 
@@ -192,10 +190,7 @@ test "a retirement is left over by a shorter format, and counts again in the lon
 
 test "a leftover retirement can be removed by itself, which gives a finished match no fault" {
   tab = match_with_leftover_retirement()
-  for label in ["Review", "Mia retired", "Remove this retirement", "Apply correction", "Score"] {
-    tab.click(label)
-  }
-
+  click_each(tab, ["Review", "Mia retired", "Remove this retirement", "Apply correction", "Score"])
   expect tab.is_visible("6 points are left over after the match.")
   expect not tab.is_visible("Second serve")
 }

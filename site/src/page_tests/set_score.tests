@@ -2,7 +2,9 @@ import random
 import test_tabs { css }
 import ../rules/helpers { names, tally }
 import ../rules/side { Side }
-import ./driver { board, enter_score, saved_file, set_score, start_match, tap, texts }
+import ./driver {
+  board, click_each, enter_score, open_settings, saved_file, set_score, start_match, tap, texts,
+}
 
 with test_tabs
 
@@ -11,18 +13,18 @@ test "a late arrival sets the score and the server" {
   tab.click("Set the score")
   enter_score(tab, "6-4 2-1, 30-15")
   expect texts(tab, ".pick[aria-pressed=true]") == ["Zoe"]
-  for target in [css(".pick.side-player"), "Save"] { tab.click(target) }
+  click_each(tab, [css(".pick.side-player"), "Save"])
   expect board(tab) == "6 2 30* / 4 1 15"
   tap(tab, "pp")
   if each(false, true) { tab.reload() }
   expect board(tab) == "6 3 0 / 4 1 0*" and texts(tab, ".instructions span") == ["Zoe to serve"]
-  for label in ["More", "Change names or format"] { tab.click(label) }
+  open_settings(tab)
   expect texts(tab, ".pick[aria-pressed=true]") == ["Zoe"]
 }
 
 test "a server who's chosen before the score is entered stays chosen" {
   tab = start_match()
-  for target in ["Set the score", css(".pick.side-opponent")] { tab.click(target) }
+  click_each(tab, ["Set the score", css(".pick.side-opponent")])
   games = each(0, 1, 2)
   enter_score(tab, "{games}-0")
   tab.click("Save")
@@ -39,7 +41,7 @@ test "a tiebreak goes on from its stated score" {
   expect board(tab) == "6 3 / 6 2*" and tab.count(css(".endings")) == 0
   tap(tab, "o")
   expect board(tab) == "6 3 / 6 3*" and texts(tab, ".instructions span") == ["Change ends"]
-  for label in ["Ace", "Points"] { tab.click(label) }
+  click_each(tab, ["Ace", "Points"])
   expect texts(tab, "#point-5") == ["Point 5: Zoe 3–3 Ace"]
 }
 
@@ -89,15 +91,15 @@ test "the form opens at the present score, and records nothing unless that's cha
 test "a final score can be set, and undoing it brings back the fault" {
   tab = start_match(format: "Two sets and a match tiebreak")
   tap(tab, "pppp")
-  for label in ["Fault", "Set the score"] { tab.click(label) }
+  click_each(tab, ["Fault", "Set the score"])
   enter_score(tab, "7-6 4-6")
-  for label in ["Match tiebreak: Mia won", "Save"] { tab.click(label) }
+  click_each(tab, ["Match tiebreak: Mia won", "Save"])
   expect board(tab) == "7 4 1 / 6 6 0" and not tab.is_visible("Set the score")
   tab.click("Report")
   expect texts(tab, ".story h2") == ["Mia beat Zoe 7–6 4–6 1–0"]
   expect texts(tab, ".figures-panel td")[..2] == ["Points won", "100% 4/4"]
   expect tab.count(css(".big-points .deed")) == 1
-  for label in ["Score", "Undo"] { tab.click(label) }
+  click_each(tab, ["Score", "Undo"])
   expect tab.is_visible("Take back the gap?")
   tab.click("Apply correction")
   expect board(tab) == "1 0 / 0 0*" and tab.is_visible("Second serve")
@@ -148,7 +150,7 @@ test "new games begin at 0–0, until a point is changed in the form" {
 test "a set's tiebreak isn't carried into the match tiebreak" {
   tab = start_match(format: "Two sets and a match tiebreak")
   set_score(tab, "6-4 6-6, tiebreak 3-6")
-  for label in ["Set the score", "Set 2 games, Zoe: 7", "Save"] { tab.click(label) }
+  click_each(tab, ["Set the score", "Set 2 games, Zoe: 7", "Save"])
   expect texts(tab, ".scoreboard .points") == ["0", "0"] and tab.is_visible("Tiebreak to 10")
 }
 

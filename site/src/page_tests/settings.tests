@@ -1,33 +1,26 @@
 import test_tabs { BrowserTab, css, open_tab }
 import ../rules/helpers { love_games }
-import ./driver { board, start_match, tap, texts }
+import ./driver { board, choose_format, open_settings, pick_first_server, start_match, tap, texts }
 
 with test_tabs
 
 test "a name and the first server can be put right during the match" {
   tab = start_match()
   tap(tab, "pppp o")
-  tab.click("More")
-  tab.click("Change names or format")
+  open_settings(tab)
   tab.type("Their opponent", "Zoë")
   tab.click(css(".pick.side-opponent"))
   tab.click("Save")
   expect board(tab) == "1 0* / 0 15" and tab.is_visible("Point to Zoë")
 }
 
-fn pick_first_server(tab: BrowserTab, side: Str) {
-  tab.click("More")
-  tab.click("Change names or format")
-  tab.click(css(".pick.side-{side}"))
-}
-
 test "the form warns of a change of first server, once there are points" {
   tab = start_match()
-  pick_first_server(tab, "opponent")
+  pick_first_server(tab, :opponent)
   expect texts(tab, "form .warning").is_empty()
   tab.click("Cancel")
   tap(tab, "p")
-  pick_first_server(tab, "opponent")
+  pick_first_server(tab, :opponent)
   expect texts(tab, "form .warning")
     == ["This swaps who served every point so far, so holds become breaks and breaks become holds."]
   tab.click(css(".pick.side-player"))
@@ -43,12 +36,12 @@ test "a change of first server swaps holds and breaks at once, and changing back
   log = texts(tab, ".game")
   expect texts(tab, ".game h3") == ["Game 2 Mia broke for 2–0", "Game 1 Mia held for 1–0"]
 
-  pick_first_server(tab, "opponent")
+  pick_first_server(tab, :opponent)
   tab.click("Save")
   expect texts(tab, ".game h3") == ["Game 2 Mia held for 2–0", "Game 1 Mia broke for 1–0"]
   expect texts(tab, ".game del") == ["Ace"]
 
-  pick_first_server(tab, "player")
+  pick_first_server(tab, :player)
   tab.click("Save")
   expect texts(tab, ".game") == log and texts(tab, ".game del").is_empty()
 }
@@ -56,10 +49,7 @@ test "a change of first server swaps holds and breaks at once, and changing back
 test "a shorter format is previewed, and keeps the points that it leaves over" {
   tab = start_match()
   tap(tab, love_games("pppppp") + "oop")
-  tab.click("More")
-  tab.click("Change names or format")
-  tab.type("Format", "One set")
-  tab.click("Save")
+  choose_format(tab, "One set")
   expect board(tab) == "6 0 15* / 0 0 30"
   expect texts(tab, ".consequences li")
     == ["Mia wins the match.", "3 points are left over, and kept for review."]
@@ -73,7 +63,7 @@ test "a shorter format is previewed, and keeps the points that it leaves over" {
 test "declining a new format keeps the new names" {
   tab = start_match()
   tap(tab, "pppp")
-  pick_first_server(tab, "opponent")
+  pick_first_server(tab, :opponent)
   tab.type("Their opponent", "Zoë")
   tab.type("Format", "One tiebreak to 10")
   tab.click("Save")
@@ -84,8 +74,8 @@ test "declining a new format keeps the new names" {
 test "a form that was left open can't undo another tab's change of first server" {
   tab = start_match()
   other = open_tab(tab.address())
-  pick_first_server(tab, "player")
-  pick_first_server(other, "opponent")
+  open_settings(tab)
+  pick_first_server(other, :opponent)
   other.click("Save")
   tab.click("Save")
   expect tab.is_visible("The match changed in another tab, so nothing was corrected.")
@@ -107,7 +97,7 @@ test "a summary can be copied to send to someone" {
 test "a form that was left open can't undo another tab's change of name" {
   tab = start_match()
   other = open_tab(tab.address())
-  for it in [tab, other] { pick_first_server(it, "player") }
+  for it in [tab, other] { open_settings(it) }
   other.type("Their opponent", "Zoë Smith")
   other.click("Save")
   tab.click("Save")
@@ -117,7 +107,7 @@ test "a form that was left open can't undo another tab's change of name" {
 test "a preview that holds a new first server says so" {
   tab = start_match()
   tap(tab, "pppp")
-  pick_first_server(tab, "opponent")
+  pick_first_server(tab, :opponent)
   tab.type("Format", "One tiebreak to 10")
   tab.click("Save")
   expect texts(tab, ".preview h2") == ["Change the format and the first server?"]
@@ -126,8 +116,6 @@ test "a preview that holds a new first server says so" {
 test "a format that makes the game in play a tiebreak moves no boundary, and applies at once" {
   tab = start_match()
   tap(tab, "pp")
-  pick_first_server(tab, "player")
-  tab.type("Format", "One tiebreak to 10")
-  tab.click("Save")
+  choose_format(tab, "One tiebreak to 10")
   expect board(tab) == "2 / 0*"
 }

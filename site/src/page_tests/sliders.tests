@@ -1,6 +1,6 @@
 import random
 import test_tabs { BrowserTab, css, open_tab, wait }
-import ./driver { start_match, tap, texts }
+import ./driver { click_each, start_match, tap, texts }
 
 with test_tabs
 
@@ -153,9 +153,7 @@ test "no strength moves a slider, on any tab or screen, even where the page can'
   tab = sample_report(width: width, height: height)
 
   // The chances take more room while a match is unfinished.
-  if screen == "Score" {
-    for label in ["Score", "Undo", "Apply correction"] { tab.click(label) }
-  }
+  if screen == "Score" { click_each(tab, ["Score", "Undo", "Apply correction"]) }
 
   var rng = random.new(1)
   for top in [40, height / 2, height - 60] {

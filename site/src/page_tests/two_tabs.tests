@@ -1,5 +1,7 @@
 import test_tabs { BrowserTab, css, open_tab }
-import ./driver { enter_score, saved_file, start_match, tap, texts }
+import ./driver {
+  click_each, enter_score, open_point, open_settings, saved_file, start_match, tap, texts,
+}
 
 with test_tabs
 
@@ -7,8 +9,7 @@ type Dialog = settings | editor | preview | score_form | retirement
 type Meanwhile = rename | fault | strength
 
 fn type_name(tab: BrowserTab, field: Str, name: Str) {
-  tab.click("More")
-  tab.click("Change names or format")
+  open_settings(tab)
   tab.type(field, name)
 }
 
@@ -20,7 +21,7 @@ fn begin(tab: BrowserTab, dialog: Dialog) -> Text {
       "Save"
     }
     :editor => {
-      for target in ["Points", css("#point-2")] { tab.click(target) }
+      open_point(tab, 2)
       "Remove this point"
     }
     :preview => {
@@ -33,7 +34,7 @@ fn begin(tab: BrowserTab, dialog: Dialog) -> Text {
       "Save"
     }
     :retirement => {
-      for label in ["More", "A player retired"] { tab.click(label) }
+      click_each(tab, ["More", "A player retired"])
       "Mia retired"
     }
   }

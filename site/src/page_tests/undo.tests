@@ -1,5 +1,5 @@
 import test_tabs { css, open_tab, wait }
-import ./driver { board, start_match, tap, texts }
+import ./driver { board, open_point, start_match, tap, texts }
 
 with test_tabs
 
@@ -80,7 +80,8 @@ test "the last point can be noted, but only with an ending that fits" {
 test "an error is named for whoever lost the point, beside the court and in the editor" {
   tab = start_match()
   tap(tab, "o")
-  for target in ["Mia’s error", "Points", css("#point-1")] { tab.click(target) }
+  tab.click("Mia’s error")
+  open_point(tab, 1)
   expect texts(tab, ".endings [aria-pressed=true]") == ["Mia’s error"]
   tab.click(css(".pick.side-player"))
   expect texts(tab, ".endings [aria-pressed=true]") == ["Zoe’s error"]
