@@ -81,6 +81,11 @@ pub fn board(tab: BrowserTab, within: Str = ".scoring") -> Text {
 
 pub fn texts(tab: BrowserTab, selector: Str) -> List<Text> { tab.texts(css(selector)) }
 
+// Reads each row of a panel's table as "Aces | 1 | 0".
+pub fn rows(tab: BrowserTab, panel: Str, columns: Size) -> List<Text> {
+  texts(tab, "{panel} td").chunks(columns).map(cells => cells.join(" | "))
+}
+
 pub fn style(tab: BrowserTab, selector: Str) -> Text {
   tab.attribute(css(selector), "style") else ""
 }
@@ -88,4 +93,15 @@ pub fn style(tab: BrowserTab, selector: Str) -> Text {
 // Where the open match is stored.
 pub fn saved_file(tab: BrowserTab) -> Text {
   "matches/{tab.address().cut('&').0.cut('=').1 else panic("no match is open")}"
+}
+
+// Mia leads a tiebreak 9-2, and then a missed point of hers turns out to have won it 10-0.
+pub fn match_with_leftovers() -> BrowserTab {
+  tab = start_match(format: "One tiebreak to 10")
+  tap(tab, "ppppppppp oo")
+  open_point(tab, 1)
+  tab.click("Add a point before it for Mia")
+  expect tab.is_visible("2 points are left over, and kept for review.")
+  tab.click("Apply correction")
+  tab
 }

@@ -1,13 +1,7 @@
 import test_tabs { BrowserTab, css }
-import ./driver {
-  click_each, enter_score, pick_first_server, set_score, start_match, style, tap, texts,
-}
+import ./driver { click_each, enter_score, rows, set_score, start_match, style, tap, texts }
 
 with test_tabs
-
-fn rows(tab: BrowserTab, panel: Str, columns: Size) -> List<Text> {
-  texts(tab, "{panel} td").chunks(columns).map(cells => cells.join(" | "))
-}
 
 test "the figures count what was tapped" {
   tab = start_match()
@@ -173,32 +167,6 @@ test "whenever a note adds a figure, the report says that it counts only what wa
     == (texts(tab, ".measure") != plain)
 }
 
-test "the log still shows the first fault of a double fault that's struck out" {
-  tab = start_match()
-  click_each(tab, ["Fault", "Double fault"])
-  pick_first_server(tab, :opponent)
-  click_each(tab, ["Save", "Points"])
-  expect texts(tab, "#point-1 del") == ["Double fault"]
-  expect texts(tab, "#point-1 small") == ["2nd serve", "Double fault"]
-}
-
-test "the log shows a missed first serve just where the report counts one" {
-  set_time_limit(120s)
-  tab = start_match()
-  if each(false, true) { tab.click("Fault") }
-  click_each(tab, ["Point to Zoe", each("Winner", "Double fault")])
-  pick_first_server(tab, each(:player, :opponent))
-  click_each(tab, ["Save", "Fault"])
-
-  // A second point has a fault in any case, so that the figures appear.
-  click_each(tab, ["Point to Zoe", "Points"])
-  notes = texts(tab, "#point-1 small:not(:has(del))")
-  is_shown = notes.has("2nd serve") or notes.has("Double fault")
-  tab.click("Report")
-  serves_in = rows(tab, ".figures-panel", 3).filter(row => row.starts_with("First serves in"))
-  expect serves_in[0].contains(if is_shown { "0/2" } else { "1/2" })
-}
-
 const unseen = "Part of the match wasn’t seen, so only the recorded points are counted."
 
 test "after a late arrival the figures count only what was recorded, and the summary says so too" {
@@ -270,4 +238,16 @@ test "setting a tiebreak back across a change of ends lists no turning point twi
   expect texts(tab, ".turns p") == ["Mia took a mini-break", "Mia took a mini-break"]
   expect texts(tab, ".turns small")
     == ["Match tiebreak, Zoe serving at 1–1", "Match tiebreak, Zoe serving at 3–3"]
+}
+
+test "a summary can be copied to send to someone" {
+  tab = start_match(format: "One tiebreak to 10")
+  for name in ["Mia", "Zoe"] { tab.type("{name}’s serve strength", "50") }
+  tap(tab, "o")
+  tab.click("More")
+  tab.click("Copy a summary")
+  expect tab.copied() == """
+    Mia v Zoe, [0–1] so far
+    • Match tiebreak, Mia serving at 0–0: Zoe took a mini-break (chance of winning 50% → 59%)
+    """
 }

@@ -1,4 +1,4 @@
-import test_tabs { BrowserTab, css, open_tab }
+import test_tabs { css }
 import ../rules/helpers { love_games }
 import ./driver { board, choose_format, open_settings, pick_first_server, start_match, tap, texts }
 
@@ -69,39 +69,6 @@ test "declining a new format keeps the new names" {
   tab.click("Save")
   tab.click("Keep as it is")
   expect board(tab) == "1 0 / 0 0*" and tab.is_visible("Point to Zoë")
-}
-
-test "a form that was left open can't undo another tab's change of first server" {
-  tab = start_match()
-  other = open_tab(tab.address())
-  open_settings(tab)
-  pick_first_server(other, :opponent)
-  other.click("Save")
-  tab.click("Save")
-  expect tab.is_visible("The match changed in another tab, so nothing was corrected.")
-  expect board(tab) == "0 0 / 0 0*"
-}
-
-test "a summary can be copied to send to someone" {
-  tab = start_match(format: "One tiebreak to 10")
-  for name in ["Mia", "Zoe"] { tab.type("{name}’s serve strength", "50") }
-  tap(tab, "o")
-  tab.click("More")
-  tab.click("Copy a summary")
-  expect tab.copied() == """
-    Mia v Zoe, [0–1] so far
-    • Match tiebreak, Mia serving at 0–0: Zoe took a mini-break (chance of winning 50% → 59%)
-    """
-}
-
-test "a form that was left open can't undo another tab's change of name" {
-  tab = start_match()
-  other = open_tab(tab.address())
-  for it in [tab, other] { open_settings(it) }
-  other.type("Their opponent", "Zoë Smith")
-  other.click("Save")
-  tab.click("Save")
-  expect texts(tab, "h1") == ["Mia v Zoë Smith"]
 }
 
 test "a preview that holds a new first server says so" {

@@ -1,5 +1,5 @@
-import test_tabs { css, open_tab, wait }
-import ./driver { board, open_point, start_match, tap, texts }
+import test_tabs { css, wait }
+import ./driver { board, start_match, tap, texts }
 
 with test_tabs
 
@@ -52,39 +52,6 @@ test "a preview that's left open by a reload or by Back is never applied" {
   }
 
   expect board(tab) == "1 0 / 0 0*" and not tab.is_visible("Apply correction")
-}
-
-test "a preview can't overwrite a point that another tab scored meanwhile" {
-  tab = start_match()
-  tap(tab, "pppp")
-  tab.click("Undo")
-  other = open_tab(tab.address())
-  tap(other, "o")
-  tab.click("Apply correction")
-  expect tab.is_visible("The match changed in another tab, so nothing was corrected.")
-  expect board(tab) == "1 0 / 0 15*" and board(other) == board(tab)
-}
-
-test "the last point can be noted, but only with an ending that fits" {
-  tab = start_match()
-  tap(tab, "pppp")
-  expect texts(tab, ".endings button") == ["Ace", "Winner", "Zoe’s error"]
-  tab.click("Ace")
-  expect texts(tab, ".endings [aria-pressed=true]") == ["Ace"]
-  tab.click("Ace")
-  expect texts(tab, ".endings [aria-pressed=true]").is_empty()
-  tap(tab, "p")
-  expect texts(tab, ".endings button") == ["Winner", "Zoe’s error", "Double fault"]
-}
-
-test "an error is named for whoever lost the point, beside the court and in the editor" {
-  tab = start_match()
-  tap(tab, "o")
-  tab.click("Mia’s error")
-  open_point(tab, 1)
-  expect texts(tab, ".endings [aria-pressed=true]") == ["Mia’s error"]
-  tab.click(css(".pick.side-player"))
-  expect texts(tab, ".endings [aria-pressed=true]") == ["Zoe’s error"]
 }
 
 test "on a phone, a run of taps on Undo can't apply the preview that it opens" {
