@@ -31,17 +31,14 @@ SEEN = {
 }
 
 
-def load_afresh(tab):
-    # The page objects to being left until its points are on disk.
-    tab.wait_for("dispatchEvent(new Event('beforeunload', { cancelable: true }))")
-    tab.visit(home)
-    tab.wait_for("typeof read", "undefined")
+def go_home(tab):
+    tab.reopen(tab.evaluate("location.origin"))
     tab.expect_text(".start", "Start scoring")
     tab.evaluate(READING)
 
 
 def start_match(tab, player, opponent):
-    load_afresh(tab)
+    go_home(tab)
     for side, name in [("Player", player), ("Opponent", opponent)]:
         tab.evaluate(f"document.querySelector('[placeholder={side}]').focus()")
         tab.call("Input.insertText", text=name)
@@ -163,7 +160,7 @@ def tour(tab, player, opponent):
     lines.extend(json.loads(tab.evaluate("readClipboard().then(JSON.stringify)")))
 
     # The toast goes by the clock, so it's left behind here.
-    load_afresh(tab)
+    go_home(tab)
     tab.click(".saved button")
     look("dialog.confirm")
     press(tab, "Delete")
@@ -188,6 +185,7 @@ with tempfile.TemporaryDirectory(ignore_cleanup_errors=True) as profile:
     with serving(os.environ["SITE"]) as home, Chromium(profile) as tab:
         tab.call("Browser.grantPermissions", permissions=["clipboardReadWrite", "clipboardSanitizedWrite"])
         tab.visit(home)
+        tab.expect_text(".start", "Start scoring")
         tab.call("Emulation.setFocusEmulationEnabled", enabled=True)
         everything_reads_as_with_latin_names(tab)
         for name in [HEBREW, ARABIC]:

@@ -19,14 +19,6 @@ def score_point(tab, side, call):
     tab.expect_text(".call", call)
 
 
-def reopen(tab, address):
-    # The page objects to being left until its points are on disk.
-    tab.wait_for("dispatchEvent(new Event('beforeunload', { cancelable: true }))")
-    tab.visit("about:blank")
-    tab.wait_for("location.href", "about:blank")
-    tab.visit(address)
-
-
 def visit_at_home(tab, home):
     tab.visit(home)
     tab.expect_text(".start", "Start scoring")
@@ -41,13 +33,13 @@ def score_at_the_court(tab, home):
     tab.click(".start")
     score_point(tab, "player", "Fifteen–love")
 
-    reopen(tab, tab.evaluate("location.href"))
+    tab.reopen(tab.evaluate("location.href"))
     tab.expect_text(".call", "Fifteen–love")
     score_point(tab, "opponent", "Fifteen all")
     tab.click("[role=tab]:last-of-type")
     tab.expect_text(".big-points h2", "The biggest points")
 
-    reopen(tab, home + "index.html")
+    tab.reopen(home + "index.html")
     tab.expect_text(".saved b", "Player v Opponent, 0–0 so far")
 
 

@@ -85,6 +85,14 @@ class Chromium:
         if error := self.call("Page.navigate", url=address).get("errorText"):
             raise SystemExit(f"{address} didn't open: {error}")
 
+    def reopen(self, address):
+        """Leaves the page for a blank one first, so that no later step can see the old one."""
+        # The page objects to being left until its points are on disk.
+        self.wait_for("dispatchEvent(new Event('beforeunload', { cancelable: true }))")
+        self.visit("about:blank")
+        self.wait_for("location.href", "about:blank")
+        self.visit(address)
+
     def evaluate(self, script):
         """Returns None if the script throws, or if the tab is between pages."""
         try:
