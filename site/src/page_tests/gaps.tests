@@ -189,3 +189,30 @@ test "a gap whose games are changed keeps its points" {
   click_each(tab, ["Set 1 games, Mia: 3", "Save", "Apply correction", "Score"])
   expect board(tab) == "3 30* / 1 15"
 }
+
+test "a gap that's changed to skip nothing stays a gap" {
+  tab = start_match()
+  tap(tab, "pp")
+  set_score(tab, "0-0, 40-0")
+  tap(tab, "o")
+  open_gap(tab)
+  enter_score(tab, "0-0, 30-0")
+  click_each(tab, ["Save", "Apply correction"])
+  expect texts(tab, ".gap-chip strong") == ["Gap to 0–0, 30–0"]
+  tab.click("Score")
+  expect texts(tab, ".call") == ["Thirty–fifteen"]
+  tab.click("Report")
+  expect tab.is_visible("Part of the match wasn’t seen, so only the recorded points are counted.")
+}
+
+test "a new format can read a gap's 1-0 as a match tiebreak that was won" {
+  tab = start_match()
+  set_score(tab, "6-4 4-6 1-0")
+  choose_format(tab, "Two sets and a match tiebreak")
+  expect texts(tab, ".consequences li")
+    == ["Mia wins the match.", "The sets end in different places."]
+  tab.click("Apply correction")
+  expect texts(tab, ".call") == ["Game, set and match, Mia"]
+  tab.click("Report")
+  expect texts(tab, ".panel h2") == ["Mia beat Zoe 6–4 4–6 1–0"]
+}

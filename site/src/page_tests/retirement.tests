@@ -216,3 +216,22 @@ test "on a small phone, a call with two long names stays clear of the scoreboard
   expect tab.bounding_box(css(".call")).y >= scoreboard.y + scoreboard.height
   expect not tab.overflows_horizontally(css("html"))
 }
+
+test "a leftover point, gap and retirement are discarded together, and don't come back" {
+  tab = start_match()
+  tap(tab, "p".repeat(24))
+  set_score(tab, "6-0 2-1")
+  tap(tab, "o")
+  retire(tab, "Mia")
+  choose_format(tab, "One set")
+  tab.click("Apply correction")
+  open_gap(tab)
+  expect texts(tab, ".score-form .warning") == ["The match would be over before that score."]
+  click_each(tab, ["Cancel", "Discard leftovers"])
+  expect tab.is_visible("Discard 1 leftover point, 1 leftover gap and 1 leftover retirement?")
+  tab.click("Discard")
+  choose_format(tab, "Best of three sets")
+  click_each(tab, ["Apply correction", "Score"])
+  expect board(tab) == "6 0 0* / 0 0 0" and texts(tab, ".instructions span") == ["Mia to serve"]
+  expect offers_retirement(tab)
+}

@@ -1,6 +1,9 @@
 import test_tabs { css }
 import ../rules/helpers { love_games }
-import ./driver { board, choose_format, open_settings, pick_first_server, start_match, tap, texts }
+import ./driver {
+  board, choose_format, click_each, enter_score, open_settings, pick_first_server, start_match, tap,
+  texts,
+}
 
 with test_tabs
 
@@ -85,4 +88,15 @@ test "a format that makes the game in play a tiebreak moves no boundary, and app
   tap(tab, "pp")
   choose_format(tab, "One tiebreak to 10")
   expect board(tab) == "2 / 0*"
+}
+
+test "a gap alone brings the warning, and undoing it keeps the server who was chosen with it" {
+  tab = start_match()
+  tab.click("Set the score")
+  enter_score(tab, "2-0")
+  click_each(tab, [css(".pick.side-opponent"), "Save"])
+  pick_first_server(tab, :player)
+  expect tab.has_text(css("form .warning"), "This swaps who served every point so far")
+  click_each(tab, ["Cancel", "Undo", "Apply correction"])
+  expect board(tab) == "0 0 / 0 0*" and texts(tab, ".instructions span") == ["Zoe to serve"]
 }

@@ -122,3 +122,18 @@ test "a form that was left open can't undo another tab's change of name" {
   tab.click("Save")
   expect texts(tab, "h1") == ["Mia v Zoë Smith"]
 }
+
+test "another tab's new name refuses the form of names, but no other dialog" {
+  set_time_limit(120s)
+  tab = start_match()
+  tap(tab, "poppp")
+  other = open_tab(tab.address())
+  dialog: Dialog = each(:settings, :editor, :preview, :score_form, :retirement)
+  finish = begin(tab, dialog)
+  type_name(other, "Their opponent", "Zoë")
+  other.click("Save")
+  tab.click(finish)
+  expect tab.is_visible("The match changed in another tab, so nothing was corrected.")
+    == (dialog == :settings)
+  expect tab.count(css("dialog[open]")) == 0
+}

@@ -1,5 +1,5 @@
 import test_tabs { css, wait }
-import ./driver { board, start_match, tap, texts }
+import ./driver { board, choose_format, click_each, set_score, start_match, tap, texts }
 
 with test_tabs
 
@@ -83,4 +83,20 @@ test "at any width, Apply is off to one side of Undo, so no scrolling can line t
     expect apply.x + apply.width <= undo.x or undo.x + undo.width <= apply.x
     expect not tab.overflows_horizontally(css(".preview button"))
   }
+}
+
+test "Undo takes back a fault at once, and then asks about a gap that's struck out" {
+  tab = start_match()
+  set_score(tab, "0-0, 30-15")
+  choose_format(tab, "One tiebreak to 10")
+  expect texts(tab, ".consequences li")
+    == ["The gap to 0–0, 30–15 won’t fit, and will be struck out."]
+  tab.click("Apply correction")
+  expect board(tab) == "0* / 0" and texts(tab, ".call") == ["Ready? Play"]
+  click_each(tab, ["Fault", "Undo"])
+  expect tab.is_visible("Fault") and tab.count(css(".preview")) == 0
+  tab.click("Undo")
+  expect texts(tab, ".preview h2") == ["Take back the gap?"]
+  click_each(tab, ["Apply correction", "Points"])
+  expect tab.is_visible("No points yet. They’ll be listed here as you score them.")
 }
