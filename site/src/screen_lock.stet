@@ -5,7 +5,7 @@ import ./matches
 var held: WakeLockSentinel? = none
 
 live is_scoring =
-  matches.open_tab == :score and matches.all.get(matches.open_id)?.card.is_over() == false
+  matches.open_tab == :score and matches.all.get(matches.open_id)?.card.is_decided() == false
 
 task keep_awake {
   restart on @is_scoring

@@ -2,7 +2,9 @@ import random
 import test_tabs { css }
 import ../rules/helpers { names, tally }
 import ../rules/side { Side }
-import ./driver { board, click_each, enter_score, open_settings, saved_file, set_score, start_match, tap, texts }
+import ./driver {
+  board, click_each, enter_score, open_settings, saved_file, set_score, start_match, tap, texts,
+}
 
 with test_tabs
 

@@ -74,7 +74,7 @@ pub fn call(timeline: Timeline, names: Names) -> Text {
 // Nobody saw who won the last game, unless that also won a set.
 fn call_after_gap(timeline: Timeline, names: Names) -> Text {
   score = timeline.score
-  if score.winner() is some(winner) { return "Game, set and match, {names.get(winner)}" }
+  if score.winner_on_court() is some(winner) { return "Game, set and match, {names.get(winner)}" }
   if score.points.total() > 0 {
     return if score.is_tiebreak() {
       standing(score.points, names)
@@ -116,7 +116,7 @@ fn Instruction.text(self) -> Text {
 pub fn instructions(timeline: Timeline, names: Names) -> List<Instruction> {
   (score, last) = (timeline.score, timeline.last_play())
   var said = List<Instruction>()
-  if timeline.is_over() { return said }
+  if timeline.is_decided() { return said }
 
   is_new_game = score.points.total() == 0
   if timeline.standing().is_change_of_ends() { said.push(Instruction { words: "Change ends" }) }
@@ -143,7 +143,7 @@ pub fn spoken(timeline: Timeline, names: Names) -> Text {
 
 // What the next point would win for this side, if it's anything special.
 pub fn stake(score: Score, side: Side) -> Str? {
-  if score.is_over() { return none }
+  if score.is_won_on_court() { return none }
   name_stake(score.prize_for(side), score.server() == side)
 }
 

@@ -75,7 +75,7 @@ pub fn Correction.apply(self, edit entries: List<Entry>) {
 }
 
 fn role_of(score: Score, winner: Side) -> Role {
-  if score.is_over() { return :left_over }
+  if score.is_won_on_court() { return :left_over }
   prize = score.prize_for(winner)
   if prize == :point { :within_game } else { :wins(prize, winner) }
 }
@@ -84,26 +84,26 @@ fn role_of(score: Score, winner: Side) -> Role {
 pub proof fn a_game_ends_where_the_scoreboard_says(score: Score, winner: Side) {
   spec next = score.after(winner)
   spec role = role_of(score, winner)
-  claim (role == :left_over) == score.is_over()
+  claim (role == :left_over) == score.is_won_on_court()
   claim if role is :wins(prize, side) {
     side == winner
       and (prize == :game) == (next.sets == score.sets)
-      and (prize == :whole_match) == next.is_over()
+      and (prize == :whole_match) == next.is_won_on_court()
   }
 
   claim (role is :wins(_, _)) == (next.games != score.games or next.sets != score.sets)
 }
 
 fn entry_role(standing: Standing, entry: Entry) -> Role {
-  claim (result == :left_over) == standing.is_over()
+  claim (result == :left_over) == standing.is_decided()
   claim (result is :unseen(_, _)) == (entry is :gap(gap) and standing.can_reach(gap.reached))
 
-  if standing.is_over() { return :left_over }
+  if standing.is_decided() { return :left_over }
   match entry {
     :point(point) => role_of(standing.score, point.winner)
     :gap(gap) => {
       after = standing.skipped_to(gap.reached) else return :struck_out
-      :unseen(after.score.sets, after.score.winner())
+      :unseen(after.score.sets, after.score.winner_on_court())
     }
     :retirement(_) => :stops_play
   }

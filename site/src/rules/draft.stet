@@ -33,7 +33,8 @@ pub fn Draft.game_start(self, format: Format) -> Score { Scoreline(@games).score
 // The form shows each set that has games in it, and the next one as soon as they're all finished.
 pub fn Draft.sets_shown(self, format: Format) -> Int {
   (begun, start) = (Scoreline(@games), @game_start(format))
-  is_new_set = begun.misfit(format) is none and start.games == Tally {} and not start.is_over()
+  is_new_set =
+    begun.misfit(format) is none and start.games == Tally {} and not start.is_won_on_court()
   if is_new_set { begun.sets.size + 1 } else { begun.sets.size }
 }
 
@@ -55,7 +56,7 @@ pub fn Draft.set_points(edit self, format: Format, points: Tally) {
 
 pub fn Draft.scoreline(self, format: Format) -> Scoreline {
   (sets, start) = (@games[..@sets_shown(format)], @game_start(format))
-  if start.is_over() { return Scoreline(sets) }
+  if start.is_won_on_court() { return Scoreline(sets) }
   Scoreline(sets, points: @points(format), is_tiebreak: start.is_tiebreak())
 }
 

@@ -28,11 +28,11 @@ pub proof fn losing_a_point_wins_nothing(score: Score, loser: Side) {
   claim next.points.get(loser) <= score.points.get(loser)
   claim next.games.get(loser) <= score.games.get(loser)
   claim next.sets.get(loser) == score.sets.get(loser)
-  claim if is_in_play(score) { next.winner() != loser }
+  claim if is_in_play(score) { next.winner_on_court() != loser }
 }
 
 pub proof fn every_point_counts_until_the_match_is_over(score: Score, side: Side) {
-  claim score.is_over() == not is_in_play(score)
+  claim score.is_won_on_court() == not is_in_play(score)
   claim (score.after(side) != score) == is_in_play(score)
   claim score.after(side).format == score.format
 }
@@ -60,8 +60,9 @@ pub proof fn a_point_adds_one_point_game_or_set(score: Score, side: Side) {
 
 pub proof fn the_match_goes_to_whoever_first_has_enough_sets(score: Score, side: Side) {
   require is_in_play(score)
-  claim score.winner() is none
-  claim score.after(side).winner() == if ends_match(score, side) { some(side) } else { none }
+  claim score.winner_on_court() is none
+  claim score.after(side).winner_on_court()
+    == if ends_match(score, side) { some(side) } else { none }
 }
 
 pub proof fn a_preset_takes_the_sets_that_its_name_says(preset: Preset) {

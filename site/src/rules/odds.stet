@@ -50,7 +50,7 @@ pub fn Odds.point_chance(self, score: Score) -> F64 {
 fn Odds.explore(edit self, score: Score) -> F64 {
   if @chances.get(position(score)) is some(known) { return known }
 
-  chance = if score.winner() is some(winner) {
+  chance = if score.winner_on_court() is some(winner) {
     if winner == @underdog() { 1.0 } else { 0.0 }
   } else if is_deuce(score) {
     @explore_deuce(score)

@@ -42,7 +42,7 @@ test "each chance is the average of the two that can follow it" (
 ) {
   odds = Odds(format, strengths)
   var rng = random.new(seed), score = Score(format, first_server)
-  while not score.is_over() {
+  while not score.is_won_on_court() {
     (won, lost) = (odds.chance(score.after(:player)), odds.chance(score.after(:opponent)))
     percent = if score.server() == :player { strengths.player } else { 100 - strengths.opponent }
     expect is_close(odds.chance(score), lost + (won - lost) * F64(percent) / 100.0)
@@ -53,7 +53,7 @@ test "each chance is the average of the two that can follow it" (
     score = score.after(Side.all[rng.below(2)])
   }
 
-  expect odds.chance(score) == if score.winner() == :player { 1.0 } else { 0.0 }
+  expect odds.chance(score) == if score.winner_on_court() == :player { 1.0 } else { 0.0 }
 }
 
 test "in Fast4 a lost point can help, by changing who serves first in the next set" {

@@ -10,7 +10,7 @@ import ./standing { Standing }
 import ./timeline { Setup, can_be_played, standing_after }
 
 pub proof fn a_match_ends_just_by_its_score_or_a_retirement(standing: Standing) {
-  claim standing.is_over() == (not is_in_play(standing.score) or standing.retired is not none)
+  claim standing.is_decided() == (not is_in_play(standing.score) or standing.retired is not none)
 }
 
 // This is for any record that ends in a retirement, so it also holds after a correction.
@@ -20,7 +20,9 @@ pub proof fn the_other_player_wins_at_the_same_score(setup: Setup, entries: [Ent
   spec before = standing_after(setup, entries[..entries.size - 1])
   spec after = standing_after(setup, entries)
   claim after.score == before.score and after.sets == before.sets
-  claim if is_in_play(before.score) and before.retired is none { after.winner() == side.other() }
+  claim if is_in_play(before.score) and before.retired is none {
+    after.decided_for() == side.other()
+  }
 }
 
 // Nobody loses a match that they won on the court, or by a retirement that wasn't recorded.
@@ -32,7 +34,7 @@ pub proof fn nobody_is_robbed(setup: Setup, entries: [Entry], side: Side) {
   claim standing.retired != side
     or any entry in entries { entry is :retirement(retirement) and retirement.side == side }
 
-  claim if standing.winner() == side.other() {
+  claim if standing.decided_for() == side.other() {
     has_won_match(standing.score, side.other()) or standing.retired == side
   }
 
@@ -57,7 +59,7 @@ pub fn nothing_is_recorded_after_it(
   side: Side,
   line: Scoreline,
 ) -> Bool {
-  proved require not card.standing().is_over()
+  proved require not card.standing().is_decided()
   claim result
 
   card.retire(retired)
@@ -74,7 +76,7 @@ pub fn taking_it_back_is_previewed_and_leaves_the_card_as_it_was(
   side: Side,
   is_undo: Bool,
 ) -> Bool {
-  proved require not card.standing().is_over()
+  proved require not card.standing().is_decided()
   claim result
 
   before = copy card

@@ -31,13 +31,14 @@ pub fn Score.stated(
   Score { format, sets, games, points, opener }
 }
 
-pub fn Score.winner(self) -> Side? {
+// A Score knows nothing of retirements. For the result of a match, ask `Standing.decided_for`.
+pub fn Score.winner_on_court(self) -> Side? {
   if @sets.player >= @format.sets_to_win { return :player }
   if @sets.opponent >= @format.sets_to_win { return :opponent }
   none
 }
 
-pub fn Score.is_over(self) -> Bool { @winner() is not none }
+pub fn Score.is_won_on_court(self) -> Bool { @winner_on_court() is not none }
 
 pub fn Score.is_same_game(self, other: Score) -> Bool {
   @sets == other.sets and @games == other.games
@@ -98,7 +99,7 @@ pub fn Score.prize_for(self, side: Side) -> Prize {
 
 // The score once `side` has won the next point.
 pub fn Score.after(self, side: Side) -> Score {
-  if @is_over() { return self }
+  if @is_won_on_court() { return self }
 
   opener = @opener.other()
   match @prize_for(side) {

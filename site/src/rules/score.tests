@@ -62,10 +62,10 @@ test "short sets and pro sets have their tiebreaks at 4-4 and 8-8" {
 test "a match tiebreak takes the place of the final set" {
   set_all = love_games("pppppp oooooo")
   (to_10, to_7) = (Format { final_set: :tiebreak_to_10 }, Format { final_set: :tiebreak_to_7 })
-  expect score_of(set_all + "po".repeat(9) + "p", format: to_10).winner() is none
-  expect score_of(set_all + "o".repeat(9), format: to_10).winner() is none
-  expect score_of(set_all + "o".repeat(10), format: to_10).winner() == :opponent
-  expect score_of(set_all + "p".repeat(7), format: to_7).winner() == :player
+  expect score_of(set_all + "po".repeat(9) + "p", format: to_10).winner_on_court() is none
+  expect score_of(set_all + "o".repeat(9), format: to_10).winner_on_court() is none
+  expect score_of(set_all + "o".repeat(10), format: to_10).winner_on_court() == :opponent
+  expect score_of(set_all + "p".repeat(7), format: to_7).winner_on_court() == :player
 }
 
 test "a Grand Slam has a long tiebreak in the fifth set alone" {

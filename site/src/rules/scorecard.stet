@@ -57,7 +57,7 @@ pub spec fn Scorecard.score(self) -> Score { score_after(@setup, @entries) }
 
 pub spec fn Scorecard.standing(self) -> Standing { standing_after(@setup, @entries) }
 
-pub fn Scorecard.is_over(self) -> Bool { @timeline().is_over() }
+pub fn Scorecard.is_decided(self) -> Bool { @timeline().is_decided() }
 
 pub fn Scorecard.leftovers(self) -> [Entry] {
   // Every entry is either played or left over.
@@ -65,7 +65,7 @@ pub fn Scorecard.leftovers(self) -> [Entry] {
 
   // An entry is left over only if the match was already won without it.
   claim result.is_empty()
-    or standing_after(@setup, @entries[..@entries.size - result.size]).is_over()
+    or standing_after(@setup, @entries[..@entries.size - result.size]).is_decided()
 
   @entries[@timeline().steps.size..]
 }
@@ -80,7 +80,7 @@ pub fn Scorecard.discard_leftovers(edit self) {
 pub fn Scorecard.award(edit self, winner: Side) {
   spec point = Point { winner, had_fault: old @is_second_serve }
   claim @entries
-    == if (old self).standing().is_over() {
+    == if (old self).standing().is_decided() {
       old @entries
     } else {
       old @entries + [Entry.point(point)]
@@ -100,7 +100,7 @@ pub fn Scorecard.fault(edit self) {
     ending: :double_fault,
   }
 
-  claim if before.is_over() {
+  claim if before.is_decided() {
     @entries == old @entries and not @is_second_serve
   } else if old @is_second_serve {
     @entries == old @entries + [Entry.point(lost)] and not @is_second_serve
@@ -112,7 +112,7 @@ pub fn Scorecard.fault(edit self) {
   if @is_second_serve {
     @add(Point { winner: timeline.score.server().other(), had_fault: true, ending: :double_fault })
   } else {
-    @is_second_serve = not timeline.is_over()
+    @is_second_serve = not timeline.is_decided()
   }
 }
 
@@ -134,13 +134,13 @@ pub fn Scorecard.set_score(edit self, line: Scoreline) {
 
 pub fn Scorecard.retire(edit self, side: Side) {
   spec retirement = Retirement { side, had_fault: old @is_second_serve }
-  claim if (old self).standing().is_over() {
+  claim if (old self).standing().is_decided() {
     self == old self
   } else {
     @entries == old @entries + [Entry.retirement(retirement)] and not @is_second_serve
   }
 
-  if @is_over() { return }
+  if @is_decided() { return }
   @entries.push(:retirement(Retirement { side, had_fault: @is_second_serve }))
   @is_second_serve = false
 }
@@ -154,14 +154,14 @@ pub fn Scorecard.take_back_fault(edit self) {
 // With leftovers there's no one last entry to take back, so they have to be reviewed first.
 pub fn Scorecard.can_undo(self) -> Bool {
   spec was_last_played =
-    @entries.size > 0 and not standing_after(@setup, @entries[..@entries.size - 1]).is_over()
+    @entries.size > 0 and not standing_after(@setup, @entries[..@entries.size - 1]).is_decided()
   claim result == (@is_second_serve or was_last_played)
 
   @is_second_serve or (not @entries.is_empty() and @leftovers().is_empty())
 }
 
 fn Scorecard.add(edit self, point: Point) {
-  if not @is_over() { @entries.push(:point(point)) }
+  if not @is_decided() { @entries.push(:point(point)) }
   @is_second_serve = false
 }
 
@@ -209,7 +209,7 @@ pub fn Scorecard.correct(edit self, correction: Correction) -> Preview? {
   }
 
   claim (result?.after else self).is_second_serve
-    == (has_fault and not (result?.after else self).standing().is_over())
+    == (has_fault and not (result?.after else self).standing().is_decided())
 
   var after = self
   correction.apply(edit after.entries)
@@ -219,7 +219,7 @@ pub fn Scorecard.correct(edit self, correction: Correction) -> Preview? {
     after.is_second_serve = retirement.had_fault
   }
 
-  if after.is_over() { after.is_second_serve = false }
+  if after.is_decided() { after.is_second_serve = false }
 
   if correction.is_always_previewed(@entries)
       or correction.moves_a_boundary(roles(@setup, @entries), roles(after.setup, after.entries)) {

@@ -63,7 +63,7 @@ test "leftover points are kept, and count again if the match is reopened" {
   short = Setup { format: Format { sets_to_win: 1, set_kind: :short } }
   shorter = card.correct(:set_up(short)) else panic("no preview")
   expect card.accept(shorter)
-  expect card.is_over() and card.leftovers() == points_of("oop")
+  expect card.is_decided() and card.leftovers() == points_of("oop")
 
   longer = card.correct(:set_up(one_set)) else panic("no preview")
   expect card.accept(longer)
@@ -104,7 +104,7 @@ test "a standing fault goes for good when a correction ends the match" {
   apply(edit card, :insert(0, :point(Point { winner: :player })))
   expect card == card_of(love_games("pppppp"))
   apply(edit card, :remove(0))
-  expect not card.is_over() and not card.is_second_serve
+  expect not card.is_decided() and not card.is_second_serve
 }
 
 test "a score that's unchanged or doesn't fit records nothing, and leaves a fault standing" {
@@ -149,7 +149,7 @@ test "a retirement gives the match to the other player, and leaves the score and
   side: Side = each(:player, :opponent)
   card.retire(side)
   after = card.timeline()
-  expect card.is_over() and after.winner() == side.other()
+  expect card.is_decided() and after.decided_for() == side.other()
   expect (after.score, after.sets, after.plays) == (before.score, before.sets, before.plays)
   expect after.unseen_stretches() == before.unseen_stretches()
 }
@@ -185,7 +185,8 @@ test "a point before a retirement is corrected at once, if no game's end moves" 
 test "a retirement is left over if the corrected match ends before it, and can count again" {
   var card = card_of("p".repeat(23) + "[Mia retires]")
   apply(edit card, :insert(0, :point(Point { winner: :player })))
-  expect card.timeline().winner() == :player and card.leftovers() == entries_of("[Mia retires]")
+  expect card.timeline().decided_for() == :player
+    and card.leftovers() == entries_of("[Mia retires]")
   apply(edit card, :remove(0))
-  expect card.timeline().winner() == :opponent and card.leftovers().is_empty()
+  expect card.timeline().decided_for() == :opponent and card.leftovers().is_empty()
 }

@@ -16,20 +16,20 @@ pub fn SetResult.is_match_tiebreak(self) -> Bool { @games.total() == 1 }
 
 pub data Standing { score: Score, sets: List<SetResult> = [], retired: Side? = none }
 
-// A retirement decides the match, though its score is still unfinished.
-pub fn Standing.winner(self) -> Side? {
-  if @retired is some(side) { side.other() } else { @score.winner() }
+// Who has the match: by winning it on court, or by the other's retirement at an unfinished score.
+pub fn Standing.decided_for(self) -> Side? {
+  if @retired is some(side) { side.other() } else { @score.winner_on_court() }
 }
 
-pub fn Standing.is_over(self) -> Bool { @winner() is not none }
+pub fn Standing.is_decided(self) -> Bool { @decided_for() is not none }
 
 pub fn Standing.after_retirement(take self, side: Side) -> Standing {
-  if @is_over() { self } else { Standing { ..self, retired: side } }
+  if @is_decided() { self } else { Standing { ..self, retired: side } }
 }
 
 // The standing once `side` has won the next point.
 pub fn Standing.after(take self, side: Side) -> Standing {
-  if @is_over() { return self }
+  if @is_decided() { return self }
 
   score = @score.after(side)
   if score.sets == @score.sets { return Standing { score, sets: @sets } }
@@ -69,7 +69,7 @@ pub fn Standing.misfit(self, line: Scoreline) -> Misfit? {
   claim (result is none) == @can_reach(line)
   claim never panics
 
-  if @is_over() { return :past_the_end }
+  if @is_decided() { return :past_the_end }
   if line.misfit(@score.format) is some(misfit) { return misfit }
   for i, set in @sets {
     if line.sets.get(i) != set.games { return :changes_set(i, set.games) }
@@ -103,7 +103,7 @@ pub fn Standing.skipped_to(self, line: Scoreline) -> Standing? {
 // Whether the players change ends on reaching this score, however they got here.
 pub fn Standing.is_change_of_ends(self) -> Bool {
   played = @score.points.total()
-  if @is_over() { return false }
+  if @is_decided() { return false }
   if played > 0 and @score.game_kind() == :short_tiebreak { return played == 4 }
   if played > 0 { return @score.is_tiebreak() and played % 6 == 0 }
   if @score.games.total() > 0 { return @score.games.total() % 2 == 1 }

@@ -80,13 +80,13 @@ test "a score fits just if it could be tapped in, and gives what tapping would" 
   set_time_limit(120s)
   var rng = random.new(seed), standing = Standing { score: Score(format, first_server) }
   var seen: List<Standing> = [standing]
-  while not standing.score.is_over() {
+  while not standing.score.is_won_on_court() {
     server = standing.score.server()
     standing = standing.after(if rng.below(4) == 0 { server.other() } else { server })
     seen.push(standing)
   }
 
-  starts = seen.filter(it => it.score.points == Tally {} and not it.score.is_over())
+  starts = seen.filter(it => it.score.points == Tally {} and not it.score.is_won_on_court())
   for _ in 0..20 {
     // This is a score from the match, or one that's just beside it.
     near = seen[min(rng.below(seen.size * 9 / 8), seen.size - 1)]

@@ -7,7 +7,7 @@ import ./timeline { Play, Timeline }
 import ./weights { Weighed, certain, chance_at, chance_for, percent_text, turning_points }
 
 pub fn headline(timeline: Timeline, names: Names) -> Text {
-  winner = timeline.winner()
+  winner = timeline.decided_for()
     else return "{names.get(:player)} v {names.get(:opponent)}, {sets_so_far(timeline, :player)} so far"
 
   score = timeline.score
@@ -45,7 +45,7 @@ fn comeback_below(opening_chance: Int) -> Int { min(opening_chance, certain / 2)
 
 pub fn comeback(timeline: Timeline, points: [Weighed], odds: Odds, names: Names) -> Text? {
   // This asks the score, since a match that's won by a retirement is no comeback.
-  winner = try timeline.score.winner()
+  winner = try timeline.score.winner_on_court()
   opening_chance = chance_for(winner, chance_at(odds, timeline.steps[0].before()))
   chances = points.map(it => min(chance_for(winner, it.before), chance_for(winner, it.after)))
   lowest = try chances.min()

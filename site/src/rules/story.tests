@@ -53,7 +53,7 @@ test "whoever leads from start to finish makes no comeback" (
 ) {
   var rng = random.new(seed), score = Score(setup.format, setup.first_server)
   var points = List<Point>()
-  while not score.is_over() {
+  while not score.is_won_on_court() {
     can_spare_one = score.points.lead(leader) >= 2
     winner = if can_spare_one and rng.below(2) == 0 { leader.other() } else { leader }
     points.push(Point { winner })

@@ -73,14 +73,14 @@ pub spec fn can_be_played(setup: Setup, entries: [Entry]) -> Bool {
 pub fn replay(setup: Setup, entries: [Entry]) -> Timeline {
   claim result.standing() == standing_after(setup, entries)
   claim result.steps.size <= entries.size
-  claim result.steps.size == entries.size or result.is_over()
+  claim result.steps.size == entries.size or result.is_decided()
   claim result.standing() == standing_after(setup, entries[..result.steps.size])
   claim result.steps.size == entries.size
-    or standing_after(setup, entries[..entries.size - 1]).is_over()
+    or standing_after(setup, entries[..entries.size - 1]).is_decided()
   claim every i, step in result.steps {
     step.at() == i
       and step.entry() == entries[i]
-      and not standing_after(setup, entries[..i]).is_over()
+      and not standing_after(setup, entries[..i]).is_decided()
       and step.before() == score_after(setup, entries[..i])
   }
 
@@ -100,10 +100,10 @@ pub fn replay(setup: Setup, entries: [Entry]) -> Timeline {
   for at, entry in entries {
     invariant standing == standing_after(setup, entries[..at])
     invariant steps.size <= at and standing == standing_after(setup, entries[..steps.size])
-    invariant steps.size == at or standing.is_over()
-    invariant steps.size == at or standing_after(setup, entries[..at - 1]).is_over()
+    invariant steps.size == at or standing.is_decided()
+    invariant steps.size == at or standing_after(setup, entries[..at - 1]).is_decided()
 
-    if standing.is_over() { continue }
+    if standing.is_decided() { continue }
     match entry {
       :point(point) => {
         play = Play { index: plays.size, at, point, before: standing.score }
@@ -149,9 +149,9 @@ pub fn Timeline.standing(self) -> Standing {
   Standing { score: @score, sets: @sets, retired: @retired }
 }
 
-pub fn Timeline.winner(self) -> Side? { @standing().winner() }
+pub fn Timeline.decided_for(self) -> Side? { @standing().decided_for() }
 
-pub fn Timeline.is_over(self) -> Bool { @standing().is_over() }
+pub fn Timeline.is_decided(self) -> Bool { @standing().is_decided() }
 
 // For each stretch of unseen play, how many points were recorded before it.
 pub fn Timeline.unseen_stretches(self) -> List<Size> {

@@ -88,7 +88,7 @@ test "agrees with an umpire through a whole match" (setup: Setup, seed: u32) {
   (points, seen, umpire) = umpire_a_match(setup, seed)
   timeline = replay(setup, recorded(points))
   expect timeline.plays.size == points.size
-  expect timeline.score.winner() == points.last()?.winner
+  expect timeline.score.winner_on_court() == points.last()?.winner
   expect timeline.are_ends_swapped() == umpire.is_swapped
   for i, play in timeline.plays {
     score = play.before
@@ -133,7 +133,7 @@ test "a scorer who looks away and then sets the score agrees with the umpire" (
 
     // The court isn't drawn after the match, and is only a guess after an unseen tiebreak.
     is_guess = timeline.sets.any(set => set.games.lead(set.winner()) == 1 and set.tiebreak is none)
-    if not is_guess and not score.is_over() {
+    if not is_guess and not score.is_won_on_court() {
       expect timeline.are_ends_swapped() == umpire.is_swapped
     }
   }
@@ -142,7 +142,7 @@ test "a scorer who looks away and then sets the score agrees with the umpire" (
 test "points after the end of the match aren't played" {
   timeline = timeline_of(love_games("p".repeat(12)) + "ooo")
   expect timeline.plays.size == 48
-  expect timeline.score.winner() == :player
+  expect timeline.score.winner_on_court() == :player
 }
 
 test "an ace by the receiver, or a double fault that the server won, isn't counted" {

@@ -34,7 +34,7 @@ fn billionths(fraction: F64) -> Int {
 // Nothing is certain until the match is over.
 pub fn chance_at(odds: Odds, score: Score) -> Int {
   chance = billionths(odds.chance(score))
-  if score.is_over() { chance } else { chance.clamp(1, certain - 1) }
+  if score.is_won_on_court() { chance } else { chance.clamp(1, certain - 1) }
 }
 
 pub fn chance_for(side: Side, players_chance: Int) -> Int {

@@ -9,7 +9,7 @@ import ./strength_slider { StrengthSlider }
 
 pub view Chances(standing: Standing, odds: Odds, names: Names) {
   score = standing.score
-  chance = match standing.winner() {
+  chance = match standing.decided_for() {
     some(:player) => certain
     some(:opponent) => 0
     none => chance_at(odds, score)
@@ -26,7 +26,7 @@ pub view Chances(standing: Standing, odds: Odds, names: Names) {
       <div class="side-player" style.width="{as_percent(chance)}%"></div>
     </div>
   </div>
-  if not standing.is_over() {
+  if not standing.is_decided() {
     <p class="next-point">
       "The next point takes {names.get(:player)} to "
       <b>{percent_text(chance_at(odds, score.after(:player)))}</b>

@@ -35,7 +35,7 @@ view MatchRow(id: Str, saved: Match) {
     }
   }
 
-  tab: matches.Tab = if @timeline.is_over() { :report } else { :score }
+  tab: matches.Tab = if @timeline.is_decided() { :report } else { :score }
   day = if id == matches.sample_id { "Sample match" } else { locale.moment_date(saved.started) }
 
   <li>

@@ -108,7 +108,7 @@ pub view MatchScreen(current: Match) {
     <MatchHeader
       current={current}
       summary={story.summary(@timeline, @points, @odds, names)}
-      can_retire={not @timeline.is_over()}
+      can_retire={not @timeline.is_decided()}
       on.settings={@open_dialog = :settings(current)}
       on.retire={@open_dialog = :retirement(card)}
     />

@@ -33,7 +33,7 @@ pub view PointLog(card: Scorecard, timeline: Timeline, names: Names, on.open: Si
         for game in games key game.number() {
           <GameRow
             game={game}
-            is_in_play={not timeline.is_over() and game.start().is_same_game(timeline.score)}
+            is_in_play={not timeline.is_decided() and game.start().is_same_game(timeline.score)}
             names={names}
             on.open={on.open(value)}
           />

@@ -14,7 +14,7 @@ pub view Report(current: Match, timeline: Timeline, points: [Weighed], odds: Odd
 
   if timeline.plays.is_empty() {
     is_all_seen = timeline.unseen_stretches().is_empty()
-    if is_all_seen and not timeline.is_over() {
+    if is_all_seen and not timeline.is_decided() {
       <p class="panel muted">"The report begins with the first point."</p>
     } else {
       <section class="panel">

@@ -27,7 +27,7 @@ pub view ScoreForm(
   var chosen_server: Side? = none
   live line = @entered.scoreline(before.score.format)
   live reached = before.skipped_to(@line)?.score
-  live usual_server = if @reached is some(score) and not score.is_over() {
+  live usual_server = if @reached is some(score) and not score.is_won_on_court() {
     some(score.server())
   } else {
     none
@@ -68,7 +68,7 @@ pub view ScoreForm(
           tally={points}
           on.pick={@entered.set_points(format, value)}
         />
-      } else if not start.is_over() {
+      } else if not start.is_won_on_court() {
         <Counts
           label="Points in this game"
           most={4}
@@ -81,7 +81,7 @@ pub view ScoreForm(
       <div class="outcome">
         if before.misfit(@line) is some(misfit) {
           <p class="alert warning" role="alert">{refusal(misfit)}</p>
-        } else if @reached?.winner() is some(winner) {
+        } else if @reached?.winner_on_court() is some(winner) {
           <p role="status">"{names.get(winner)} wins the match."</p>
         } else if @usual_server is some(usual) {
           if can_choose_server {

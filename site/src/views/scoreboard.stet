@@ -10,12 +10,13 @@ pub view Scoreboard(timeline: Timeline, names: Names) {
     for side in Side.all {
       <li class="side-{side.name}">
         <span class="name one-line">{names.get(side)}</span>
-        if not timeline.is_over() and score.server() == side {
+        if not timeline.is_decided() and score.server() == side {
           <span class="ball" role="img" aria-label="serving"></span>
         }
         <span class="figures">
           for i, set in sets key i { <SetFigure set={set} side={side}/> }
-          if not score.is_over() {
+          // A retirement leaves the games and points on the board, though nobody is serving.
+          if not score.is_won_on_court() {
             if not score.is_match_tiebreak() { <b>"{score.games.get(side)}"</b> }
             <b class="points">{calls.point_figure(score, side)}</b>
           }

@@ -26,9 +26,9 @@ pub view Scoring(
     <div class="stage night">
       <Scoreboard timeline={timeline} names={names}/>
       <Call timeline={timeline} names={names} is_second_serve={card.is_second_serve}/>
-      if not timeline.is_over() { <Court current={current} timeline={timeline}/> }
+      if not timeline.is_decided() { <Court current={current} timeline={timeline}/> }
     </div>
-    if not timeline.is_over() {
+    if not timeline.is_decided() {
       <div class="pair">
         for side in Side.all {
           <PointButton side={side} names={names} stake={calls.stake(timeline.score, side)}/>
@@ -36,7 +36,7 @@ pub view Scoring(
       </div>
     }
     <div class="pair minor">
-      if not timeline.is_over() {
+      if not timeline.is_decided() {
         <button
           class.armed={card.is_second_serve}
           on.click={matches.change_open(it => it.card.fault())}

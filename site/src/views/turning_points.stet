@@ -17,7 +17,7 @@ pub view TurningPoints(timeline: Timeline, points: [Weighed], odds: Odds, names:
     </header>
     <Chart points={points} gaps={timeline.unseen_stretches()} numbered={@turns} names={names}/>
     <h3>
-      if timeline.is_over() { "Where it turned" } else { "Where it has turned so far" }
+      if timeline.is_decided() { "Where it turned" } else { "Where it has turned so far" }
     </h3>
     <p class="key">"These points did most for the chances of whoever won them."</p>
     <ol class="turns">
