@@ -55,7 +55,7 @@ fn set_text(set: SetResult, first: Side) -> Text {
 
 // What's called after the latest point, gap or retirement.
 pub fn call(timeline: Timeline, names: Names) -> Text {
-  if timeline.retired is some(side) {
+  if timeline.standing.retired is some(side) {
     return "{names.get(side)} retires. Match to {names.get(side.other())}"
   }
 
@@ -63,9 +63,9 @@ pub fn call(timeline: Timeline, names: Names) -> Text {
   play = timeline.last_play() else return call_after_gap(timeline, names)
   winner = names.get(play.point.winner)
   match play.prize() {
-    :point if play.before.is_tiebreak() => standing(timeline.score.points, names)
-    :point => call_points(timeline.score, names)
-    :game => "Game {winner}. {standing(timeline.score.games, names)}"
+    :point if play.before.is_tiebreak() => standing(timeline.standing.score.points, names)
+    :point => call_points(timeline.standing.score, names)
+    :game => "Game {winner}. {standing(timeline.standing.score.games, names)}"
     :set => "Game and set, {winner}"
     :whole_match => "Game, set and match, {winner}"
   }
@@ -73,7 +73,7 @@ pub fn call(timeline: Timeline, names: Names) -> Text {
 
 // Nobody saw who won the last game, unless that also won a set.
 fn call_after_gap(timeline: Timeline, names: Names) -> Text {
-  score = timeline.score
+  score = timeline.standing.score
   if score.winner_on_court() is some(winner) { return "Game, set and match, {names.get(winner)}" }
   if score.points.total() > 0 {
     return if score.is_tiebreak() {
@@ -84,7 +84,7 @@ fn call_after_gap(timeline: Timeline, names: Names) -> Text {
   }
 
   if score.games.total() > 0 { return standing(score.games, names) }
-  set = timeline.sets.last() else return "Love all"
+  set = timeline.standing.sets.last() else return "Love all"
   "Game and set, {names.get(set.winner())}"
 }
 
@@ -114,12 +114,12 @@ fn Instruction.text(self) -> Text {
 
 // What the players have to do before the next point.
 pub fn instructions(timeline: Timeline, names: Names) -> List<Instruction> {
-  (score, last) = (timeline.score, timeline.last_play())
+  (score, last) = (timeline.standing.score, timeline.last_play())
   var said = List<Instruction>()
-  if timeline.is_decided() { return said }
+  if timeline.standing.is_decided() { return said }
 
   is_new_game = score.points.total() == 0
-  if timeline.standing().is_change_of_ends() { said.push(Instruction { words: "Change ends" }) }
+  if timeline.standing.is_change_of_ends() { said.push(Instruction { words: "Change ends" }) }
   if is_new_game and score.is_tiebreak() {
     said.push(Instruction { words: "Tiebreak to {score.game_kind().target}" })
   }

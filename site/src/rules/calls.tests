@@ -50,7 +50,7 @@ test "what's at stake" {
 
 test "a result shows its tiebreaks" {
   letters = love_games("opppppp") + games_all(6) + "ppppp ooooooo" + "ooo" + "p".repeat(10)
-  sets = timeline_of(letters, format: Format { final_set: :tiebreak_to_10 }).sets
+  sets = timeline_of(letters, format: Format { final_set: :tiebreak_to_10 }).standing.sets
   expect sets_text(sets, :player) == "6–1 6–7(5) [10–3]"
   expect sets_text(sets, :opponent) == "1–6 7–6(5) [3–10]"
 }

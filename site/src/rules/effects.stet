@@ -142,7 +142,7 @@ fn retirement_change(compared: Comparison, names: Names) -> Text? {
 }
 
 fn result_change(preview: Preview, names: Names) -> Text? {
-  (before, after) = (preview.before.timeline(), preview.after.timeline())
+  (before, after) = (preview.before.timeline().standing, preview.after.timeline().standing)
   if before.decided_for() == after.decided_for() { return none }
   winner = after.decided_for() else return "The match is no longer finished."
   "{names.get(winner)} wins the match."

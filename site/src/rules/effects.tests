@@ -108,7 +108,7 @@ test "no gap is struck out, restored or left over without a preview that says so
     played += 1
     if rng.below(5) > 0 { continue }
     played = min(all.size, played + rng.below(12))
-    entries.push(:gap(Gap { reached: replay(setup, all[..played]).standing().scoreline() }))
+    entries.push(:gap(Gap { reached: replay(setup, all[..played]).standing.scoreline() }))
   }
 
   at = rng.below(entries.size)

@@ -10,7 +10,7 @@ test "the points are grouped into games, and the last may be unfinished" {
 }
 
 test "a finished set keeps the score of its tiebreak" {
-  sets = timeline_of(games_all(6) + "ppp ooooooo pppp").sets
+  sets = timeline_of(games_all(6) + "ppp ooooooo pppp").standing.sets
   expect sets.map(set => (set.games, set.tiebreak)) == [(tally(6, 7), some(tally(3, 7)))]
 }
 

@@ -50,7 +50,9 @@ pub fn it_changes_no_point_that_was_played(take card: Scorecard, side: Side) -> 
   after = card.timeline()
   prove every i, step in before.steps { after.steps[i].as_play() == step.as_play() }
   prove after.steps[..before.steps.size].filter_map(step => step.as_play()) == before.plays
-  after.plays == before.plays and after.score == before.score and after.sets == before.sets
+  after.plays == before.plays
+    and after.standing.score == before.standing.score
+    and after.standing.sets == before.standing.sets
 }
 
 pub fn nothing_is_recorded_after_it(

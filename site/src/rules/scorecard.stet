@@ -57,7 +57,7 @@ pub spec fn Scorecard.score(self) -> Score { score_after(@setup, @entries) }
 
 pub spec fn Scorecard.standing(self) -> Standing { standing_after(@setup, @entries) }
 
-pub fn Scorecard.is_decided(self) -> Bool { @timeline().is_decided() }
+pub fn Scorecard.is_decided(self) -> Bool { @timeline().standing.is_decided() }
 
 pub fn Scorecard.leftovers(self) -> [Entry] {
   // Every entry is either played or left over.
@@ -108,11 +108,11 @@ pub fn Scorecard.fault(edit self) {
     @entries == old @entries and @is_second_serve
   }
 
-  timeline = @timeline()
+  standing = @timeline().standing
   if @is_second_serve {
-    @add(Point { winner: timeline.score.server().other(), had_fault: true, ending: :double_fault })
+    @add(Point { winner: standing.score.server().other(), had_fault: true, ending: :double_fault })
   } else {
-    @is_second_serve = not timeline.is_decided()
+    @is_second_serve = not standing.is_decided()
   }
 }
 
@@ -126,7 +126,7 @@ pub fn Scorecard.set_score(edit self, line: Scoreline) {
     self == old self
   }
 
-  standing = @timeline().standing()
+  standing = @timeline().standing
   if standing.misfit(line) is not none or line == standing.scoreline() { return }
   @entries.push(:gap(Gap { reached: line, had_fault: @is_second_serve }))
   @is_second_serve = false

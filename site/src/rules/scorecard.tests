@@ -67,7 +67,7 @@ test "leftover points are kept, and count again if the match is reopened" {
 
   longer = card.correct(:set_up(one_set)) else panic("no preview")
   expect card.accept(longer)
-  expect card.leftovers().is_empty() and card.timeline().score.points == tally(1, 2)
+  expect card.leftovers().is_empty() and card.timeline().standing.score.points == tally(1, 2)
 }
 
 test "discarding the leftovers keeps the point that won the match" {
@@ -84,7 +84,7 @@ test "a double fault in a tiebreak goes to whoever is receiving that point" {
   var card = card_of(games_all(6) + "p")
   card.fault()
   card.fault()
-  expect card.timeline().score.points == tally(2, 0)
+  expect card.timeline().standing.score.points == tally(2, 0)
 }
 
 test "a standing fault outlasts a correction, even one that changes the server" {
@@ -149,8 +149,9 @@ test "a retirement gives the match to the other player, and leaves the score and
   side: Side = each(:player, :opponent)
   card.retire(side)
   after = card.timeline()
-  expect card.is_decided() and after.decided_for() == side.other()
-  expect (after.score, after.sets, after.plays) == (before.score, before.sets, before.plays)
+  expect card.is_decided() and after.standing.decided_for() == side.other()
+  expect after.standing.score == before.standing.score
+  expect after.standing.sets == before.standing.sets and after.plays == before.plays
   expect after.unseen_stretches() == before.unseen_stretches()
 }
 
@@ -185,8 +186,8 @@ test "a point before a retirement is corrected at once, if no game's end moves" 
 test "a retirement is left over if the corrected match ends before it, and can count again" {
   var card = card_of("p".repeat(23) + "[Mia retires]")
   apply(edit card, :insert(0, :point(Point { winner: :player })))
-  expect card.timeline().decided_for() == :player
+  expect card.timeline().standing.decided_for() == :player
     and card.leftovers() == entries_of("[Mia retires]")
   apply(edit card, :remove(0))
-  expect card.timeline().decided_for() == :opponent and card.leftovers().is_empty()
+  expect card.timeline().standing.decided_for() == :opponent and card.leftovers().is_empty()
 }

@@ -10,9 +10,9 @@ pub fn one_fault_never_costs_a_point(take card: Scorecard, winner: Side?) -> Boo
   claim result
 
   finish_point(edit card, winner)
-  score = card.timeline().score
+  score = card.timeline().standing.score
   card.fault()
-  card.timeline().score == score
+  card.timeline().standing.score == score
 }
 
 pub fn undo_puts_back_the_point_and_its_fault(take card: Scorecard, winner: Side?) -> Bool {

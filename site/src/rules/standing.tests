@@ -3,7 +3,7 @@ import ./format { Format, Preset }
 import ./helpers { games_all, line_of, love_games, tally, timeline_of }
 
 fn misfit_of(text: Str, after: Str = "", preset: Preset = :best_of_three) -> Misfit? {
-  timeline_of(after, format: preset.format).standing().misfit(line_of(text))
+  timeline_of(after, format: preset.format).standing.misfit(line_of(text))
 }
 
 test "a score that the format doesn't allow is refused" {
@@ -29,13 +29,13 @@ test "points may go down, but no finished game or set is taken back" {
 }
 
 test "every deuce is stated as 40-40, but a long tiebreak keeps its count" {
-  expect timeline_of("po".repeat(6) + "o").standing().scoreline() == line_of("0-0, 40-AD")
-  expect timeline_of(games_all(6) + "po".repeat(9)).standing().scoreline()
+  expect timeline_of("po".repeat(6) + "o").standing.scoreline() == line_of("0-0, 40-AD")
+  expect timeline_of(games_all(6) + "po".repeat(9)).standing.scoreline()
     == line_of("6-6, tiebreak 9-9")
 }
 
 test "a tiebreak that was seen keeps its points, and one that wasn't has none" {
-  skipped = timeline_of(games_all(6) + "ooppppppp").standing().skipped_to(line_of("7-6 6-7"))
+  skipped = timeline_of(games_all(6) + "ooppppppp").standing.skipped_to(line_of("7-6 6-7"))
   expect skipped?.sets.map(set => set.tiebreak) == [some(tally(7, 2)), none]
 }
 

@@ -3,35 +3,36 @@ import ./calls { sets_text, situation, tally_text }
 import ./odds { Odds }
 import ./point { Ending }
 import ./side { Names, Side }
+import ./standing { Standing }
 import ./timeline { Play, Timeline }
 import ./weights { Weighed, certain, chance_at, chance_for, percent_text, turning_points }
 
-pub fn headline(timeline: Timeline, names: Names) -> Text {
-  winner = timeline.decided_for()
-    else return "{names.get(:player)} v {names.get(:opponent)}, {sets_so_far(timeline, :player)} so far"
+pub fn headline(standing: Standing, names: Names) -> Text {
+  winner = standing.decided_for()
+    else return "{names.get(:player)} v {names.get(:opponent)}, {sets_so_far(standing, :player)} so far"
 
-  score = timeline.score
-  is_within_a_set = timeline.sets.is_empty() or score.games.total() > 0 or score.points.total() > 0
+  score = standing.score
+  is_within_a_set = standing.sets.is_empty() or score.games.total() > 0 or score.points.total() > 0
   sets = if is_within_a_set {
-    sets_so_far(timeline, winner)
+    sets_so_far(standing, winner)
   } else {
-    sets_text(timeline.sets, winner)
+    sets_text(standing.sets, winner)
   }
 
   result = "{names.get(winner)} beat {names.get(winner.other())} {sets}"
-  if timeline.retired is none { result } else { "{result} ret." }
+  if standing.retired is none { result } else { "{result} ret." }
 }
 
 // The finished sets, and then the unfinished one.
-fn sets_so_far(timeline: Timeline, first: Side) -> Text {
-  score = timeline.score
+fn sets_so_far(standing: Standing, first: Side) -> Text {
+  score = standing.score
   this_set = if score.is_match_tiebreak() {
     "[{tally_text(score.points, first)}]"
   } else {
     tally_text(score.games, first)
   }
 
-  "{sets_text(timeline.sets, first)} {this_set}".trim()
+  "{sets_text(standing.sets, first)} {this_set}".trim()
 }
 
 pub fn unseen_note(timeline: Timeline) -> Text? {
@@ -45,7 +46,7 @@ fn comeback_below(opening_chance: Int) -> Int { min(opening_chance, certain / 2)
 
 pub fn comeback(timeline: Timeline, points: [Weighed], odds: Odds, names: Names) -> Text? {
   // This asks the score, since a match that's won by a retirement is no comeback.
-  winner = try timeline.score.winner_on_court()
+  winner = try timeline.standing.score.winner_on_court()
   opening_chance = chance_for(winner, chance_at(odds, timeline.steps[0].before()))
   chances = points.map(it => min(chance_for(winner, it.before), chance_for(winner, it.after)))
   lowest = try chances.min()
@@ -65,7 +66,7 @@ pub fn comeback(timeline: Timeline, points: [Weighed], odds: Odds, names: Names)
 
 // The match in a few lines, to paste into a message.
 pub fn summary(timeline: Timeline, points: [Weighed], odds: Odds, names: Names) -> Text {
-  var lines: List<Text> = [headline(timeline, names)]
+  var lines: List<Text> = [headline(timeline.standing, names)]
   if unseen_note(timeline) is some(sentence) { lines.push(sentence) }
   if comeback(timeline, points, odds, names) is some(sentence) { lines.push(sentence) }
   for point in turning_points(points) {

@@ -13,8 +13,10 @@ fn last_deed(letters: Str) -> Text {
 }
 
 test "a headline gives the winner's games first, or the player's until there is one" {
-  expect headline(timeline_of(love_games("poooooo oooooo")), names) == "Zoe beat Mia 6–1 6–0"
-  expect headline(timeline_of(love_games("poooooo p")), names) == "Mia v Zoe, 1–6 1–0 so far"
+  expect headline(timeline_of(love_games("poooooo oooooo")).standing, names)
+    == "Zoe beat Mia 6–1 6–0"
+  expect headline(timeline_of(love_games("poooooo p")).standing, names)
+    == "Mia v Zoe, 1–6 1–0 so far"
 }
 
 test "a point is told by what it won or saved" {
@@ -34,7 +36,7 @@ test "a double fault isn't told as a point won on return" {
 }
 
 fn comeback_in(timeline: Timeline, strengths: Pair<Strength>) -> Text? {
-  odds = Odds(timeline.score.format, strengths)
+  odds = Odds(timeline.standing.score.format, strengths)
   comeback(timeline, weigh(timeline.plays, odds), odds, names)
 }
 
@@ -83,7 +85,7 @@ test "a retirement's headline has the sets that had begun, with the winner's gam
     (:match_tiebreak, "[6-4 4-6] o [Zoe retires]", "Mia beat Zoe 6–4 4–6 [0–1] ret."),
     (:tiebreak_only, "[Zoe retires]", "Mia beat Zoe [0–0] ret."),
   )
-  expect headline(timeline_of(letters, format: preset.format), names) == expected
+  expect headline(timeline_of(letters, format: preset.format).standing, names) == expected
 }
 
 test "whoever wins by a retirement hasn't come back, or saved match points to win" {

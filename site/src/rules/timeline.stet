@@ -5,7 +5,7 @@ import ./format { Format }
 import ./point { Ending, Point }
 import ./score { Prize, Score }
 import ./side { Side }
-import ./standing { SetResult, Standing }
+import ./standing { Standing }
 
 // This is all that the score depends on, apart from who won each point and where each gap ends.
 pub data Setup { format: Format = Format {}, first_server: Side = :player }
@@ -19,8 +19,9 @@ pub fn Setup.with_other_server(self) -> Setup {
 // `at` is its position in the record, which has the gaps too.
 pub data Play { key index: Size, at: Size, point: Point, before: Score }
 
-// A gap in its place. One that's struck out has no `after`.
-pub data Skip { at: Size, gap: Gap, before: Standing, after: Standing? }
+// A gap, with the score at which it began. It `swaps_ends` if the players seem to have changed ends
+// an odd number of times during it.
+pub data Skip { at: Size, gap: Gap, before: Score, is_struck_out: Bool, swaps_ends: Bool }
 
 // A retirement, with the score at which play stopped.
 pub data Stop { at: Size, retirement: Retirement, before: Score }
@@ -28,13 +29,7 @@ pub data Stop { at: Size, retirement: Retirement, before: Score }
 pub type Step = play(Play) | skip(Skip) | stop(Stop)
 
 // There's a step for each entry up to the end of the match, and `plays` has just the points.
-pub data Timeline {
-  steps: List<Step>,
-  plays: List<Play>,
-  score: Score,
-  sets: List<SetResult>,
-  retired: Side?,
-}
+pub data Timeline { steps: List<Step>, plays: List<Play>, standing: Standing }
 
 pub fn Setup.start(self) -> Standing { Standing { score: Score(@format, @first_server) } }
 
@@ -71,10 +66,10 @@ pub spec fn can_be_played(setup: Setup, entries: [Entry]) -> Bool {
 
 // Plays the entries until they run out or the match is won.
 pub fn replay(setup: Setup, entries: [Entry]) -> Timeline {
-  claim result.standing() == standing_after(setup, entries)
+  claim result.standing == standing_after(setup, entries)
   claim result.steps.size <= entries.size
-  claim result.steps.size == entries.size or result.is_decided()
-  claim result.standing() == standing_after(setup, entries[..result.steps.size])
+  claim result.steps.size == entries.size or result.standing.is_decided()
+  claim result.standing == standing_after(setup, entries[..result.steps.size])
   claim result.steps.size == entries.size
     or standing_after(setup, entries[..entries.size - 1]).is_decided()
   claim every i, step in result.steps {
@@ -110,19 +105,21 @@ pub fn replay(setup: Setup, entries: [Entry]) -> Timeline {
         plays.push(play)
         steps.push(:play(play))
       }
-      :gap(gap) => steps.push(:skip(Skip {
-        at,
-        gap,
-        before: copy standing,
-        after: standing.skipped_to(gap.reached),
-      }))
+      :gap(gap) => steps.push(:skip(skip_from(standing, at, gap)))
       :retirement(retirement) => steps.push(:stop(Stop { at, retirement, before: standing.score }))
     }
 
     standing = advance(standing, entry)
   }
 
-  Timeline { steps, plays, score: standing.score, sets: standing.sets, retired: standing.retired }
+  Timeline { steps, plays, standing }
+}
+
+fn skip_from(standing: Standing, at: Size, gap: Gap) -> Skip {
+  reached = standing.skipped_to(gap.reached)
+  swaps_ends = reached is some(after)
+    and after.likely_changes_of_ends() % 2 != standing.likely_changes_of_ends() % 2
+  Skip { at, gap, before: standing.score, is_struck_out: reached is none, swaps_ends }
 }
 
 spec fn are_alike(a: Entry, b: Entry) -> Bool {
@@ -144,14 +141,6 @@ pub proof fn the_same_winners_give_the_same_score(setup: Setup, first: [Entry], 
     the_same_winners_give_the_same_score(setup, first[..first.size - 1], second[..second.size - 1])
   }
 }
-
-pub fn Timeline.standing(self) -> Standing {
-  Standing { score: @score, sets: @sets, retired: @retired }
-}
-
-pub fn Timeline.decided_for(self) -> Side? { @standing().decided_for() }
-
-pub fn Timeline.is_decided(self) -> Bool { @standing().is_decided() }
 
 // For each stretch of unseen play, how many points were recorded before it.
 pub fn Timeline.unseen_stretches(self) -> List<Size> {
@@ -182,14 +171,10 @@ pub fn Timeline.are_ends_swapped(self) -> Bool {
   (@plays.count(play => play.changes_ends()) + @steps.count(swaps_ends_unseen)) % 2 == 1
 }
 
-fn swaps_ends_unseen(step: Step) -> Bool {
-  step is :skip(skip)
-    and skip.after is some(after)
-    and after.likely_changes_of_ends() % 2 != skip.before.likely_changes_of_ends() % 2
-}
+fn swaps_ends_unseen(step: Step) -> Bool { step is :skip(skip) and skip.swaps_ends }
 
 pub fn Step.counts(self) -> Bool {
-  if self is :skip(skip) { skip.after is not none } else { true }
+  if self is :skip(skip) { not skip.is_struck_out } else { true }
 }
 
 pub fn Step.as_play(self) -> Play? {
@@ -215,7 +200,7 @@ pub fn Step.entry(self) -> Entry {
 pub fn Step.before(self) -> Score {
   match self {
     :play(play) => play.before
-    :skip(skip) => skip.before.score
+    :skip(skip) => skip.before
     :stop(stop) => stop.before
   }
 }

@@ -88,7 +88,7 @@ test "agrees with an umpire through a whole match" (setup: Setup, seed: u32) {
   (points, seen, umpire) = umpire_a_match(setup, seed)
   timeline = replay(setup, recorded(points))
   expect timeline.plays.size == points.size
-  expect timeline.score.winner_on_court() == points.last()?.winner
+  expect timeline.standing.score.winner_on_court() == points.last()?.winner
   expect timeline.are_ends_swapped() == umpire.is_swapped
   for i, play in timeline.plays {
     score = play.before
@@ -114,25 +114,26 @@ test "a scorer who looks away and then sets the score agrees with the umpire" (
   while played < all.size {
     if rng.below(5) == 0 {
       played = min(all.size, played + 1 + rng.below([4, 30, 150][rng.below(3)]))
-      entries.push(:gap(Gap { reached: replay(setup, all[..played]).standing().scoreline() }))
+      entries.push(:gap(Gap { reached: replay(setup, all[..played]).standing.scoreline() }))
     } else {
       entries.push(all[played])
       played += 1
     }
 
     (timeline, umpire) = (replay(setup, entries), umpires[played])
-    score = timeline.score
+    score = timeline.standing.score
     expect [score.sets.player, score.sets.opponent] == umpire.sets
     expect [score.games.player, score.games.opponent] == umpire.games
     expect score.points.lead(:player) == umpire.points[0] - umpire.points[1]
     expect score.points.player == umpire.points[0]
       or (not score.is_tiebreak() and min(score.points.player, score.points.opponent) >= 3)
     expect Int(score.server()) == umpire.server
-    expect timeline.standing().is_change_of_ends()
+    expect timeline.standing.is_change_of_ends()
       == (umpire.is_swapped != umpires[played - 1].is_swapped)
 
     // The court isn't drawn after the match, and is only a guess after an unseen tiebreak.
-    is_guess = timeline.sets.any(set => set.games.lead(set.winner()) == 1 and set.tiebreak is none)
+    is_guess =
+      timeline.standing.sets.any(set => set.games.lead(set.winner()) == 1 and set.tiebreak is none)
     if not is_guess and not score.is_won_on_court() {
       expect timeline.are_ends_swapped() == umpire.is_swapped
     }
@@ -142,7 +143,7 @@ test "a scorer who looks away and then sets the score agrees with the umpire" (
 test "points after the end of the match aren't played" {
   timeline = timeline_of(love_games("p".repeat(12)) + "ooo")
   expect timeline.plays.size == 48
-  expect timeline.score.winner_on_court() == :player
+  expect timeline.standing.score.winner_on_court() == :player
 }
 
 test "an ace by the receiver, or a double fault that the server won, isn't counted" {
@@ -159,8 +160,8 @@ test "an ace by the receiver, or a double fault that the server won, isn't count
 
 test "a gap that doesn't fit stays in its place, and later points go on from before it" {
   timeline = timeline_of("oooo [2-0] pppp [3-1, 15-0] p")
-  expect timeline.standing().scoreline() == line_of("3-1, 30-0")
-  expect timeline.steps.size == 11 and timeline.steps[4] is :skip(skip) and skip.after is none
-  expect timeline.plays[4].before == timeline_of("oooo").score
+  expect timeline.standing.scoreline() == line_of("3-1, 30-0")
+  expect timeline.steps.size == 11 and timeline.steps[4] is :skip(skip) and skip.is_struck_out
+  expect timeline.plays[4].before == timeline_of("oooo").standing.score
   expect (timeline.plays[8].index, timeline.plays[8].at) == (8, 10)
 }

@@ -6,7 +6,7 @@ import ../rules/tennis_match { Match }
 import ../rules/timeline { Timeline }
 
 pub view Court(current: Match, timeline: Timeline) {
-  (score, names) = (timeline.score, current.names)
+  (score, names) = (timeline.standing.score, current.names)
   on_left: Side = if timeline.are_ends_swapped() == current.is_court_flipped {
     :player
   } else {

@@ -15,7 +15,7 @@ pub view GapEditor(
   on.correct: Correction,
   on.close,
 ) {
-  live before = replay(card.setup, card.entries[..at]).standing()
+  live before = replay(card.setup, card.entries[..at]).standing
 
   fn save(line: Scoreline) {
     if line == gap.reached { return on.close() }
@@ -36,7 +36,7 @@ pub view GapEditor(
 }
 
 pub view GapAdder(card: Scorecard, at: Size, names: Names, on.correct: Correction, on.close) {
-  live before = replay(card.setup, card.entries[..at]).standing()
+  live before = replay(card.setup, card.entries[..at]).standing
 
   fn save(line: Scoreline) {
     if line == @before.scoreline() { return on.close() }

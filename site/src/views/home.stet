@@ -55,7 +55,7 @@ view Sample() {
 
   <div class="sample">
     <p>
-      <b>"{story.headline(@timeline, @sample.names)}. "</b>
+      <b>"{story.headline(@timeline.standing, @sample.names)}. "</b>
       {story.comeback(@timeline, @points, @odds, @sample.names) else ""}
     </p>
     <Chart points={@points} gaps={[]} numbered={turning_points(@points)} names={@sample.names}/>

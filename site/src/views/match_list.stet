@@ -19,8 +19,8 @@ pub view MatchList() {
 }
 
 view MatchRow(id: Str, saved: Match) {
-  live timeline = saved.card.timeline()
-  live headline = story.headline(@timeline, saved.names)
+  live standing = saved.card.timeline().standing
+  live headline = story.headline(@standing, saved.names)
 
   action ask_to_delete() {
     skip if running
@@ -35,7 +35,7 @@ view MatchRow(id: Str, saved: Match) {
     }
   }
 
-  tab: matches.Tab = if @timeline.is_decided() { :report } else { :score }
+  tab: matches.Tab = if @standing.is_decided() { :report } else { :score }
   day = if id == matches.sample_id { "Sample match" } else { locale.moment_date(saved.started) }
 
   <li>

@@ -108,7 +108,7 @@ pub view MatchScreen(current: Match) {
     <MatchHeader
       current={current}
       summary={story.summary(@timeline, @points, @odds, names)}
-      can_retire={not @timeline.is_decided()}
+      can_retire={not @timeline.standing.is_decided()}
       on.settings={@open_dialog = :settings(current)}
       on.retire={@open_dialog = :retirement(card)}
     />
@@ -193,8 +193,8 @@ pub view MatchScreen(current: Match) {
       />
       some(:set_score(seen)) => <ScoreForm
         title="Set the score"
-        before={seen.timeline().standing()}
-        initial={seen.timeline().standing().scoreline()}
+        before={seen.timeline().standing}
+        initial={seen.timeline().standing.scoreline()}
         names={names}
         can_choose_server={seen.entries.is_empty()}
         on.save={set_score(seen, value)}
@@ -218,7 +218,7 @@ view Courtside(
     <div class="column">
       <section class="panel">
         <h2>"Chance of winning"</h2>
-        <Chances standing={timeline.standing()} odds={odds} names={current.names}/>
+        <Chances standing={timeline.standing} odds={odds} names={current.names}/>
         <Chart
           points={points}
           gaps={timeline.unseen_stretches()}

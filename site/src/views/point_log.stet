@@ -13,6 +13,8 @@ pub view PointLog(card: Scorecard, timeline: Timeline, names: Names, on.open: Si
   live newest_first = games_of(timeline.steps).reversed()
   live sets_begun = @newest_first.first()?.set_number() else 0
 
+  standing = timeline.standing
+
   <div class="log">
     if not card.leftovers().is_empty() {
       <Leftovers card={card} names={names} on.open={on.open(value)}/>
@@ -33,7 +35,7 @@ pub view PointLog(card: Scorecard, timeline: Timeline, names: Names, on.open: Si
         for game in games key game.number() {
           <GameRow
             game={game}
-            is_in_play={not timeline.is_decided() and game.start().is_same_game(timeline.score)}
+            is_in_play={not standing.is_decided() and game.start().is_same_game(standing.score)}
             names={names}
             on.open={on.open(value)}
           />
@@ -86,7 +88,7 @@ view GameRow(game: Game, is_in_play: Bool, names: Names, on.open: Size) {
           :skip(skip) => <GapChip
             gap={skip.gap}
             names={names}
-            is_struck_out={skip.after is none}
+            is_struck_out={skip.is_struck_out}
             on.open={on.open(skip.at)}
           />
           :stop(stop) => <RetirementChip

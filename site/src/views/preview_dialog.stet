@@ -13,11 +13,11 @@ pub view PreviewDialog(preview: Preview, names: Names, on.accept, on.close) {
       <div class="boards">
         <div class="night now">
           <h3>"Now"</h3>
-          <Scoreboard timeline={preview.before.timeline()} names={names}/>
+          <Scoreboard standing={preview.before.timeline().standing} names={names}/>
         </div>
         <div class="night after">
           <h3>"After"</h3>
-          <Scoreboard timeline={preview.after.timeline()} names={names}/>
+          <Scoreboard standing={preview.after.timeline().standing} names={names}/>
         </div>
       </div>
       <figure>

@@ -14,11 +14,11 @@ pub view Report(current: Match, timeline: Timeline, points: [Weighed], odds: Odd
 
   if timeline.plays.is_empty() {
     is_all_seen = timeline.unseen_stretches().is_empty()
-    if is_all_seen and not timeline.is_decided() {
+    if is_all_seen and not timeline.standing.is_decided() {
       <p class="panel muted">"The report begins with the first point."</p>
     } else {
       <section class="panel">
-        <h2>{story.headline(timeline, names)}</h2>
+        <h2>{story.headline(timeline.standing, names)}</h2>
         if is_all_seen {
           <p>"No point was recorded."</p>
         } else {

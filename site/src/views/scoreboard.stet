@@ -1,16 +1,15 @@
 import ../rules/calls
 import ../rules/side { Names, Side }
-import ../rules/standing { SetResult }
-import ../rules/timeline { Timeline }
+import ../rules/standing { SetResult, Standing }
 
-pub view Scoreboard(timeline: Timeline, names: Names) {
-  (score, sets) = (timeline.score, timeline.sets)
+pub view Scoreboard(standing: Standing, names: Names) {
+  (score, sets) = (standing.score, standing.sets)
 
   <ul class="scoreboard" class.crowded={sets.size > 2} aria-label="Scoreboard">
     for side in Side.all {
       <li class="side-{side.name}">
         <span class="name one-line">{names.get(side)}</span>
-        if not timeline.is_decided() and score.server() == side {
+        if not standing.is_decided() and score.server() == side {
           <span class="ball" role="img" aria-label="serving"></span>
         }
         <span class="figures">

@@ -20,23 +20,23 @@ pub view Scoring(
   on.undo,
   on.set_score,
 ) {
-  (card, names) = (current.card, current.names)
+  (card, names, standing) = (current.card, current.names, timeline.standing)
 
   <section class="scoring" aria-label="Scoring">
     <div class="stage night">
-      <Scoreboard timeline={timeline} names={names}/>
+      <Scoreboard standing={standing} names={names}/>
       <Call timeline={timeline} names={names} is_second_serve={card.is_second_serve}/>
-      if not timeline.is_decided() { <Court current={current} timeline={timeline}/> }
+      if not standing.is_decided() { <Court current={current} timeline={timeline}/> }
     </div>
-    if not timeline.is_decided() {
+    if not standing.is_decided() {
       <div class="pair">
         for side in Side.all {
-          <PointButton side={side} names={names} stake={calls.stake(timeline.score, side)}/>
+          <PointButton side={side} names={names} stake={calls.stake(standing.score, side)}/>
         }
       </div>
     }
     <div class="pair minor">
-      if not timeline.is_decided() {
+      if not standing.is_decided() {
         <button
           class.armed={card.is_second_serve}
           on.click={matches.change_open(it => it.card.fault())}
@@ -54,7 +54,7 @@ pub view Scoring(
     <div class="last-point">
       if timeline.last_play() is some(play) {
         <LastPoint play={play} names={names} on.correct={on.correct(value)}/>
-      } else if timeline.retired is none {
+      } else if standing.retired is none {
         <span>"After a point, you can note a winner or an error."</span>
       }
     </div>

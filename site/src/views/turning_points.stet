@@ -11,13 +11,13 @@ pub view TurningPoints(timeline: Timeline, points: [Weighed], odds: Odds, names:
 
   <section class="story night">
     <header>
-      <h2>{story.headline(timeline, names)}</h2>
+      <h2>{story.headline(timeline.standing, names)}</h2>
       if story.unseen_note(timeline) is some(sentence) { <p>{sentence}</p> }
       if story.comeback(timeline, points, odds, names) is some(sentence) { <p>{sentence}</p> }
     </header>
     <Chart points={points} gaps={timeline.unseen_stretches()} numbered={@turns} names={names}/>
     <h3>
-      if timeline.is_decided() { "Where it turned" } else { "Where it has turned so far" }
+      if timeline.standing.is_decided() { "Where it turned" } else { "Where it has turned so far" }
     </h3>
     <p class="key">"These points did most for the chances of whoever won them."</p>
     <ol class="turns">
