@@ -43,6 +43,7 @@ button { touch-action: manipulation; }
 .one-line { min-width: 0; overflow: hidden; text-overflow: ellipsis; white-space: nowrap; }
 .buttons { display: flex; flex-wrap: wrap; justify-content: end; gap: 0.5rem; }
 .buttons > button { min-height: 2.6rem; }
+.names { display: grid; grid-template-columns: repeat(2, minmax(0, 1fr)); gap: 0.6rem; width: 100%; }
 .hint { color: var(--muted-foreground); font-size: 0.875rem; }
 
 .column, .two-columns { display: grid; grid-template-columns: minmax(0, 1fr); align-items: start; gap: 1rem; }

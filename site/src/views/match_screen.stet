@@ -1,5 +1,4 @@
 // One match, with its tabs. Every correction comes through here, whichever tab it starts from.
-import widgets/dialog
 import widgets/shortcuts
 import widgets/tabs
 import ../keys
@@ -24,7 +23,8 @@ import ./report { Report }
 import ./retirement { RetirementEditor, RetirementForm }
 import ./score_form { ScoreForm, Stated }
 import ./scoring { Scoring }
-import ./setup_form { Choices, SetupForm }
+import ./settings { Settings }
+import ./setup_form { Choices }
 
 // A dialog keeps what it was opened on, since another tab may change the saved match.
 type OpenDialog =
@@ -186,8 +186,7 @@ pub view MatchScreen(current: Match) {
         on.close={close()}
       />
       some(:settings(seen)) => <Settings
-        initial={Choices { names: seen.names, setup: seen.card.setup }}
-        has_points={not seen.card.entries.is_empty()}
+        seen={seen}
         on.choose={save_settings(seen, value)}
         on.close={close()}
       />
@@ -230,18 +229,6 @@ view Courtside(
     </div>
     <shortcuts.Sheet class="keys" commands={keys.commands(current.names)}/>
   </div>
-}
-
-view Settings(initial: Choices, has_points: Bool, on.choose: Choices, on.close) {
-  <dialog.Dialog aria-label="Names and format" on.close={on.close()}>
-    <div class="stack">
-      <h2>"Names and format"</h2>
-      <SetupForm initial={initial} has_points={has_points} on.choose={on.choose(value)}>
-        <button type="button" on.click={on.close()}>"Cancel"</button>
-        <button class="primary">"Save"</button>
-      </SetupForm>
-    </div>
-  </dialog.Dialog>
 }
 
 view LeftoverNotice(leftovers: [Entry]) {

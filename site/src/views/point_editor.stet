@@ -7,7 +7,7 @@ import ../rules/scorecard { Scorecard }
 import ../rules/side { Names, Side }
 import ../rules/timeline { Play }
 import ./ending_picker { EndingPicker }
-import ./setup_form { SidePicker }
+import ./side_picker { SidePicker }
 
 pub view PointEditor(
   card: Scorecard,

@@ -6,7 +6,7 @@ import ../rules/draft { Draft, refusal }
 import ../rules/scoreline { Scoreline }
 import ../rules/side { Count, Names, Side, Tally }
 import ../rules/standing { Standing }
-import ./setup_form { SidePicker }
+import ./side_picker { SidePicker }
 
 pub data Stated { line: Scoreline, swaps_server: Bool }
 

@@ -1,7 +1,8 @@
 import unicode
 import ../rules/format { FinalSet, Format, Preset, SetKind }
-import ../rules/side { Names, Pair, Side }
+import ../rules/side { Names, Pair }
 import ../rules/timeline { Setup }
+import ./side_picker { SidePicker }
 
 pub data Choices { names: Names = Names("", ""), setup: Setup = Setup {} }
 
@@ -68,24 +69,6 @@ pub view SetupForm(
     <FormatFields format={edit @setup.format}/>
     <footer>children()</footer>
   </form>
-}
-
-pub view SidePicker(label: Str, names: Names, side: Side, on.pick: Side) {
-  <fieldset>
-    <legend>{label}</legend>
-    <div class="names">
-      for choice in Side.all {
-        <button
-          type="button"
-          class="pick side-{choice.name}"
-          aria-pressed={side == choice}
-          on.click={on.pick(choice)}
-        >
-          <span class="one-line">{names.get(choice)}</span>
-        </button>
-      }
-    </div>
-  </fieldset>
 }
 
 view FormatFields(edit format: Format) {
