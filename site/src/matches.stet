@@ -3,9 +3,7 @@ import page
 import router
 import storage
 import widgets/dialog
-import widgets/toasts
 import ./rules/sample { sample_match }
-import ./rules/scorecard { Scorecard }
 import ./rules/tennis_match { Match }
 
 pub const sample_id = "sample"
@@ -58,12 +56,3 @@ pub action open_sample() {
 pub fn delete(id: Str) { @saved.remove(id) }
 
 pub fn change_open(make_change: fn(edit Match)) { @saved.change(@open_id, make_change) }
-
-// This is for a change that was decided on while looking at `seen`, which may now be out of date.
-pub fn change_seen_card(seen: Scorecard, make_change: fn(edit Scorecard)) {
-  change_open(it => if it.card == seen { make_change(edit it.card) } else { warn_of_change() })
-}
-
-pub fn warn_of_change() {
-  toasts.show("The match changed in another tab, so nothing was corrected.", kind: :warning)
-}

@@ -1,13 +1,13 @@
 // One match, with its tabs. Every correction comes through here, whichever tab it starts from.
 import widgets/shortcuts
 import widgets/tabs
+import ../edits
 import ../keys
 import ../matches { Tab }
 import ../rules/correction { Correction }
 import ../rules/entry { Entry, left_over_text }
 import ../rules/odds { Odds }
 import ../rules/scorecard { Preview, Scorecard }
-import ../rules/side { Side }
 import ../rules/story
 import ../rules/tennis_match { Match }
 import ../rules/timeline { Timeline }
@@ -21,10 +21,9 @@ import ./point_log { PointLog }
 import ./preview_dialog { PreviewDialog }
 import ./report { Report }
 import ./retirement { RetirementEditor, RetirementForm }
-import ./score_form { ScoreForm, Stated }
+import ./score_form { ScoreForm }
 import ./scoring { Scoring }
 import ./settings { Settings }
-import ./setup_form { Choices }
 
 // A dialog keeps what it was opened on, since another tab may change the saved match.
 type OpenDialog =
@@ -46,51 +45,17 @@ pub view MatchScreen(current: Match) {
   live odds = Odds(@format, @strengths)
   live points = weigh(@timeline.plays, @odds)
 
-  fn correct(seen: Scorecard, correction: Correction) {
-    var preview: Preview? = none
-    matches.change_seen_card(seen, card => preview = card.correct(correction))
+  fn close() { @open_dialog = none }
+
+  fn close_or_preview(preview: Preview?) {
     @open_dialog = preview.map(it => OpenDialog.preview(it))
   }
 
-  fn accept(preview: Preview) {
-    matches.change_open(it => if not it.card.accept(preview) { matches.warn_of_change() })
-    close()
+  fn correct(seen: Scorecard, correction: Correction) {
+    close_or_preview(edits.correct(seen, correction))
   }
 
-  fn save_settings(seen: Match, choices: Choices) {
-    if current.names != seen.names or current.card != seen.card {
-      matches.warn_of_change()
-      return close()
-    }
-
-    matches.change_open(it => it.names = choices.names)
-    correct(seen.card, :set_up(choices.setup))
-  }
-
-  fn set_score(seen: Scorecard, stated: Stated) {
-    matches.change_seen_card(seen, card => {
-      // A new first server never needs a preview.
-      if stated.swaps_server { _ = card.correct(:set_up(seen.setup.with_other_server())) }
-      card.set_score(stated.line)
-    })
-
-    close()
-  }
-
-  fn retire(seen: Scorecard, side: Side) {
-    matches.change_seen_card(seen, card => card.retire(side))
-    close()
-  }
-
-  fn close() { @open_dialog = none }
-
-  fn undo() {
-    if current.card.is_second_serve {
-      matches.change_open(it => it.card.take_back_fault())
-    } else if current.card.can_undo() {
-      correct(current.card, :take_back(current.card.entries.size - 1))
-    }
-  }
+  fn undo() { close_or_preview(edits.undo(current.card)) }
 
   fn press(key: KeyEvent) {
     if key.repeat or matches.open_tab != :score { return }
@@ -177,17 +142,17 @@ pub view MatchScreen(current: Match) {
       some(:preview(preview)) => <PreviewDialog
         preview={preview}
         names={names}
-        on.accept={accept(preview)}
+        on.accept={edits.accept(preview); close()}
         on.close={close()}
       />
       some(:retirement(seen)) => <RetirementForm
         names={names}
-        on.retire={retire(seen, value)}
+        on.retire={edits.retire(seen, value); close()}
         on.close={close()}
       />
       some(:settings(seen)) => <Settings
         seen={seen}
-        on.choose={save_settings(seen, value)}
+        on.choose={close_or_preview(edits.save_settings(seen, value.names, value.setup))}
         on.close={close()}
       />
       some(:set_score(seen)) => <ScoreForm
@@ -196,7 +161,7 @@ pub view MatchScreen(current: Match) {
         initial={seen.timeline().standing.scoreline()}
         names={names}
         can_choose_server={seen.entries.is_empty()}
-        on.save={set_score(seen, value)}
+        on.save={edits.set_score(seen, value.line, value.swaps_server); close()}
         on.close={close()}
       />
       none => {}

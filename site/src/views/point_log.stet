@@ -1,6 +1,6 @@
 // Everything that's recorded, game by game. Each is a button that opens it for correction.
 import widgets/dialog
-import ../matches
+import ../edits
 import ../rules/calls
 import ../rules/entry { Gap, Retirement, entries_text, point_number }
 import ../rules/games { Game, games_of }
@@ -157,7 +157,7 @@ view Leftovers(card: Scorecard, names: Names, on.open: Size) {
 
     question = "Discard {entries_text(seen.leftovers(), prefix: "leftover ")}?"
     if await dialog.confirm(question, accept: "Discard", is_destructive: true) {
-      matches.change_seen_card(seen, it => it.discard_leftovers())
+      edits.discard_leftovers(seen)
     }
   }
 
