@@ -1,41 +1,25 @@
-// One match, with its tabs. Every correction comes through here, whichever tab it starts from.
+// One match, with its tabs.
 import widgets/shortcuts
 import widgets/tabs
 import ../edits
 import ../keys
 import ../matches { Tab }
-import ../rules/correction { Correction }
 import ../rules/entry { Entry, left_over_text }
 import ../rules/odds { Odds }
-import ../rules/scorecard { Preview, Scorecard }
 import ../rules/story
 import ../rules/tennis_match { Match }
 import ../rules/timeline { Timeline }
 import ../rules/weights { Weighed, weigh }
 import ./chances { Chances, Strengths }
 import ./chart { Chart }
-import ./gap_editor { GapAdder, GapEditor }
+import ./match_dialog { MatchDialog, match_dialogs }
 import ./match_header { MatchHeader }
-import ./point_editor { PointEditor }
 import ./point_log { PointLog }
-import ./preview_dialog { PreviewDialog }
 import ./report { Report }
-import ./retirement { RetirementEditor, RetirementForm }
-import ./score_form { ScoreForm }
 import ./scoring { Scoring }
-import ./settings { Settings }
-
-// A dialog keeps what it was opened on, since another tab may change the saved match.
-type OpenDialog =
-  | entry(Scorecard, Size)
-  | new_gap(Scorecard, Size)
-  | preview(Preview)
-  | retirement(Scorecard)
-  | settings(Match)
-  | set_score(Scorecard)
 
 pub view MatchScreen(current: Match) {
-  var open_dialog: OpenDialog? = none
+  live dialogs = match_dialogs()
   var listener = shortcuts.Listener()
   live timeline = current.card.timeline()
 
@@ -45,17 +29,7 @@ pub view MatchScreen(current: Match) {
   live odds = Odds(@format, @strengths)
   live points = weigh(@timeline.plays, @odds)
 
-  fn close() { @open_dialog = none }
-
-  fn close_or_preview(preview: Preview?) {
-    @open_dialog = preview.map(it => OpenDialog.preview(it))
-  }
-
-  fn correct(seen: Scorecard, correction: Correction) {
-    close_or_preview(edits.correct(seen, correction))
-  }
-
-  fn undo() { close_or_preview(edits.undo(current.card)) }
+  fn undo() { @dialogs.close_or_preview(edits.undo(current.card)) }
 
   fn press(key: KeyEvent) {
     if key.repeat or matches.open_tab != :score { return }
@@ -74,8 +48,8 @@ pub view MatchScreen(current: Match) {
       current={current}
       summary={story.summary(@timeline, @points, @odds, names)}
       can_retire={not @timeline.standing.is_decided()}
-      on.settings={@open_dialog = :settings(current)}
-      on.retire={@open_dialog = :retirement(card)}
+      on.settings={@dialogs.show(:settings(current))}
+      on.retire={@dialogs.show(:retirement(card))}
     />
     <tabs.Tabs
       id="parts"
@@ -93,79 +67,21 @@ pub view MatchScreen(current: Match) {
           <Scoring
             current={current}
             timeline={@timeline}
-            on.correct={correct(card, value)}
+            on.correct={@dialogs.correct(card, value)}
             on.undo={undo()}
-            on.set_score={@open_dialog = :set_score(card)}
+            on.set_score={@dialogs.show(:set_score(card))}
           />
         </Courtside>
         :points => <PointLog
           card={card}
           timeline={@timeline}
           names={names}
-          on.open={@open_dialog = :entry(card, value)}
+          on.open={@dialogs.show(:entry(card, value))}
         />
         :report => <Report current={current} timeline={@timeline} points={@points} odds={@odds}/>
       }
     </tabs.Panel>
-    match @open_dialog {
-      some(:entry(seen, at)) => match seen.entries[at] {
-        :point(point) => <PointEditor
-          card={seen}
-          at={at}
-          point={point}
-          names={names}
-          on.correct={correct(seen, value)}
-          on.add_gap={@open_dialog = :new_gap(seen, at)}
-          on.close={close()}
-        />
-        :gap(gap) => <GapEditor
-          card={seen}
-          at={at}
-          gap={gap}
-          names={names}
-          on.correct={correct(seen, value)}
-          on.close={close()}
-        />
-        :retirement(retirement) => <RetirementEditor
-          name={names.get(retirement.side)}
-          on.remove={correct(seen, :remove(at))}
-          on.close={close()}
-        />
-      }
-      some(:new_gap(seen, at)) => <GapAdder
-        card={seen}
-        at={at}
-        names={names}
-        on.correct={correct(seen, value)}
-        on.close={close()}
-      />
-      some(:preview(preview)) => <PreviewDialog
-        preview={preview}
-        names={names}
-        on.accept={edits.accept(preview); close()}
-        on.close={close()}
-      />
-      some(:retirement(seen)) => <RetirementForm
-        names={names}
-        on.retire={edits.retire(seen, value); close()}
-        on.close={close()}
-      />
-      some(:settings(seen)) => <Settings
-        seen={seen}
-        on.choose={close_or_preview(edits.save_settings(seen, value.names, value.setup))}
-        on.close={close()}
-      />
-      some(:set_score(seen)) => <ScoreForm
-        title="Set the score"
-        before={seen.timeline().standing}
-        initial={seen.timeline().standing.scoreline()}
-        names={names}
-        can_choose_server={seen.entries.is_empty()}
-        on.save={edits.set_score(seen, value.line, value.swaps_server); close()}
-        on.close={close()}
-      />
-      none => {}
-    }
+    <MatchDialog dialogs={@dialogs} names={names}/>
   </main>
 }
 
