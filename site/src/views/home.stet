@@ -1,10 +1,10 @@
+import ../analysis { analysis_of }
 import ../matches
-import ../rules/odds { Odds }
 import ../rules/sample { sample_match }
 import ../rules/scorecard { Scorecard }
 import ../rules/story
 import ../rules/tennis_match { Match }
-import ../rules/weights { turning_points, weigh }
+import ../rules/weights { turning_points }
 import ./chart { Chart }
 import ./match_list { MatchList }
 import ./setup_form { Choices, SetupForm }
@@ -49,16 +49,16 @@ pub view Home() {
 
 view Sample() {
   var sample = sample_match(Clock.now())
-  live timeline = @sample.card.timeline()
-  live odds = Odds(@sample.card.setup.format, @sample.strengths)
-  live points = weigh(@timeline.plays, @odds)
+  live analysis = analysis_of(@sample)
+
+  (timeline, odds, points) = (@analysis.timeline, @analysis.odds, @analysis.points)
 
   <div class="sample">
     <p>
-      <b>"{story.headline(@timeline.standing, @sample.names)}. "</b>
-      {story.comeback(@timeline, @points, @odds, @sample.names) else ""}
+      <b>"{story.headline(timeline.standing, @sample.names)}. "</b>
+      {story.comeback(timeline, points, odds, @sample.names) else ""}
     </p>
-    <Chart points={@points} gaps={[]} numbered={turning_points(@points)} names={@sample.names}/>
+    <Chart points={points} gaps={[]} numbered={turning_points(points)} names={@sample.names}/>
     <button on.click={matches.open_sample()}>"Explore this sample match"</button>
   </div>
 }

@@ -1,6 +1,7 @@
 // One match, with its tabs.
 import widgets/shortcuts
 import widgets/tabs
+import ../analysis { analysis_of }
 import ../edits
 import ../keys
 import ../matches { Tab }
@@ -9,7 +10,7 @@ import ../rules/odds { Odds }
 import ../rules/story
 import ../rules/tennis_match { Match }
 import ../rules/timeline { Timeline }
-import ../rules/weights { Weighed, weigh }
+import ../rules/weights { Weighed }
 import ./chances { Chances, Strengths }
 import ./chart { Chart }
 import ./match_dialog { MatchDialog, match_dialogs }
@@ -20,34 +21,19 @@ import ./scoring { Scoring }
 
 pub view MatchScreen(current: Match) {
   live dialogs = match_dialogs()
-  var listener = shortcuts.Listener()
-  live timeline = current.card.timeline()
-
-  // The odds are slow to work out, so they follow just these two values and not every point.
-  live format = current.card.setup.format
-  live strengths = current.strengths
-  live odds = Odds(@format, @strengths)
-  live points = weigh(@timeline.plays, @odds)
+  live analysis = analysis_of(current)
+  live keyboard = keys.scoring_keys(current.names, on.undo: undo())
 
   fn undo() { @dialogs.close_or_preview(edits.undo(current.card)) }
 
-  fn press(key: KeyEvent) {
-    if key.repeat or matches.open_tab != :score { return }
-    pressed = @listener.press(key, keys.commands(current.names)) else return
-    match pressed {
-      :award(side) => matches.change_open(it => it.card.award(side))
-      :fault => matches.change_open(it => it.card.fault())
-      :undo => undo()
-    }
-  }
-
   (card, names) = (current.card, current.names)
+  (timeline, odds, points) = (@analysis.timeline, @analysis.odds, @analysis.points)
 
-  <main on.keydown={press(event)}>
+  <main on.keydown={@keyboard.press(event)}>
     <MatchHeader
       current={current}
-      summary={story.summary(@timeline, @points, @odds, names)}
-      can_retire={not @timeline.standing.is_decided()}
+      summary={story.summary(timeline, points, odds, names)}
+      can_retire={not timeline.standing.is_decided()}
       on.settings={@dialogs.show(:settings(current))}
       on.retire={@dialogs.show(:retirement(card))}
     />
@@ -63,10 +49,10 @@ pub view MatchScreen(current: Match) {
     <tabs.Panel id="parts" class="part">
       if matches.open_tab != :points { <LeftoverNotice leftovers={card.leftovers()}/> }
       match matches.open_tab {
-        :score => <Courtside current={current} timeline={@timeline} odds={@odds} points={@points}>
+        :score => <Courtside current={current} timeline={timeline} odds={odds} points={points}>
           <Scoring
             current={current}
-            timeline={@timeline}
+            timeline={timeline}
             on.correct={@dialogs.correct(card, value)}
             on.undo={undo()}
             on.set_score={@dialogs.show(:set_score(card))}
@@ -74,11 +60,11 @@ pub view MatchScreen(current: Match) {
         </Courtside>
         :points => <PointLog
           card={card}
-          timeline={@timeline}
+          timeline={timeline}
           names={names}
           on.open={@dialogs.show(:entry(card, value))}
         />
-        :report => <Report current={current} timeline={@timeline} points={@points} odds={@odds}/>
+        :report => <Report current={current} timeline={timeline} points={points} odds={odds}/>
       }
     </tabs.Panel>
     <MatchDialog dialogs={@dialogs} names={names}/>
