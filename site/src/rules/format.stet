@@ -1,4 +1,5 @@
 import json { Json }
+import ./side { Count }
 
 // Every kind of game is a race to `target` points, which has to be won by `margin`.
 pub table GameKind | target: Int | margin: Int | is_tiebreak: Bool {
@@ -7,6 +8,20 @@ pub table GameKind | target: Int | margin: Int | is_tiebreak: Bool {
   short_tiebreak   | 5           | 1           | true
   tiebreak         | 7           | 2           | true
   long_tiebreak    | 10          | 2           | true
+}
+
+// How often the players have changed ends in an unfinished game, once this many points are played.
+pub fn GameKind.changes_of_ends(self, played: Count) -> Int {
+  match self {
+    :advantage | :no_ad => 0
+    :short_tiebreak => min(1, played / 4)
+    :tiebreak | :long_tiebreak => played / 6
+  }
+}
+
+// Whether they change just after this point of it, counting from 1.
+pub fn GameKind.changes_ends_at(self, played: Count) -> Bool {
+  @changes_of_ends(played) > @changes_of_ends(played - 1)
 }
 
 pub table SetKind | games: Int | tiebreak_at: Int | tiebreak: GameKind {

@@ -112,19 +112,11 @@ pub fn Score.after(self, side: Side) -> Score {
 // Whether the players change ends once `side` has won the next point. A tiebreak counts as one
 // game of its set, and so is always followed by a change.
 pub fn Score.changes_ends_after(self, side: Side) -> Bool {
-  played = @points.total() + 1
   match @prize_for(side) {
-    :point if @game_kind() == :short_tiebreak => played == 4
-    :point => @is_tiebreak() and played % 6 == 0
+    :point => @game_kind().changes_ends_at(@points.total() + 1)
     :game | :set => (@games.total() + 1) % 2 == 1
     :whole_match => false
   }
 }
 
-pub fn Score.changes_of_ends_in_game(self) -> Int {
-  match @game_kind() {
-    :advantage | :no_ad => 0
-    :short_tiebreak => min(1, @points.total() / 4)
-    :tiebreak | :long_tiebreak => @points.total() / 6
-  }
-}
+pub fn Score.changes_of_ends_in_game(self) -> Int { @game_kind().changes_of_ends(@points.total()) }

@@ -14,6 +14,10 @@ pub fn SetResult.winner(self) -> Side {
 
 pub fn SetResult.is_match_tiebreak(self) -> Bool { @games.total() == 1 }
 
+// Only a tiebreak wins a set by one game. This goes by the games, so it holds for an unseen one
+// too.
+fn SetResult.ended_in_tiebreak(self) -> Bool { @games.lead(@winner()) == 1 }
+
 pub data Standing { score: Score, sets: List<SetResult> = [], retired: Side? = none }
 
 // Who has the match: by winning it on court, or by the other's retirement at an unfinished score.
@@ -104,8 +108,7 @@ pub fn Standing.skipped_to(self, line: Scoreline) -> Standing? {
 pub fn Standing.is_change_of_ends(self) -> Bool {
   played = @score.points.total()
   if @is_decided() { return false }
-  if played > 0 and @score.game_kind() == :short_tiebreak { return played == 4 }
-  if played > 0 { return @score.is_tiebreak() and played % 6 == 0 }
+  if played > 0 { return @score.game_kind().changes_ends_at(played) }
   if @score.games.total() > 0 { return @score.games.total() % 2 == 1 }
   @sets.last() is some(set) and set.games.total() % 2 == 1
 }
@@ -114,7 +117,7 @@ pub fn Standing.is_change_of_ends(self) -> Bool {
 // finished tiebreak was, so each is taken to have had the usual one change.
 pub fn Standing.likely_changes_of_ends(self) -> Int {
   @sets.sum(set => set.games.total().ceil_div(2))
-    + @sets.count(set => set.games.lead(set.winner()) == 1)
+    + @sets.count(set => set.ended_in_tiebreak())
     + @score.games.total().ceil_div(2)
     + @score.changes_of_ends_in_game()
 }
