@@ -34,6 +34,13 @@ pub table SetKind | games: Int | tiebreak_at: Int | tiebreak: GameKind {
 // What's played when both sides are one set from the match.
 pub type FinalSet = ordinary | with_long_tiebreak | tiebreak_to_10 | tiebreak_to_7
 
+// The tiebreak that's played in place of the whole set, if there is one.
+pub table FinalSet.match_tiebreak(self) -> GameKind? {
+  :tiebreak_to_10                  => :long_tiebreak
+  :tiebreak_to_7                   => :tiebreak
+  :ordinary or :with_long_tiebreak => none
+}
+
 pub type SetsToWin = Int where 1 <= it <= 3
 
 pub data Format {
@@ -62,25 +69,27 @@ pub fn Format.label(self) -> Str { @preset()?.label else "Custom format" }
 
 // Whether a tiebreak takes the place of this set, counting from 0.
 pub fn Format.is_match_tiebreak(self, set_index: Int) -> Bool {
-  set_index == @most_sets() - 1 and @final_set is :tiebreak_to_10 | :tiebreak_to_7
+  set_index == @most_sets() - 1 and @final_set.match_tiebreak() is not none
 }
 
 pub fn Format.most_sets(self) -> Size { @sets_to_win * 2 - 1 }
 
 pub fn Format.description(self) -> Text {
-  target = if @final_set == :tiebreak_to_7 { 7 } else { 10 }
-  if @sets_to_win == 1 and @final_set is :tiebreak_to_10 | :tiebreak_to_7 {
-    return "One tiebreak to {target} points, won by two."
+  if @sets_to_win == 1 and @final_set.match_tiebreak() is some(kind) {
+    return "One tiebreak to {kind.target} points, won by two."
   }
 
   sets = if @sets_to_win == 1 { "One set" } else { "Best of {@sets_to_win * 2 - 1} sets" }
+  long_target = GameKind.long_tiebreak.target
   is_only_long = @sets_to_win == 1 and @final_set == :with_long_tiebreak
-  points = if is_only_long { target } else { @set_kind.tiebreak.target }
+  points = if is_only_long { long_target } else { @set_kind.tiebreak.target }
   tiebreak = "a tiebreak to {points} at {@set_kind.tiebreak_at}–{@set_kind.tiebreak_at}"
-  final_set = match @final_set {
-    :with_long_tiebreak if not is_only_long => " The final set’s tiebreak goes to {target}."
-    :tiebreak_to_10 | :tiebreak_to_7 => " A tiebreak to {target} replaces the final set."
-    else => ""
+  final_set = if @final_set.match_tiebreak() is some(kind) {
+    " A tiebreak to {kind.target} replaces the final set."
+  } else if @final_set == :with_long_tiebreak and not is_only_long {
+    " The final set’s tiebreak goes to {long_target}."
+  } else {
+    ""
   }
 
   deuce = if @is_no_ad { " One point decides a game at deuce." } else { "" }

@@ -14,4 +14,6 @@ test "a format is described in full" {
   expect Preset.tiebreak_only.format.description() == "One tiebreak to 10 points, won by two."
   expect Format { sets_to_win: 1, final_set: :with_long_tiebreak }.description()
     == "One set to 6 games, with a tiebreak to 10 at 6–6."
+  expect Format { final_set: :tiebreak_to_7 }.description()
+    == "Best of 3 sets to 6 games, with a tiebreak to 7 at 6–6. A tiebreak to 7 replaces the final set."
 }

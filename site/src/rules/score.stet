@@ -50,16 +50,16 @@ pub fn Score.is_final_set(self) -> Bool {
 
 // Whether a tiebreak is being played in place of a whole set.
 pub fn Score.is_match_tiebreak(self) -> Bool {
-  @is_final_set() and @format.final_set is :tiebreak_to_10 | :tiebreak_to_7
+  @is_final_set() and @format.final_set.match_tiebreak() is not none
 }
 
 pub fn Score.game_kind(self) -> GameKind {
+  this_set = if @is_final_set() { @format.final_set } else { :ordinary }
+  if this_set.match_tiebreak() is some(kind) { return kind }
+
   set_kind = @format.set_kind
   is_tied = @games.player == set_kind.tiebreak_at and @games.opponent == set_kind.tiebreak_at
-  this_set = if @is_final_set() { @format.final_set } else { :ordinary }
   match this_set {
-    :tiebreak_to_10 => :long_tiebreak
-    :tiebreak_to_7 => :tiebreak
     :with_long_tiebreak if is_tied => :long_tiebreak
     _ if is_tied => set_kind.tiebreak
     else => if @format.is_no_ad { :no_ad } else { :advantage }
