@@ -60,30 +60,17 @@ pub fn call(timeline: Timeline, names: Names) -> Text {
   }
 
   if timeline.latest() is none { return "Ready? Play" }
-  play = timeline.last_play() else return call_after_gap(timeline, names)
-  winner = names.get(play.point.winner)
-  match play.prize() {
-    :point if play.before.is_tiebreak() => standing(timeline.standing.score.points, names)
-    :point => call_points(timeline.standing.score, names)
-    :game => "Game {winner}. {standing(timeline.standing.score.games, names)}"
-    :set => "Game and set, {winner}"
-    :whole_match => "Game, set and match, {winner}"
-  }
-}
-
-// Nobody saw who won the last game, unless that also won a set.
-fn call_after_gap(timeline: Timeline, names: Names) -> Text {
   score = timeline.standing.score
   if score.winner_on_court() is some(winner) { return "Game, set and match, {names.get(winner)}" }
-  if score.points.total() > 0 {
-    return if score.is_tiebreak() {
-      standing(score.points, names)
-    } else {
-      call_points(score, names)
-    }
+  if score.points.total() > 0 { return call_points(score, names) }
+  if score.games.total() > 0 {
+    games = standing(score.games, names)
+
+    // After a gap, nobody saw who won the last game.
+    play = timeline.last_play() else return games
+    return "Game {names.get(play.point.winner)}. {games}"
   }
 
-  if score.games.total() > 0 { return standing(score.games, names) }
   set = timeline.standing.sets.last() else return "Love all"
   "Game and set, {names.get(set.winner())}"
 }
@@ -94,6 +81,8 @@ fn standing(tally: Tally, names: Names) -> Text {
 }
 
 fn call_points(score: Score, names: Names) -> Text {
+  if score.is_tiebreak() { return standing(score.points, names) }
+
   (served, received) = (score.points.get(score.server()), score.points.get(score.server().other()))
   if min(served, received) >= 3 {
     if score.points.leader() is some(leader) { return "Advantage {names.get(leader)}" }
