@@ -201,7 +201,7 @@ pub fn Scorecard.correct(edit self, correction: Correction) -> Preview? {
 
   // A standing fault belongs to the point that's being played, whoever turns out to be serving it.
   // Undo goes back to an earlier point, and so to that point's fault. So does removing a
-  // retirement.
+  // retirement. This is kept apart from `has_fault_after`, which it checks.
   spec has_fault = match correction {
     :take_back(at) => (old @entries)[at].had_fault()
     :remove(at) if (old @entries)[at] is :retirement(retirement) => retirement.had_fault
@@ -214,12 +214,7 @@ pub fn Scorecard.correct(edit self, correction: Correction) -> Preview? {
   var after = self
   correction.apply(edit after.entries)
   if correction is :set_up(setup) { after.setup = setup }
-  if correction is :take_back(at) { after.is_second_serve = @entries[at].had_fault() }
-  if correction is :remove(at) and @entries[at] is :retirement(retirement) {
-    after.is_second_serve = retirement.had_fault
-  }
-
-  if after.is_decided() { after.is_second_serve = false }
+  after.is_second_serve = @has_fault_after(correction) and not after.is_decided()
 
   if correction.is_always_previewed(@entries)
       or correction.moves_a_boundary(roles(@setup, @entries), roles(after.setup, after.entries)) {
@@ -228,6 +223,15 @@ pub fn Scorecard.correct(edit self, correction: Correction) -> Preview? {
 
   self = after
   none
+}
+
+// Whether a fault is standing after this correction, if the match goes on.
+fn Scorecard.has_fault_after(self, correction: Correction) -> Bool {
+  match correction {
+    :take_back(at) => @entries[at].had_fault()
+    :remove(at) if @entries[at] is :retirement(retirement) => retirement.had_fault
+    else => @is_second_serve
+  }
 }
 
 // Returns false if the card has changed since the preview was made, as it might in another tab.
