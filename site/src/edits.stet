@@ -43,10 +43,13 @@ pub fn undo(seen: Scorecard) -> Preview? {
 // The names are saved at once, even if the setup waits for a preview.
 pub fn save_settings(seen: Match, names: Names, setup: Setup) -> Preview? {
   var preview: Preview? = none
-  change_if(it => it.names == seen.names and it.card == seen.card, it => {
-    it.names = names
-    preview = it.card.correct(:set_up(setup))
-  })
+  change_if(
+    it => it.names == seen.names and it.card == seen.card,
+    it => {
+      it.names = names
+      preview = it.card.correct(:set_up(setup))
+    },
+  )
 
   preview
 }

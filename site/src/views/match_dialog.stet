@@ -70,12 +70,18 @@ pub view MatchDialog(dialogs: match_dialogs, names: Names) {
     some(:preview(preview)) => <PreviewDialog
       preview={preview}
       names={names}
-      on.accept={edits.accept(preview); dialogs.close()}
+      on.accept={
+        edits.accept(preview)
+        dialogs.close()
+      }
       on.close={dialogs.close()}
     />
     some(:retirement(seen)) => <RetirementForm
       names={names}
-      on.retire={edits.retire(seen, value); dialogs.close()}
+      on.retire={
+        edits.retire(seen, value)
+        dialogs.close()
+      }
       on.close={dialogs.close()}
     />
     some(:settings(seen)) => <Settings
@@ -89,7 +95,10 @@ pub view MatchDialog(dialogs: match_dialogs, names: Names) {
       initial={seen.timeline().standing.scoreline()}
       names={names}
       can_choose_server={seen.entries.is_empty()}
-      on.save={edits.set_score(seen, value.line, value.swaps_server); dialogs.close()}
+      on.save={
+        edits.set_score(seen, value.line, value.swaps_server)
+        dialogs.close()
+      }
       on.close={dialogs.close()}
     />
     none => {}
