@@ -64,7 +64,7 @@ pub fn call(timeline: Timeline, names: Names) -> Text {
   if score.winner_on_court() is some(winner) { return "Game, set and match, {names.get(winner)}" }
   if score.points.total() > 0 { return call_points(score, names) }
   if score.games.total() > 0 {
-    games = standing(score.games, names)
+    games = call_tally(score.games, names)
 
     // After a gap, nobody saw who won the last game.
     play = timeline.last_play() else return games
@@ -75,13 +75,13 @@ pub fn call(timeline: Timeline, names: Names) -> Text {
   "Game and set, {names.get(set.winner())}"
 }
 
-fn standing(tally: Tally, names: Names) -> Text {
+fn call_tally(tally: Tally, names: Names) -> Text {
   leader = tally.leader() else return "{tally.player} all"
   "{tally_text(tally, leader)} {names.get(leader)}"
 }
 
 fn call_points(score: Score, names: Names) -> Text {
-  if score.is_tiebreak() { return standing(score.points, names) }
+  if score.is_tiebreak() { return call_tally(score.points, names) }
 
   (served, received) = (score.points.get(score.server()), score.points.get(score.server().other()))
   if min(served, received) >= 3 {
@@ -131,12 +131,12 @@ pub fn spoken(timeline: Timeline, names: Names) -> Text {
 }
 
 // What the next point would win for this side, if it's anything special.
-pub fn stake(score: Score, side: Side) -> Str? {
+pub fn prize_label(score: Score, side: Side) -> Str? {
   if score.is_won_on_court() { return none }
-  name_stake(score.prize_for(side), score.server() == side)
+  label_prize(score.prize_for(side), score.server() == side)
 }
 
-table name_stake(prize: Prize, is_serving: Bool) -> Str? {
+table label_prize(prize: Prize, is_serving: Bool) -> Str? {
   :point       | _     => none
   :game        | true  => "Game point"
   :game        | false => "Break point"

@@ -40,12 +40,12 @@ test "the players are told when to change ends, and who serves" {
   expect instructed(love_games("p".repeat(12))).is_empty()
 }
 
-test "what's at stake" {
-  expect stake(score_of("ooo"), :opponent) == "Break point"
-  expect stake(score_of("ooo"), :player) is none
-  expect stake(score_of("ppp"), :player) == "Game point"
-  expect stake(score_of("p".repeat(23)), :player) == "Set point"
-  expect stake(score_of("p".repeat(47)), :player) == "Match point"
+test "what the next point would win" {
+  expect prize_label(score_of("ooo"), :opponent) == "Break point"
+  expect prize_label(score_of("ooo"), :player) is none
+  expect prize_label(score_of("ppp"), :player) == "Game point"
+  expect prize_label(score_of("p".repeat(23)), :player) == "Set point"
+  expect prize_label(score_of("p".repeat(47)), :player) == "Match point"
 }
 
 test "a result shows its tiebreaks" {

@@ -23,7 +23,8 @@ pub type Role =
   | struck_out
   | left_over
 
-pub fn Correction.fits(self, entries: [Entry]) -> Bool {
+// Whether the record has the position that this correction names.
+pub fn Correction.is_in_range(self, entries: [Entry]) -> Bool {
   match self {
     :change(at, _) | :remove(at) => at < entries.size
     :insert(at, _) => at <= entries.size
@@ -51,8 +52,8 @@ pub spec fn corrected(entries: [Entry], correction: Correction) -> [Entry] {
   }
 }
 
-pub proof fn new_index_follows_its_point(entries: [Entry], correction: Correction, index: Size) {
-  require correction.fits(entries) and index < entries.size
+pub proof fn new_index_follows_its_entry(entries: [Entry], correction: Correction, index: Size) {
+  require correction.is_in_range(entries) and index < entries.size
 
   spec after = corrected(entries, correction)
   claim match correction.new_index(index) {
@@ -63,7 +64,7 @@ pub proof fn new_index_follows_its_point(entries: [Entry], correction: Correctio
 }
 
 pub fn Correction.apply(self, edit entries: List<Entry>) {
-  require @fits(entries)
+  require @is_in_range(entries)
   claim entries == corrected(old entries, self)
 
   match self {

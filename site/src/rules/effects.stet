@@ -1,4 +1,4 @@
-// What a previewed correction would do, point by point and in words.
+// What a previewed correction would do, entry by entry and in words.
 import ./calls { scoreline_text }
 import ./correction { Correction, Role, roles }
 import ./entry { Entry, left_over_text, point_number }
@@ -47,15 +47,15 @@ fn Comparison.is_changed(self) -> Bool {
   @before?.entry != @after?.entry or @before?.role != @after?.role
 }
 
-// The points from the start of the first game that's affected, to the end of the last.
-pub fn affected_points(preview: Preview) -> List<Comparison> {
-  points = compare(preview)
-  first = points.find_where(point => point.is_changed()) else return []
-  earlier_end = points[..first].find_last_where(point => game_winner(point.before) is not none)
-  last = points.find_last_where(point => point.is_changed()) else first
-  later_end = points[last + 1..].find_where(point => game_winner(point.before) is not none)
-  end = later_end.map(offset => last + 1 + offset + 1) else points.size
-  points[(earlier_end else -1) + 1..end]
+// The entries from the start of the first game that's affected, to the end of the last.
+pub fn affected_entries(preview: Preview) -> List<Comparison> {
+  entries = compare(preview)
+  first = entries.find_where(it => it.is_changed()) else return []
+  earlier_end = entries[..first].find_last_where(it => game_winner(it.before) is not none)
+  last = entries.find_last_where(it => it.is_changed()) else first
+  later_end = entries[last + 1..].find_where(it => game_winner(it.before) is not none)
+  end = later_end.map(offset => last + 1 + offset + 1) else entries.size
+  entries[(earlier_end else -1) + 1..end]
 }
 
 pub fn describe(preview: Preview, names: Names) -> Text {
@@ -80,19 +80,19 @@ pub fn describe(preview: Preview, names: Names) -> Text {
 }
 
 pub fn consequences(preview: Preview, names: Names) -> List<Text> {
-  points = compare(preview)
+  entries = compare(preview)
   ends_lost =
-    points.count(it => game_winner(it.before) is not none and game_winner(it.after) is none)
+    entries.count(it => game_winner(it.before) is not none and game_winner(it.after) is none)
   ends_added =
-    points.count(it => game_winner(it.before) is none and game_winner(it.after) is not none)
-  reversed = points.count(it => are_opposite(game_winner(it.before), game_winner(it.after)))
-  new_servers = points.count(it => are_opposite(it.before?.server, it.after?.server))
-  revived = points.count(it => it.before?.role == :left_over and it.after?.server is not none)
-  moved_sets = points.any(it => it.moves_a_set())
+    entries.count(it => game_winner(it.before) is none and game_winner(it.after) is not none)
+  reversed = entries.count(it => are_opposite(game_winner(it.before), game_winner(it.after)))
+  new_servers = entries.count(it => are_opposite(it.before?.server, it.after?.server))
+  revived = entries.count(it => it.before?.role == :left_over and it.after?.server is not none)
+  moved_sets = entries.any(it => it.moves_a_set())
   leftovers = preview.after.leftovers()
 
-  points.filter_map(gap_change)
-    + points.filter_map(it => retirement_change(it, names))
+  entries.filter_map(gap_change)
+    + entries.filter_map(it => retirement_change(it, names))
     + [
       result_change(preview, names),
       if moved_sets and preview.correction is :set_up(_) {

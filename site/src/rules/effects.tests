@@ -14,7 +14,7 @@ fn preview_of(letters: Str, correction: Correction) -> Preview {
 test "a point that changes hands can move every later game" {
   preview = preview_of("oooo pppp pppp p", :change(5, :point(Point { winner: :opponent })))
   expect describe(preview, names) == "Give point 6 to Zoe?"
-  expect affected_points(preview).size == 9
+  expect affected_entries(preview).size == 9
   expect consequences(preview, names) == [
     "2 games no longer end where they did.",
     "2 games end on new points.",
@@ -52,7 +52,7 @@ test "a new format can move the end of a set and of no game" {
 
 test "the picture stops once the games are back in step" {
   preview = preview_of("oooo pppp poooo pppp oo", :remove(4))
-  expect affected_points(preview).size == 9
+  expect affected_entries(preview).size == 9
 }
 
 test "every preview has something to show and to say" (setup: Setup, other: Setup, seed: u32) {
@@ -69,7 +69,7 @@ test "every preview has something to show and to say" (setup: Setup, other: Setu
   ] {
     var card = Scorecard(setup, entries: recorded(points))
     preview = card.correct(correction) else continue
-    expect not affected_points(preview).is_empty() and not consequences(preview, names).is_empty()
+    expect not affected_entries(preview).is_empty() and not consequences(preview, names).is_empty()
 
     // The question names each part of the setup that the answer decides.
     (question, after) = (describe(preview, names), preview.after.setup)
@@ -126,7 +126,7 @@ test "no gap is struck out, restored or left over without a preview that says so
     }
 
     (said, after) = (consequences(preview, names).join(" "), gap_counts(preview.after))
-    expect not said.is_empty() and not affected_points(preview).is_empty()
+    expect not said.is_empty() and not affected_entries(preview).is_empty()
     if after != (counting, struck_out) { expect said.contains("gap") }
     if after.0 > counting { expect said.contains("restored") }
     if after.1 > struck_out { expect said.contains("struck out") }
@@ -139,7 +139,7 @@ test "a preview says that a retirement is taken back" {
     (:remove(4), "Remove the retirement?"),
   )
   preview = preview_of("pppp [Zoe retires]", correction)
-  expect describe(preview, names) == question and affected_points(preview).size == 1
+  expect describe(preview, names) == question and affected_entries(preview).size == 1
   expect consequences(preview, names)
     == ["Zoe’s retirement is taken back.", "The match is no longer finished."]
 }

@@ -37,6 +37,6 @@ pub fn Game.is_break(self) -> Bool {
 }
 
 // The games in this set, counting this one if it's finished.
-pub fn Game.standing(self) -> Tally {
+pub fn Game.games_after(self) -> Tally {
   if @winner() is some(winner) { @start().games.plus_one(winner) } else { @start().games }
 }

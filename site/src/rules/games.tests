@@ -5,7 +5,7 @@ test "the points are grouped into games, and the last may be unfinished" {
   expect found.map(game => game.plays().size) == [5, 4, 2]
   expect found.map(game => game.winner()) == [some(:player), some(:player), none]
   expect found.map(game => game.is_break()) == [false, true, false]
-  expect found.map(game => game.standing()) == [tally(1, 0), tally(2, 0), tally(2, 0)]
+  expect found.map(game => game.games_after()) == [tally(1, 0), tally(2, 0), tally(2, 0)]
   expect games_of(timeline_of("").steps).is_empty()
 }
 

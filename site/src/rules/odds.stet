@@ -30,7 +30,7 @@ pub fn Odds.chance(self, score: Score) -> F64 {
 }
 
 // How far apart the two outcomes of the next point leave the player's chance of the match.
-pub fn Odds.importance(self, score: Score) -> F64 {
+pub fn Odds.stake(self, score: Score) -> F64 {
   (@upset_chance(score.after(:player)) - @upset_chance(score.after(:opponent))).abs()
 }
 

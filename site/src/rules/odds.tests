@@ -31,7 +31,7 @@ test "when points are coin tosses, 40-30 at 5-4 is worth a quarter of the match"
   // Winning it gives 1. Losing it gives deuce, and so a half of 1 and a half of 5-5.
   score = score_of(games_all(4) + love_games("p") + "pppoo", format: one_set)
   expect is_close(odds_of(50, 50).chance(score), 0.875)
-  expect is_close(odds_of(50, 50).importance(score), 0.25)
+  expect is_close(odds_of(50, 50).stake(score), 0.25)
 }
 
 test "each chance is the average of the two that can follow it" (
@@ -62,5 +62,5 @@ test "in Fast4 a lost point can help, by changing who serves first in the next s
   odds = odds_of(20, 20, format: format)
   score = score_of(love_games("ooo") + "pppooo", format: format)
   expect odds.chance(score.after(:player)) < odds.chance(score.after(:opponent))
-  expect odds.importance(score) > 0.0
+  expect odds.stake(score) > 0.0
 }

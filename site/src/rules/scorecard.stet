@@ -185,7 +185,7 @@ spec fn keeps_boundaries(before: Scorecard, after: Scorecard, correction: Correc
 // Applies a correction at once if it moves no game's boundary and isn't about a gap or a
 // retirement. Otherwise it changes nothing, and returns a preview for `accept`.
 pub fn Scorecard.correct(edit self, correction: Correction) -> Preview? {
-  require correction.fits(@entries)
+  require correction.is_in_range(@entries)
   spec is_always_previewed = correction.is_always_previewed(old @entries)
   claim match result {
     none => keeps_boundaries(old self, self, correction) and not is_always_previewed

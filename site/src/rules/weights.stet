@@ -23,8 +23,8 @@ pub data Weighed {
   // These two are for ranking: the stake, and how far the point moved the match toward its winner.
   // They're in billionths of the match's largest stake, since in a lopsided one every stake is
   // tiny.
-  importance: Int,
-  swing: Int,
+  relative_stake: Int,
+  relative_swing: Int,
 }
 
 fn billionths(fraction: F64) -> Int {
@@ -57,15 +57,15 @@ pub fn weigh(plays: [Play], odds: Odds) -> List<Weighed> {
   claim result.size == plays.size
   claim every i, point in result { point.play == plays[i] }
 
-  largest = plays.map(play => odds.importance(play.before)).max() else return []
+  largest = plays.map(play => odds.stake(play.before)).max() else return []
   plays.map(play => Weighed {
     play,
     before: chance_at(odds, play.before),
     after: chance_at(odds, play.after()),
     point_chance: billionths(odds.point_chance(play.before)),
-    stake: max(1, billionths(odds.importance(play.before))),
-    importance: billionths(odds.importance(play.before) / largest),
-    swing: billionths(odds.swing(play.before, play.point.winner) / largest),
+    stake: max(1, billionths(odds.stake(play.before))),
+    relative_stake: billionths(odds.stake(play.before) / largest),
+    relative_swing: billionths(odds.swing(play.before, play.point.winner) / largest),
   })
 }
 
@@ -92,13 +92,13 @@ pub fn biggest(points: [Weighed]) -> List<Weighed> {
   claim result.size == min(10, (points.size + 4) / 5)
   claim every chosen in result { points.has(chosen) }
   claim every point in points {
-    result.has(point) or every chosen in result { chosen.importance >= point.importance }
+    result.has(point) or every chosen in result { chosen.relative_stake >= point.relative_stake }
   }
 
-  claim every i in 1..result.size { result[i - 1].importance >= result[i].importance }
+  claim every i in 1..result.size { result[i - 1].relative_stake >= result[i].relative_stake }
   claim if are_numbered(points) { result.all_distinct(point => point.play.index) }
 
-  ranked = points.sorted_by(point => -point.importance)
+  ranked = points.sorted_by(point => -point.relative_stake)
   ranked[..min(most_big_points, points.size.ceil_div(5))]
 }
 
@@ -106,7 +106,7 @@ pub fn biggest(points: [Weighed]) -> List<Weighed> {
 // the list, each game offers just one point, as does each spell at one end in a tiebreak.
 pub fn turning_points(points: [Weighed]) -> List<Weighed> {
   claim result.size <= 5
-  claim every chosen in result { points.has(chosen) and chosen.swing > 0 }
+  claim every chosen in result { points.has(chosen) and chosen.relative_swing > 0 }
   claim if are_numbered(points) {
     every i in 1..result.size { result[i - 1].play.index < result[i].play.index }
   }
@@ -116,30 +116,34 @@ pub fn turning_points(points: [Weighed]) -> List<Weighed> {
 
   // The point that moved the chance furthest is never missed.
   claim every point in points {
-    point.swing <= 0 or any chosen in result { chosen.swing >= point.swing }
+    point.relative_swing <= 0
+      or any chosen in result { chosen.relative_swing >= point.relative_swing }
   }
 
   // A point is left out only for a better one from its own spell, or for five better ones.
   claim if are_in_play(points) {
-    every point in points { point.swing <= 0 or is_covered(point, result) }
+    every point in points { point.relative_swing <= 0 or is_covered(point, result) }
   }
 
   // A gap can set a tiebreak back, so one spell's points needn't be next to each other.
-  ranked = points.sorted_by(point => (-point.swing, point.play.index))
+  ranked = points.sorted_by(point => (-point.relative_swing, point.play.index))
   var found = List<Weighed>()
   for i, point in ranked {
-    invariant every chosen in found { ranked[..i].has(chosen) and chosen.swing > 0 }
+    invariant every chosen in found { ranked[..i].has(chosen) and chosen.relative_swing > 0 }
     invariant if are_numbered(points) { found.all_distinct(it => it.play.index) }
     invariant if are_in_play(points) { found.all_distinct(it => spell_of(it.play.before)) }
     invariant every j in 0..i {
-      ranked[j].swing <= 0 or any chosen in found { chosen.swing >= ranked[j].swing }
+      ranked[j].relative_swing <= 0
+        or any chosen in found { chosen.relative_swing >= ranked[j].relative_swing }
     }
 
     invariant if are_in_play(points) {
-      every j in 0..i { ranked[j].swing <= 0 or is_covered(ranked[j], found) }
+      every j in 0..i {
+        ranked[j].relative_swing <= 0 or is_covered(ranked[j], found)
+      }
     }
 
-    if point.swing <= 0 or found.size == most_turning_points { continue }
+    if point.relative_swing <= 0 or found.size == most_turning_points { continue }
     if not found.any(it => is_same_spell(it.play.before, point.play.before)) { found.push(point) }
   }
 
@@ -148,7 +152,8 @@ pub fn turning_points(points: [Weighed]) -> List<Weighed> {
 
 // Of two points that moved the chance equally, the earlier comes first.
 spec fn turns_as_much(a: Weighed, b: Weighed) -> Bool {
-  a.swing > b.swing or (a.swing == b.swing and a.play.index <= b.play.index)
+  a.relative_swing > b.relative_swing
+    or (a.relative_swing == b.relative_swing and a.play.index <= b.play.index)
 }
 
 spec fn is_covered(point: Weighed, listed: [Weighed]) -> Bool {

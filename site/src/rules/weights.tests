@@ -19,9 +19,9 @@ test "only a certainty is shown as one" {
 test "a point that decides the match either way is worth all of it" {
   found = biggest(weighed(games_all(3) + "popopopo o"))
   expect found.size == 7
-  expect found[..3].map(it => it.importance) == [certain, certain / 2, certain / 2]
+  expect found[..3].map(it => it.relative_stake) == [certain, certain / 2, certain / 2]
   expect found[..3].map(it => it.play.index) == [32, 30, 31]
-  expect found[0].swing == certain / 2
+  expect found[0].relative_swing == certain / 2
 }
 
 test "the turning points come from different games, in the order played" {

@@ -13,7 +13,7 @@ data BigPoint {
   deed: Text,
   situation: Text,
   stake: Int,
-  importance: Int,
+  relative_stake: Int,
 }
 
 pub BigPoint is fields.Fields
@@ -25,7 +25,7 @@ fn row_for(point: Weighed, names: Names) -> BigPoint {
     deed: story.what_happened(point.play, names),
     situation: calls.situation(point.play.before, names),
     stake: point.stake,
-    importance: point.importance,
+    relative_stake: point.relative_stake,
   }
 }
 
@@ -37,7 +37,7 @@ pub view BigPoints(points: [Weighed], names: Names) {
   live columns = [
     data_table.column("number", "Point"),
     data_table.column("deed", "What happened", sortable: false),
-    data_table.column("importance", "Stake", numeric: true),
+    data_table.column("relative_stake", "Stake", numeric: true),
   ]
   live table = data_table.table(@rows, row => "{row.number}", @columns)
 
@@ -52,7 +52,7 @@ pub view BigPoints(points: [Weighed], names: Names) {
       view cell(row, field) {
         match field {
           "number" => "{row.number}"
-          "importance" => <b>{percent_text(row.stake)}</b>
+          "relative_stake" => <b>{percent_text(row.stake)}</b>
           else => <p class="deed side-{row.winner.name}">
             "{row.deed} "<small>{row.situation}</small>
           </p>

@@ -161,7 +161,7 @@ view Markers(layout: Layout, numbered: [Weighed]) {
 }
 
 view Stakes(points: [Weighed], layout: Layout) {
-  live tallest = max(1, points.map(point => point.importance).max() else 0)
+  live tallest = max(1, points.map(point => point.relative_stake).max() else 0)
 
   <svg
     class="stakes"
@@ -170,7 +170,7 @@ view Stakes(points: [Weighed], layout: Layout) {
     aria-hidden="true"
   >
     for i, point in points key i {
-      height = (point.importance * 100).ceil_div(@tallest)
+      height = (point.relative_stake * 100).ceil_div(@tallest)
       <rect
         class="side-{point.play.point.winner.name}"
         x={F64(layout.left_of(i)) + 0.15}

@@ -50,7 +50,7 @@ fn outcome(game: Game, names: Names) -> Text {
   winner = game.winner() else return "Ended unseen"
   verb = if game.start().is_tiebreak() { "won" } else if game.is_break() { "broke" } else { "held" }
   if game.start().is_match_tiebreak() { return "{names.get(winner)} {verb}" }
-  "{names.get(winner)} {verb} for {calls.tally_text(game.standing(), winner)}"
+  "{names.get(winner)} {verb} for {calls.tally_text(game.games_after(), winner)}"
 }
 
 fn score_reached(play: Play) -> Text {

@@ -5,7 +5,7 @@ import ../rules/side { Names }
 import ./scoreboard { Scoreboard }
 
 pub view PreviewDialog(preview: Preview, names: Names, on.accept, on.close) {
-  live points = effects.affected_points(preview)
+  live entries = effects.affected_entries(preview)
 
   <dialog.AlertDialog class="preview" aria-label="Preview of the correction" on.close={on.close()}>
     <div class="stack">
@@ -23,16 +23,16 @@ pub view PreviewDialog(preview: Preview, names: Names, on.accept, on.close) {
       <figure>
         <div class="strip" role="img" aria-label="Where the games end, now and after" tabindex="0">
           <div class="labels"><span>"Now"</span><span>"After"</span></div>
-          for i, point in @points key i {
-            <div><Mark reading={point.before}/><Mark reading={point.after}/></div>
+          for i, entry in @entries key i {
+            <div><Mark reading={entry.before}/><Mark reading={entry.after}/></div>
           }
         </div>
         <figcaption>
           "Dots are points, and a bar ends a game."
-          if @points.any(it => (it.before else it.after)?.entry is some(:gap(_))) {
+          if @entries.any(it => (it.before else it.after)?.entry is some(:gap(_))) {
             " A box is a gap."
           }
-          if @points.any(it => it.before?.entry is some(:retirement(_))) {
+          if @entries.any(it => it.before?.entry is some(:retirement(_))) {
             " A cross is the retirement."
           }
         </figcaption>

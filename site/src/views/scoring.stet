@@ -31,7 +31,11 @@ pub view Scoring(
     if not standing.is_decided() {
       <div class="pair">
         for side in Side.all {
-          <PointButton side={side} names={names} stake={calls.stake(standing.score, side)}/>
+          <PointButton
+            side={side}
+            names={names}
+            prize_label={calls.prize_label(standing.score, side)}
+          />
         }
       </div>
     }
@@ -98,13 +102,13 @@ view Call(timeline: Timeline, names: Names, is_second_serve: Bool) {
   </div>
 }
 
-view PointButton(side: Side, names: Names, stake: Str?) {
+view PointButton(side: Side, names: Names, prize_label: Str?) {
   <button
     class="point side-{side.name}"
     aria-label="Point to {names.as_typed(side)}"
     on.click={matches.change_open(it => it.card.award(side))}
   >
-    <small class.stake={stake is not none}>{stake else "Point to"}</small>
+    <small class.stake={prize_label is not none}>{prize_label else "Point to"}</small>
     <strong class.long={names.as_typed(side).char_count() > 8}>{names.get(side)}</strong>
   </button>
 }

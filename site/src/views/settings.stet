@@ -8,7 +8,7 @@ pub view Settings(seen: Match, on.choose: Choices, on.close) {
       <h2>"Names and format"</h2>
       <SetupForm
         initial={Choices { names: seen.names, setup: seen.card.setup }}
-        has_points={not seen.card.entries.is_empty()}
+        has_entries={not seen.card.entries.is_empty()}
         on.choose={on.choose(value)}
       >
         <button type="button" on.click={on.close()}>"Cancel"</button>

@@ -28,7 +28,7 @@ fn name_or(typed: Str, fallback: Str) -> Text {
 // The children are the form's buttons.
 pub view SetupForm(
   initial: Choices,
-  has_points: Bool = false,
+  has_entries: Bool = false,
   on.choose: Choices,
   children: view(),
 ) {
@@ -61,7 +61,7 @@ pub view SetupForm(
       on.pick={@setup.first_server = value}
     />
     // This moves no game's end, so no preview will say what it does.
-    if has_points and @setup.first_server != initial.setup.first_server {
+    if has_entries and @setup.first_server != initial.setup.first_server {
       <p class="alert warning" role="alert">
         "This swaps who served every point so far, so holds become breaks and breaks become holds."
       </p>
