@@ -7,10 +7,14 @@ pub type KeyAction = award(Side) | fault | undo
 
 pub fn commands(names: Names) -> List<Command<KeyAction>> {
   [
-    Command { id: KeyAction.award(:player), label: "Point for {names.get(:player)}", keys: "1" },
+    Command {
+      id: KeyAction.award(:player),
+      label: "Point for {names.as_shown(:player)}",
+      keys: "1",
+    },
     Command {
       id: KeyAction.award(:opponent),
-      label: "Point for {names.get(:opponent)}",
+      label: "Point for {names.as_shown(:opponent)}",
       keys: "2",
     },
     Command { id: KeyAction.fault, label: "Note a fault", keys: "f" },

@@ -17,12 +17,12 @@ pub fn click_each(tab: BrowserTab, targets: [Str]) {
 }
 
 pub fn tap(tab: BrowserTab, letters: Str) {
-  for side in sides(letters) { tab.click("Point to {names.get(side)}") }
+  for side in sides(letters) { tab.click("Point to {names.as_shown(side)}") }
 }
 
 fn pick_counts(tab: BrowserTab, label: Str, counts: Str) {
   for i, count in counts.split('-').list() {
-    tab.click("{label}, {names.get(Side.all[i])}: {count}")
+    tab.click("{label}, {names.as_shown(Side.all[i])}: {count}")
   }
 }
 

@@ -175,7 +175,7 @@ test "whatever is tapped, the form shows the points that README.md's rule gives"
         }
       } else {
         (side, count) = (Side.all[rng.below(2)], rng.below(4))
-        tab.click("{label}, {names.get(side)}: {figures[count]}")
+        tab.click("{label}, {names.as_shown(side)}: {figures[count]}")
         if count != points.get(side) { is_changed = true }
         points.set(side, count)
       }

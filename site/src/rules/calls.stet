@@ -56,28 +56,31 @@ fn set_text(set: SetResult, first: Side) -> Text {
 // What's called after the latest point, gap or retirement.
 pub fn call(timeline: Timeline, names: Names) -> Text {
   if timeline.standing.retired is some(side) {
-    return "{names.get(side)} retires. Match to {names.get(side.other())}"
+    return "{names.as_shown(side)} retires. Match to {names.as_shown(side.other())}"
   }
 
   if timeline.latest() is none { return "Ready? Play" }
   score = timeline.standing.score
-  if score.winner_on_court() is some(winner) { return "Game, set and match, {names.get(winner)}" }
+  if score.winner_on_court() is some(winner) {
+    return "Game, set and match, {names.as_shown(winner)}"
+  }
+
   if score.points.total() > 0 { return call_points(score, names) }
   if score.games.total() > 0 {
     games = call_tally(score.games, names)
 
     // After a gap, nobody saw who won the last game.
     play = timeline.last_play() else return games
-    return "Game {names.get(play.point.winner)}. {games}"
+    return "Game {names.as_shown(play.point.winner)}. {games}"
   }
 
   set = timeline.standing.sets.last() else return "Love all"
-  "Game and set, {names.get(set.winner())}"
+  "Game and set, {names.as_shown(set.winner())}"
 }
 
 fn call_tally(tally: Tally, names: Names) -> Text {
   leader = tally.leader() else return "{tally.player} all"
-  "{tally_text(tally, leader)} {names.get(leader)}"
+  "{tally_text(tally, leader)} {names.as_shown(leader)}"
 }
 
 fn call_points(score: Score, names: Names) -> Text {
@@ -85,7 +88,7 @@ fn call_points(score: Score, names: Names) -> Text {
 
   (served, received) = (score.points.get(score.server()), score.points.get(score.server().other()))
   if min(served, received) >= 3 {
-    if score.points.leader() is some(leader) { return "Advantage {names.get(leader)}" }
+    if score.points.leader() is some(leader) { return "Advantage {names.as_shown(leader)}" }
     return if score.format.is_no_ad { "Deciding point" } else { "Deuce" }
   }
 
@@ -114,11 +117,11 @@ pub fn instructions(timeline: Timeline, names: Names) -> List<Instruction> {
   }
 
   if is_new_game or last?.server() != score.server() {
-    said.push(Instruction { name: names.get(score.server()), words: "to serve" })
+    said.push(Instruction { name: names.as_shown(score.server()), words: "to serve" })
   }
 
   if score.is_deciding_point() {
-    said.push(Instruction { name: names.get(score.server().other()), words: "picks the side" })
+    said.push(Instruction { name: names.as_shown(score.server().other()), words: "picks the side" })
   }
 
   said
@@ -151,7 +154,7 @@ pub fn game_name(score: Score) -> Text {
 
 // Where a point came in the match, with the server's games and points first.
 pub fn situation(score: Score, names: Names) -> Text {
-  serving = "{names.get(score.server())} serving at"
+  serving = "{names.as_shown(score.server())} serving at"
   if score.is_match_tiebreak() { return "Match tiebreak, {serving} {points_text(score)}" }
 
   set = "Set {score.sets.total() + 1}"

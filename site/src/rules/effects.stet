@@ -62,9 +62,9 @@ pub fn describe(preview: Preview, names: Names) -> Text {
   entries = preview.before.entries
   match preview.correction {
     :change(at, :point(point)) =>
-      "Give point {point_number(entries, at)} to {names.get(point.winner)}?"
+      "Give point {point_number(entries, at)} to {names.as_shown(point.winner)}?"
     :change(_, :gap(_)) => "Change the gap?"
-    :insert(_, :point(point)) => "Add a missed point for {names.get(point.winner)}?"
+    :insert(_, :point(point)) => "Add a missed point for {names.as_shown(point.winner)}?"
     :insert(at, :gap(_)) => "Add a gap before point {point_number(entries, at)}?"
     :insert(_, :retirement(_)) | :change(_, :retirement(_)) => "Record a retirement?"
     :take_back(at) if entries[at] is :gap(_) => "Take back the gap?"
@@ -134,7 +134,7 @@ fn gap_change(gap: Comparison) -> Text? {
 fn retirement_change(compared: Comparison, names: Names) -> Text? {
   before = try compared.before
   :retirement(retirement) = before.entry else return none
-  subject = "{names.get(retirement.side)}’s retirement"
+  subject = "{names.as_shown(retirement.side)}’s retirement"
   role = compared.after?.role else return "{subject} is taken back."
   if role == before.role { return none }
   if role == :stops_play { return "{subject} counts again." }
@@ -145,7 +145,7 @@ fn result_change(preview: Preview, names: Names) -> Text? {
   (before, after) = (preview.before.timeline().standing, preview.after.timeline().standing)
   if before.decided_for() == after.decided_for() { return none }
   winner = after.decided_for() else return "The match is no longer finished."
-  "{names.get(winner)} wins the match."
+  "{names.as_shown(winner)} wins the match."
 }
 
 fn are_opposite(a: Side?, b: Side?) -> Bool { a is some(side) and b == side.other() }

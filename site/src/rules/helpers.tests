@@ -36,7 +36,7 @@ pub fn points_of(letters: Str) -> List<Entry> {
 pub fn gap_to(text: Str) -> Entry { :gap(Gap { reached: line_of(text) }) }
 
 fn bracketed(text: Str) -> Entry {
-  side = Side.all.first_where(it => text == "{names.get(it)} retires") else return gap_to(text)
+  side = Side.all.first_where(it => text == "{names.as_shown(it)} retires") else return gap_to(text)
   :retirement(Retirement { side })
 }
 

@@ -30,7 +30,7 @@ pub Names is Json
 pub fn Names.new(player: Str, opponent: Str) -> Names { Names { player, opponent } }
 
 // The name to show, which leaves the words and figures around it in their order.
-pub fn Names.get(self, side: Side) -> Text { isolated(@as_typed(side)) }
+pub fn Names.as_shown(self, side: Side) -> Text { isolated(@as_typed(side)) }
 
 pub fn Names.as_typed(self, side: Side) -> Str {
   if side == :player { @player } else { @opponent }

@@ -9,7 +9,7 @@ import ./weights { Weighed, certain, chance_at, chance_for, percent_text, turnin
 
 pub fn headline(standing: Standing, names: Names) -> Text {
   winner = standing.decided_for()
-    else return "{names.get(:player)} v {names.get(:opponent)}, {sets_so_far(standing, :player)} so far"
+    else return "{names.as_shown(:player)} v {names.as_shown(:opponent)}, {sets_so_far(standing, :player)} so far"
 
   score = standing.score
   is_within_a_set = standing.sets.is_empty() or score.games.total() > 0 or score.points.total() > 0
@@ -19,7 +19,7 @@ pub fn headline(standing: Standing, names: Names) -> Text {
     sets_text(standing.sets, winner)
   }
 
-  result = "{names.get(winner)} beat {names.get(winner.other())} {sets}"
+  result = "{names.as_shown(winner)} beat {names.as_shown(winner.other())} {sets}"
   if standing.retired is none { result } else { "{result} ret." }
 }
 
@@ -61,7 +61,7 @@ pub fn comeback(timeline: Timeline, points: [Weighed], odds: Odds, names: Names)
     feats.push("saved {saved.with_noun("match point", "match points")}")
   }
 
-  if feats.is_empty() { none } else { "{names.get(winner)} {feats.join(" and ")}." }
+  if feats.is_empty() { none } else { "{names.as_shown(winner)} {feats.join(" and ")}." }
 }
 
 // The match in a few lines, to paste into a message.
@@ -85,7 +85,7 @@ pub fn swing_text(point: Weighed) -> Text {
 
 pub fn what_happened(play: Play, names: Names) -> Text {
   how = if play.ending() is some(ending) { ending_phrase(ending) } else { "" }
-  "{names.get(play.point.winner)} {deed(play)}{how}"
+  "{names.as_shown(play.point.winner)} {deed(play)}{how}"
 }
 
 table ending_phrase(ending: Ending) -> Str {

@@ -43,7 +43,7 @@ pub view BigPoints(points: [Weighed], names: Names) {
 
   <section class="panel big-points">
     <h2>"The biggest points"</h2>
-    <p class="verdict">{@on_big.verdict(names.get(:player))}</p>
+    <p class="verdict">{@on_big.verdict(names.as_shown(:player))}</p>
     <dl class="side-player">
       <Share label="Won on the biggest" rate={@on_big.won}/>
       <Share label="Won on the rest" rate={@on_others.won}/>

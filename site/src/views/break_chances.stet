@@ -14,7 +14,7 @@ pub view BreakChances(timeline: Timeline, names: Names) {
       taken = won_by(side, break_chances(side, timeline.plays))
       <div class="side-{side.name}">
         <p>
-          <b>{names.get(side)}</b>
+          <b>{names.as_shown(side)}</b>
           if taken.out_of == 0 { " had none" } else { " took {taken.count} of {taken.out_of}" }
         </p>
         <ul>

@@ -18,7 +18,7 @@ pub view Chances(standing: Standing, odds: Odds, names: Names) {
   <div class="chances">
     for side in Side.all {
       <p class="side-{side.name}">
-        <span class="one-line">"{names.get(side)} "</span>
+        <span class="one-line">"{names.as_shown(side)} "</span>
         <b>{percent_text(chance_for(side, chance))}</b>
       </p>
     }
@@ -28,7 +28,7 @@ pub view Chances(standing: Standing, odds: Odds, names: Names) {
   </div>
   if not standing.is_decided() {
     <p class="next-point">
-      "The next point takes {names.get(:player)} to "
+      "The next point takes {names.as_shown(:player)} to "
       <b>{percent_text(chance_at(odds, score.after(:player)))}</b>
       " if it’s won, and "
       <b>{percent_text(chance_at(odds, score.after(:opponent)))}</b>
@@ -61,7 +61,7 @@ pub view Strengths(strengths: Pair<Strength>, names: Names) {
     <div class="strengths steady" on.mount={@sliders = element}>
       for side in Side.all {
         <div class="strength side-{side.name}">
-          <span class="one-line">{names.get(side)}</span>
+          <span class="one-line">{names.as_shown(side)}</span>
           <StrengthSlider
             label="{names.as_typed(side)}’s serve strength"
             strength={strengths.get(side)}

@@ -54,7 +54,7 @@ pub view Chart(points: [Weighed], gaps: [Size], numbered: [Weighed], names: Name
     <div class="plot" on.pointerdown={point_at(event)} on.pointermove={point_at(event)}>
       <div class="halves">
         for side in Side.all {
-          <Half side={side} points={points} layout={@layout} name={names.get(side)}/>
+          <Half side={side} points={points} layout={@layout} name={names.as_shown(side)}/>
         }
         for gap in gaps {
           <div
@@ -90,10 +90,10 @@ pub view Chart(points: [Weighed], gaps: [Size], numbered: [Weighed], names: Name
     <figcaption aria-live="polite">
       if chosen is some(point) {
         <b>"{calls.situation(point.play.before, names)}. "</b>
-        "{names.get(point.play.point.winner)} won it: {swing_text(point)}, "
+        "{names.as_shown(point.play.point.winner)} won it: {swing_text(point)}, "
         "with {percent_text(point.stake)} at stake."
       } else {
-        "The line is {names.get(:player)}’s chance of winning. Tap a bar to see how much its point mattered."
+        "The line is {names.as_shown(:player)}’s chance of winning. Tap a bar to see how much its point mattered."
         if not gaps.is_empty() { " The line breaks where play wasn’t seen." }
       }
     </figcaption>

@@ -11,8 +11,8 @@ pub view FiguresTable(plays: [Play], names: Names) {
   live known = Measure.all.filter(it => it.is_known(plays)).map(measure => FigureRow { measure })
   live columns = [
     data_table.column("measure", "Figure", sortable: false),
-    data_table.column("player", names.get(:player), sortable: false, has_data: false),
-    data_table.column("opponent", names.get(:opponent), sortable: false, has_data: false),
+    data_table.column("player", names.as_shown(:player), sortable: false, has_data: false),
+    data_table.column("opponent", names.as_shown(:opponent), sortable: false, has_data: false),
   ]
   live table = data_table.table(@known, row => row.measure.name, @columns)
 

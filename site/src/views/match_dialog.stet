@@ -55,7 +55,7 @@ pub view MatchDialog(dialogs: match_dialogs, names: Names) {
         on.close={dialogs.close()}
       />
       :retirement(retirement) => <RetirementEditor
-        name={names.get(retirement.side)}
+        name={names.as_shown(retirement.side)}
         on.remove={dialogs.correct(seen, :remove(at))}
         on.close={dialogs.close()}
       />

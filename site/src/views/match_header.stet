@@ -15,7 +15,7 @@ action copy_summary(summary: Text) {
 }
 
 pub view MatchHeader(current: Match, summary: Str, can_retire: Bool, on.settings, on.retire) {
-  title = "{current.names.get(:player)} v {current.names.get(:opponent)}"
+  title = "{current.names.as_shown(:player)} v {current.names.as_shown(:opponent)}"
 
   <title>"{title} · Tennis Point by Point"</title>
   <header>

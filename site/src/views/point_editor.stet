@@ -49,7 +49,7 @@ pub view PointEditor(
         <EndingPicker
           chosen={@ending}
           choices={@endings}
-          loser={names.get(@draft.winner.other())}
+          loser={names.as_shown(@draft.winner.other())}
           on.pick={@draft.ending = value}
         />
       </fieldset>
@@ -69,7 +69,7 @@ pub view PointEditor(
         <legend>"Miscounted here?"</legend>
         for side in Side.all {
           <button type="button" on.click={on.correct(:insert(at, :point(Point { winner: side })))}>
-            "Add a point before it for {names.get(side)}"
+            "Add a point before it for {names.as_shown(side)}"
           </button>
         }
         if @play is not none {

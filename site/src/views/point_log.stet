@@ -24,7 +24,7 @@ pub view PointLog(card: Scorecard, timeline: Timeline, names: Names, on.open: Si
     } else {
       <p class="muted">
         "Tap a point to correct it. Each shows who won it and the score that followed, with the "
-        "server’s first. In a tiebreak, {names.get(:player)}’s is always first. The latest game is at the top."
+        "server’s first. In a tiebreak, {names.as_shown(:player)}’s is always first. The latest game is at the top."
       </p>
     }
     for set_number in reverse 1..=@sets_begun {
@@ -49,8 +49,8 @@ fn outcome(game: Game, names: Names) -> Text {
   if game.steps.last() is some(:stop(_)) { return "Play stopped" }
   winner = game.winner() else return "Ended unseen"
   verb = if game.start().is_tiebreak() { "won" } else if game.is_break() { "broke" } else { "held" }
-  if game.start().is_match_tiebreak() { return "{names.get(winner)} {verb}" }
-  "{names.get(winner)} {verb} for {calls.tally_text(game.games_after(), winner)}"
+  if game.start().is_match_tiebreak() { return "{names.as_shown(winner)} {verb}" }
+  "{names.as_shown(winner)} {verb} for {calls.tally_text(game.games_after(), winner)}"
 }
 
 fn score_reached(play: Play) -> Text {
@@ -116,7 +116,7 @@ view PointChip(
     on.click={on.open()}
   >
     <span class="sr-only">"Point {number}: "</span>
-    <span class="winner one-line">"{names.get(point.winner)} "</span>
+    <span class="winner one-line">"{names.as_shown(point.winner)} "</span>
     <b>"{caption} "</b>
     if point.had_fault and (is_note_void or point.ending != :double_fault) {
       <small>"2nd serve "</small>
@@ -135,17 +135,19 @@ view GapChip(gap: Gap, names: Names, is_struck_out: Bool = false, on.open) {
   <button class="plain gap-chip" on.click={on.open()}>
     if is_struck_out {
       <del>"Gap to {score}"</del>
-      <small>" Struck out, since it doesn’t fit. {names.get(:player)}’s score is first."</small>
+      <small>
+        " Struck out, since it doesn’t fit. {names.as_shown(:player)}’s score is first."
+      </small>
     } else {
       <strong>"Gap to {score}"</strong>
-      <small>" Not seen. {names.get(:player)}’s score is first."</small>
+      <small>" Not seen. {names.as_shown(:player)}’s score is first."</small>
     }
   </button>
 }
 
 view RetirementChip(retirement: Retirement, names: Names, on.open) {
   <button class="plain retirement-chip side-{retirement.side.name}" on.click={on.open()}>
-    <strong>"{names.get(retirement.side)} retired"</strong>
+    <strong>"{names.as_shown(retirement.side)} retired"</strong>
   </button>
 }
 

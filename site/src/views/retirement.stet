@@ -11,7 +11,7 @@ pub view RetirementForm(names: Names, on.retire: Side, on.close) {
       <div class="players">
         for side in Side.all {
           <button class="side-{side.name}" on.click={on.retire(side)}>
-            "{names.get(side)} retired"
+            "{names.as_shown(side)} retired"
           </button>
         }
       </div>

@@ -82,7 +82,7 @@ pub view ScoreForm(
         if before.misfit(@line) is some(misfit) {
           <p class="alert warning" role="alert">{refusal(misfit)}</p>
         } else if @reached?.winner_on_court() is some(winner) {
-          <p role="status">"{names.get(winner)} wins the match."</p>
+          <p role="status">"{names.as_shown(winner)} wins the match."</p>
         } else if @usual_server is some(usual) {
           if can_choose_server {
             <SidePicker
@@ -92,7 +92,7 @@ pub view ScoreForm(
               on.pick={@chosen_server = value}
             />
           } else {
-            <p role="status">"{names.get(usual)} is serving."</p>
+            <p role="status">"{names.as_shown(usual)} is serving."</p>
           }
         }
         <div class="buttons">
@@ -123,7 +123,7 @@ view Counts(
     <legend>{label}</legend>
     for side in Side.all {
       <div class="line side-{side.name}">
-        <span class="one-line">{names.get(side)}</span>
+        <span class="one-line">{names.as_shown(side)}</span>
         <div class="choices">
           // A gap from another format can have more games than this one offers.
           for count in 0..=max(most, tally.get(side)) {
@@ -155,7 +155,7 @@ view MatchTiebreak(names: Names, edit games: Tally) {
         won = Tally {}.plus_one(side)
         <Choice
           group="Match tiebreak"
-          text="{names.get(side)} won"
+          text="{names.as_shown(side)} won"
           is_chosen={@games == won}
           on.choose={@games = won}
         />

@@ -8,7 +8,7 @@ pub view Scoreboard(standing: Standing, names: Names) {
   <ul class="scoreboard" class.crowded={sets.size > 2} aria-label="Scoreboard">
     for side in Side.all {
       <li class="side-{side.name}">
-        <span class="name one-line">{names.get(side)}</span>
+        <span class="name one-line">{names.as_shown(side)}</span>
         if not standing.is_decided() and score.server() == side {
           <span class="ball" role="img" aria-label="serving"></span>
         }

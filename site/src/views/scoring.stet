@@ -66,11 +66,11 @@ pub view Scoring(
 }
 
 view LastPoint(play: Play, names: Names, on.correct: Correction) {
-  <span class="one-line">"{names.get(play.point.winner)} won it by"</span>
+  <span class="one-line">"{names.as_shown(play.point.winner)} won it by"</span>
   <EndingPicker
     chosen={play.ending()}
     choices={play.possible_endings()}
-    loser={names.get(play.point.winner.other())}
+    loser={names.as_shown(play.point.winner.other())}
     on.pick={on.correct(:change(play.at, :point(Point { ..play.point, ending: value })))}
   />
 }
@@ -109,6 +109,6 @@ view PointButton(side: Side, names: Names, prize_label: Str?) {
     on.click={matches.change_open(it => it.card.award(side))}
   >
     <small class.stake={prize_label is not none}>{prize_label else "Point to"}</small>
-    <strong class.long={names.as_typed(side).char_count() > 8}>{names.get(side)}</strong>
+    <strong class.long={names.as_typed(side).char_count() > 8}>{names.as_shown(side)}</strong>
   </button>
 }

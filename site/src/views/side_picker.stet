@@ -11,7 +11,7 @@ pub view SidePicker(label: Str, names: Names, side: Side, on.pick: Side) {
           aria-pressed={side == choice}
           on.click={on.pick(choice)}
         >
-          <span class="one-line">{names.get(choice)}</span>
+          <span class="one-line">{names.as_shown(choice)}</span>
         </button>
       }
     </div>
