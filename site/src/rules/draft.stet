@@ -9,22 +9,24 @@ const most_sets = 5
 
 // A game's points are kept apart from a tiebreak's, so that picking 6–6 doesn't make 30–15 into
 // 2–1.
+data Points { game: Tally = Tally {}, tiebreak: Tally = Tally {} }
+
 pub type Draft {
   pub games: List<Tally>,
-  game_points: Tally,
-  tiebreak_points: Tally,
-  // The points count only with these games. That's none once someone has stated the points.
-  points_belong_to: List<Tally>?,
+  opening_games: List<Tally>,
+  entered: Points,
+  are_points_stated: Bool,
 }
 
 pub fn Draft.new(line: Scoreline, are_points_stated: Bool = false) -> Draft {
   games = List.filled_by(most_sets, i => line.sets.get(i) else Tally {})
-  Draft {
-    games,
-    game_points: if line.is_tiebreak { Tally {} } else { line.points },
-    tiebreak_points: if line.is_tiebreak { line.points } else { Tally {} },
-    points_belong_to: if are_points_stated { none } else { games },
+  entered = if line.is_tiebreak {
+    Points { tiebreak: line.points }
+  } else {
+    Points { game: line.points }
   }
+
+  Draft { games, opening_games: games, entered, are_points_stated }
 }
 
 // The score at the start of the game in play, whoever serves it.
@@ -38,20 +40,27 @@ pub fn Draft.sets_shown(self, format: Format) -> Int {
   if is_new_set { begun.sets.size + 1 } else { begun.sets.size }
 }
 
-fn Draft.has_left_its_points(self) -> Bool { @points_belong_to is some(games) and games != @games }
+// Until the points are stated, any games but those that the form opened with begin at 0–0.
+fn Draft.both_points(self) -> Points {
+  if @are_points_stated or @games == @opening_games { @entered } else { Points {} }
+}
 
 // The points of the game or tiebreak in play.
 pub fn Draft.points(self, format: Format) -> Tally {
-  if @has_left_its_points() { return Tally {} }
-  if @game_start(format).is_tiebreak() { @tiebreak_points } else { @game_points }
+  both = @both_points()
+  if @game_start(format).is_tiebreak() { both.tiebreak } else { both.game }
 }
 
 pub fn Draft.set_points(edit self, format: Format, points: Tally) {
   claim @points(format) == points and @games == old @games
 
-  if @has_left_its_points() { (@game_points, @tiebreak_points) = (Tally {}, Tally {}) }
-  @points_belong_to = none
-  if @game_start(format).is_tiebreak() { @tiebreak_points = points } else { @game_points = points }
+  @entered = @both_points()
+  @are_points_stated = true
+  if @game_start(format).is_tiebreak() {
+    @entered.tiebreak = points
+  } else {
+    @entered.game = points
+  }
 }
 
 pub fn Draft.scoreline(self, format: Format) -> Scoreline {

@@ -41,8 +41,8 @@ test "whatever is tapped in the form is refused, or gives a score that has a cha
   for _ in 0..200 {
     counts = tally(rng.below(10) * rng.below(2), rng.below(10))
     match rng.below(4) {
-      0 => draft.game_points = tally(rng.below(5), rng.below(5))
-      1 => draft.tiebreak_points = tally(counts.opponent * 3, counts.opponent * 3 + rng.below(3))
+      0 => draft.entered.game = tally(rng.below(5), rng.below(5))
+      1 => draft.entered.tiebreak = tally(counts.opponent * 3, counts.opponent * 3 + rng.below(3))
       2 => draft.games[draft.sets_shown(setup.format) - 1] = counts
       else =>
         draft.games[draft.sets_shown(setup.format) - 1] = tally(counts.opponent, counts.player)
