@@ -69,14 +69,6 @@ pub fn Draft.scoreline(self, format: Format) -> Scoreline {
   Scoreline(sets, points: @points(format), is_tiebreak: start.is_tiebreak())
 }
 
-// Changing just the games never gives anyone a point.
-pub proof fn new_games_begin_with_no_points(opened: Scoreline, games: List<Tally>, format: Format) {
-  require games.size == most_sets and games != Draft(opened).games
-  claim if Draft { ..Draft(opened), games }.scoreline(format) returns line {
-    line.points == Tally {}
-  }
-}
-
 pub fn refusal(misfit: Misfit) -> Text {
   match misfit {
     :impossible_set(games) => "A set can’t reach {tally_text(games, :player)} in this format."

@@ -84,7 +84,7 @@ proof fn every_record_adds_up(setup: Setup, entries: [Entry], played: Size) {
 }
 
 // They differ at most in how often this game has been to deuce, and in finished tiebreaks' points.
-spec fn are_alike(first: Standing, second: Standing) -> Bool {
+spec fn stand_alike(first: Standing, second: Standing) -> Bool {
   (a, b) = (first.score, second.score)
   are_past_deuce = not is_in_tiebreak(a)
     and min(min(a.points.player, a.points.opponent), min(b.points.player, b.points.opponent)) >= 3
@@ -99,7 +99,7 @@ spec fn are_alike(first: Standing, second: Standing) -> Bool {
 proof fn a_scoreline_says_it_all(setup: Setup, before: Standing, tapped: Standing) {
   require adds_up(setup, before) and adds_up(setup, tapped) and tapped.retired is none
   claim if tapped.scoreline() returns line {
-    if before.skipped_to(line) returns some(after) { are_alike(after, tapped) }
+    if before.skipped_to(line) returns some(after) { stand_alike(after, tapped) }
   }
 
   if tapped.scoreline() returns line {
@@ -119,7 +119,7 @@ pub proof fn a_gap_is_like_tapping(setup: Setup, recorded: [Entry], tapped: [Ent
   spec before = standing_after(setup, recorded)
   spec expected = standing_after(setup, tapped)
   claim if expected.scoreline() returns line {
-    if before.skipped_to(line) returns some(after) { are_alike(after, expected) }
+    if before.skipped_to(line) returns some(after) { stand_alike(after, expected) }
   }
 
   every_record_adds_up(setup, recorded, recorded.size)
@@ -128,11 +128,11 @@ pub proof fn a_gap_is_like_tapping(setup: Setup, recorded: [Entry], tapped: [Ent
 }
 
 pub proof fn what_is_alike_goes_on_alike(first: Standing, second: Standing, winner: Side) {
-  require are_alike(first, second) and is_in_play(first.score)
+  require stand_alike(first, second) and is_in_play(first.score)
   claim first.score.server() == second.score.server()
   claim first.is_change_of_ends() == second.is_change_of_ends()
   claim if first.after(winner) returns a {
-    if second.after(winner) returns b { are_alike(a, b) }
+    if second.after(winner) returns b { stand_alike(a, b) }
   }
 }
 

@@ -1,4 +1,9 @@
 // What a player would expect of any scorer. Each law is proved for every format and every score.
+//
+// A law stands by itself and is only there to be proved, and every one is in a file whose name ends
+// in laws.stet. The code keeps just the claims on its own functions and types, with their terms.
+// A claim can't make a call that edits, so a law that needs one takes the steps itself, and is
+// proved to return true.
 import ./format { Format, Preset }
 import ./rulebook {
   ends_game, ends_match, ends_set, games_each_at_tiebreak, has_won_match, is_in_fast4_tiebreak,

@@ -1,5 +1,4 @@
-// A retirement decides the match and changes nothing else. A law that has to edit a scorecard takes
-// the steps itself, and is proved to return true.
+// A retirement decides the match and changes nothing else.
 import ./correction { Correction }
 import ./entry { Entry }
 import ./rulebook { has_won_match, is_in_play }

@@ -1,6 +1,6 @@
-// The terms in which laws.stet judges the scorer. They read just the figures on the scoreboard and
-// the choices in the format. Keep them apart from score.stet and from format.stet's tables, however
-// alike they look, or one slip would change both the code and its judge.
+// The terms of tennis, for every law and claim that judges the code. They read just the figures on
+// the scoreboard and the choices in the format. Keep them apart from the code and from
+// format.stet's tables, however alike they look, or one slip would change both it and its judge.
 import ./format { Format, SetKind }
 import ./score { Score }
 import ./side { Side, Tally }

@@ -1,5 +1,4 @@
-// What a scorer would expect of several steps taken together. A claim can't make a call that edits,
-// so each law takes the steps itself, and is proved to return true.
+// What a scorer would expect of several steps taken together.
 import ./rulebook { is_in_play }
 import ./scorecard { Scorecard }
 import ./scoreline { Scoreline }

@@ -122,26 +122,6 @@ fn skip_from(standing: Standing, at: Size, gap: Gap) -> Skip {
   Skip { at, gap, before: standing.score, is_struck_out: reached is none, swaps_ends }
 }
 
-spec fn are_alike(a: Entry, b: Entry) -> Bool {
-  match (a, b) {
-    (:point(first), :point(second)) => first.winner == second.winner
-    (:gap(first), :gap(second)) => first.reached == second.reached
-    (:retirement(first), :retirement(second)) => first.side == second.side
-    else => false
-  }
-}
-
-// The server and the changes of ends are read from the Standing, so they agree as well.
-pub proof fn the_same_winners_give_the_same_score(setup: Setup, first: [Entry], second: [Entry]) {
-  require first.size == second.size
-  require every i in 0..first.size { are_alike(first[i], second[i]) }
-  claim standing_after(setup, first) == standing_after(setup, second)
-
-  if first.size > 0 {
-    the_same_winners_give_the_same_score(setup, first[..first.size - 1], second[..second.size - 1])
-  }
-}
-
 // For each stretch of unseen play, how many points were recorded before it.
 pub fn Timeline.unseen_stretches(self) -> List<Size> {
   var found = List<Size>(), played: Size = 0

@@ -1,10 +1,9 @@
 // How much each point mattered, and which ones the match turned on.
-import ./entry { Entry }
 import ./odds { Odds }
 import ./rulebook { is_in_play, spell_of }
 import ./score { Score }
 import ./side { Side }
-import ./timeline { Play, Setup, replay }
+import ./timeline { Play }
 
 const most_big_points = 10
 const most_turning_points = 5
@@ -70,21 +69,13 @@ pub fn weigh(plays: [Play], odds: Odds) -> List<Weighed> {
 }
 
 // Each point is numbered by its position, so no two are the same.
-spec fn are_numbered(points: [Weighed]) -> Bool {
+pub spec fn are_numbered(points: [Weighed]) -> Bool {
   every i, point in points { point.play.index == i }
 }
 
-pub proof fn a_match_has_numbered_points(setup: Setup, entries: [Entry], odds: Odds) {
-  claim if replay(setup, entries) returns timeline { are_numbered(weigh(timeline.plays, odds)) }
-}
-
 // No point comes after the end of the match, where a score has no game in play.
-spec fn are_in_play(points: [Weighed]) -> Bool {
+pub spec fn are_in_play(points: [Weighed]) -> Bool {
   every point in points { is_in_play(point.play.before) }
-}
-
-pub proof fn a_match_has_its_points_in_play(setup: Setup, entries: [Entry], odds: Odds) {
-  claim if replay(setup, entries) returns timeline { are_in_play(weigh(timeline.plays, odds)) }
 }
 
 // The points with most at stake, biggest first. That's ten of them, or a fifth of a short match.

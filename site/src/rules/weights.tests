@@ -3,6 +3,7 @@ import ./format { Format }
 import ./helpers { games_all, love_games, recorded, timeline_of }
 import ./point { Point }
 import ./side { Pair }
+import ./timeline { Setup, replay }
 
 // Every point is a coin toss, and a game at deuce is decided by one point.
 fn weighed(letters: Str) -> List<Weighed> {
