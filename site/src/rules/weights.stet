@@ -68,6 +68,8 @@ pub fn weigh(plays: [Play], odds: Odds) -> List<Weighed> {
   })
 }
 
+// These are the terms of the claims on `biggest` and `turning_points`.
+
 // Each point is numbered by its position, so no two are the same.
 pub spec fn are_numbered(points: [Weighed]) -> Bool {
   every i, point in points { point.play.index == i }
@@ -76,6 +78,24 @@ pub spec fn are_numbered(points: [Weighed]) -> Bool {
 // No point comes after the end of the match, where a score has no game in play.
 pub spec fn are_in_play(points: [Weighed]) -> Bool {
   every point in points { is_in_play(point.play.before) }
+}
+
+// Of two points that moved the chance equally, the earlier comes first.
+spec fn turns_as_much(a: Weighed, b: Weighed) -> Bool {
+  a.relative_swing > b.relative_swing
+    or (a.relative_swing == b.relative_swing and a.play.index <= b.play.index)
+}
+
+// Only a score that's in play has a spell to differ in.
+spec fn are_spells_apart(a: Score, b: Score) -> Bool {
+  is_in_play(a) and is_in_play(b) and spell_of(a) != spell_of(b)
+}
+
+// The list has this point or a better one from its own spell, or else five better ones.
+spec fn is_covered(point: Weighed, listed: [Weighed]) -> Bool {
+  (any chosen in listed {
+    turns_as_much(chosen, point) and not are_spells_apart(chosen.play.before, point.play.before)
+  }) or (listed.size == 5 and every chosen in listed { turns_as_much(chosen, point) })
 }
 
 // The points with most at stake, biggest first. That's ten of them, or a fifth of a short match.
@@ -105,16 +125,9 @@ pub fn turning_points(points: [Weighed]) -> List<Weighed> {
   // No two come from one game, or from one spell at one end, however the points are ordered.
   claim if are_in_play(points) { result.all_distinct(chosen => spell_of(chosen.play.before)) }
 
-  // The point that moved the chance furthest is never missed.
-  claim every point in points {
-    point.relative_swing <= 0
-      or any chosen in result { chosen.relative_swing >= point.relative_swing }
-  }
-
-  // A point is left out only for a better one from its own spell, or for five better ones.
-  claim if are_in_play(points) {
-    every point in points { point.relative_swing <= 0 or is_covered(point, result) }
-  }
+  // A point is left out only for a better one from its own spell, or for five better ones. So the
+  // one that moved the chance furthest is never missed.
+  claim every point in points { point.relative_swing <= 0 or is_covered(point, result) }
 
   // A gap can set a tiebreak back, so one spell's points needn't be next to each other.
   ranked = points.sorted_by(point => (-point.relative_swing, point.play.index))
@@ -124,14 +137,7 @@ pub fn turning_points(points: [Weighed]) -> List<Weighed> {
     invariant if are_numbered(points) { found.all_distinct(it => it.play.index) }
     invariant if are_in_play(points) { found.all_distinct(it => spell_of(it.play.before)) }
     invariant every j in 0..i {
-      ranked[j].relative_swing <= 0
-        or any chosen in found { chosen.relative_swing >= ranked[j].relative_swing }
-    }
-
-    invariant if are_in_play(points) {
-      every j in 0..i {
-        ranked[j].relative_swing <= 0 or is_covered(ranked[j], found)
-      }
+      ranked[j].relative_swing <= 0 or is_covered(ranked[j], found)
     }
 
     if point.relative_swing <= 0 or found.size == most_turning_points { continue }
@@ -139,18 +145,6 @@ pub fn turning_points(points: [Weighed]) -> List<Weighed> {
   }
 
   found.sorted_by(point => point.play.index)
-}
-
-// Of two points that moved the chance equally, the earlier comes first.
-spec fn turns_as_much(a: Weighed, b: Weighed) -> Bool {
-  a.relative_swing > b.relative_swing
-    or (a.relative_swing == b.relative_swing and a.play.index <= b.play.index)
-}
-
-spec fn is_covered(point: Weighed, listed: [Weighed]) -> Bool {
-  (any chosen in listed {
-    spell_of(chosen.play.before) == spell_of(point.play.before) and turns_as_much(chosen, point)
-  }) or (listed.size == 5 and every chosen in listed { turns_as_much(chosen, point) })
 }
 
 fn is_same_spell(a: Score, b: Score) -> Bool {
