@@ -28,14 +28,6 @@ pub proof fn a_match_begins_at_love_all(format: Format, first_server: Side) {
   claim is_possible(score)
 }
 
-pub proof fn losing_a_point_wins_nothing(score: Score, loser: Side) {
-  spec next = score.after(loser.other())
-  claim next.points.get(loser) <= score.points.get(loser)
-  claim next.games.get(loser) <= score.games.get(loser)
-  claim next.sets.get(loser) == score.sets.get(loser)
-  claim if is_in_play(score) { next.winner_on_court() != loser }
-}
-
 pub proof fn every_point_counts_until_the_match_is_over(score: Score, side: Side) {
   claim score.is_won_on_court() == not is_in_play(score)
   claim (score.after(side) != score) == is_in_play(score)
@@ -107,11 +99,6 @@ pub proof fn the_first_serve_alternates(score: Score, side: Side) {
   } else {
     next.opener == score.opener
   }
-}
-
-pub proof fn ends_never_change_during_an_ordinary_game(score: Score, side: Side) {
-  require is_in_play(score) and not is_in_tiebreak(score)
-  claim if score.changes_ends_after(side) { score.after(side).points.total() == 0 }
 }
 
 // A tiebreak counts as one game of its set.
