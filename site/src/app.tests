@@ -4,6 +4,24 @@ import ./rules/helpers { games_all, love_games }
 
 with test_tabs
 
+test "README.md's example runs as it's shown" {
+  said = ".call, .instructions span"
+  tab = start_match(format: "One tiebreak to 10")
+  expect texts(tab, said) == ["Ready? Play", "Tiebreak to 10", "Mia to serve"]
+  tap(tab, "p")
+  expect texts(tab, said) == ["1–0 Mia", "Zoe to serve"]
+  click_each(tab, ["Fault", "Double fault"])
+  expect texts(tab, said) == ["2–0 Mia"]
+  tap(tab, "oooo")
+  expect texts(tab, said) == ["4–2 Zoe", "Change ends"]
+  tap(tab, "p".repeat(8))
+  expect texts(tab, said) == ["Game, set and match, Mia"]
+  tab.click("See where it turned")
+  expect texts(tab, ".story header > *")
+    == ["Mia beat Zoe [10–4]", "Mia came back from a chance of 29%."]
+  expect texts(tab, ".turns li:first-child :is(p, b)") == ["50% → 62%", "Zoe took a mini-break"]
+}
+
 test "a game is scored and called, and then the serve and the ends change" {
   tab = start_match()
   expect board(tab) == "0 0* / 0 0"
