@@ -187,7 +187,7 @@ their answers, is only tested, as is any rule that the middle column doesn't nam
 | Leftovers | Just what follows the end of the match is left over. | That they're in no figure |
 | Deleting | Discarding leftovers, deleting a match and resetting the sample need a yes. | That they remove just what was asked about |
 | Gaps | A gap counts just if it fits, trusting the code's count of sets. | That count, and the reasons for a refusal |
-| After a gap | The score, serve and ends go on as if tapped in, and no point is invented. | That the report uses only recorded points |
+| After a gap | The score, the serve and the calls to change ends go on as if tapped in, and no point is invented. | That the report uses only recorded points |
 | Score form | For a new gap, changing just the games gives points of 0–0. | The rest of the form |
 | Retirements | The other player wins, no point or score changes, play stops, and taking it back restores the record. | That the report stays the same, the 100% and the printed result |
 | Report | The break chances are right, and so are the biggest and turning points, given each point's stake and change of chance. | Working those out, the chart, the comeback and the other figures |

@@ -21,6 +21,8 @@ pub fn GameKind.changes_of_ends(self, played: Count) -> Int {
 
 // Whether they change just after this point of it, counting from 1.
 pub fn GameKind.changes_ends_at(self, played: Count) -> Bool {
+  require played > 0
+
   @changes_of_ends(played) > @changes_of_ends(played - 1)
 }
 

@@ -14,8 +14,7 @@ pub fn SetResult.winner(self) -> Side {
 
 pub fn SetResult.is_match_tiebreak(self) -> Bool { @games.total() == 1 }
 
-// Only a tiebreak wins a set by one game. This goes by the games, so it holds for an unseen one
-// too.
+// Only a tiebreak wins a set by one game. The games show that even if it wasn't seen.
 fn SetResult.ended_in_tiebreak(self) -> Bool { @games.lead(@winner()) == 1 }
 
 pub data Standing { score: Score, sets: List<SetResult> = [], retired: Side? = none }
